@@ -1,0 +1,58 @@
+// What stones do to the water in a jug. Everything here is counted in whole units of volume, so
+// the shape of the jug plays no part.
+
+// How much water the jug starts with, and how much it holds up to the beak and up to the brim.
+pub data Marks { water: Int, beak: Int, brim: Int } where 0 < water < beak <= brim
+
+// How much stone lies below the beak, and below the brim. Unless the heap stands that high, both
+// are the volume of all the stones.
+pub data Heap { below_beak: Int, below_brim: Int } where 0 <= below_beak <= below_brim
+
+pub fn Heap.sunk(volume: Int) -> Heap {
+  require volume >= 0
+
+  Heap { below_beak: volume, below_brim: volume }
+}
+
+pub type Verdict = short(Int) | just_enough | spilled(Int)
+
+pub data Outcome { kept: Int, spilled: Int, verdict: Verdict }
+
+pub fn Marks.outcome(self, heap: Heap) -> Outcome {
+  // Water is conserved, and no heap can spill water that wasn't there.
+  claim result.kept + result.spilled == @water
+  claim result.kept >= 0 and result.spilled >= 0
+
+  // The jug never keeps water that it has no room for, and never spills while it has room.
+  claim result.kept == 0 or result.kept + heap.below_brim <= @brim
+  claim result.spilled == 0 or result.kept + heap.below_brim >= @brim
+
+  claim match result.verdict {
+    :spilled(units) => units > 0 and units == result.spilled
+    :short(units) => units > 0 and result.spilled == 0 and @water + heap.below_beak + units == @beak
+    :just_enough => result.spilled == 0 and @water + heap.below_beak >= @beak
+  }
+
+  kept = (@brim - heap.below_brim).clamp(0, @water)
+  spilled = @water - kept
+  missing = @beak - @water - heap.below_beak
+  verdict: Verdict = if spilled > 0 {
+    :spilled(spilled)
+  } else if missing > 0 {
+    :short(missing)
+  } else {
+    :just_enough
+  }
+
+  Outcome { kept, spilled, verdict }
+}
+
+// Whether this much stone, all of it under water, reaches the beak without spilling.
+pub fn Marks.is_just_enough(self, volume: Int) -> Bool {
+  @beak - @water <= volume <= @brim - @water
+}
+
+// A player whose stones all sink is judged by their total alone, and both ends of the range win.
+pub proof fn sunk_stones_are_judged_by_their_total(marks: Marks, volume: Size) {
+  claim (marks.outcome(Heap.sunk(volume)).verdict == :just_enough) == marks.is_just_enough(volume)
+}

@@ -49,3 +49,14 @@ pub fn part_below(corners: [Point], height: F64) -> List<Point> {
 
   part
 }
+
+// The height, from 0 to `top`, below which there is `wanted` of something that grows with height.
+pub fn height_holding(wanted: F64, top: F64, amount_below: fn(F64) -> F64) -> F64 {
+  var low = 0.0, high = top
+  for _ in 0..24 {
+    middle = (low + high) / 2.0
+    if amount_below(middle) < wanted { low = middle } else { high = middle }
+  }
+
+  high
+}

@@ -1,5 +1,5 @@
 // A stone has a whole volume, and an outline that is made to enclose just that much.
-import math { tau }
+import math { pi, tau }
 import random { Rng }
 
 import ./geometry { Point, Pose, area, mix, part_below, unit_area }
@@ -58,6 +58,8 @@ pub fn Stone.outline_at(self, pose: Pose) -> List<Point> {
 pub fn Stone.farthest(self, pose: Pose, angle: F64) -> Point {
   pose.center + @shape.farthest(angle - pose.angle).turned_by(Point.toward(pose.angle)) * @scale
 }
+
+pub fn Stone.nearest(self, pose: Pose, angle: F64) -> Point { @farthest(pose, angle + pi) }
 
 pub fn Stone.volume_below(self, pose: Pose, height: F64) -> F64 {
   if pose.center.y + @radius <= height { return F64(@volume) }

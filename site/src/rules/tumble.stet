@@ -1,0 +1,87 @@
+// Drops stones into a jug one after another, and films them until they lie still. The whole film
+// is made before any of it is shown, so a slow screen can't change how it ends.
+import ./body { Body, keep_apart }
+import ./geometry { Point, Pose, mix }
+import ./jug { Jug }
+import ./stone { Stone }
+
+const steps_a_frame = 4
+const frame_seconds = F64(steps_a_frame) * body.step_seconds
+const frames_between_stones = 19
+const most_frames_to_settle = 150
+const resting_speed = 4.0
+
+// A stone meeting the water.
+pub data Splash { seconds: F64, place: Point, volume: Int }
+
+// Each frame has a pose for every stone that has been let go so far.
+pub type Film { frames: List<List<Pose>>, pub readonly splashes: List<Splash> }
+
+pub fn release_seconds(turn: Int) -> F64 { F64(turn * frames_between_stones) * frame_seconds }
+
+// Stones are let go a little to either side, so that they don't balance in a tower.
+pub fn release_pose(jug: Jug, turn: Int) -> Pose {
+  side = if turn % 2 == 0 { 1.0 } else { -1.0 }
+  Pose { center: Point(4.0 * side, jug.height + 60.0), angle: 1.57 + 0.35 * side }
+}
+
+pub fn film(jug: Jug, water: Int, stones: [Stone]) -> Film {
+  var bodies = List<Body>(), frames = List<List<Pose>>(), splashes = List<Splash>()
+  var level = jug.level_of(water)
+  last_release = (stones.size - 1) * frames_between_stones
+  for frame in 0..=last_release + most_frames_to_settle {
+    if frame <= last_release and frame % frames_between_stones == 0 {
+      bodies.push(Body(stones[bodies.size], release_pose(jug, bodies.size), Point(0.0, -330.0)))
+    }
+
+    // This rough level only slows the stones and places their splashes.
+    if bodies.get(splashes.size) is some(next) and next.pose.center.y < level + 20.0 {
+      place = Point(next.pose.center.x, level)
+      splashes.push(Splash {
+        seconds: F64(frame) * frame_seconds,
+        place,
+        volume: next.stone.volume,
+      })
+
+      level = jug.level_of(water + splashes.sum(splash => splash.volume))
+    }
+
+    frames.push(bodies.map(it => it.pose))
+    if frame > last_release and bodies.all(it => it.speed() < resting_speed) { break }
+    for _ in 0..steps_a_frame { step(edit bodies, jug, level) }
+  }
+
+  Film { frames, splashes }
+}
+
+fn step(edit bodies: List<Body>, jug: Jug, level: F64) {
+  for edit falling in bodies { falling.fall(level) }
+  for later in 0..bodies.size {
+    for earlier in 0..later {
+      keep_apart(edit bodies[..later][earlier], edit bodies[later])
+    }
+  }
+
+  for edit pushed in bodies { pushed.keep_inside(jug) }
+}
+
+pub fn Film.seconds(self) -> F64 { F64(@frames.size - 1) * frame_seconds }
+
+pub fn Film.resting(self) -> List<Pose> { @frames[@frames.size - 1] }
+
+// A time between two frames gets a blend of them, since screens run at different rates.
+pub fn Film.poses_at(self, seconds: F64) -> List<Pose> {
+  if seconds < 0.0 { return [] }
+  position = seconds / frame_seconds
+  frame = position.floor().to_int_clamped()
+  if frame >= @frames.size - 1 { return @resting() }
+
+  share = position - F64(frame)
+  List.filled_by(@frames[frame].size, i => {
+    (now, next) = (@frames[frame][i], @frames[frame + 1][i])
+    Pose {
+      center: now.center.moved_toward(next.center, share),
+      angle: mix(now.angle, next.angle, share),
+    }
+  })
+}

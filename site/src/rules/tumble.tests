@@ -1,0 +1,55 @@
+import random
+
+import ./glassblower { Style, blow }
+
+fn handful(volumes: [Size], seed: Int) -> List<Stone> {
+  var rng = random.new(seed), stones = List<Stone>()
+  for volume in volumes { stones.push(Stone(volume, edit rng)) }
+  stones
+}
+
+fn blown(style: Style, seed: Int) -> Jug {
+  var rng = random.new(seed)
+  blow(style, edit rng)
+}
+
+// How far a point is inside a convex polygon. It's negative for one outside.
+fn depth_in(corners: [Point], point: Point) -> F64 {
+  var depth = F64.infinity()
+  for i, corner in corners {
+    edge = corners[(i + 1) % corners.size] - corner
+    depth = min(depth, edge.cross(point - corner) / edge.length())
+  }
+
+  depth
+}
+
+test "stones come to rest inside the glass, and not inside each other" {
+  (style, seed) = (Style.all[each(0..Style.all.size)], each(1, 2))
+  (jug, stones) = (blown(style, seed), handful([21, 20, 16, 13, 9, 5, 4], seed))
+  poses = film(jug, 80, stones).resting()
+  outlines = List.filled_by(stones.size, i => stones[i].outline_at(poses[i]))
+  for i, outline in outlines {
+    expect outline.all(corner => corner.y > -1.0 and corner.x.abs() < jug.radius_at(corner.y) + 1.5)
+    expect outlines[..i].all(other => outline.all(corner => depth_in(other, corner) < 1.5))
+  }
+}
+
+test "the largest stone passes every neck, and splashes where the water is" {
+  (style, seed) = (Style.all[each(0..Style.all.size)], each(0..5))
+  (jug, stones) = (blown(style, seed), handful([21], seed))
+  fall = film(jug, 80, stones)
+  expect stones[0].outline_at(fall.resting()[0]).any(corner => corner.y.abs() < 0.5)
+  expect fall.splashes.map(splash => splash.place.y) == [jug.level_of(80)]
+}
+
+test "a film shows each stone from when it's let go, and stays on its last frame" {
+  jug = blown(:pot, 1)
+  fall = film(jug, 80, handful([9, 8], 1))
+  expect fall.poses_at(-0.1).is_empty()
+  expect fall.poses_at(0.0) == [release_pose(jug, 0)]
+  expect fall.poses_at(release_seconds(1) + 0.001).size == 2
+  expect fall.poses_at(1000.0) == fall.resting()
+}
+
+test "a film of no stones is over at once" { expect film(blown(:pot, 1), 80, []).seconds() == 0.0 }

@@ -25,7 +25,8 @@ pub fn Drop.new(jug: Jug, marks: Marks, offered: [Stone]) -> Drop {
   var count = offered.size
   var film = tumble.film(jug, marks.water, offered)
   while count > 0 and overflow(jug, film) > 0 {
-    count = max(0, count - overflow(jug, film))
+    // Fewer stones may not jam where more did, so only half of the overflow is given up at a time.
+    count = max(0, count - (overflow(jug, film) + 1) / 2)
     film = tumble.film(jug, marks.water, offered[..count])
   }
 

@@ -1,0 +1,119 @@
+// Builds each puzzle around a selection of stones that is known to succeed.
+import random { Rng }
+
+import ./drop { Drop }
+import ./glassblower { Style }
+import ./jug { Jug }
+import ./stone { Stone }
+import ./water { Marks }
+
+const least_stone = 4
+const largest_stone = 21
+const least_spare_volume = 30
+
+// The pile has to fit on the ground beside the jug.
+const most_stones = 16
+const most_pile_volume = 205
+
+// A day has five jugs. `slack` is the room between the beak and the brim, which shrinks as it goes.
+pub table Hour | title: Str  | slack: Int | styles: List<Style> {
+  dawn         | "Dawn"      | 22         | [:pot, :decanter]
+  morning      | "Morning"   | 18         | [:trumpet, :amphora]
+  noon         | "Noon"      | 14         | [:hourglass, :thistle]
+  afternoon    | "Afternoon" | 10         | [:gourd, :lantern]
+  sunset       | "Sunset"    | 8          | [:beads, :toadstool]
+}
+
+// Positions in a puzzle's pile.
+pub type Choice = Set<Int>
+
+pub type Puzzle {
+  pub readonly style: Style,
+  pub readonly jug: Jug,
+  pub readonly marks: Marks,
+  pub readonly pile: List<Stone>,  // The largest comes first, and that's the order they fall in.
+  pub readonly answer: Choice,
+}
+  claim @marks.brim == @jug.capacity
+  claim is_clean_win(drop_of(@jug, @marks, @pile, @answer))
+
+fn is_clean_win(drop: Drop) -> Bool {
+  drop.outcome.verdict == :just_enough and drop.left_out == 0 and drop.is_all_submerged()
+}
+
+pub fn Puzzle.drop(self, choice: Choice) -> Drop { drop_of(@jug, @marks, @pile, choice) }
+
+// Nobody is ever given a jug that can't be won.
+pub proof fn the_answer_succeeds(puzzle: Puzzle) {
+  claim puzzle.drop(puzzle.answer).outcome.verdict == :just_enough
+  claim puzzle.drop(puzzle.answer).left_out == 0
+  claim puzzle.drop(puzzle.answer).is_all_submerged()
+}
+
+fn drop_of(jug: Jug, marks: Marks, pile: [Stone], choice: Choice) -> Drop {
+  Drop(jug, marks, falling_order(pile, choice).map(position => pile[position]))
+}
+
+// The order in which stones were picked makes no difference.
+pub fn falling_order(pile: [Stone], choice: Choice) -> List<Int> {
+  List.filled_by(pile.size, position => Int(position)).filter(position => choice.has(position))
+}
+
+// The answer comes first, and the water is then poured to suit it. A trial may leave one of its
+// stones dry, or show that the whole pile chokes the jug before it spills. Either calls for more
+// water, so the next answer is smaller.
+pub fn Puzzle.new(seed: Int, hour: Hour) -> Puzzle {
+  var rng = random.stream(seed, Int(hour))
+  style = hour.styles[rng.below(hour.styles.size)]
+  jug = glassblower.blow(style, edit rng)
+  for volume in reverse least_stone..=jug.capacity * rng.between(46, 62) / 100 by 4 {
+    marks = Marks {
+      water: jug.capacity - hour.slack / 2 - volume,
+      beak: jug.capacity - hour.slack,
+      brim: jug.capacity,
+    }
+
+    (pile, answer) = pile_around(volume, edit rng)
+    if not is_clean_win(drop_of(jug, marks, pile, answer)) { continue }
+    if Drop(jug, marks, pile).outcome.spilled == 0 { continue }
+    return Puzzle { style, jug, marks, pile, answer }
+  }
+
+  panic("one small stone always sinks in a jug that is nearly full")
+}
+
+// A pile, and a choice from it that has just this volume. The number of spare stones varies, so
+// that taking a fixed share of the pile doesn't work.
+fn pile_around(volume: Int, edit rng: Rng) -> (List<Stone>, Choice) {
+  needed = split(volume, edit rng)
+  wanted = max(least_spare_volume, volume * rng.between(35, 110) / 100)
+  spare = split(min(wanted, most_pile_volume - volume), edit rng)
+  var entries = needed.map(size => (size, true)) + spare.map(size => (size, false))
+  entries.truncate(most_stones)
+  entries.sort_by(entry => -entry.0)
+
+  var pile = List<Stone>(), answer = Choice()
+  for position, (size, is_needed) in entries {
+    pile.push(Stone(size, edit rng))
+    if is_needed { answer.add(position) }
+  }
+
+  (pile, answer)
+}
+
+// Breaks a volume into those of stones. Taking the larger of two draws keeps the stones few.
+fn split(volume: Int, edit rng: Rng) -> List<Int> {
+  claim if volume >= least_stone { result.sum() == volume }
+  claim every size in result { least_stone <= size <= largest_stone }
+
+  var sizes = List<Int>(), left = volume
+  while left > largest_stone {
+    most = min(largest_stone, left - least_stone)
+    size = max(rng.between(least_stone, most), rng.between(least_stone, most))
+    sizes.push(size)
+    left -= size
+  }
+
+  if left >= least_stone { sizes.push(left) }
+  sizes
+}

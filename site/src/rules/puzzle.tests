@@ -1,0 +1,32 @@
+test "the answer wins by plain arithmetic, and lies wholly under water" (seed: u32, hour: Hour) {
+  puzzle = Puzzle(seed, hour)
+  drop = puzzle.drop(puzzle.answer)
+  total = puzzle.marks.water + drop.volume()
+  expect drop.stones.size == puzzle.answer.size
+  expect puzzle.marks.beak <= total <= puzzle.jug.capacity
+  for i, pose in drop.film.resting() {
+    expect drop.stones[i].outline_at(pose)
+      .all(corner => corner.y < puzzle.jug.level_of(total) + 0.001)
+  }
+}
+
+test "taking the whole pile spills" (seed: u32, hour: Hour) {
+  puzzle = Puzzle(seed, hour)
+  expect Drop(puzzle.jug, puzzle.marks, puzzle.pile).outcome.verdict is :spilled(_)
+}
+
+test "the whole pile spills even from jugs that large stones soon choke" {
+  (seed, hour) = each((112, Hour.dawn), (68, Hour.noon), (12, Hour.sunset), (35, Hour.sunset))
+  puzzle = Puzzle(seed, hour)
+  expect Drop(puzzle.jug, puzzle.marks, puzzle.pile).outcome.verdict is :spilled(_)
+}
+
+test "a seed always gives the same puzzle, and the next gives another" {
+  expect Puzzle(7, :noon) == Puzzle(7, :noon)
+  expect Puzzle(7, :noon).jug != Puzzle(8, :noon).jug
+}
+
+test "the order of picking makes no difference" {
+  puzzle = Puzzle(7, :dawn)
+  expect puzzle.drop(Set.of([5, 0, 3])) == puzzle.drop(Set.of([0, 3, 5]))
+}

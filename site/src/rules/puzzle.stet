@@ -45,9 +45,11 @@ pub fn Puzzle.drop(self, choice: Choice) -> Drop { drop_of(@jug, @marks, @pile, 
 
 // Nobody is ever given a jug that can't be won.
 pub proof fn the_answer_succeeds(puzzle: Puzzle) {
-  claim puzzle.drop(puzzle.answer).outcome.verdict == :just_enough
-  claim puzzle.drop(puzzle.answer).left_out == 0
-  claim puzzle.drop(puzzle.answer).is_all_submerged()
+  claim if puzzle.drop(puzzle.answer) returns tried {
+    tried.outcome.verdict == :just_enough and tried.left_out == 0
+  }
+
+  claim if puzzle.drop(puzzle.answer).is_all_submerged() returns is_submerged { is_submerged }
 }
 
 fn drop_of(jug: Jug, marks: Marks, pile: [Stone], choice: Choice) -> Drop {

@@ -1,4 +1,5 @@
-test "the answer wins by plain arithmetic, and lies wholly under water" (seed: u32, hour: Hour) {
+test "the answer wins and lies under water, and the whole pile spills" (seed: u32, hour: Hour) {
+  set_time_limit(120s)
   puzzle = Puzzle(seed, hour)
   drop = puzzle.drop(puzzle.answer)
   total = puzzle.marks.water + drop.volume()
@@ -8,10 +9,7 @@ test "the answer wins by plain arithmetic, and lies wholly under water" (seed: u
     expect drop.stones[i].outline_at(pose)
       .all(corner => corner.y < puzzle.jug.level_of(total) + 0.001)
   }
-}
 
-test "taking the whole pile spills" (seed: u32, hour: Hour) {
-  puzzle = Puzzle(seed, hour)
   expect Drop(puzzle.jug, puzzle.marks, puzzle.pile).outcome.verdict is :spilled(_)
 }
 

@@ -1,0 +1,62 @@
+// A jug and its water. The back is painted before any stones, and the front after them.
+import browser
+
+import ../rules/geometry { Point }
+import ../rules/jug { Jug, mirrored }
+import ./pen { Pen, apart, fill_oval, fill_shape, stroke_line, trace_shape }
+
+const thickness = 6.0
+const beak_line_color = "#b3401f"
+
+pub fn paint_back(pen: Pen, jug: Jug, level: F64) {
+  fill_oval(pen, Point(8.0, -thickness), jug.radius_at(0.0) + 34.0, 11.0, "#5a351826")
+  fill_shape(pen, jug.outline(), "#f2fcffa6")
+
+  depths = pen.create_linear_gradient(0, 0, 0, jug.height)
+  depths.add_color_stop(0, "#2f93c9")
+  depths.add_color_stop(1, "#7fd6ee")
+  trace_shape(pen, mirrored(jug.wall(0.0, level)))
+  pen.fill_style = depths
+  pen.fill()
+}
+
+pub fn paint_front(pen: Pen, jug: Jug, level: F64) {
+  fill_shape(pen, mirrored(jug.wall(0.0, level)), "#3aa6dc38")
+  stroke_line(pen, across(jug, level), "#e9fbff", 2.5)
+  paint_gleams(pen, jug)
+  paint_wall(pen, jug)
+}
+
+// The wall lies wholly outside the jug's outline, so that it hides none of the room inside.
+pub fn paint_wall(pen: Pen, jug: Jug) {
+  right = outside(jug, thickness / 2.0)
+  side = [Point(jug.radius_at(0.0), -thickness / 2.0)] + right
+  wall = side.reversed() + side.map(corner => Point(-corner.x, corner.y))
+  stroke_line(pen, wall, "#3f7482", thickness)
+  stroke_line(pen, wall, "#d3f0f0", thickness - 3.0)
+}
+
+// The line that runs this far outside the right-hand wall, from the bottom up.
+fn outside(jug: Jug, distance: F64) -> List<Point> {
+  jug.wall(0.0, jug.height).map(corner => {
+    outward = Point(2.0, jug.radius_at(corner.y - 1.0) - jug.radius_at(corner.y + 1.0))
+    corner + outward * (distance / outward.length())
+  })
+}
+
+fn paint_gleams(pen: Pen, jug: Jug) {
+  for (from, to) in [(0.08, 0.52), (0.57, 0.6), (0.66, 0.84)] {
+    wall = jug.wall(from * jug.height, to * jug.height)
+    stroke_line(pen, wall.map(corner => Point(8.0 - corner.x * 0.94, corner.y)), "#ffffff70", 5.0)
+  }
+}
+
+pub fn paint_beak_line(pen: Pen, jug: Jug, height: F64) {
+  fill_shape(pen, mirrored(jug.wall(height, jug.height)), "#ffd24a40")
+  apart(pen, () => {
+    pen.set_line_dash([6.0, 6.0])
+    stroke_line(pen, across(jug, height), beak_line_color, 2.0)
+  })
+}
+
+fn across(jug: Jug, height: F64) -> List<Point> { mirrored([Point(jug.radius_at(height), height)]) }

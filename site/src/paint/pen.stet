@@ -1,0 +1,52 @@
+// Small helpers for the canvas. Everything is painted in the world's coordinates, where y is up.
+import browser
+import math { tau }
+
+import ../rules/geometry { Point }
+
+pub type Pen = CanvasRenderingContext2D
+
+pub fn trace_line(pen: Pen, points: [Point]) {
+  pen.begin_path()
+  for point in points { pen.line_to(point.x, point.y) }
+}
+
+pub fn trace_shape(pen: Pen, corners: [Point]) {
+  trace_line(pen, corners)
+  pen.close_path()
+}
+
+pub fn fill_shape(pen: Pen, corners: [Point], color: Str) {
+  trace_shape(pen, corners)
+  pen.fill_style = color
+  pen.fill()
+}
+
+pub fn stroke(pen: Pen, color: Str, width: F64) {
+  pen.stroke_style = color
+  pen.line_width = width
+  pen.stroke()
+}
+
+pub fn stroke_line(pen: Pen, points: [Point], color: Str, width: F64) {
+  trace_line(pen, points)
+  stroke(pen, color, width)
+}
+
+pub fn fill_oval(pen: Pen, center: Point, across: F64, up: F64, color: Str) {
+  pen.begin_path()
+  pen.ellipse(center.x, center.y, across, up, 0, 0, tau)
+  pen.fill_style = color
+  pen.fill()
+}
+
+pub fn fill_circle(pen: Pen, center: Point, radius: F64, color: Str) {
+  fill_oval(pen, center, radius, radius, color)
+}
+
+// Whatever `paint` does to the pen's clip, transform or opacity ends with it.
+pub fn apart(pen: Pen, paint: fn()) {
+  pen.save()
+  paint()
+  pen.restore()
+}

@@ -1,0 +1,44 @@
+// Fits a part of the world to the window.
+import ../rules/geometry { Point, mix }
+
+// The header lies over the top of the canvas, and the bar over its bottom.
+const header_height = 56.0
+
+// The size of the window, in CSS pixels.
+pub data Screen { width: F64, height: F64 }
+
+pub fn Screen.is_tall(self) -> Bool { @width < @height * 0.9 }
+
+pub fn Screen.bar_height(self) -> F64 {
+  if @width < 640.0 { 176.0 } else if @height < 500.0 { 88.0 } else { 124.0 }
+}
+
+// A rectangle of the world that has to be in view.
+pub data Frame { left: F64, right: F64, bottom: F64, top: F64 }
+
+// `origin` is where the middle of the jug's floor is on the screen. There is one scale for
+// everything, so two stones of the same volume cover the same area wherever they are.
+pub data Camera { origin: Point, scale: F64 }
+
+pub fn Camera.showing(frame: Frame, screen: Screen) -> Camera {
+  room = max(1.0, screen.height - header_height - screen.bar_height())
+  (width, height) = (frame.right - frame.left, frame.top - frame.bottom)
+  scale = min(max(1.0, screen.width) / width, room / height)
+
+  // Most of any spare height goes to the sky.
+  top = header_height + (room - height * scale) * 0.75
+  middle = mix(frame.left, frame.right, 0.5)
+  Camera { origin: Point(screen.width / 2.0 - middle * scale, top + frame.top * scale), scale }
+}
+
+pub fn Camera.to_screen(self, point: Point) -> Point { @origin + Point(point.x, -point.y) * @scale }
+
+// All of the world that the window shows.
+pub fn Camera.view(self, screen: Screen) -> Frame {
+  Frame {
+    left: -@origin.x / @scale,
+    right: (screen.width - @origin.x) / @scale,
+    bottom: (@origin.y - screen.height) / @scale,
+    top: @origin.y / @scale,
+  }
+}

@@ -39,3 +39,79 @@ canvas {
 .game > header hgroup { margin-inline-end: auto }
 .game > header h1 { font-size: clamp(1rem, 4vw, 1.7rem); line-height: 1.15; white-space: nowrap }
 .game > header p { margin: 0; color: inherit; font-size: clamp(0.72rem, 3vw, 0.95rem) }
+
+/* The buttons over the pile */
+
+.pile button {
+  position: absolute;
+  height: auto;
+  min-width: 0;
+  min-height: 0;
+  aspect-ratio: 1;
+  padding: 0;
+  translate: -50% -50%;
+  border-radius: 50%;
+  background: none;
+  cursor: pointer;
+  touch-action: manipulation;
+  -webkit-tap-highlight-color: transparent;
+}
+
+@media (hover: hover) {
+  .pile button:hover { background: radial-gradient(closest-side, #ffffff59, #ffffff26 70%, transparent) }
+}
+
+.tick {
+  position: absolute;
+  inset: 0;
+  display: grid;
+  place-items: center;
+  width: 20px;
+  height: 20px;
+  margin: auto;
+  border-radius: 50%;
+  color: white;
+  background: #1f6f9c;
+  box-shadow: 0 0 0 2px white;
+}
+
+.tick svg { width: 14px; height: 14px; stroke-width: 3.5 }
+
+@media (prefers-reduced-motion: no-preference) {
+  .tick { animation: pop 0.22s cubic-bezier(0.3, 1.8, 0.6, 1) }
+}
+
+@keyframes pop {
+  from { scale: 0.3 }
+}
+
+/* The bar. Its height comes from the camera, which keeps the scene clear of it. */
+
+.bar {
+  position: absolute;
+  inset: auto 0 0;
+  display: flex;
+  align-items: center;
+  justify-content: space-between;
+  gap: 8px 32px;
+  min-height: var(--bar-height);
+  padding: 8px max(20px, 50vw - 540px);
+  background: var(--paper);
+  box-shadow: 0 -1px 0 #5a351826, 0 -8px 24px #5a35181a;
+}
+
+.bar h2 { margin: 0; font-size: 1.5rem; line-height: 1.2 }
+.bar p { margin: 4px 0 0; color: #5d4f45; font-size: 1rem; line-height: 1.35 }
+.actions { display: flex; flex: none; gap: 8px }
+.actions button { min-height: 46px; padding-inline: 18px; font-size: 1rem }
+.actions .primary { min-width: 11rem }
+
+@media (width < 640px), (height < 500px) {
+  .bar h2 { font-size: 1.1rem }
+  .bar p { font-size: 0.85rem }
+}
+
+@media (width < 640px) {
+  .bar { flex-direction: column; align-items: stretch; padding: 12px 16px }
+  .actions .primary { flex: 1; min-width: 0 }
+}

@@ -1,3 +1,4 @@
+import ./bar { Bar }
 import ./game
 import ./stage { Stage }
 
@@ -10,5 +11,6 @@ view Page() {
       </hgroup>
     </header>
     <Stage/>
+    <Bar/>
   </main>
 }

@@ -1,13 +1,14 @@
-import test_tabs { css, open_tab, wait }
+import test_tabs
+
+import ./playing { open_game, pebble, pick, picked_count }
 
 with test_tabs
 
-test "the page opens on a jug that has water at the bottom" {
-  tab = open_tab("/")
-  tab.resize(1280, 800)
-  wait(100ms)
-  expect tab.texts(css("h1")) == ["Just Enough Pebbles"]
-  (low, high) =
-    (tab.color_at(css("canvas"), 640.0, 580.0), tab.color_at(css("canvas"), 640.0, 380.0))
-  expect low.b > low.r + 80 and high.b < high.r + 20
+test "a pebble is picked by one press, and put back by the next" {
+  tab = open_game()
+  expect tab.is_disabled("Clear")
+  pick(tab, [1, 3, 4, 3])
+  expect picked_count(tab) == 2 and tab.attribute(pebble(4), "aria-pressed") == "true"
+  tab.click("Clear")
+  expect picked_count(tab) == 0
 }

@@ -3,14 +3,19 @@ import browser
 
 import ./game
 import ./paint/glass
+import ./paint/pebble
 import ./paint/pen { Pen }
 import ./paint/scenery
 import ./scene/camera { Frame }
+import ./scene/layout { Layout }
 
-pub fn paint(pen: Pen, view: Frame, clock: F64) {
+pub fn paint(pen: Pen, layout: Layout, view: Frame, clock: F64) {
   pen.line_cap = :round
   pen.line_join = :round
   scenery.paint(pen, view, game.hour, clock)
+  for position, stone in game.puzzle.pile {
+    pebble.paint_on_ground(pen, stone, layout.places[position], game.choice.has(position))
+  }
 
   (jug, marks) = (game.puzzle.jug, game.puzzle.marks)
   glass.paint_back(pen, jug, jug.level_of(marks.water))

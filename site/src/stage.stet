@@ -1,13 +1,19 @@
-// The canvas, which fills the window.
+// The canvas, which fills the window, and the buttons that lie over its stones.
 import browser
+import icons { Icon }
 
+import ./game
 import ./picture
-import ./scene/camera { Camera, Frame, Screen }
+import ./rules/geometry { Point }
+import ./rules/stone { Stone }
+import ./scene/camera { Camera, Screen }
+import ./scene/layout { Layout }
+import ./words
 
 pub var screen = measure_screen()
 
-pub live camera =
-  Camera.showing(Frame { left: -260.0, right: 260.0, bottom: -60.0, top: 520.0 }, @screen)
+live layout = Layout(game.puzzle.pile, @screen.is_tall())
+live camera = Camera.showing(@layout.frame, @screen)
 
 fn measure_screen() -> Screen {
   (width, height) = Window.size()
@@ -30,7 +36,7 @@ fn animate(canvas: HTMLCanvasElement) {
 
     (origin, scale) = (@camera.origin * sharpness, @camera.scale * sharpness)
     pen.set_transform(scale, 0, 0, -scale, origin.x, origin.y)
-    picture.paint(pen, @camera.view(@screen), clock)
+    picture.paint(pen, @layout, @camera.view(@screen), clock)
   }
 }
 
@@ -44,4 +50,26 @@ fn fit(canvas: HTMLCanvasElement, sharpness: F64) {
 
 pub view Stage() {
   <canvas role="img" aria-label="A glass jug" on.mount={await animate(element)}></canvas>
+  <div class="pile" role="group" aria-label="Pebbles">
+    for position, stone in game.puzzle.pile key position {
+      <StoneButton position={position} stone={stone}/>
+    }
+  </div>
+}
+
+// A clear button lies over each painted stone, for the pointer, the keyboard and screen readers.
+view StoneButton(position: Int, stone: Stone) {
+  live center = @camera.to_screen(@layout.places.get(position)?.center else Point {})
+
+  <button
+    class="plain"
+    aria-label={words.stone_label(position, stone)}
+    aria-pressed={game.choice.has(position)}
+    style.left="{@center.x}px"
+    style.top="{@center.y}px"
+    style.width="{(2.0 * stone.radius + 6.0) * @camera.scale}px"
+    on.click={game.toggle(position)}
+  >
+    if game.choice.has(position) { <span class="tick"><Icon name={icons.check}/></span> }
+  </button>
 }

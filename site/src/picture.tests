@@ -1,0 +1,33 @@
+import test_tabs { TestColor, wait }
+
+import ./playing { color_at, first_camera, first_puzzle, is_water, open_game }
+import ./rules/geometry { Point }
+
+with test_tabs
+
+test "the water is painted up to the level that its volume fills" {
+  (tab, camera, puzzle) = (open_game(), first_camera(), first_puzzle())
+  level = puzzle.jug.level_of(puzzle.marks.water)
+  expect is_water(color_at(tab, camera, Point(0.0, level - 3.0)))
+  expect not is_water(color_at(tab, camera, Point(0.0, level + 3.0)))
+}
+
+fn is_white(color: TestColor) -> Bool { color.b > 240 }
+
+// A chosen stone has a white ring right against it, which shows where its paint ends.
+test "each stone is painted just to its outline, under its own button" {
+  (tab, camera, puzzle) = (open_game(), first_camera(), first_puzzle())
+  for i, place in Layout(puzzle.pile, false).places {
+    tab.click(playing.pebble(i + 1))
+    wait(300ms)
+    box = tab.bounding_box(playing.pebble(i + 1))
+    middle = Point(box.x + box.width / 2.0, box.y + box.height / 2.0)
+    expect (middle - camera.to_screen(place.center)).length() < 1.0
+
+    for corner in puzzle.pile[i].outline_at(place).chunks(10).map(corners => corners[0]) {
+      outward = (corner - place.center) / (corner - place.center).length()
+      expect is_white(color_at(tab, camera, corner + outward * 1.5))
+      expect not is_white(color_at(tab, camera, corner - outward * 1.5))
+    }
+  }
+}

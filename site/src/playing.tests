@@ -1,0 +1,38 @@
+// Helpers for the page tests.
+import test_tabs { BrowserTab, TestColor, css, open_blank_tab, wait }
+
+import ./rules/geometry { Point }
+import ./rules/puzzle { Puzzle }
+import ./scene/camera { Camera, Screen }
+import ./scene/layout { Layout }
+
+pub const desktop = Screen { width: 1280.0, height: 800.0 }
+
+pub fn first_puzzle() -> Puzzle { Puzzle(1, :dawn) }
+
+pub fn open_game(address: Str = "/?jugs=1") -> BrowserTab {
+  tab = open_blank_tab()
+  tab.resize(1280, 800)
+  tab.visit(address)
+  tab.set_frame_rate(4)
+  wait(500ms)
+  tab
+}
+
+// Pebbles are numbered from 1, as their labels are.
+pub fn pebble(number: Int) -> Text { css(".pile button:nth-child({number})") }
+
+pub fn pick(tab: BrowserTab, numbers: [Int]) {
+  for number in numbers { tab.click(pebble(number)) }
+}
+
+pub fn picked_count(tab: BrowserTab) -> Int { tab.count(css(".pile [aria-pressed=true]")) }
+
+pub fn first_camera() -> Camera { Camera.showing(Layout(first_puzzle().pile, false).frame, desktop) }
+
+pub fn color_at(tab: BrowserTab, camera: Camera, place: Point) -> TestColor {
+  pixel = camera.to_screen(place)
+  tab.color_at(css("canvas"), pixel.x, pixel.y)
+}
+
+pub fn is_water(color: TestColor) -> Bool { color.b > color.r + 70 }

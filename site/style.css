@@ -100,7 +100,7 @@ canvas {
   box-shadow: 0 -1px 0 #5a351826, 0 -8px 24px #5a35181a;
 }
 
-.bar h2 { margin: 0; font-size: 1.5rem; line-height: 1.2 }
+.bar h2 { margin: 0; font-family: var(--font-heading); font-size: 1.5rem; line-height: 1.2 }
 .bar p { margin: 4px 0 0; color: #5d4f45; font-size: 1rem; line-height: 1.35 }
 .actions { display: flex; flex: none; gap: 8px }
 .actions button { min-height: 46px; padding-inline: 18px; font-size: 1rem }

@@ -8,7 +8,9 @@ pub view Bar() {
       <p>"Pick them all by eye. Reach the dotted line, and don’t spill a drop."</p>
     </div>
     <div class="actions">
-      <button class="ghost" disabled={game.choice.is_empty()} on.click={game.put_all_back()}>"Clear"</button>
+      <button class="ghost" disabled={game.choice.is_empty()} on.click={game.put_all_back()}>
+        "Clear"
+      </button>
     </div>
   </footer>
 }

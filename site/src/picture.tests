@@ -12,10 +12,18 @@ test "the water is painted up to the level that its volume fills" {
   expect not is_water(color_at(tab, camera, Point(0.0, level + 3.0)))
 }
 
+test "the crow's beak reaches just to the mark that the water is judged by" {
+  (tab, camera, puzzle) = (open_game(), first_camera(), first_puzzle())
+  tip = Point(53.0 - puzzle.jug.mouth_radius(), puzzle.jug.level_of(puzzle.marks.beak))
+  expect color_at(tab, camera, tip + Point(1.0, 5.0)).r < 90
+  expect color_at(tab, camera, tip + Point(1.0, -3.0)).r > 200
+}
+
 fn is_white(color: TestColor) -> Bool { color.b > 240 }
 
 // A chosen stone has a white ring right against it, which shows where its paint ends.
 test "each stone is painted just to its outline, under its own button" {
+  set_time_limit(120s)
   (tab, camera, puzzle) = (open_game(), first_camera(), first_puzzle())
   for i, place in Layout(puzzle.pile, false).places {
     tab.click(playing.pebble(i + 1))

@@ -28,7 +28,9 @@ pub fn pick(tab: BrowserTab, numbers: [Int]) {
 
 pub fn picked_count(tab: BrowserTab) -> Int { tab.count(css(".pile [aria-pressed=true]")) }
 
-pub fn first_camera() -> Camera { Camera.showing(Layout(first_puzzle().pile, false).frame, desktop) }
+pub fn first_camera() -> Camera {
+  Camera.showing(Layout(first_puzzle().pile, false).frame, desktop)
+}
 
 pub fn color_at(tab: BrowserTab, camera: Camera, place: Point) -> TestColor {
   pixel = camera.to_screen(place)

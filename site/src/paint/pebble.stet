@@ -4,7 +4,9 @@ import random
 
 import ../rules/geometry { Point, Pose, mix }
 import ../rules/stone { Rock, Stone }
-import ./pen { Pen, apart, fill_circle, fill_oval, fill_shape, stroke, stroke_line, trace_shape }
+import ./pen {
+  Pen, apart, fill_circle, fill_oval, fill_shape, stroke_traced, stroke_line, trace_shape,
+}
 
 // The colors of a stone's lit side and of its shaded side.
 table colors(rock: Rock) -> (Str, Str) {
@@ -30,7 +32,7 @@ pub fn paint(pen: Pen, stone: Stone, pose: Pose) {
 
     // The clip hides the outer half of this line, which would make the stone look larger.
     trace_shape(pen, outline)
-    stroke(pen, "#2b201a70", 3.0)
+    stroke_traced(pen, "#2b201a70", 3.0)
   })
 }
 
@@ -59,8 +61,8 @@ pub fn paint_on_ground(pen: Pen, stone: Stone, pose: Pose, is_chosen: Bool) {
   fill_oval(pen, shadow, stone.radius * 0.98, stone.radius * 0.36, "#5a351830")
   if is_chosen {
     trace_shape(pen, stone.outline_at(pose))
-    stroke(pen, "#1f6f9c", 11.0)
-    stroke(pen, "#ffffff", 6.0)
+    stroke_traced(pen, "#1f6f9c", 11.0)
+    stroke_traced(pen, "#ffffff", 6.0)
   }
 
   paint(pen, stone, pose)

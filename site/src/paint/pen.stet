@@ -22,7 +22,12 @@ pub fn fill_shape(pen: Pen, corners: [Point], color: Str) {
   pen.fill()
 }
 
-pub fn stroke(pen: Pen, color: Str, width: F64) {
+pub fn fill_path(pen: Pen, path: Str, color: Str) {
+  pen.fill_style = color
+  pen.fill(Path2D(path))
+}
+
+pub fn stroke_traced(pen: Pen, color: Str, width: F64) {
   pen.stroke_style = color
   pen.line_width = width
   pen.stroke()
@@ -30,7 +35,7 @@ pub fn stroke(pen: Pen, color: Str, width: F64) {
 
 pub fn stroke_line(pen: Pen, points: [Point], color: Str, width: F64) {
   trace_line(pen, points)
-  stroke(pen, color, width)
+  stroke_traced(pen, color, width)
 }
 
 pub fn fill_oval(pen: Pen, center: Point, across: F64, up: F64, color: Str) {
@@ -49,4 +54,13 @@ pub fn apart(pen: Pen, paint: fn()) {
   pen.save()
   paint()
   pen.restore()
+}
+
+// Paints with the origin moved to `place`, and turned by `angle`.
+pub fn placed(pen: Pen, place: Point, angle: F64, paint: fn()) {
+  apart(pen, () => {
+    pen.translate(place.x, place.y)
+    pen.rotate(angle)
+    paint()
+  })
 }

@@ -1,14 +1,64 @@
-import test_tabs
+import test_tabs { becomes_true, css, wait }
 
-import ./playing { open_game, pebble, pick, picked_count }
+import ./playing { drop_and_skip, enough, message, open_game, pebble, pick, picked_count, press }
 
 with test_tabs
 
 test "a pebble is picked by one press, and put back by the next" {
   tab = open_game()
-  expect tab.is_disabled("Clear")
+  expect tab.is_disabled("Clear") and tab.is_disabled("Pick some pebbles")
   pick(tab, [1, 3, 4, 3])
   expect picked_count(tab) == 2 and tab.attribute(pebble(4), "aria-pressed") == "true"
   tab.click("Clear")
   expect picked_count(tab) == 0
+}
+
+test "too few pebbles fall short, and stay picked for the next try" {
+  tab = open_game()
+  pick(tab, [13, 1])
+  press(tab, "Drop 2 pebbles")
+  expect message(tab) == ["In they go…"] and tab.count(pebble(1)) == 0
+  expect becomes_true(5s, () => tab.is_visible("Try again"))
+  expect message(tab) == [
+    "Still thirsty. Short by 95.",
+    "70 of water and 26 of stone make 96. The beak is at 191, and the brim at 213.",
+  ]
+
+  wait(500ms)
+  press(tab, "Try again")
+  expect picked_count(tab) == 2
+}
+
+test "the right pebbles reach the beak" {
+  tab = open_game()
+  pick(tab, enough)
+  drop_and_skip(tab)
+  expect message(tab)[0].starts_with("Just enough!")
+  expect message(tab)[1].starts_with("70 of water and 132 of stone make 202.")
+}
+
+test "one pebble too many spills" {
+  tab = open_game()
+  pick(tab, enough + [8])
+  drop_and_skip(tab)
+  expect message(tab)[0] == "Splash! You spilled 4."
+  expect message(tab)[1].starts_with("70 of water and 147 of stone make 217.")
+}
+
+test "a double click doesn't press the button that takes the place of the first" {
+  tab = open_game()
+  pick(tab, [1, 2, 3])
+  for label in ["Skip", "Try again", "Drop 3 pebbles"] {
+    tab.double_click(css("#main"))
+    expect tab.is_visible(label)
+    wait(500ms)
+  }
+}
+
+test "someone who has asked for less motion gets the verdict at once" {
+  tab = open_game()
+  tab.set_reduced_motion(true)
+  pick(tab, [1])
+  tab.click("Drop 1 pebble")
+  expect message(tab)[0] == "Still thirsty. Short by 100."
 }

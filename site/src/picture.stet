@@ -7,6 +7,7 @@ import ./paint/glass
 import ./paint/pebble
 import ./paint/pen { Pen }
 import ./paint/scenery
+import ./scene/attempt { Attempt, flight_seconds }
 import ./scene/camera { Frame }
 import ./scene/layout { Layout }
 import ./scene/posture
@@ -15,13 +16,38 @@ pub fn paint(pen: Pen, layout: Layout, view: Frame, clock: F64) {
   pen.line_cap = :round
   pen.line_join = :round
   scenery.paint(pen, view, game.hour, clock)
+  match game.attempt {
+    none => paint_puzzle(pen, layout, clock)
+    some(shown) => paint_attempt(pen, layout, shown, game.seconds, clock)
+  }
+}
+
+fn paint_puzzle(pen: Pen, layout: Layout, clock: F64) {
+  (jug, marks) = (game.puzzle.jug, game.puzzle.marks)
+  (level, beak) = (jug.level_of(marks.water), jug.level_of(marks.beak))
+  paint_pile(pen, layout, [])
+  glass.paint_back(pen, jug, level, beak)
+  glass.paint_front(pen, jug, level, beak)
+  crow.paint(pen, posture.perch(jug), posture.reaching(jug, beak), clock)
+}
+
+fn paint_attempt(pen: Pen, layout: Layout, shown: Attempt, seconds: F64, clock: F64) {
+  (jug, stones) = (shown.drop.jug, shown.drop.stones)
+  (water, beak) = (shown.water_at(seconds), jug.level_of(shown.drop.marks.beak))
+  poses = shown.poses_at(seconds, layout.places)
+  inside = shown.drop.film.poses_at(seconds - flight_seconds).size
+
+  paint_pile(pen, layout, shown.positions[..poses.size])
+  glass.paint_back(pen, jug, water.level, beak)
+  for turn in 0..inside { pebble.paint(pen, stones[turn], poses[turn]) }
+  glass.paint_front(pen, jug, water.level, beak)
+  crow.paint(pen, posture.perch(jug), posture.reaching(jug, beak), clock)
+  for turn in inside..poses.size { pebble.paint(pen, stones[turn], poses[turn]) }
+}
+
+fn paint_pile(pen: Pen, layout: Layout, gone: [Int]) {
   for position, stone in game.puzzle.pile {
+    if gone.has(position) { continue }
     pebble.paint_on_ground(pen, stone, layout.places[position], game.choice.has(position))
   }
-
-  (jug, marks) = (game.puzzle.jug, game.puzzle.marks)
-  glass.paint_back(pen, jug, jug.level_of(marks.water))
-  glass.paint_beak_line(pen, jug, jug.level_of(marks.beak))
-  crow.paint(pen, posture.perch(jug), posture.reaching(jug, jug.level_of(marks.beak)), clock)
-  glass.paint_front(pen, jug, jug.level_of(marks.water))
 }

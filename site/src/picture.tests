@@ -19,6 +19,15 @@ test "the crow's beak reaches just to the mark that the water is judged by" {
   expect color_at(tab, camera, tip + Point(1.0, -3.0)).r > 200
 }
 
+test "dropped stones raise the painted water by their volume" {
+  (tab, camera, jug) = (open_game(), first_camera(), first_puzzle().jug)
+  playing.pick(tab, [1, 8, 13])
+  playing.drop_and_skip(tab)
+  level = jug.level_of(70 + 21 + 15 + 5)
+  expect is_water(color_at(tab, camera, Point(60.0, level - 4.0)))
+  expect not is_water(color_at(tab, camera, Point(60.0, level + 3.0)))
+}
+
 fn is_white(color: TestColor) -> Bool { color.b > 240 }
 
 // A chosen stone has a white ring right against it, which shows where its paint ends.

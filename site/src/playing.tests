@@ -8,6 +8,10 @@ import ./scene/layout { Layout }
 
 pub const desktop = Screen { width: 1280.0, height: 800.0 }
 
+// The first jug has 70 of water, its beak at 191 and its brim at 213. Its pebbles are
+// 21, 20, 20, 19, 19, 19, 18, 15, 14, 12, 12, 11 and 5. These make 132.
+pub const enough: List<Int> = [2, 3, 4, 5, 9, 10, 11, 12, 13]
+
 pub fn first_puzzle() -> Puzzle { Puzzle(1, :dawn) }
 
 pub fn open_game(address: Str = "/?jugs=1") -> BrowserTab {
@@ -25,6 +29,19 @@ pub fn pebble(number: Int) -> Text { css(".pile button:nth-child({number})") }
 pub fn pick(tab: BrowserTab, numbers: [Int]) {
   for number in numbers { tab.click(pebble(number)) }
 }
+
+// Presses a button, and pauses as a person would.
+pub fn press(tab: BrowserTab, label: Str) {
+  tab.click(label)
+  wait(500ms)
+}
+
+pub fn drop_and_skip(tab: BrowserTab) {
+  press(tab, css("#main"))
+  press(tab, "Skip")
+}
+
+pub fn message(tab: BrowserTab) -> List<Text> { tab.texts(css(".bar [role=status] > *")) }
 
 pub fn picked_count(tab: BrowserTab) -> Int { tab.count(css(".pile [aria-pressed=true]")) }
 

@@ -50,11 +50,13 @@ fn fit(canvas: HTMLCanvasElement, sharpness: F64) {
 
 pub view Stage() {
   <canvas role="img" aria-label="A glass jug" on.mount={await animate(element)}></canvas>
-  <div class="pile" role="group" aria-label="Pebbles">
-    for position, stone in game.puzzle.pile key position {
-      <StoneButton position={position} stone={stone}/>
-    }
-  </div>
+  if game.phase == :choosing {
+    <div class="pile" role="group" aria-label="Pebbles">
+      for position, stone in game.puzzle.pile key position {
+        <StoneButton position={position} stone={stone}/>
+      }
+    </div>
+  }
 }
 
 // A clear button lies over each painted stone, for the pointer, the keyboard and screen readers.

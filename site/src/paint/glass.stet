@@ -8,9 +8,10 @@ import ./pen { Pen, apart, fill_oval, fill_shape, stroke_line, trace_shape }
 const thickness = 6.0
 const beak_line_color = "#b3401f"
 
-pub fn paint_back(pen: Pen, jug: Jug, level: F64) {
+pub fn paint_back(pen: Pen, jug: Jug, level: F64, beak: F64) {
   fill_oval(pen, Point(8.0, -thickness), jug.radius_at(0.0) + 34.0, 11.0, "#5a351826")
   fill_shape(pen, jug.outline(), "#f2fcffa6")
+  fill_shape(pen, mirrored(jug.wall(beak, jug.height)), "#ffd24a55")
 
   depths = pen.create_linear_gradient(0, 0, 0, jug.height)
   depths.add_color_stop(0, "#2f93c9")
@@ -20,10 +21,11 @@ pub fn paint_back(pen: Pen, jug: Jug, level: F64) {
   pen.fill()
 }
 
-pub fn paint_front(pen: Pen, jug: Jug, level: F64) {
+pub fn paint_front(pen: Pen, jug: Jug, level: F64, beak: F64) {
   fill_shape(pen, mirrored(jug.wall(0.0, level)), "#3aa6dc38")
   stroke_line(pen, across(jug, level), "#e9fbff", 2.5)
   paint_gleams(pen, jug)
+  paint_beak_line(pen, jug, beak)
   paint_wall(pen, jug)
 }
 
@@ -52,7 +54,6 @@ fn paint_gleams(pen: Pen, jug: Jug) {
 }
 
 pub fn paint_beak_line(pen: Pen, jug: Jug, height: F64) {
-  fill_shape(pen, mirrored(jug.wall(height, jug.height)), "#ffd24a40")
   apart(pen, () => {
     pen.set_line_dash([6.0, 6.0])
     stroke_line(pen, across(jug, height), beak_line_color, 2.0)

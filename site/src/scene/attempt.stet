@@ -1,0 +1,51 @@
+// A drop as it's shown. Times are in seconds since the player let the stones go.
+import ../rules/drop { Drop, Water }
+import ../rules/geometry { Point, Pose, mix }
+import ../rules/puzzle { Choice, Puzzle, falling_order }
+import ../rules/tumble
+
+// Each stone flies from the pile to the mouth of the jug, where the film takes over.
+pub const flight_seconds = 0.6
+
+// `positions` has the place in the pile of each stone that goes in.
+pub data Attempt { drop: Drop, positions: List<Int> }
+
+pub fn Attempt.new(posed: Puzzle, choice: Choice) -> Attempt {
+  drop = posed.drop(choice)
+  Attempt { positions: falling_order(posed.pile, choice)[..drop.stones.size], drop }
+}
+
+// Goes smoothly from 0 at `start` to 1 once `length` more has passed.
+pub fn ease(now: F64, start: F64, length: F64) -> F64 {
+  share = ((now - start) / length).clamp(0.0, 1.0)
+  share * share * (3.0 - 2.0 * share)
+}
+
+pub fn Attempt.settled_at(self) -> F64 { flight_seconds + @drop.film.seconds() }
+
+// Nothing but the crow moves after this.
+pub fn Attempt.finished_at(self) -> F64 { @settled_at() + 1.0 }
+
+pub fn Attempt.water_at(self, seconds: F64) -> Water { @drop.water_at(seconds - flight_seconds) }
+
+// The poses of the stones that have left their places in the pile, in the order that they left.
+pub fn Attempt.poses_at(self, seconds: F64, places: [Pose]) -> List<Pose> {
+  var poses = @drop.film.poses_at(seconds - flight_seconds)
+  for turn in poses.size..@positions.size {
+    share = (seconds - tumble.release_seconds(turn)) / flight_seconds
+    if share <= 0.0 { break }
+    poses.push(in_flight(places[@positions[turn]], tumble.release_pose(@drop.jug, turn), share))
+  }
+
+  poses
+}
+
+// A lob that swings round the right of the jug, and comes down into its mouth.
+fn in_flight(from: Pose, to: Pose, share: F64) -> Pose {
+  rising = Point(max(from.center.x * 0.8, 260.0), to.center.y)
+  falling = to.center + Point(10.0, 110.0)
+  middle = rising.moved_toward(falling, share)
+  early = from.center.moved_toward(rising, share).moved_toward(middle, share)
+  late = middle.moved_toward(falling.moved_toward(to.center, share), share)
+  Pose { center: early.moved_toward(late, share), angle: mix(from.angle, to.angle, share) }
+}

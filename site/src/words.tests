@@ -1,0 +1,18 @@
+import random
+
+import ./rules/jug { Jug }
+import ./rules/water { Marks }
+
+test "the account owns up to stone that didn't count, and to stones that didn't fit" {
+  // This jug holds 47 units. Two of these stones go in, and a quarter of one sticks out.
+  var rng = random.new(1)
+  stones = List.filled(3, Stone(20, edit rng))
+  tried = Drop(Jug(List.filled(31, 50.0)), Marks { water: 20, beak: 40, brim: 47 }, stones)
+  expect account(tried)
+    == "20 of water and 35 of stone make 55. "
+      + "The beak is at 40, and the brim at 47. "
+      + "Another 5 of stone sat too high to count. 1 pebble didn’t fit."
+}
+
+expect headline(:short(3)) == "So close! Short by 3."
+expect headline(:spilled(1)) == "So close! You spilled 1."

@@ -7,7 +7,8 @@ import ./paint/glass
 import ./paint/pebble
 import ./paint/pen { Pen }
 import ./paint/scenery
-import ./scene/attempt { Attempt, flight_seconds }
+import ./paint/splashes
+import ./scene/attempt { Attempt, ease, flight_seconds }
 import ./scene/camera { Frame }
 import ./scene/layout { Layout }
 import ./scene/posture
@@ -37,11 +38,17 @@ fn paint_attempt(pen: Pen, layout: Layout, shown: Attempt, seconds: F64, clock: 
   poses = shown.poses_at(seconds, layout.places)
   inside = shown.drop.film.poses_at(seconds - flight_seconds).size
 
+  flow = 1.0 - ease(seconds, shown.settled_at(), 1.0)
+  splashes.paint_spill(pen, jug, water.spilled, flow, seconds)
   paint_pile(pen, layout, shown.positions[..poses.size])
   glass.paint_back(pen, jug, water.level, beak)
   for turn in 0..inside { pebble.paint(pen, stones[turn], poses[turn]) }
+  for splash in shown.drop.film.splashes {
+    splashes.paint_splash(pen, jug, splash, seconds - flight_seconds)
+  }
+
   glass.paint_front(pen, jug, water.level, beak)
-  crow.paint(pen, posture.perch(jug), posture.reaching(jug, beak), clock)
+  crow.paint(pen, posture.perch(jug), posture.during(shown, seconds), clock)
   for turn in inside..poses.size { pebble.paint(pen, stones[turn], poses[turn]) }
 }
 

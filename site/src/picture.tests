@@ -28,6 +28,15 @@ test "dropped stones raise the painted water by their volume" {
   expect not is_water(color_at(tab, camera, Point(60.0, level + 3.0)))
 }
 
+test "there is a puddle only after a spill" {
+  (tab, camera, jug) = (open_game(), first_camera(), first_puzzle().jug)
+  spills = each(false, true)
+  playing.pick(tab, playing.enough)
+  if spills { playing.pick(tab, [8]) }
+  playing.drop_and_skip(tab)
+  expect is_water(color_at(tab, camera, Point(jug.radius_at(0.0) - 20.0, -14.0))) == spills
+}
+
 fn is_white(color: TestColor) -> Bool { color.b > 240 }
 
 // A chosen stone has a white ring right against it, which shows where its paint ends.

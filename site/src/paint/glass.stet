@@ -39,7 +39,7 @@ pub fn paint_wall(pen: Pen, jug: Jug) {
 }
 
 // The line that runs this far outside the right-hand wall, from the bottom up.
-fn outside(jug: Jug, distance: F64) -> List<Point> {
+pub fn outside(jug: Jug, distance: F64) -> List<Point> {
   jug.wall(0.0, jug.height).map(corner => {
     outward = Point(2.0, jug.radius_at(corner.y - 1.0) - jug.radius_at(corner.y + 1.0))
     corner + outward * (distance / outward.length())

@@ -3,9 +3,10 @@ import browser
 
 import ./game
 import ./paint/crow
+import ./paint/cylinder
 import ./paint/glass
 import ./paint/pebble
-import ./paint/pen { Pen }
+import ./paint/pen { Pen, faded }
 import ./paint/scenery
 import ./paint/splashes
 import ./scene/attempt { Attempt, ease, flight_seconds }
@@ -40,16 +41,18 @@ fn paint_attempt(pen: Pen, layout: Layout, shown: Attempt, seconds: F64, clock: 
 
   flow = 1.0 - ease(seconds, shown.settled_at(), 1.0)
   splashes.paint_spill(pen, jug, water.spilled, flow, seconds)
-  paint_pile(pen, layout, shown.positions[..poses.size])
+  gone = shown.positions[..poses.size]
+  faded(pen, 1.0 - shown.room_made(seconds), () => paint_pile(pen, layout, gone))
   glass.paint_back(pen, jug, water.level, beak)
   for turn in 0..inside { pebble.paint(pen, stones[turn], poses[turn]) }
   for splash in shown.drop.film.splashes {
-    splashes.paint_splash(pen, jug, splash, seconds - flight_seconds)
+    splashes.paint_splash(pen, jug, water.level, splash, seconds - flight_seconds)
   }
 
   glass.paint_front(pen, jug, water.level, beak)
   crow.paint(pen, posture.perch(jug), posture.during(shown, seconds), clock)
   for turn in inside..poses.size { pebble.paint(pen, stones[turn], poses[turn]) }
+  cylinder.paint(pen, shown.drop, layout.cylinder_distance, seconds - shown.explained_from())
 }
 
 fn paint_pile(pen: Pen, layout: Layout, gone: [Int]) {

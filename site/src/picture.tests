@@ -2,6 +2,7 @@ import test_tabs { TestColor, wait }
 
 import ./playing { color_at, first_camera, first_puzzle, is_water, open_game }
 import ./rules/geometry { Point }
+import ./scene/camera { Camera }
 
 with test_tabs
 
@@ -35,6 +36,37 @@ test "there is a puddle only after a spill" {
   if spills { playing.pick(tab, [8]) }
   playing.drop_and_skip(tab)
   expect is_water(color_at(tab, camera, Point(jug.radius_at(0.0) - 20.0, -14.0))) == spills
+}
+
+// What the cylinder shows at each of these volumes.
+fn in_cylinder(tab: test_tabs.BrowserTab, volumes: [F64]) -> List<Text> {
+  puzzle = first_puzzle()
+  camera = Camera.showing(Layout(puzzle.pile, false).explanation_frame(), playing.desktop)
+  volumes.map(volume => {
+    color = color_at(tab, camera, Point(480.0, puzzle.jug.height * volume / 213.0))
+    match (color.r, color.g) {
+      (0xa3, 0x91) => "stone"
+      (0xf7, 0xc3) => "missing"
+      else => if is_water(color) { "water" } else { "air" }
+    }
+  })
+}
+
+test "the cylinder stacks the stone, the water and what is missing, all to scale" {
+  tab = open_game()
+  playing.pick(tab, [1, 2])
+  playing.drop_and_skip(tab)
+  wait(4s)
+  expect in_cylinder(tab, [40.0, 42.0, 110.0, 112.0, 189.0, 193.0])
+    == ["stone", "water", "water", "missing", "missing", "air"]
+}
+
+test "the cylinder shows spilled water above its brim" {
+  tab = open_game()
+  tab.set_reduced_motion(true)
+  playing.pick(tab, playing.enough + [8])
+  playing.press(tab, "Drop 10 pebbles")
+  expect in_cylinder(tab, [146.0, 148.0, 216.0, 218.0]) == ["stone", "water", "water", "air"]
 }
 
 fn is_white(color: TestColor) -> Bool { color.b > 240 }

@@ -13,7 +13,8 @@ import ./words
 pub var screen = measure_screen()
 
 live layout = Layout(game.puzzle.pile, @screen.is_tall())
-live camera = Camera.showing(@layout.frame, @screen)
+live room_made = game.attempt?.room_made(game.seconds) else 0.0
+live camera = Camera.showing(@layout.frame.toward(@layout.explanation_frame(), @room_made), @screen)
 
 fn measure_screen() -> Screen {
   (width, height) = Window.size()

@@ -3,10 +3,9 @@ import browser
 
 import ../rules/geometry { Point }
 import ../rules/jug { Jug, mirrored }
-import ./pen { Pen, apart, fill_oval, fill_shape, stroke_line, trace_shape }
+import ./pen { Pen, apart, fill_oval, fill_shape, red_ink, stroke_line, trace_shape }
 
 const thickness = 6.0
-const beak_line_color = "#b3401f"
 
 pub fn paint_back(pen: Pen, jug: Jug, level: F64, beak: F64) {
   fill_oval(pen, Point(8.0, -thickness), jug.radius_at(0.0) + 34.0, 11.0, "#5a351826")
@@ -25,14 +24,14 @@ pub fn paint_front(pen: Pen, jug: Jug, level: F64, beak: F64) {
   fill_shape(pen, mirrored(jug.wall(0.0, level)), "#3aa6dc38")
   stroke_line(pen, across(jug, level), "#e9fbff", 2.5)
   paint_gleams(pen, jug)
-  paint_beak_line(pen, jug, beak)
-  paint_wall(pen, jug)
+  paint_beak_line(pen, across(jug, beak))
+
+  // The wall lies wholly outside the jug's outline, so that it hides none of the room inside.
+  paint_wall(pen, outside(jug, thickness / 2.0))
 }
 
-// The wall lies wholly outside the jug's outline, so that it hides none of the room inside.
-pub fn paint_wall(pen: Pen, jug: Jug) {
-  right = outside(jug, thickness / 2.0)
-  side = [Point(jug.radius_at(0.0), -thickness / 2.0)] + right
+pub fn paint_wall(pen: Pen, right: [Point]) {
+  side = [Point(right[0].x - thickness / 2.0, -thickness / 2.0)] + right
   wall = side.reversed() + side.map(corner => Point(-corner.x, corner.y))
   stroke_line(pen, wall, "#3f7482", thickness)
   stroke_line(pen, wall, "#d3f0f0", thickness - 3.0)
@@ -53,11 +52,13 @@ fn paint_gleams(pen: Pen, jug: Jug) {
   }
 }
 
-pub fn paint_beak_line(pen: Pen, jug: Jug, height: F64) {
+pub fn paint_beak_line(pen: Pen, ends: [Point]) {
   apart(pen, () => {
     pen.set_line_dash([6.0, 6.0])
-    stroke_line(pen, across(jug, height), beak_line_color, 2.0)
+    stroke_line(pen, ends, red_ink, 2.0)
   })
 }
 
-fn across(jug: Jug, height: F64) -> List<Point> { mirrored([Point(jug.radius_at(height), height)]) }
+pub fn across(jug: Jug, height: F64) -> List<Point> {
+  mirrored([Point(jug.radius_at(height), height)])
+}

@@ -6,7 +6,10 @@ import ../rules/geometry { Point }
 
 pub type Pen = CanvasRenderingContext2D
 
-pub fn trace_line(pen: Pen, points: [Point]) {
+pub const ink = "#2b2320"
+pub const red_ink = "#b3401f"
+
+fn trace_line(pen: Pen, points: [Point]) {
   pen.begin_path()
   for point in points { pen.line_to(point.x, point.y) }
 }
@@ -62,5 +65,28 @@ pub fn placed(pen: Pen, place: Point, angle: F64, paint: fn()) {
     pen.translate(place.x, place.y)
     pen.rotate(angle)
     paint()
+  })
+}
+
+pub fn faded(pen: Pen, opacity: F64, paint: fn()) {
+  if opacity <= 0.0 { return }
+  apart(pen, () => {
+    pen.global_alpha = opacity
+    paint()
+  })
+}
+
+// The words get a pale edge, so that they can be read on stone, water or sky.
+pub fn write(pen: Pen, text: Str, center: Point, size: F64 = 19.0, color: Str = ink) {
+  placed(pen, center, 0.0, () => {
+    pen.scale(1, -1)
+    pen.font = "600 {size}px Helvetica, Arial, sans-serif"
+    pen.text_align = :center
+    pen.text_baseline = :middle
+    pen.stroke_style = "#fdf6e9cc"
+    pen.line_width = 4
+    pen.stroke_text(text, 0, 1)
+    pen.fill_style = color
+    pen.fill_text(text, 0, 1)
   })
 }

@@ -6,19 +6,19 @@ import ../rules/geometry { Point, unit_area }
 import ../rules/jug { Jug }
 import ../rules/tumble { Splash }
 import ./glass
-import ./pen { Pen, apart, fill_circle, fill_oval, stroke_line }
+import ./pen { Pen, faded, fill_circle, fill_oval, stroke_line }
 
 const water_color = "#45a9dc"
 const splash_seconds = 0.5
 const puddle_stretch = 7.0
 
 // A few drops leap up where a stone has gone in, and fall back.
-pub fn paint_splash(pen: Pen, jug: Jug, splash: Splash, film_seconds: F64) {
+pub fn paint_splash(pen: Pen, jug: Jug, level: F64, splash: Splash, film_seconds: F64) {
   share = (film_seconds - splash.seconds) / splash_seconds
   if not (0.0 < share < 1.0) { return }
   for sideways in [-1.0, -0.7, -0.45, -0.2, 0.3, 0.55, 0.8, 1.05] {
     leap = (30.0 + 2.0 * F64(splash.volume)) * (1.3 - 0.7 * sideways.abs())
-    y = splash.place.y + leap * 4.0 * share * (1.0 - share)
+    y = level + leap * 4.0 * share * (1.0 - share)
     room = jug.radius_at(y) - 4.0
     x = (splash.place.x + sideways * (22.0 + 50.0 * share)).clamp(-room, room)
     fill_circle(pen, Point(x, y), 4.0 - 2.0 * share, water_color)
@@ -37,9 +37,8 @@ pub fn paint_spill(pen: Pen, jug: Jug, spilled: F64, flow: F64, seconds: F64) {
   center = Point(jug.radius_at(0.0), -6.0 - radii.y)
   fill_oval(pen, center, radii.x, radii.y, water_color)
   fill_oval(pen, center + radii * 0.3, radii.x * 0.35, radii.y * 0.2, "#ffffff66")
-  apart(pen, () => {
+  faded(pen, flow, () => {
     stream = glass.outside(jug, 8.0).reversed() + [center]
-    pen.global_alpha = flow
     stroke_line(pen, stream, water_color, 3.0)
     pen.set_line_dash([16.0, 30.0])
     pen.line_dash_offset = -260.0 * seconds

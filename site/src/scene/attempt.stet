@@ -23,8 +23,13 @@ pub fn ease(now: F64, start: F64, length: F64) -> F64 {
 
 pub fn Attempt.settled_at(self) -> F64 { flight_seconds + @drop.film.seconds() }
 
+// After a pause for the verdict, the pile fades and the camera moves to make room for the cylinder.
+pub fn Attempt.room_made(self, seconds: F64) -> F64 { ease(seconds, @settled_at() + 0.7, 0.6) }
+
+pub fn Attempt.explained_from(self) -> F64 { @settled_at() + 1.2 }
+
 // Nothing but the crow moves after this.
-pub fn Attempt.finished_at(self) -> F64 { @settled_at() + 1.0 }
+pub fn Attempt.finished_at(self) -> F64 { @explained_from() + 2.7 }
 
 pub fn Attempt.water_at(self, seconds: F64) -> Water { @drop.water_at(seconds - flight_seconds) }
 

@@ -16,6 +16,15 @@ pub fn Screen.bar_height(self) -> F64 {
 // A rectangle of the world that has to be in view.
 pub data Frame { left: F64, right: F64, bottom: F64, top: F64 }
 
+pub fn Frame.toward(self, other: Frame, share: F64) -> Frame {
+  Frame {
+    left: mix(@left, other.left, share),
+    right: mix(@right, other.right, share),
+    bottom: mix(@bottom, other.bottom, share),
+    top: mix(@top, other.top, share),
+  }
+}
+
 // `origin` is where the middle of the jug's floor is on the screen. There is one scale for
 // everything, so two stones of the same volume cover the same area wherever they are.
 pub data Camera { origin: Point, scale: F64 }

@@ -9,9 +9,9 @@ const gap = 6.0
 const pile_stretch = 2.3
 
 // This has room for the widest jug, and for the crow on top of the tallest.
-pub const jug_frame = Frame { left: -250.0, right: 230.0, bottom: -55.0, top: 515.0 }
+const jug_frame = Frame { left: -250.0, right: 230.0, bottom: -55.0, top: 515.0 }
 
-pub data Layout { places: List<Pose>, frame: Frame }
+pub data Layout { places: List<Pose>, frame: Frame, cylinder_distance: F64 }
 
 pub fn Layout.new(pile: [Stone], is_tall: Bool) -> Layout {
   centers = gather(pile)
@@ -26,7 +26,13 @@ pub fn Layout.new(pile: [Stone], is_tall: Bool) -> Layout {
   Layout {
     places: shifted.map(center => Pose { center, angle: 0.45 * (center.x - shift.x).sin() }),
     frame: frame_around(pile, shifted, jug_frame),
+    cylinder_distance: if is_tall { 275.0 } else { 420.0 },
   }
+}
+
+// On a narrow screen the crow's tail gives way, so that the numbers can be read.
+pub fn Layout.explanation_frame(self) -> Frame {
+  Frame { ..jug_frame, left: -0.65 * @cylinder_distance, right: @cylinder_distance + 200.0 }
 }
 
 // Puts each stone as near to the origin as it will go.

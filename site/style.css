@@ -40,6 +40,8 @@ canvas {
 .game > header h1 { font-size: clamp(1rem, 4vw, 1.7rem); line-height: 1.15; white-space: nowrap }
 .game > header p { margin: 0; color: inherit; font-size: clamp(0.72rem, 3vw, 0.95rem) }
 
+.tally { border: 0; border-radius: 99px; background: #fdf6e9cc; font-size: 1.05rem; font-weight: 700 }
+
 /* The buttons over the pile */
 
 .pile button {
@@ -115,3 +117,16 @@ canvas {
   .bar { flex-direction: column; align-items: stretch; padding: 12px 16px }
   .actions .primary { flex: 1; min-width: 0 }
 }
+
+/* Feathers, and the scorecard */
+
+.feathers { display: inline-flex; flex: none; margin-inline-start: 10px; color: #cfc2b0; vertical-align: -2px }
+.feathers span { display: flex }
+.feathers svg { width: 22px; height: 22px }
+.feathers .earned { color: #1d1f2b }
+.feathers .earned svg, .tally svg { fill: #8d9ad0 }
+
+.game dialog { width: min(29rem, 100vw - 24px); color: var(--ink); background: var(--paper) }
+.game dialog h2 { font-family: var(--font-heading); font-size: 1.6rem }
+.summary li { padding-block: 6px }
+.silhouette { flex: none; width: 40px; height: 46px; fill: #bfe6f3; stroke: #3f7482; stroke-width: 12 }

@@ -1,16 +1,13 @@
 import ./bar { Bar }
-import ./game
+import ./header { Header }
 import ./stage { Stage }
+import ./summary { Summary }
 
 view Page() {
   <main class="game light" style.--bar-height="{stage.screen.bar_height()}px">
-    <header>
-      <hgroup>
-        <h1>"Just Enough Pebbles"</h1>
-        <p>"{game.hour.title} · {game.puzzle.style.title}"</p>
-      </hgroup>
-    </header>
+    <Header/>
     <Stage/>
     <Bar/>
+    if summary.is_open { <Summary/> }
   </main>
 }

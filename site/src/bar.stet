@@ -1,8 +1,11 @@
 // The bar along the bottom, which says what has happened and what to do next.
 import ./game
+import ./summary { Feathers }
 import ./words
 
 var is_ready = true
+
+live is_day_over = game.card.first_open() is none
 
 // The main button changes its meaning with the phase. It ignores a press just after that, which
 // was meant for its last meaning, or was the second half of a double click.
@@ -19,7 +22,9 @@ fn go_on() {
   match game.phase {
     :choosing => game.drop_chosen()
     :falling => game.skip()
-    :missed | :won => game.try_again()
+    :missed => game.try_again()
+    :won if @is_day_over => summary.open()
+    :won => game.next_jug()
   }
 }
 
@@ -27,7 +32,9 @@ live main_label: Text = match game.phase {
   :choosing if game.choice.is_empty() => "Pick some pebbles"
   :choosing => "Drop {words.pebbles(game.choice.size)}"
   :falling => "Skip"
-  :missed | :won => "Try again"
+  :missed => "Try again"
+  :won if @is_day_over => "See your score"
+  :won => "Next jug"
 }
 
 pub view Bar() {
@@ -39,6 +46,9 @@ pub view Bar() {
           "Clear"
         </button>
       }
+      if game.phase == :missed {
+        <button class="ghost" on.click={game.give_up(); Window.focus("main")}>"Give up"</button>
+      }
       <button id="main" class="primary" disabled={game.choice.is_empty()} on.click={go_on()}>
         {@main_label}
       </button>
@@ -48,14 +58,31 @@ pub view Bar() {
 
 view Message() {
   match game.attempt {
-    none => {
-      <h2>"Which pebbles will raise the water to the beak?"</h2>
-      <p>"Judge by eye, and drop them all at once. Reach the dashed line without spilling."</p>
-    }
+    none => <Prompt/>
     some(_) if game.phase == :falling => <h2>"In they go…"</h2>
     some(attempt) => {
-      <h2>{words.headline(attempt.drop.outcome.verdict)}</h2>
+      if game.is_showing_answer {
+        <h2>"This would have done it."</h2>
+      } else {
+        <h2>
+          {words.headline(attempt.drop.outcome.verdict)}
+          if game.phase == :won { <Feathers count={game.score.feathers()}/> }
+        </h2>
+      }
       <p>{words.account(attempt.drop)}</p>
     }
+  }
+}
+
+view Prompt() {
+  if game.score.ending != :open {
+    <h2>"You’ve finished this jug."</h2>
+    <p>"Play with it all you like. Its score won’t change."</p>
+  } else if game.score.misses.last() is some(miss) {
+    <h2>"Your last try was {words.miss(miss)}."</h2>
+    <p>"Change your pick. A drink now earns {words.feathers(game.score.prize())}."</p>
+  } else {
+    <h2>"Which pebbles will raise the water to the beak?"</h2>
+    <p>{words.advice(game.hour)}</p>
   }
 }

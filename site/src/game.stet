@@ -1,5 +1,7 @@
 // The state of play.
+import ./day
 import ./rules/puzzle { Choice, Hour, Puzzle }
+import ./rules/scorecard { Move, Scorecard }
 import ./scene/attempt { Attempt }
 
 pub type Phase = choosing | falling | missed | won
@@ -8,8 +10,14 @@ pub var hour = Hour.dawn
 pub var choice = Choice()
 pub var attempt: Attempt? = none
 pub var seconds = 0.0  // How long the attempt has been playing.
+pub var is_showing_answer = false
+var card_before = Scorecard()
 
-pub live puzzle = Puzzle(1, @hour)
+pub live puzzle = Puzzle(day.seed, @hour)
+
+// A move is scored as it's made, but the score isn't shown until the stones have settled.
+pub live card = if @phase == :falling { @card_before } else { day.card }
+pub live score = @card.at(@hour)
 
 pub live phase: Phase = match @attempt {
   none => :choosing
@@ -28,10 +36,20 @@ pub fn put_all_back() {
 
 pub fn drop_chosen() {
   if @phase != :choosing or @choice.is_empty() { return }
-  play(Attempt(@puzzle, @choice))
+  shown = Attempt(@puzzle, @choice)
+  play(:dropped(shown.drop.outcome.verdict), shown)
 }
 
-fn play(take shown: Attempt) {
+pub fn give_up() {
+  if @phase != :missed { return }
+  @choice = @puzzle.answer
+  play(:gave_up, Attempt(@puzzle, @choice))
+}
+
+fn play(move: Move, take shown: Attempt) {
+  @card_before = day.card
+  day.record(@hour, move)
+  @is_showing_answer = move == :gave_up
   @seconds = if is_motion_reduced() { shown.finished_at() } else { 0.0 }
   @attempt = shown
 }
@@ -44,6 +62,13 @@ pub fn skip() {
 
 // The choice is kept, so that the player can adjust it.
 pub fn try_again() { @attempt = none }
+
+// Goes to the first jug that isn't finished, or else to the last.
+pub fn next_jug() {
+  @hour = day.card.first_open() else :sunset
+  @choice = Choice()
+  @attempt = none
+}
 
 task run_clock {
   run while @phase != :choosing

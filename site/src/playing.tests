@@ -43,6 +43,8 @@ pub fn drop_and_skip(tab: BrowserTab) {
 
 pub fn message(tab: BrowserTab) -> List<Text> { tab.texts(css(".bar [role=status] > *")) }
 
+pub fn tally(tab: BrowserTab) -> Text { tab.texts(css(".tally")).join("") }
+
 pub fn picked_count(tab: BrowserTab) -> Int { tab.count(css(".pile [aria-pressed=true]")) }
 
 pub fn first_camera() -> Camera {

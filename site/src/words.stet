@@ -1,5 +1,7 @@
-// What the page says about stones and drops.
+// What the page says about stones, drops and scores.
 import ./rules/drop { Drop }
+import ./rules/puzzle { Hour }
+import ./rules/scorecard { Score, Scorecard }
 import ./rules/stone { Stone }
 import ./rules/water { Verdict }
 
@@ -39,4 +41,46 @@ pub fn account(tried: Drop) -> Text {
 
   if tried.left_out > 0 { text.add(" {pebbles(tried.left_out)} didn’t fit.") }
   text
+}
+
+pub table advice(hour: Hour) -> Str {
+  :dawn      => "Pick by eye, and drop them all at once. Reach the dashed line without spilling."
+  :morning   => "Height is a poor guide. Look at how much empty glass there is."
+  :noon      => "Water races up a neck, and crawls through a bulge."
+  :afternoon => "A pebble twice as wide takes up four times the room."
+  :sunset    => "This is the last jug, and it leaves the least room for error."
+}
+
+pub fn feathers(count: Int) -> Text { count.with_noun("feather", "feathers") }
+
+pub fn miss(units: Int) -> Text {
+  if units < 0 { "{-units} short" } else { "{units} over" }
+}
+
+pub fn history(score: Score) -> Text {
+  var steps = score.misses.map(miss)
+  match score.ending {
+    :won => steps.push("Just enough")
+    :given_up => steps.push("Gave up")
+    :open => if steps.is_empty() { steps.push("Not tried yet") }
+  }
+
+  steps.join(" → ")
+}
+
+// Which way the player's first tries lean. Later tries have had numbers to go by.
+pub fn habit(card: Scorecard) -> Text {
+  short = card.scores.count(score => (score.misses.first() else 0) < 0)
+  over = card.scores.count(score => (score.misses.first() else 0) > 0)
+  if card.first_open() is not none {
+    "A jug earns three feathers on the first try, two on the second, and one after that."
+  } else if short + over == 0 {
+    "No jug fooled you. Aesop would have put you in a fable."
+  } else if short > over {
+    "Your first tries leaned short. These jugs hold more than you think."
+  } else if over > short {
+    "Your first tries leaned over. A pebble takes more room than you think."
+  } else {
+    "Your first tries fell short as often as they spilled."
+  }
 }

@@ -16,3 +16,21 @@ test "the account owns up to stone that didn't count, and to stones that didn't 
 
 expect headline(:short(3)) == "So close! Short by 3."
 expect headline(:spilled(1)) == "So close! You spilled 1."
+
+fn habit_after(first_tries: [Verdict]) -> Text {
+  var card = Scorecard()
+  for i, verdict in first_tries {
+    card.record(Hour.all[i], :dropped(verdict))
+    card.record(Hour.all[i], :dropped(:spilled(1)))
+  }
+
+  for hour in Hour.all { card.record(hour, :dropped(:just_enough)) }
+  habit(card)
+}
+
+expect habit_after([]).starts_with("No jug fooled you.")
+expect habit_after([:short(1), :spilled(50), :short(2)]).contains("leaned short")
+expect habit_after([:spilled(5)]).contains("leaned over")
+expect habit_after([:spilled(5), :short(9)]).contains("as often as")
+expect history(Score { misses: [-4, 6] }) == "4 short → 6 over"
+expect history(Score {}) == "Not tried yet"

@@ -66,8 +66,7 @@ pub fn falling_order(pile: [Stone], choice: Choice) -> List<Int> {
 // water, so the next answer is smaller.
 pub fn Puzzle.new(seed: Int, hour: Hour) -> Puzzle {
   var rng = random.stream(seed, Int(hour))
-  style = hour.styles[rng.below(hour.styles.size)]
-  jug = glassblower.blow(style, edit rng)
+  (style, jug) = blow_for(hour, edit rng)
   for volume in reverse least_stone..=jug.capacity * rng.between(46, 62) / 100 by 4 {
     marks = Marks {
       water: jug.capacity - hour.slack / 2 - volume,
@@ -82,6 +81,17 @@ pub fn Puzzle.new(seed: Int, hour: Hour) -> Puzzle {
   }
 
   panic("one small stone always sinks in a jug that is nearly full")
+}
+
+// The jug of `Puzzle(seed, hour)`, without the cost of its trial drops.
+pub fn jug_for(seed: Int, hour: Hour) -> (Style, Jug) {
+  var rng = random.stream(seed, Int(hour))
+  blow_for(hour, edit rng)
+}
+
+fn blow_for(hour: Hour, edit rng: Rng) -> (Style, Jug) {
+  style = hour.styles[rng.below(hour.styles.size)]
+  (style, glassblower.blow(style, edit rng))
 }
 
 // A pile, and a choice from it that has just this volume. The number of spare stones varies, so

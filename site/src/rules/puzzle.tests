@@ -21,6 +21,7 @@ test "the whole pile spills even from jugs that large stones soon choke" {
 
 test "a seed always gives the same puzzle, and the next gives another" {
   expect Puzzle(7, :noon) == Puzzle(7, :noon)
+  expect jug_for(7, :noon) == (Puzzle(7, :noon).style, Puzzle(7, :noon).jug)
   expect Puzzle(7, :noon).jug != Puzzle(8, :noon).jug
 }
 

@@ -1,0 +1,27 @@
+import icons { Icon }
+
+import ./game
+import ./rules/puzzle { Hour }
+import ./summary
+import ./words
+
+pub view Header() {
+  <header>
+    <hgroup>
+      <h1>"Just Enough Pebbles"</h1>
+      <p>
+        "Jug {Int(game.hour) + 1} of {Hour.all.size} · "
+        <span class="wide-only">"{game.hour.title} · "</span>
+        {game.puzzle.style.title}
+      </p>
+    </hgroup>
+    <button
+      class="tally"
+      aria-label="Scorecard, {words.feathers(game.card.feathers())}"
+      on.click={summary.open()}
+    >
+      <Icon name={icons.feather}/>
+      "{game.card.feathers()}"
+    </button>
+  </header>
+}

@@ -1,0 +1,59 @@
+// How the player has done with each of a day's five jugs.
+import ./puzzle { Hour }
+import ./water { Verdict }
+
+pub const most_feathers = 3
+
+pub type Ending = open | won | given_up
+
+// A miss is negative if it fell short, and positive if it spilled.
+pub data Score { misses: List<Int> = [], ending: Ending = :open }
+
+// What a win earns. Each miss costs a feather, down to the last one.
+pub fn Score.prize(self) -> Int { max(1, most_feathers - @misses.size) }
+
+pub fn Score.feathers(self) -> Int {
+  claim 0 <= result <= 3
+  claim (result > 0) == (@ending == :won)
+  claim (result == 3) == (@ending == :won and @misses.is_empty())
+
+  if @ending == :won { @prize() } else { 0 }
+}
+
+pub type Move = dropped(Verdict) | gave_up
+
+fn Score.after(self, move: Move) -> Score {
+  if @ending != :open { return self }
+  match move {
+    :dropped(:just_enough) => Score { ..self, ending: :won }
+    :dropped(:short(units)) => Score { misses: @misses + [-units] }
+    :dropped(:spilled(units)) => Score { misses: @misses + [units] }
+    :gave_up => Score { ..self, ending: :given_up }
+  }
+}
+
+pub type Scorecard { pub readonly scores: List<Score> } where scores.size == 5
+
+pub fn Scorecard.new() -> Scorecard { Scorecard { scores: List.filled(5, Score {}) } }
+
+pub fn Scorecard.at(self, hour: Hour) -> Score { @scores[Int(hour)] }
+
+pub fn Scorecard.record(edit self, hour: Hour, move: Move) {
+  // Playing a finished jug again changes nothing, and nor does playing another.
+  claim every other: Hour {
+    if other != hour or (old self).at(other).ending != :open { @at(other) == (old self).at(other) }
+  }
+
+  // Only a drop that is just enough wins a jug.
+  claim if (old self).at(hour).ending == :open {
+    (@at(hour).ending == :won) == (move == :dropped(:just_enough))
+  }
+
+  @scores[Int(hour)] = @at(hour).after(move)
+}
+
+pub fn Scorecard.first_open(self) -> Hour? {
+  Hour.all.first_where(hour => @at(hour).ending == :open)
+}
+
+pub fn Scorecard.feathers(self) -> Int { @scores.sum(score => score.feathers()) }

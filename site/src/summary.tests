@@ -1,0 +1,50 @@
+import test_tabs { BrowserTab, css }
+
+import ./playing { drop_and_skip, enough, message, open_game, pick, picked_count, press, tally }
+
+with test_tabs
+
+fn play(tab: BrowserTab, numbers: [Int], then: Str = "Next jug") {
+  pick(tab, numbers)
+  drop_and_skip(tab)
+  press(tab, then)
+}
+
+test "a whole day is scored jug by jug" {
+  set_time_limit(240s)
+  tab = open_game()
+  play(tab, enough)
+  expect tab.texts(css("header p")) == ["Jug 2 of 5 · Morning · The Trumpet"]
+  expect picked_count(tab) == 0 and tally(tab) == "3"
+
+  // This jug needs 91, and the first two pebbles are 21 and 18.
+  play(tab, [1, 2], then: "Try again")
+  expect message(tab)
+    == ["Your last try was 52 short.", "Change your pick. A drink now earns 2 feathers."]
+  play(tab, [3, 4, 6, 9, 11])
+
+  // This one needs 89, and its first pebble is 21.
+  play(tab, [1], then: "Give up")
+  press(tab, "Skip")
+  expect message(tab)[0] == "This would have done it."
+  press(tab, "Next jug")
+
+  play(tab, [1, 4, 5, 6, 8, 9, 10, 13])
+  play(tab, [1, 2, 4, 5, 6, 9], then: "See your score")
+  expect tab.texts(css("dialog h2")) == ["11 of 15 feathers"]
+  expect tab.texts(css("dialog small"))
+    == ["Just enough", "52 short → Just enough", "68 short → Gave up", "Just enough", "Just enough"]
+
+  expect [1, 2, 3, 4, 5].map(row => tab.count(css("dialog li:nth-child({row}) .earned")))
+    == [3, 2, 0, 3, 3]
+  expect tab.has_text(css("dialog li:last-child"), "The Three Beads")
+}
+
+test "the tally doesn't give away a win while the pebbles are falling" {
+  tab = open_game()
+  pick(tab, enough)
+  press(tab, "Drop 9 pebbles")
+  expect tally(tab) == "0"
+  press(tab, "Skip")
+  expect tally(tab) == "3" and tab.count(css(".bar .earned")) == 3
+}

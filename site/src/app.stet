@@ -1,3 +1,5 @@
+import widgets/toasts
+
 import ./bar { Bar }
 import ./header { Header }
 import ./stage { Stage }
@@ -9,5 +11,6 @@ view Page() {
     <Stage/>
     <Bar/>
     if summary.is_open { <Summary/> }
+    <toasts.ToastList/>
   </main>
 }

@@ -47,7 +47,15 @@ pub view Bar() {
         </button>
       }
       if game.phase == :missed {
-        <button class="ghost" on.click={game.give_up(); Window.focus("main")}>"Give up"</button>
+        <button
+          class="ghost"
+          on.click={
+            game.give_up()
+            Window.focus("main")
+          }
+        >
+          "Give up"
+        </button>
       }
       <button id="main" class="primary" disabled={game.choice.is_empty()} on.click={go_on()}>
         {@main_label}

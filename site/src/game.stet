@@ -6,14 +6,16 @@ import ./scene/attempt { Attempt }
 
 pub type Phase = choosing | falling | missed | won
 
-pub var hour = Hour.dawn
+// The seed changes along with the rest of these, so a choice never outlives its pile.
+var seed = day.seed
+pub var hour: Hour = day.card.first_open() else :sunset
 pub var choice = Choice()
 pub var attempt: Attempt? = none
 pub var seconds = 0.0  // How long the attempt has been playing.
 pub var is_showing_answer = false
 var card_before = Scorecard()
 
-pub live puzzle = Puzzle(day.seed, @hour)
+pub live puzzle = Puzzle(@seed, @hour)
 
 // A move is scored as it's made, but the score isn't shown until the stones have settled.
 pub live card = if @phase == :falling { @card_before } else { day.card }
@@ -65,9 +67,16 @@ pub fn try_again() { @attempt = none }
 
 // Goes to the first jug that isn't finished, or else to the last.
 pub fn next_jug() {
+  @seed = day.seed
   @hour = day.card.first_open() else :sunset
   @choice = Choice()
   @attempt = none
+}
+
+task follow_address {
+  restart on day.seed
+
+  next_jug()
 }
 
 task run_clock {

@@ -1,6 +1,8 @@
 // The scorecard, as a dialog.
+import browser
 import icons { Icon }
 import widgets/dialog
+import widgets/toasts
 
 import ./day
 import ./game
@@ -13,15 +15,42 @@ pub var is_open = false
 
 pub fn open() { @is_open = true }
 
+// Someone who comes back to a finished day is shown its score.
+task follow_address {
+  restart on day.seed
+
+  @is_open = day.card.first_open() is none
+}
+
+action copy_score() {
+  skip if running
+
+  link = "{window.location.origin}{window.location.pathname}?jugs={day.seed}"
+  if await Clipboard.write("{words.boast(game.card)}\n{link}") {
+    toasts.show("Copied, with a link to these jugs.", kind: :success)
+  } else {
+    toasts.show("This browser wouldn’t copy it.", kind: :error)
+  }
+}
+
 pub view Summary() {
   <dialog.Dialog class="summary" aria-label="Scorecard" on.close={@is_open = false}>
-    <h2>"{game.card.feathers()} of {most_feathers * Hour.all.size} feathers"</h2>
+    <header>
+      <h2>{words.total(game.card)}</h2>
+      <button class="ghost icon" aria-label="Close" on.click={@is_open = false}>
+        <Icon name={icons.x}/>
+      </button>
+    </header>
     <p>{words.habit(game.card)}</p>
     <ul class="list">
       for hour in Hour.all { <Row hour={hour}/> }
     </ul>
     <footer>
-      <button class="ghost" on.click={@is_open = false}>"Close"</button>
+      if not day.is_today {
+        <button class="ghost" on.click={day.visit_todays_jugs()}>"Today’s jugs"</button>
+      }
+      <button on.click={copy_score()}>"Copy score"</button>
+      <button class="primary" on.click={day.visit_new_jugs()}>"Five new jugs"</button>
     </footer>
   </dialog.Dialog>
 }

@@ -38,6 +38,13 @@ test "a whole day is scored jug by jug" {
   expect [1, 2, 3, 4, 5].map(row => tab.count(css("dialog li:nth-child({row}) .earned")))
     == [3, 2, 0, 3, 3]
   expect tab.has_text(css("dialog li:last-child"), "The Three Beads")
+  press(tab, "Copy score")
+  copied = (tab.copied() else "").lines()
+  expect copied[..2] == ["Just Enough Pebbles: 11 of 15 feathers", "💧 · 🔻💧 · 🔻🏳️ · 💧 · 💧"]
+  expect copied[2].ends_with("/?jugs=1")
+
+  tab.reload()
+  expect tab.texts(css("dialog h2")) == ["11 of 15 feathers"]
 }
 
 test "the tally doesn't give away a win while the pebbles are falling" {

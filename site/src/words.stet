@@ -1,7 +1,7 @@
 // What the page says about stones, drops and scores.
 import ./rules/drop { Drop }
 import ./rules/puzzle { Hour }
-import ./rules/scorecard { Score, Scorecard }
+import ./rules/scorecard { Ending, Score, Scorecard, most_feathers }
 import ./rules/stone { Stone }
 import ./rules/water { Verdict }
 
@@ -66,6 +66,26 @@ pub fn history(score: Score) -> Text {
   }
 
   steps.join(" → ")
+}
+
+pub fn total(card: Scorecard) -> Text {
+  "{card.feathers()} of {most_feathers * card.scores.size} feathers"
+}
+
+// A score to send to a friend. It has no numbers that would spoil the jugs.
+pub fn boast(card: Scorecard) -> Text {
+  jugs = card.scores.map(score => {
+    misses = score.misses.map(units => if units < 0 { "🔻" } else { "🔺" })
+    misses.join("") + ending_emoji(score.ending)
+  })
+
+  "Just Enough Pebbles: {total(card)}\n{jugs.join(" · ")}"
+}
+
+table ending_emoji(ending: Ending) -> Str {
+  :open     => "🏺"
+  :won      => "💧"
+  :given_up => "🏳️"
 }
 
 // Which way the player's first tries lean. Later tries have had numbers to go by.

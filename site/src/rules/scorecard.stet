@@ -1,13 +1,17 @@
 // How the player has done with each of a day's five jugs.
+import json { Json }
+
 import ./puzzle { Hour }
 import ./water { Verdict }
 
 pub const most_feathers = 3
 
 pub type Ending = open | won | given_up
+Ending is Json
 
 // A miss is negative if it fell short, and positive if it spilled.
 pub data Score { misses: List<Int> = [], ending: Ending = :open }
+Score is Json
 
 // What a win earns. Each miss costs a feather, down to the last one.
 pub fn Score.prize(self) -> Int { max(1, most_feathers - @misses.size) }
@@ -33,6 +37,7 @@ fn Score.after(self, move: Move) -> Score {
 }
 
 pub type Scorecard { pub readonly scores: List<Score> } where scores.size == 5
+pub Scorecard is Json
 
 pub fn Scorecard.new() -> Scorecard { Scorecard { scores: List.filled(5, Score {}) } }
 

@@ -62,3 +62,11 @@ test "someone who has asked for less motion gets the verdict at once" {
   tab.click("Drop 1 pebble")
   expect message(tab)[0] == "Still thirsty. Short by 100."
 }
+
+test "sound that is turned off stays off after a reload" {
+  tab = open_game()
+  tab.click("Turn sound off")
+  tab.reload()
+  tab.click("Turn sound on")
+  expect tab.is_visible("Turn sound off")
+}

@@ -1,5 +1,6 @@
 // The bar along the bottom, which says what has happened and what to do next.
 import ./game
+import ./sound
 import ./summary { Feathers }
 import ./words
 
@@ -19,6 +20,7 @@ task pause_between_phases {
 
 fn go_on() {
   if not @is_ready { return }
+  sound.wake()
   match game.phase {
     :choosing => game.drop_chosen()
     :falling => game.skip()

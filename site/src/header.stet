@@ -2,10 +2,13 @@ import icons { Icon }
 
 import ./game
 import ./rules/puzzle { Hour }
+import ./sound
 import ./summary
 import ./words
 
 pub view Header() {
+  live sound_label = if sound.is_on { "Turn sound off" } else { "Turn sound on" }
+
   <header>
     <hgroup>
       <h1>"Just Enough Pebbles"</h1>
@@ -22,6 +25,9 @@ pub view Header() {
     >
       <Icon name={icons.feather}/>
       "{game.card.feathers()}"
+    </button>
+    <button class="ghost icon" aria-label={@sound_label} on.click={sound.toggle()}>
+      <Icon name={if sound.is_on { icons.volume_2 } else { icons.volume_x }}/>
     </button>
   </header>
 }

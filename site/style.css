@@ -44,6 +44,8 @@ canvas {
 
 /* The buttons over the pile */
 
+.pile { outline: none }
+
 .pile button {
   position: absolute;
   height: auto;

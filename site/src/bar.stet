@@ -18,7 +18,7 @@ task pause_between_phases {
   @is_ready = true
 }
 
-fn go_on() {
+pub fn go_on() {
   if not @is_ready { return }
   sound.wake()
   match game.phase {
@@ -28,6 +28,8 @@ fn go_on() {
     :won if @is_day_over => summary.open()
     :won => game.next_jug()
   }
+
+  Window.focus(if game.phase == :choosing { "pile" } else { "main" })
 }
 
 live main_label: Text = match game.phase {

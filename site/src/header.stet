@@ -1,6 +1,7 @@
 import icons { Icon }
 
 import ./game
+import ./help
 import ./rules/puzzle { Hour }
 import ./sound
 import ./summary
@@ -28,6 +29,9 @@ pub view Header() {
     </button>
     <button class="ghost icon" aria-label={@sound_label} on.click={sound.toggle()}>
       <Icon name={if sound.is_on { icons.volume_2 } else { icons.volume_x }}/>
+    </button>
+    <button class="ghost icon" aria-label="How to play" on.click={help.open()}>
+      <Icon name={icons.circle_question_mark}/>
     </button>
   </header>
 }

@@ -1,6 +1,6 @@
 // What the page says about stones, drops and scores.
 import ./rules/drop { Drop }
-import ./rules/puzzle { Hour }
+import ./rules/puzzle { Hour, Puzzle }
 import ./rules/scorecard { Ending, Score, Scorecard, most_feathers }
 import ./rules/stone { Stone }
 import ./rules/water { Verdict }
@@ -16,6 +16,12 @@ table size_word(volume: Int) -> Str {
 
 pub fn stone_label(position: Int, stone: Stone) -> Text {
   "Pebble {position + 1}, {size_word(stone.volume)} {stone.rock.name}"
+}
+
+// This gives about as much as a glance does: the room to fill, to the nearest large pebble.
+pub fn scene(posed: Puzzle) -> Text {
+  large_pebbles = (posed.marks.brim - posed.marks.water + 8) / 16
+  "A crow is perched on a glass jug. The empty part looks as big as {large_pebbles} large pebbles."
 }
 
 pub fn pebbles(count: Int) -> Text { count.with_noun("pebble", "pebbles") }

@@ -34,3 +34,6 @@ expect habit_after([:spilled(5)]).contains("leaned over")
 expect habit_after([:spilled(5), :short(9)]).contains("as often as")
 expect history(Score { misses: [-4, 6] }) == "4 short → 6 over"
 expect history(Score {}) == "Not tried yet"
+
+// The first jug has 143 units of room, and a large pebble is about 16.
+expect scene(Puzzle(1, :dawn)).ends_with("as big as 9 large pebbles.")

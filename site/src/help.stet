@@ -1,0 +1,53 @@
+// The keyboard's shortcuts, and the dialog that explains them and the game.
+import widgets/dialog
+import widgets/shortcuts { Command }
+
+import ./bar
+import ./game
+import ./sound
+import ./summary
+
+type Shortcut = go_on | clear | scorecard | sound | help
+
+pub var is_open = false
+var listener = shortcuts.Listener()
+
+const commands: List<Command<Shortcut>> = [
+  Command { id: :go_on, label: "Drop, skip or go on", keys: "d" },
+  Command { id: :clear, label: "Clear your pick", keys: "c" },
+  Command { id: :scorecard, label: "Open the scorecard", keys: "s" },
+  Command { id: :sound, label: "Turn sound on or off", keys: "m" },
+  Command { id: :help, label: "Open this help", keys: "?" },
+]
+
+pub fn open() { @is_open = true }
+
+pub fn hear(event: KeyEvent) {
+  shortcut = @listener.press(event, commands) else return
+  if event.repeat { return }
+  match shortcut {
+    :go_on => bar.go_on()
+    :clear => game.put_all_back()
+    :scorecard => summary.open()
+    :sound => sound.toggle()
+    :help => open()
+  }
+}
+
+pub view Help() {
+  <dialog.Dialog aria-label="How to play" on.close={@is_open = false}>
+    <h2>"How to play"</h2>
+    <p>
+      "The crow can reach down to the dashed line. Pick the pebbles that will raise the water "
+      "that far, but not over the brim, and drop them all at once."
+    </p>
+    <p>
+      <strong>"What you see is all there is. "</strong>
+      "The jug and the pebbles are flat, so a pebble pushes aside just as much water as it covers. "
+      "Only the shape of the jug is out to fool you."
+    </p>
+    <p>"There are five new jugs every day. Tab moves among the pebbles, and Space picks one."</p>
+    <shortcuts.Sheet commands={commands}/>
+    <footer><button class="primary" on.click={@is_open = false}>"Got it"</button></footer>
+  </dialog.Dialog>
+}

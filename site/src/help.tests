@@ -1,0 +1,36 @@
+import test_tabs { BrowserTab, css, role, wait }
+
+import ./playing { enough, message, open_game, pebble, picked_count }
+
+with test_tabs
+
+fn strike(tab: BrowserTab, keys: [Str]) {
+  for key in keys {
+    tab.press(key)
+    wait(500ms)
+  }
+}
+
+test "a jug can be won with the keyboard, and Tab then goes to the next pile" {
+  tab = open_game()
+  for number in enough { tab.press_in(pebble(number), "space") }
+  strike(tab, ["d", "c", "d"])
+  expect message(tab)[0] == "Just enough!"
+  strike(tab, ["d", "tab", "space"])
+  expect tab.has_text(css("header p"), "Jug 2 of 5")
+  expect tab.is_focused(pebble(1)) and picked_count(tab) == 1
+  strike(tab, ["c", "d"])
+  expect tab.is_disabled("Pick some pebbles")
+}
+
+test "the other shortcuts do what the help says, and none works behind a dialog" {
+  tab = open_game()
+  tab.click(pebble(1))
+  strike(tab, ["?", "d"])
+  tab.click("Got it")
+  expect tab.is_visible("Drop 1 pebble")
+  strike(tab, ["m"])
+  expect tab.is_visible("Turn sound on")
+  strike(tab, ["s"])
+  expect tab.is_visible(role(:dialog, "Scorecard"))
+}

@@ -40,6 +40,7 @@ canvas {
 .game > header h1 { font-size: clamp(1rem, 4vw, 1.7rem); line-height: 1.15; white-space: nowrap }
 .game > header p { margin: 0; color: inherit; font-size: clamp(0.72rem, 3vw, 0.95rem) }
 
+.game > header button { color: inherit }
 .tally { border: 0; border-radius: 99px; background: #fdf6e9cc; font-size: 1.05rem; font-weight: 700 }
 
 /* The buttons over the pile */
@@ -130,5 +131,8 @@ canvas {
 
 .game dialog { width: min(29rem, 100vw - 24px); color: var(--ink); background: var(--paper) }
 .game dialog h2 { font-family: var(--font-heading); font-size: 1.6rem }
-.summary li { padding-block: 6px }
+.game dialog p { color: inherit }
+.summary li { align-items: center; padding-block: 6px }
+.summary li > * { align-self: center }
+.summary footer button { flex: auto }
 .silhouette { flex: none; width: 40px; height: 46px; fill: #bfe6f3; stroke: #3f7482; stroke-width: 12 }

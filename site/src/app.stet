@@ -7,7 +7,11 @@ import ./stage { Stage }
 import ./summary { Summary }
 
 view Page() {
-  <main class="game light" style.--bar-height="{stage.screen.bar_height()}px" on.keydown={help.hear(event)}>
+  <main
+    class="game light"
+    style.--bar-height="{stage.screen.bar_height()}px"
+    on.keydown={help.hear(event)}
+  >
     <Header/>
     <Stage/>
     <Bar/>

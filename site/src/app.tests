@@ -70,3 +70,31 @@ test "sound that is turned off stays off after a reload" {
   tab.click("Turn sound on")
   expect tab.is_visible("Turn sound off")
 }
+
+test "on a small phone, every pebble can be tapped and every button is in view" {
+  set_time_limit(120s)
+  tab = open_game()
+  tab.resize(320, 640)
+  wait(500ms)
+  for number in 1..=13 { tab.tap(pebble(number)) }
+  expect picked_count(tab) == 13
+  for box in tab.bounding_boxes(css("button")) {
+    expect box.x >= 0.0 and box.x + box.width <= 320.0 and box.y + box.height <= 640.0
+  }
+}
+
+test "turning the phone or leaving the tab in mid-drop doesn't change the verdict" {
+  tab = open_game()
+  pick(tab, [13, 1])
+  press(tab, "Drop 2 pebbles")
+  tab.resize(390, 800)
+  tab.hide()
+  wait(2s)
+  tab.show()
+  expect becomes_true(5s, () => message(tab)[0] == "Still thirsty. Short by 95.")
+}
+
+test "pressing things at random breaks nothing" {
+  set_time_limit(240s)
+  open_game().run_random_steps(40)
+}

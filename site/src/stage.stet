@@ -31,7 +31,8 @@ task follow_window {
 fn animate(canvas: HTMLCanvasElement) {
   pen = canvas.get_context("2d") else return
   loop {
-    clock = await Window.next_frame() / 1000.0
+    now = await Window.next_frame()
+    clock = if game.is_motion_reduced() { 0.0 } else { now / 1000.0 }
     sharpness = min(window.device_pixel_ratio, 2.0)
     fit(canvas, sharpness)
 

@@ -68,18 +68,13 @@ fn paint_ribbons(pen: Pen, vessel: Jug, distance: F64) {
     wall = slice.wall(vessel, 0.0).map(corner => corner + Point(7.0, 0.0))
     upper = ribbon_edge(vessel.level_of(slice.to), Point(side, high))
     lower = ribbon_edge(vessel.level_of(slice.from), Point(side, low))
-    fill_shape(
-      pen,
-      wall + upper + lower.reversed(),
-      if i % 2 == 0 { "#ffffff80" } else { "#ffffff30" },
-    )
-    write(
-      pen,
-      "{slice.volume()}",
-      Point(side - 19.0, mix(low, high, 0.5)),
-      size: 15.0,
-      color: pale_ink,
-    )
+    color = if i % 2 == 0 { "#ffffff99" } else { "#ffffff38" }
+    fill_shape(pen, wall + upper + lower.reversed(), color)
+  }
+
+  for slice in slices_of(vessel) {
+    middle = cylinder_level(vessel, F64(slice.from + slice.to) / 2.0)
+    write(pen, "{slice.volume()}", Point(side - 19.0, middle), size: 15.0, color: pale_ink)
   }
 }
 

@@ -51,9 +51,9 @@ test "other jugs start afresh, even in mid-drop, and Back returns to the old one
   expect tally(tab) == "3" and tab.has_text(css("header p"), "Jug 2 of 5")
 }
 
-test "a saved scorecard that makes no sense is set aside" {
+test "a saved scorecard that lacks some of its jugs is set aside" {
   tab = open_game()
-  tab.store(:local, "scorecards", `{"1":{"scores":[]}}`)
+  tab.store(:local, "scorecards", `[[1,{"scores":[{"misses":[],"ending":"won"}]}]]`)
   tab.reload()
   expect tally(tab) == "0" and tab.has_text(css("header p"), "Jug 1 of 5")
 }

@@ -11,7 +11,8 @@ live setting = storage.slot("sound", true)
 pub live is_on = @setting.value
 
 live last_splash = match game.attempt {
-  some(shown) => shown.drop.film.splashes.last_where(it => it.seconds + flight_seconds <= game.seconds)
+  some(shown) =>
+    shown.drop.film.splashes.last_where(it => it.seconds + flight_seconds <= game.seconds)
   none => none
 }
 
@@ -43,7 +44,13 @@ task announce_verdict {
 
 fn chime() {
   for i, pitch in [523.25, 659.25, 783.99, 1046.5] {
-    play(:triangle, Tone { from: pitch, to: pitch, delay: 0.1 * F64(i), seconds: 0.7, loudness: 0.14 })
+    play(:triangle, Tone {
+      from: pitch,
+      to: pitch,
+      delay: 0.1 * F64(i),
+      seconds: 0.7,
+      loudness: 0.14,
+    })
   }
 }
 

@@ -51,7 +51,11 @@ fn fit(canvas: HTMLCanvasElement, sharpness: F64) {
 }
 
 pub view Stage() {
-  <canvas role="img" aria-label={words.scene(game.puzzle)} on.mount={await animate(element)}></canvas>
+  <canvas
+    role="img"
+    aria-label={words.scene(game.puzzle)}
+    on.mount={await animate(element)}
+  ></canvas>
   if game.phase == :choosing {
     <div id="pile" tabindex="-1" class="pile" role="group" aria-label="Pebbles">
       for position, stone in game.puzzle.pile key position {

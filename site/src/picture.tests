@@ -89,3 +89,15 @@ test "each stone is painted just to its outline, under its own button" {
     }
   }
 }
+
+test "a stone is the same size under water as it was in the pile" {
+  (tab, camera, puzzle) = (open_game(), first_camera(), first_puzzle())
+  playing.pick(tab, [13])
+  playing.drop_and_skip(tab)
+  rest = puzzle.drop(Set.of([12])).film.resting()[0]
+  for angle in [0.0, 1.5, 3.0] {
+    edge = puzzle.pile[12].farthest(rest, angle)
+    expect is_water(color_at(tab, camera, edge + Point.toward(angle) * 2.0))
+    expect not is_water(color_at(tab, camera, edge - Point.toward(angle) * 2.0))
+  }
+}

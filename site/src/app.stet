@@ -1,4 +1,5 @@
 import widgets/toasts
+import widgets/tooltips
 
 import ./bar { Bar }
 import ./header { Header }
@@ -18,5 +19,6 @@ view Page() {
     if summary.is_open { <Summary/> }
     if help.is_open { <Help/> }
     <toasts.ToastList/>
+    <tooltips.Tooltips/>
   </main>
 }

@@ -34,3 +34,10 @@ test "the other shortcuts do what the help says, and none works behind a dialog"
   strike(tab, ["s"])
   expect tab.is_visible(role(:dialog, "Scorecard"))
 }
+
+test "a button that is only an icon has a tooltip" {
+  tab = open_game()
+  tab.hover("How to play")
+  wait(500ms)
+  expect tab.has_text(role(:tooltip), "How to play")
+}

@@ -20,17 +20,31 @@ pub view Header() {
       </p>
     </hgroup>
     <button
-      class="tally" data-tip="Scorecard" data-tip-keys="S"
+      class="tally"
+      data-tip="Scorecard"
+      data-tip-keys="S"
       aria-label="Scorecard, {words.feathers(game.card.feathers())}"
       on.click={summary.open()}
     >
       <Icon name={icons.feather}/>
       "{game.card.feathers()}"
     </button>
-    <button class="ghost icon" aria-label={@sound_label} data-tip={@sound_label} data-tip-keys="M" on.click={sound.toggle()}>
+    <button
+      class="ghost icon"
+      aria-label={@sound_label}
+      data-tip={@sound_label}
+      data-tip-keys="M"
+      on.click={sound.toggle()}
+    >
       <Icon name={if sound.is_on { icons.volume_2 } else { icons.volume_x }}/>
     </button>
-    <button class="ghost icon" aria-label="How to play" data-tip="How to play" data-tip-keys="?" on.click={help.open()}>
+    <button
+      class="ghost icon"
+      aria-label="How to play"
+      data-tip="How to play"
+      data-tip-keys="?"
+      on.click={help.open()}
+    >
       <Icon name={icons.circle_question_mark}/>
     </button>
   </header>

@@ -54,6 +54,11 @@ pub fn Scorecard.record(edit self, hour: Hour, move: Move) {
     (@at(hour).ending == :won) == (move == :dropped(:just_enough))
   }
 
+  // No miss goes uncounted.
+  claim if @at(hour).ending == :open {
+    @at(hour).misses.size == (old self).at(hour).misses.size + 1
+  }
+
   @scores[Int(hour)] = @at(hour).after(move)
 }
 

@@ -12,6 +12,8 @@ pub fn JugSlice.volume(self) -> Int { @to - @from }
 
 // The slices are about equally thick, so that it's plain how unequally they hold.
 pub fn slices_of(jug: Jug) -> List<JugSlice> {
+  claim result.sum(slice => slice.volume()) == jug.capacity
+
   heights = List.filled_by(slice_count, i => jug.height * F64(i) / F64(slice_count))
   cut(jug.capacity, heights.map(height => jug.volume_below(height).round().to_int_clamped()))
 }

@@ -2,7 +2,7 @@
 import test_tabs { BrowserTab, TestColor, css, open_blank_tab, wait }
 
 import ./rules/geometry { Point }
-import ./rules/puzzle { Puzzle }
+import ./rules/puzzle { Hour, Puzzle }
 import ./scene/camera { Camera, Screen }
 import ./scene/layout { Layout }
 
@@ -19,6 +19,21 @@ pub fn open_game(address: Str = "/?jugs=1") -> BrowserTab {
   tab.resize(1280, 800)
   tab.visit(address)
   tab.set_frame_rate(4)
+  wait(500ms)
+  tab
+}
+
+// Opens one jug of a link, for someone who has given up on those before it. They've asked for less
+// motion, so a drop is explained at once and then holds still.
+pub fn open_still(seed: Int, hour: Hour, screen: Screen = desktop) -> BrowserTab {
+  endings = Hour.all.map(other => if Int(other) < Int(hour) { "given_up" } else { "open" })
+  scores = endings.map(ending => `{"misses":[],"ending":"` + ending + `"}`).join(",")
+  tab = open_blank_tab()
+  tab.resize(screen.width.to_int_clamped(), screen.height.to_int_clamped())
+  tab.set_reduced_motion(true)
+  tab.store(:local, "scorecards", "[[{seed}," + `{"scores":[` + scores + "]}]]")
+  tab.visit("/?jugs={seed}")
+  tab.set_frame_rate(2)
   wait(500ms)
   tab
 }

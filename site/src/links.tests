@@ -1,0 +1,202 @@
+// A link has only a number in it, and scores are saved under that number. So it has to give the
+// same jugs for ever. These figures were recorded from the game as it was first published. If a
+// change moves them, it has changed the jugs behind every link that was sent and every saved score.
+import crc { crc32 }
+import test_tabs { BrowserTab, css }
+
+import ./playing { message, open_game, open_still, pick, press }
+import ./rules/geometry { Point }
+import ./rules/glassblower { Style }
+import ./rules/puzzle { Hour, Puzzle, falling_order, jug_for }
+import ./rules/slices { slices_of }
+import ./rules/water { Marks }
+
+// The answer numbers its pebbles from 1, as their labels do. The slices give the jug's shape.
+data KnownJug {
+  seed: Int,
+  hour: Hour,
+  marks: Marks,
+  pile: List<Int>,
+  answer: List<Int>,
+  slices: List<Int>,
+  above_beak: Int = 0,  // How much of the answer lies under water, but too high to count.
+}
+
+fn known_jug(style: Style) -> KnownJug {
+  match style {
+    :pot => KnownJug {
+      seed: 20270109,
+      hour: :dawn,
+      marks: Marks { water: 95, beak: 172, brim: 194 },
+      pile: [21, 21, 19, 17, 16, 16, 15, 7],
+      answer: [1, 3, 4, 5, 7],
+      slices: [21, 28, 31, 27, 20, 16, 13, 12, 13, 13],
+    }
+    :decanter => KnownJug {
+      seed: 1,
+      hour: :dawn,
+      marks: Marks { water: 70, beak: 191, brim: 213 },
+      pile: [21, 20, 20, 19, 19, 19, 18, 15, 14, 12, 12, 11, 5],
+      answer: [2, 3, 4, 5, 9, 10, 11, 12, 13],
+      slices: [33, 34, 29, 25, 19, 16, 14, 14, 14, 15],
+    }
+    :trumpet => KnownJug {
+      seed: 1,
+      hour: :morning,
+      marks: Marks { water: 97, beak: 188, brim: 206 },
+      pile: [21, 18, 17, 17, 17, 14, 13, 12, 8, 8, 5],
+      answer: [1, 2, 3, 4, 6, 9, 11],
+      slices: [26, 30, 26, 20, 16, 13, 15, 16, 20, 24],
+    }
+    :amphora => KnownJug {
+      seed: 20270109,
+      hour: :morning,
+      marks: Marks { water: 93, beak: 188, brim: 206 },
+      pile: [21, 20, 20, 19, 18, 18, 14, 10],
+      answer: [1, 2, 3, 4, 7, 8],
+      slices: [14, 15, 19, 24, 27, 27, 29, 22, 15, 14],
+    }
+    :hourglass => KnownJug {
+      seed: 1,
+      hour: :noon,
+      marks: Marks { water: 107, beak: 196, brim: 210 },
+      pile: [21, 21, 20, 18, 17, 17, 16, 15, 12, 12, 6],
+      answer: [1, 3, 4, 7, 8, 11],
+      slices: [29, 27, 23, 16, 14, 18, 25, 25, 19, 14],
+    }
+    :thistle => KnownJug {
+      seed: 20270105,
+      hour: :noon,
+      marks: Marks { water: 81, beak: 186, brim: 200 },
+      pile: [21, 21, 21, 19, 16, 16, 14, 12, 11, 9, 7, 7],
+      answer: [1, 4, 5, 6, 7, 8, 11, 12],
+      slices: [23, 18, 15, 23, 31, 26, 17, 13, 15, 19],
+    }
+    :gourd => KnownJug {
+      seed: 1,
+      hour: :afternoon,
+      marks: Marks { water: 88, beak: 203, brim: 213 },
+      pile: [21, 21, 20, 19, 19, 17, 17, 14, 13, 11, 10, 10, 6],
+      answer: [1, 4, 5, 6, 8, 9, 10, 13],
+      slices: [24, 32, 30, 19, 14, 17, 24, 23, 16, 14],
+    }
+    :lantern => KnownJug {
+      seed: 20270109,
+      hour: :afternoon,
+      marks: Marks { water: 76, beak: 191, brim: 201 },
+      pile: [21, 21, 21, 20, 20, 20, 17, 16, 12, 12, 10],
+      answer: [1, 2, 4, 5, 8, 9, 11],
+      slices: [17, 14, 17, 26, 37, 30, 19, 13, 14, 14],
+      above_beak: 1,
+    }
+    :beads => KnownJug {
+      seed: 1,
+      hour: :sunset,
+      marks: Marks { water: 105, beak: 189, brim: 197 },
+      pile: [19, 18, 17, 15, 15, 14, 14, 9, 7],
+      answer: [1, 2, 4, 5, 6, 9],
+      slices: [25, 23, 15, 23, 21, 15, 21, 23, 17, 14],
+    }
+    :toadstool => KnownJug {
+      seed: 20270109,
+      hour: :sunset,
+      marks: Marks { water: 91, beak: 179, brim: 187 },
+      pile: [20, 20, 18, 17, 17, 16, 16, 15, 13, 12, 6, 6],
+      answer: [1, 2, 8, 9, 10, 11, 12],
+      slices: [20, 16, 14, 13, 15, 28, 30, 23, 15, 13],
+    }
+  }
+}
+
+test "a jug of each style keeps its figures" {
+  style = Style.all[each(0..Style.all.size)]
+  known = known_jug(style)
+  puzzle = Puzzle(known.seed, known.hour)
+  expect puzzle.style == style and puzzle.marks == known.marks
+  expect puzzle.pile.map(stone => Int(stone.volume)) == known.pile
+  expect falling_order(puzzle.pile, puzzle.answer).map(position => position + 1) == known.answer
+  expect slices_of(puzzle.jug).map(slice => slice.volume()) == known.slices
+  expect jug_for(known.seed, known.hour) == (style, puzzle.jug)
+}
+
+fn spelled(points: [Point]) -> Text {
+  points.map(point => "{point.x.to_fixed(1)},{point.y.to_fixed(1)}").join(" ")
+}
+
+// This also covers where each answer comes to rest. The generator goes by trial drops, so any
+// change to the fall changes some links' jugs, even if it spares these.
+fn checksum(seeds: [Int]) -> u32 {
+  var sum: u32 = 0
+  for seed in seeds {
+    for hour in Hour.all {
+      puzzle = Puzzle(seed, hour)
+      marks = puzzle.marks
+      var text = "{puzzle.style.title} {marks.water} {marks.beak} {marks.brim} "
+      text.add(spelled(puzzle.jug.outline()))
+      for position, stone in puzzle.pile {
+        text.add(" {stone.rock.name} {puzzle.answer.has(position)} {spelled(stone.outline)}")
+      }
+
+      text.add(spelled(puzzle.drop(puzzle.answer).film.resting().map(pose => pose.center)))
+      sum = crc32(sum, text)
+    }
+  }
+
+  sum
+}
+
+test "a month of days keeps its jugs, to the outline of each stone" {
+  set_time_limit(120s)
+  expect checksum(List.filled_by(31, day => 20270101 + day)) == 2839543843
+}
+
+test "so do the numbers that Five new jugs draws, and any that's typed into a link" {
+  set_time_limit(120s)
+  seeds = [0, 1, 12, 35, 68, 112, 999_999, -1, Int.min_value(), Int.max_value()]
+  expect checksum(seeds) == 1447146891
+}
+
+// The tests above run as native code, and the page makes its own jugs in JavaScript.
+test "the page gives the same jug of each style, and its answer wins there" with test_tabs {
+  set_time_limit(120s)
+  style = Style.all[each(0..Style.all.size)]
+  known = known_jug(style)
+  tab = open_still(known.seed, known.hour)
+  expect tab.has_text(css("header p"), style.title)
+  expect tab.count(css(".pile button")) == known.pile.size
+
+  pick(tab, known.answer)
+  tab.click(css("#main"))
+  marks = known.marks
+  stone = known.answer.sum(number => known.pile[number - 1]) - known.above_beak
+  aside = if known.above_beak > 0 {
+    " Another {known.above_beak} of stone sat too high to count."
+  } else {
+    ""
+  }
+
+  expect message(tab) == [
+    "Just enough!",
+    "{marks.water} of water and {stone} of stone make {marks.water + stone}. "
+      + "The beak is at {marks.beak}, and the brim at {marks.brim}.{aside}",
+  ]
+}
+
+// All that the page shows, but for its address.
+fn shown(tab: BrowserTab) -> List<Text> { tab.screen().lines()[1..].map(line => "{line}") }
+
+test "a copied link gives the same jugs to a friend for whom it's another day" with test_tabs {
+  tab = open_game("/")
+  mine = shown(tab)
+  tab.click(css(".tally"))
+  press(tab, "Copy score")
+  (_, address) = (tab.copied() else "").cut_last('/')
+
+  // It's 09:00 on 1 March in London, and still February in Honolulu.
+  friend = test_tabs.open_blank_tab(browser: "friend")
+  friend.set_time_zone("Pacific/Honolulu")
+  friend.visit("/")
+  expect friend.is_visible("Pick some pebbles") and shown(friend) != mine
+  friend.visit("/{address else ""}")
+  expect shown(friend) == mine
+}

@@ -1,7 +1,7 @@
 // One try: some stones go into a jug, and the water is judged by where they come to rest.
 import ./geometry { Pose, height_holding }
 import ./jug { Jug }
-import ./stone { Stone }
+import ./stone { Side, Stone }
 import ./tumble { Film }
 import ./water { Heap, Marks, Outcome }
 
@@ -16,11 +16,30 @@ pub type Drop {
 }
   claim @outcome == @marks.outcome(@heap)
   claim @outcome.kept + @outcome.spilled == @marks.water
+  claim @film.resting().size == @stones.size
+
+  // The heap that is judged is the one that the film ends on, as far as the beak and the brim.
+  claim @heap.below_brim == units_below(@stones, @film.resting(), @jug.height)
+  claim @heap.below_beak
+    == min(@heap.below_brim, units_below(@stones, @film.resting(), @jug.level_of(@marks.beak)))
 
 pub fn Drop.new(jug: Jug, marks: Marks, offered: [Stone]) -> Drop {
   claim result.marks == marks and identical(result.jug, jug)
   claim result.left_out >= 0 and result.stones.size + result.left_out == offered.size
   claim identical(result.stones[..], offered[..result.stones.size])
+
+  // Stones that all lie below the beak are judged by their total alone.
+  spec is_low = every height in [jug.level_of(marks.beak), jug.height] {
+    are_below(result.stones, result.film.resting(), height)
+  }
+
+  claim if is_low {
+    result.heap.below_beak == result.stones.sum(stone => stone.volume) == result.heap.below_brim
+  }
+
+  // Stones are held back only from a pick that overflows, and none is left lying on top of the jug.
+  claim if result.left_out > 0 { overflow(jug, tumble.film(jug, marks.water, offered)) > 0 }
+  claim every pose in result.film.resting() { not (pose.center.y > jug.height) }
 
   var count = offered.size
   var film = tumble.film(jug, marks.water, offered)
@@ -48,11 +67,55 @@ fn overflow(jug: Jug, film: Film) -> Size {
   film.resting().count(pose => pose.center.y > jug.height)
 }
 
-// A heap that breaks the surface is measured to the nearest unit.
 fn measure_heap(jug: Jug, marks: Marks, stones: [Stone], poses: [Pose]) -> Heap {
-  below_brim = stone_below(stones, poses, jug.height).round().to_int_clamped(0)
-  below_beak = stone_below(stones, poses, jug.level_of(marks.beak)).round()
-  Heap { below_beak: below_beak.to_int_clamped(0, below_brim), below_brim }
+  proved require poses.size == stones.size
+
+  below_brim = units_below(stones, poses, jug.height)
+  below_beak = units_below(stones, poses, jug.level_of(marks.beak))
+  Heap { below_beak: min(below_beak, below_brim), below_brim }
+}
+
+// Only the stones that cross the height have to be measured, which is done to the nearest unit.
+fn units_below(stones: [Stone], poses: [Pose], height: F64) -> Int {
+  proved require poses.size == stones.size
+
+  // A stone that is all below counts in full, and one that is all above counts for nothing.
+  spec sunk = volume_on(:below, stones, poses, height)
+  claim sunk <= result <= sunk + volume_on(:across, stones, poses, height)
+  claim 0 <= result <= stones.sum(stone => stone.volume)
+  claim if are_below(stones, poses, height) { result == stones.sum(stone => stone.volume) }
+
+  var whole = 0, crossing = 0, parts = 0.0
+  for i, pose in poses {
+    invariant whole == volume_on(:below, stones, poses[..i], height)
+    invariant crossing == volume_on(:across, stones, poses[..i], height)
+    invariant whole + crossing <= stones[..i].sum(stone => stone.volume)
+
+    match stones[i].side_of(pose, height) {
+      :below => whole += stones[i].volume
+      :across => {
+        crossing += stones[i].volume
+        parts += stones[i].volume_below(pose, height)
+      }
+      :above => {}
+    }
+  }
+
+  whole + parts.round().to_int_clamped(0, crossing)
+}
+
+spec fn volume_on(side: Side, stones: [Stone], poses: [Pose], height: F64) -> Int {
+  require poses.size <= stones.size
+
+  last = poses.size - 1
+  if last < 0 { return 0 }
+  volume = if stones[last].side_of(poses[last], height) == side { stones[last].volume } else { 0 }
+  volume_on(side, stones, poses[..last], height) + volume
+}
+
+spec fn are_below(stones: [Stone], poses: [Pose], height: F64) -> Bool {
+  poses.size == stones.size
+    and every i, stone in stones { stone.side_of(poses[i], height) == :below }
 }
 
 fn stone_below(stones: [Stone], poses: [Pose], height: F64) -> F64 {
@@ -99,4 +162,12 @@ pub fn Drop.lift(self) -> Int {
   }
 
   if @outcome.verdict is :spilled(_) { @heap.below_brim } else { @heap.below_beak }
+}
+
+// However the stones come to lie, a crow never drinks from too little of them, and water never
+// spills from a jug that has room for them all.
+pub proof fn no_heap_counts_for_more_than_its_stones(tried: Drop) {
+  spec total = tried.marks.water + tried.stones.sum(stone => stone.volume)
+  claim if tried.outcome.verdict == :just_enough { total >= tried.marks.beak }
+  claim if tried.outcome.spilled > 0 { total - tried.outcome.spilled >= tried.marks.brim }
 }

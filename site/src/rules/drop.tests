@@ -1,7 +1,8 @@
 import random
 
 import ./geometry { Point }
-import ./glassblower { blow }
+import ./glassblower { Style, blow }
+import ./puzzle { Puzzle }
 
 // A straight jug, 128 across and 320 high. It holds 160 units, and each raises the water by 2.
 fn beaker() -> Jug { Jug(List.filled(81, 64.0)) }
@@ -41,6 +42,16 @@ test "stones are left out once the jug is full of them" {
   expect drop.film.resting().all(pose => pose.center.y <= 320.0)
 }
 
+// Whole, these stones would make 76 + 116 = 192, which is past the beak at 191. But 5 of them lie
+// between the beak and the brim, and 2 stick out of the jug.
+test "stone that rests between the beak and the brim doesn't help" {
+  drop = Puzzle(20270109, :afternoon).drop(Set.of([0, 2, 3, 5, 8, 9, 10]))
+  expect drop.volume() == 116 and drop.heap == Heap { below_beak: 109, below_brim: 114 }
+  expect drop.outcome.verdict == :short(6) and drop.lift() == 109
+  expect drop.final_water().level < drop.jug.level_of(191)
+  expect counted_room(drop, drop.film.resting(), drop.jug.height).is_near(201.0 - 114.0, 0.8)
+}
+
 fn encloses(corners: [Point], point: Point) -> Bool {
   for i, corner in corners {
     if (corners[(i + 1) % corners.size] - corner).cross(point - corner) < 0.0 { return false }
@@ -49,20 +60,23 @@ fn encloses(corners: [Point], point: Point) -> Bool {
   true
 }
 
-// Counts the squares of a fine grid that are in the jug, under the surface and in no stone.
-fn counted_water(drop: Drop, seconds: F64) -> F64 {
-  (poses, level) = (drop.film.poses_at(seconds), drop.water_at(seconds).level)
+// Counts the squares of a fine grid that are in the jug, below a height and in no stone.
+fn counted_room(drop: Drop, poses: [Pose], height: F64) -> F64 {
   outlines = List.filled_by(poses.size, i => drop.stones[i].outline_at(poses[i]))
   var squares = 0
   for row in 0..150 {
     for column in -80..80 {
-      point = Point(2.0 * F64(column) + F64(row % 5) * 0.4, level * (F64(row) + 0.5) / 150.0)
+      point = Point(2.0 * F64(column) + F64(row % 5) * 0.4, height * (F64(row) + 0.5) / 150.0)
       if point.x.abs() > drop.jug.radius_at(point.y) { continue }
       if not outlines.any(outline => encloses(outline, point)) { squares += 1 }
     }
   }
 
-  F64(squares) * 2.0 * (level / 150.0) / 256.0
+  F64(squares) * 2.0 * (height / 150.0) / 256.0
+}
+
+fn counted_water(drop: Drop, seconds: F64) -> F64 {
+  counted_room(drop, drop.film.poses_at(seconds), drop.water_at(seconds).level)
 }
 
 test "all through the film, the water that shows and the water that's spilled add up" {
@@ -75,4 +89,47 @@ test "all through the film, the water that shows and the water that's spilled ad
     F64(marks.water),
     0.6,
   )
+}
+
+// The stones are 21, 20, 19 and so on. Twelve make a heap that stands above the beak of any jug.
+fn heaped(style: Style, seed: Int, count: Int, room: Int) -> Drop {
+  var rng = random.new(seed)
+  jug = blow(style, edit rng)
+  stones = handful(List.filled_by(count, i => 21 - i))
+  brim = jug.capacity
+  Drop(jug, Marks { water: brim - room, beak: brim - 22, brim }, stones)
+}
+
+// The heap is rounded by up to half a unit, and the grid is good to about a quarter.
+test "a tall heap is measured as a grid would count it, at the beak and at the brim" {
+  drop = heaped(Style.all[each(0..Style.all.size)], 1, 12, 130)
+  (marks, poses) = (drop.marks, drop.film.resting())
+  expect drop.heap.below_beak < drop.heap.below_brim
+  expect counted_room(drop, poses, drop.jug.level_of(marks.beak))
+    .is_near(F64(marks.beak - drop.heap.below_beak), 0.8)
+  expect counted_room(drop, poses, drop.jug.height)
+    .is_near(F64(marks.brim - drop.heap.below_brim), 0.8)
+}
+
+type StoneCount = Int where 0 <= it <= 16
+type Room = Int where 60 <= it <= 160
+
+// The verdict is in whole units, so it may differ from the picture by half of one.
+test "the verdict never contradicts the water that shows" (
+  style: Style,
+  seed: u16,
+  count: StoneCount,
+  room: Room,
+) {
+  set_time_limit(120s)
+  drop = heaped(style, seed, count, room)
+  water = drop.final_water()
+  past_beak = drop.jug.volume_below(water.level) - F64(drop.marks.beak)
+  expect water.spilled.is_near(F64(drop.outcome.spilled), 0.501)
+  if drop.outcome.verdict is :short(units) {
+    expect past_beak < 0.501 - F64(units)
+  } else {
+    expect drop.room_below(drop.film.resting(), drop.jug.level_of(drop.marks.beak))
+      < F64(drop.marks.water) + 0.501
+  }
 }

@@ -61,8 +61,18 @@ pub fn Stone.farthest(self, pose: Pose, angle: F64) -> Point {
 
 pub fn Stone.nearest(self, pose: Pose, angle: F64) -> Point { @farthest(pose, angle + pi) }
 
+pub type Side = below | across | above
+
+// This goes by the circle around the stone, so one that only comes near a height is `:across` too.
+pub fn Stone.side_of(self, pose: Pose, height: F64) -> Side {
+  if pose.center.y + @radius <= height { return :below }
+  if pose.center.y - @radius >= height { :above } else { :across }
+}
+
 pub fn Stone.volume_below(self, pose: Pose, height: F64) -> F64 {
-  if pose.center.y + @radius <= height { return F64(@volume) }
-  if pose.center.y - @radius >= height { return 0.0 }
-  area(part_below(@outline_at(pose), height)) / unit_area
+  match @side_of(pose, height) {
+    :below => F64(@volume)
+    :across => area(part_below(@outline_at(pose), height)) / unit_area
+    :above => 0.0
+  }
 }

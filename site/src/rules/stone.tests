@@ -41,3 +41,15 @@ test "a stone displaces only its part below the surface" (seed: u16) {
   expect stone.volume_below(Pose {}, 0.0).is_near(5.0, 0.5)
   expect stone.volume_below(Pose {}, 50.0) == 10.0
 }
+
+test "what a stone displaces grows with the height, just as its outline does" (
+  seed: u16,
+  turn: u8,
+) {
+  stone = stone_of(21, seed)
+  pose = Pose { center: Point(5.0, 70.0), angle: F64(turn) }
+  outline = stone.outline_at(pose)
+  for height in List.filled_by(61, i => 10.0 + 2.0 * F64(i)) {
+    expect stone.volume_below(pose, height).is_near(area(part_below(outline, height)) / 256.0, 1e-6)
+  }
+}

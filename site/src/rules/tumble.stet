@@ -26,10 +26,17 @@ pub fn release_pose(jug: Jug, turn: Int) -> Pose {
 }
 
 pub fn film(jug: Jug, water: Int, stones: [Stone]) -> Film {
+  // Every stone is let go, and none is lost on the way down.
+  claim result.resting().size == stones.size
+
   var bodies = List<Body>(), frames = List<List<Pose>>(), splashes = List<Splash>()
   var level = jug.level_of(water)
   last_release = (stones.size - 1) * frames_between_stones
   for frame in 0..=last_release + most_frames_to_settle {
+    invariant bodies.size
+      == min(stones.size, (frame + frames_between_stones - 1) / frames_between_stones)
+    invariant frames.size == frame and (frame == 0 or frames[frame - 1].size == bodies.size)
+
     if frame <= last_release and frame % frames_between_stones == 0 {
       bodies.push(Body(stones[bodies.size], release_pose(jug, bodies.size), Point(0.0, -330.0)))
     }
@@ -55,6 +62,8 @@ pub fn film(jug: Jug, water: Int, stones: [Stone]) -> Film {
 }
 
 fn step(edit bodies: List<Body>, jug: Jug, level: F64) {
+  claim bodies.size == old bodies.size
+
   for edit falling in bodies { falling.fall(level) }
   for later in 0..bodies.size {
     for earlier in 0..later {

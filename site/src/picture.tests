@@ -1,6 +1,8 @@
 import test_tabs { TestColor, wait }
 
-import ./playing { color_at, first_camera, first_puzzle, is_water, open_game }
+import ./playing {
+  color_at, explaining_camera, first_camera, first_puzzle, is_water, open_game, open_still,
+}
 import ./rules/geometry { Point }
 import ./scene/camera { Camera }
 
@@ -40,8 +42,7 @@ test "there is a puddle only after a spill" {
 
 // What the cylinder shows at each of these volumes.
 fn in_cylinder(tab: test_tabs.BrowserTab, volumes: [F64]) -> List<Text> {
-  puzzle = first_puzzle()
-  camera = Camera.showing(Layout(puzzle.pile, false).explanation_frame(), playing.desktop)
+  (puzzle, camera) = (first_puzzle(), explaining_camera())
   volumes.map(volume => {
     color = color_at(tab, camera, Point(480.0, puzzle.jug.height * volume / 213.0))
     match (color.r, color.g) {
@@ -67,6 +68,34 @@ test "the cylinder shows spilled water above its brim" {
   playing.pick(tab, playing.enough + [8])
   playing.press(tab, "Drop 10 pebbles")
   expect in_cylinder(tab, [146.0, 148.0, 216.0, 218.0]) == ["stone", "water", "water", "air"]
+}
+
+// Whether a level line through this place crosses dark writing, which no rock's color is.
+fn has_writing(tab: test_tabs.BrowserTab, place: Point) -> Bool {
+  camera = explaining_camera()
+  List.filled_by(21, i => place + Point(F64(i) - 10.0, 0.0)).any(point => {
+    color = color_at(tab, camera, point)
+    color.r < 125 and color.b < 100 and color.r - color.b < 30
+  })
+}
+
+// No test can read a canvas's words. The claims in paint/cylinder.stet say which they are.
+test "a number is written on each dropped stone, and beside each slice" {
+  set_time_limit(120s)
+  (tab, puzzle) = (open_still(1, :dawn), first_puzzle())
+  playing.pick(tab, [1, 8, 13])
+  playing.press(tab, "Drop 3 pebbles")
+  rests = puzzle.drop(Set.of([0, 7, 12])).film.resting()
+  expect rests.all(rest => has_writing(tab, rest.center))
+  expect not has_writing(tab, rests[0].center + Point(0.0, 16.0))
+
+  var below = 0.0
+  for volume in [33.0, 34.0, 29.0, 25.0, 19.0, 16.0, 14.0, 14.0, 14.0, 15.0] {
+    expect has_writing(tab, Point(324.0, (below + volume / 2.0) * puzzle.jug.height / 213.0))
+    below += volume
+  }
+
+  expect not has_writing(tab, Point(324.0, 33.0 * puzzle.jug.height / 213.0))
 }
 
 fn is_white(color: TestColor) -> Bool { color.b > 240 }

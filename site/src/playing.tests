@@ -66,6 +66,11 @@ pub fn first_camera() -> Camera {
   Camera.showing(Layout(first_puzzle().pile, false).frame, desktop)
 }
 
+// The camera once the cylinder is in view.
+pub fn explaining_camera() -> Camera {
+  Camera.showing(Layout(first_puzzle().pile, false).explanation_frame(), desktop)
+}
+
 pub fn color_at(tab: BrowserTab, camera: Camera, place: Point) -> TestColor {
   pixel = camera.to_screen(place)
   tab.color_at(css("canvas"), pixel.x, pixel.y)

@@ -16,9 +16,24 @@ const stone_color = "#a3917f"
 const water_color = "#55b5e2"
 const missing_color = "#f7c3ae"
 const air_color = "#f6f8f2"
+const caption = "The same jug, straightened"
+
+data Label { text: Text, place: Point, size: F64 = 19.0, color: Text = ink }
+
+spec fn is_among(text: Str, place: Point, labels: [Label]) -> Bool {
+  any label in labels { label.text == text and identical(label.place, place) }
+}
 
 // `seconds` counts from when the first slice begins to move.
 pub fn paint(pen: Pen, tried: Drop, distance: F64, seconds: F64) {
+  // Nothing is written but the labels below, each in its place.
+  claim before write(_, text, place) {
+    is_among(text, place, stone_labels(tried))
+      or is_among(text, place, slice_labels(tried.jug, distance))
+      or is_among(text, place, labels_of(tried))
+      or text == caption
+  }
+
   if seconds <= 0.0 { return }
   labels = ease(seconds, 2.2, 0.5)
   faded(pen, labels, () => paint_ribbons(pen, tried.jug, distance))
@@ -31,13 +46,52 @@ pub fn paint(pen: Pen, tried: Drop, distance: F64, seconds: F64) {
   })
 
   faded(pen, labels, () => {
-    for i, pose in tried.film.resting() { write(pen, "{tried.stones[i].volume}", pose.center) }
+    write_all(pen, stone_labels(tried))
     placed(pen, Point(distance, 0.0), 0.0, () => {
       paint_spilled(pen, tried)
       paint_marks(pen, tried)
-      for (text, place, color) in labels_of(tried) { write(pen, text, place, color: color) }
-      write(pen, "The same jug, straightened", Point(0.0, -28.0), size: 16.0, color: pale_ink)
+      write_all(pen, labels_of(tried))
+      write(pen, caption, Point(0.0, -28.0), size: 16.0, color: pale_ink)
     })
+  })
+}
+
+fn write_all(pen: Pen, labels: [Label]) {
+  claim write.calls.size == labels.size
+
+  for label in labels {
+    write(pen, label.text, label.place, size: label.size, color: label.color)
+  }
+}
+
+// Each stone that went in has its own volume written on it.
+fn stone_labels(tried: Drop) -> List<Label> {
+  claim result.size == tried.stones.size
+  claim every i, stone in tried.stones {
+    result[i].text.to_int() == stone.volume
+      and identical(result[i].place, tried.film.resting()[i].center)
+  }
+
+  poses = tried.film.resting()
+  List.filled_by(poses.size, i => Label {
+    text: "{tried.stones[i].volume}",
+    place: poses[i].center,
+  })
+}
+
+// Each slice of the cylinder has what it holds written beside it.
+fn slice_labels(vessel: Jug, distance: F64) -> List<Label> {
+  claim result.map(label => label.text) == slices_of(vessel).map(slice => "{slice.to - slice.from}")
+  claim result.sum(label => label.text.to_int() else 0) == vessel.capacity
+
+  slices_of(vessel).map(slice => Label {
+    text: "{slice.volume()}",
+    place: Point(
+      distance - cylinder_radius(vessel) - 19.0,
+      cylinder_level(vessel, F64(slice.from + slice.to) / 2.0),
+    ),
+    size: 15.0,
+    color: pale_ink,
   })
 }
 
@@ -72,10 +126,7 @@ fn paint_ribbons(pen: Pen, vessel: Jug, distance: F64) {
     fill_shape(pen, wall + upper + lower.reversed(), color)
   }
 
-  for slice in slices_of(vessel) {
-    middle = cylinder_level(vessel, F64(slice.from + slice.to) / 2.0)
-    write(pen, "{slice.volume()}", Point(side - 19.0, middle), size: 15.0, color: pale_ink)
-  }
+  write_all(pen, slice_labels(vessel, distance))
 }
 
 // It runs level until it's clear of the widest jug, and then bends toward its end.
@@ -100,28 +151,37 @@ fn paint_spilled(pen: Pen, tried: Drop) {
   fill_shape(pen, mirrored([corner, corner + Point(0.0, depth)]), "#2f93c9")
 }
 
-// Each label has its words, its place and its color.
-fn labels_of(tried: Drop) -> List<(Text, Point, Text)> {
+// These are placed from the middle of the cylinder's floor.
+fn labels_of(tried: Drop) -> List<Label> {
   unit = cylinder_level(tried.jug, 1.0)
   beside = cylinder_radius(tried.jug) + 58.0
   stone_top = F64(tried.lift()) * unit
   water_top = stone_top + F64(tried.outcome.kept) * unit
-  var labels: List<(Text, Point, Text)> = [
-    ("brim {tried.marks.brim}", Point(beside, tried.jug.height + 14.0), ink),
-    ("beak {tried.marks.beak}", Point(beside, F64(tried.marks.beak) * unit - 15.0), red_ink),
-    ("{tried.lift()} stone", Point(0.0, max(11.0, stone_top / 2.0)), ink),
-    ("{tried.outcome.kept} water", Point(0.0, mix(stone_top, water_top, 0.5)), ink),
+  var labels: List<Label> = [
+    Label { text: "brim {tried.marks.brim}", place: Point(beside, tried.jug.height + 14.0) },
+    Label {
+      text: "beak {tried.marks.beak}",
+      place: Point(beside, F64(tried.marks.beak) * unit - 15.0),
+      color: red_ink,
+    },
+    Label { text: "{tried.lift()} stone", place: Point(0.0, max(11.0, stone_top / 2.0)) },
+    Label { text: "{tried.outcome.kept} water", place: Point(0.0, mix(stone_top, water_top, 0.5)) },
   ]
 
   if tried.outcome.verdict is :short(units) {
     // A thin band has its label above it.
     depth = F64(units) * unit
     rise = if depth > 22.0 { depth / 2.0 } else { depth + 14.0 }
-    labels.push(("{units} short", Point(0.0, water_top + rise), red_ink))
+    labels.push(Label {
+      text: "{units} short",
+      place: Point(0.0, water_top + rise),
+      color: red_ink,
+    })
   }
 
   if tried.outcome.verdict is :spilled(units) {
-    labels.push(("{units} spilled", Point(0.0, water_top + F64(units) * unit + 14.0), red_ink))
+    place = Point(0.0, water_top + F64(units) * unit + 14.0)
+    labels.push(Label { text: "{units} spilled", place, color: red_ink })
   }
 
   labels

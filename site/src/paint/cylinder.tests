@@ -1,10 +1,39 @@
 import ../playing { enough, first_puzzle }
+import ../rules/geometry { area }
 
-fn words_after_dropping(numbers: [Int]) -> Text {
-  tried = first_puzzle().drop(Set.of(numbers.map(number => number - 1)))
-  labels_of(tried).map(label => label.0).join(", ")
+fn dropping(numbers: [Int]) -> Drop {
+  first_puzzle().drop(Set.of(numbers.map(number => number - 1)))
 }
+
+fn words_of(labels: [Label]) -> Text { labels.map(label => label.text).join(", ") }
+
+fn words_after_dropping(numbers: [Int]) -> Text { words_of(labels_of(dropping(numbers))) }
 
 expect words_after_dropping([1, 2]) == "brim 213, beak 191, 41 stone, 70 water, 80 short"
 expect words_after_dropping(enough) == "brim 213, beak 191, 132 stone, 70 water"
 expect words_after_dropping(enough + [8]) == "brim 213, beak 191, 147 stone, 66 water, 4 spilled"
+
+test "each stone is labeled with the volume that it covers" {
+  tried = dropping([13, 1, 8])
+  labels = stone_labels(tried)
+  expect words_of(labels) == "21, 15, 5"
+  for i, pose in tried.film.resting() {
+    expect "{(area(tried.stones[i].outline_at(pose)) / 256.0).to_fixed(0)}" == labels[i].text
+    expect labels[i].place == pose.center
+  }
+}
+
+test "stones that were left out get no label" {
+  expect words_of(stone_labels(dropping([1, 2, 3, 4, 5, 6, 7, 8, 9, 10, 11])))
+    == "21, 20, 20, 19, 19, 19, 18, 15, 14"
+}
+
+test "each slice is labeled with what it alone holds, level with its middle" {
+  // This cone is 320 high and holds 320, so a unit is 1 deep in its cylinder, which is 256 across.
+  cone = Jug(List.filled_by(81, row => 63.9999 + 1.6 * F64(row)))
+  labels = slice_labels(cone, 420.0)
+  expect words_of(labels) == "18, 20, 24, 28, 30, 34, 36, 40, 44, 46"
+  expect labels.map(label => label.place.y)
+    == [9.0, 28.0, 50.0, 76.0, 105.0, 137.0, 172.0, 210.0, 252.0, 297.0]
+  expect labels.all(label => label.place.x == 420.0 - 128.0 - 19.0)
+}

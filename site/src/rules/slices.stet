@@ -13,6 +13,8 @@ pub fn JugSlice.volume(self) -> Int { @to - @from }
 // The slices are about equally thick, so that it's plain how unequally they hold.
 pub fn slices_of(jug: Jug) -> List<JugSlice> {
   claim result.sum(slice => slice.volume()) == jug.capacity
+  claim result.size > 0 and result[0].from == 0 and result[result.size - 1].to == jug.capacity
+  claim every i in 1..result.size { result[i].from == result[i - 1].to }
 
   heights = List.filled_by(slice_count, i => jug.height * F64(i) / F64(slice_count))
   cut(jug.capacity, heights.map(height => jug.volume_below(height).round().to_int_clamped()))

@@ -1,10 +1,10 @@
-import test_tabs { TestColor, wait }
+import test_tabs { BrowserTab, TestColor, wait }
 
 import ./playing {
   color_at, explaining_camera, first_camera, first_puzzle, is_water, open_game, open_still,
 }
-import ./rules/geometry { Point }
-import ./scene/camera { Camera }
+import ./rules/geometry { Point, mix }
+import ./scene/camera { Camera, Screen }
 
 with test_tabs
 
@@ -20,6 +20,27 @@ test "the crow's beak reaches just to the mark that the water is judged by" {
   tip = Point(53.0 - puzzle.jug.mouth_radius(), puzzle.jug.level_of(puzzle.marks.beak))
   expect color_at(tab, camera, tip + Point(1.0, 5.0)).r < 90
   expect color_at(tab, camera, tip + Point(1.0, -3.0)).r > 200
+}
+
+fn is_red(color: TestColor) -> Bool { color.r > color.g + 70 }
+
+// Whether a level line from this place runs into a dash of the beak's mark.
+fn has_dash(tab: BrowserTab, camera: Camera, from: Point) -> Bool {
+  [0.0, 3.0, 6.0, 9.0].any(x => is_red(color_at(tab, camera, from + Point(x, 0.0))))
+}
+
+test "the dashed line is at the beak's mark, before a drop and after, and on the cylinder" {
+  (tab, jug) = (open_still(1, :dawn), first_puzzle().jug)
+  (in_jug, straightened) =
+    (Point(20.0, jug.level_of(191)), Point(370.0, jug.height * 191.0 / 213.0))
+  rises = [-3.0, 0.0, 3.0].map(y => Point(0.0, y))
+  expect rises.map(rise => has_dash(tab, first_camera(), in_jug + rise)) == [false, true, false]
+  playing.pick(tab, [1])
+  playing.press(tab, "Drop 1 pebble")
+  for mark in [in_jug, straightened] {
+    expect rises.map(rise => has_dash(tab, explaining_camera(), mark + rise))
+      == [false, true, false]
+  }
 }
 
 test "dropped stones raise the painted water by their volume" {
@@ -40,8 +61,49 @@ test "there is a puddle only after a spill" {
   expect is_water(color_at(tab, camera, Point(jug.radius_at(0.0) - 20.0, -14.0))) == spills
 }
 
+// The colors at about a thousand points that are spread evenly over a part of the world.
+fn sample(tab: BrowserTab, camera: Camera, part: Frame) -> List<TestColor> {
+  List.filled_by(987, i => {
+    // These are Fibonacci numbers, so no two points share a row or a column.
+    (across, up) = ((F64(i * 610 % 987) + 0.5) / 987.0, (F64(i) + 0.5) / 987.0)
+    color_at(tab, camera, Point(mix(part.left, part.right, across), mix(part.bottom, part.top, up)))
+  })
+}
+
+// The volume that this many points of a sample stand for.
+fn volume_of(points: Int, part: Frame) -> F64 {
+  F64(points) / 987.0 * (part.right - part.left) * (part.top - part.bottom) / 256.0
+}
+
+fn painted_water(tab: BrowserTab, camera: Camera, part: Frame) -> F64 {
+  volume_of(sample(tab, camera, part).count(is_water), part)
+}
+
+// The words are rounded to a whole unit, and the paint isn't.
+test "the puddle covers as much as was spilled" {
+  set_time_limit(120s)
+  (numbers, spilled) = each((playing.enough + [8], 4), (List.filled_by(11, i => i + 1), 17))
+  tab = open_still(1, :dawn)
+  playing.pick(tab, numbers)
+  playing.press(tab, "Drop {numbers.size} pebbles")
+  expect playing.message(tab)[0] == "Splash! You spilled {spilled}."
+  ground = Frame { left: -40.0, right: 280.0, bottom: -50.0, top: -6.0 }
+  expect painted_water(tab, explaining_camera(), ground).is_near(F64(spilled), 0.7)
+}
+
+// The pale line of the surface hides about a unit.
+test "the water in the jug covers as much after a drop as it did before" {
+  set_time_limit(120s)
+  (tab, camera) = (open_game(), first_camera())
+  around_jug = Frame { left: -145.0, right: 145.0, bottom: 0.0, top: 170.0 }
+  expect painted_water(tab, camera, around_jug).is_near(70.0, 2.0)
+  playing.pick(tab, [1, 8, 13])
+  playing.drop_and_skip(tab)
+  expect painted_water(tab, camera, around_jug).is_near(70.0, 2.0)
+}
+
 // What the cylinder shows at each of these volumes.
-fn in_cylinder(tab: test_tabs.BrowserTab, volumes: [F64]) -> List<Text> {
+fn in_cylinder(tab: BrowserTab, volumes: [F64]) -> List<Text> {
   (puzzle, camera) = (first_puzzle(), explaining_camera())
   volumes.map(volume => {
     color = color_at(tab, camera, Point(480.0, puzzle.jug.height * volume / 213.0))
@@ -62,6 +124,21 @@ test "the cylinder stacks the stone, the water and what is missing, all to scale
     == ["stone", "water", "water", "missing", "missing", "air"]
 }
 
+test "the cylinder is just wide enough to hold what the jug does" {
+  set_time_limit(120s)
+  tab = open_still(1, :dawn)
+  playing.pick(tab, [1, 2])
+  playing.press(tab, "Drop 2 pebbles")
+
+  // The cylinder's middle is at 420, and its wall is 6 thick.
+  half_width = 213.0 * 256.0 / first_puzzle().jug.height / 2.0
+  for side in [-1.0, 1.0] {
+    edge = Point(420.0 + side * half_width, 85.0)
+    expect is_water(color_at(tab, explaining_camera(), edge - Point(side * 2.0, 0.0)))
+    expect not is_water(color_at(tab, explaining_camera(), edge + Point(side * 8.0, 0.0)))
+  }
+}
+
 test "the cylinder shows spilled water above its brim" {
   tab = open_game()
   tab.set_reduced_motion(true)
@@ -71,7 +148,7 @@ test "the cylinder shows spilled water above its brim" {
 }
 
 // Whether a level line through this place crosses dark writing, which no rock's color is.
-fn has_writing(tab: test_tabs.BrowserTab, place: Point) -> Bool {
+fn has_writing(tab: BrowserTab, place: Point) -> Bool {
   camera = explaining_camera()
   List.filled_by(21, i => place + Point(F64(i) - 10.0, 0.0)).any(point => {
     color = color_at(tab, camera, point)
@@ -128,5 +205,49 @@ test "a stone is the same size under water as it was in the pile" {
     edge = puzzle.pile[12].farthest(rest, angle)
     expect is_water(color_at(tab, camera, edge + Point.toward(angle) * 2.0))
     expect not is_water(color_at(tab, camera, edge - Point.toward(angle) * 2.0))
+  }
+}
+
+fn around(center: Point) -> Frame {
+  Frame {
+    left: center.x - 60.0,
+    right: center.x + 60.0,
+    bottom: center.y - 60.0,
+    top: center.y + 60.0,
+  }
+}
+
+test "a stone covers its volume in the air too, and leaves its place in the pile" {
+  set_time_limit(120s)
+  (tab, camera, puzzle) = (open_game(), first_camera(), first_puzzle())
+  (shown, places) = (Attempt(puzzle, Set.of([7])), Layout(puzzle.pile, false).places)
+
+  // Pebble 8 is jasper, which has far less blue in it than the sky or the ground.
+  expect color_at(tab, camera, places[7].center).b < 150
+  playing.pick(tab, [8])
+  tab.click("Drop 1 pebble")
+  wait(250ms)
+  sky = around(shown.poses_at(0.25, places)[0].center)
+  expect volume_of(sample(tab, camera, sky).count(color => color.b < 150), sky).is_near(15.0, 0.5)
+  expect color_at(tab, camera, places[7].center).b > 150
+}
+
+test "on a phone's sharp screen, the stones and the water are still to one scale" {
+  set_time_limit(120s)
+  (tab, puzzle) = (open_game(), first_puzzle())
+  tab.resize(390, 800, pixel_ratio: 3.0)
+  wait(500ms)
+  layout = Layout(puzzle.pile, true)
+  camera = Camera.showing(layout.frame, Screen { width: 390.0, height: 800.0 })
+  around_jug = Frame { left: -145.0, right: 145.0, bottom: 0.0, top: 170.0 }
+  expect painted_water(tab, camera, around_jug).is_near(70.0, 2.0)
+
+  tab.tap(playing.pebble(1))
+  wait(300ms)
+  place = layout.places[0]
+  for corner in puzzle.pile[0].outline_at(place).chunks(10).map(corners => corners[0]) {
+    outward = (corner - place.center) / (corner - place.center).length()
+    expect is_white(color_at(tab, camera, corner + outward * 1.5))
+    expect not is_white(color_at(tab, camera, corner - outward * 1.5))
   }
 }

@@ -143,9 +143,13 @@ fn Drop.room_below(self, poses: [Pose], height: F64) -> F64 {
 pub fn Drop.final_water(self) -> Water { @water_at(@film.seconds()) }
 
 pub fn Drop.is_all_submerged(self) -> Bool {
+  claim result == every i, pose in @film.resting() {
+    every corner in @stones[i].outline_at(pose) { corner.y <= @final_water().level }
+  }
+
   level = @final_water().level
   for i, pose in @film.resting() {
-    if @stones[i].outline_at(pose).any(corner => corner.y > level) { return false }
+    if not @stones[i].outline_at(pose).all(corner => corner.y <= level) { return false }
   }
 
   true

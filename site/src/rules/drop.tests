@@ -36,6 +36,12 @@ test "a heap can stand out of too little water" {
   expect drop.final_water().level < 2.0 * (10.0 + 80.0)
 }
 
+test "a stone with only its top out of the water isn't submerged" {
+  // Lying on its side, this stone is about 72 high, which is where 16 of water then stands.
+  expect into_beaker(17, [20]).is_all_submerged()
+  expect not into_beaker(15, [20]).is_all_submerged()
+}
+
 test "stones are left out once the jug is full of them" {
   drop = into_beaker(100, List.filled(12, 20))
   expect 5 <= drop.stones.size <= 7 and drop.left_out == 12 - drop.stones.size

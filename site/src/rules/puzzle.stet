@@ -24,6 +24,12 @@ pub table Hour | title: Str  | slack: Int | styles: List<Style> {
   sunset       | "Sunset"    | 8          | [:beads, :toadstool]
 }
 
+claim every earlier: Hour {
+  every later: Hour {
+    if Int(earlier) < Int(later) { earlier.slack > later.slack > 0 }
+  }
+}
+
 // Positions in a puzzle's pile.
 pub type Choice = Set<Int>
 
@@ -36,12 +42,23 @@ pub type Puzzle {
 }
   claim @marks.brim == @jug.capacity
   claim is_clean_win(drop_of(@jug, @marks, @pile, @answer))
+  claim every i in 1..@pile.size { @pile[i - 1].volume >= @pile[i].volume }
+  claim every position in @answer { 0 <= position < @pile.size }
 
 fn is_clean_win(drop: Drop) -> Bool {
   drop.outcome.verdict == :just_enough and drop.left_out == 0 and drop.is_all_submerged()
 }
 
-pub fn Puzzle.drop(self, choice: Choice) -> Drop { drop_of(@jug, @marks, @pile, choice) }
+pub fn Puzzle.drop(self, choice: Choice) -> Drop {
+  claim result.marks == @marks and identical(result.jug, @jug)
+
+  // The stones that go in are the ones that were picked, apart from any that are left out.
+  spec picked = falling_order(@pile, choice)
+  claim result.stones.size + result.left_out == picked.size and result.left_out >= 0
+  claim every turn, stone in result.stones { identical(stone, @pile[picked[turn]]) }
+
+  drop_of(@jug, @marks, @pile, choice)
+}
 
 // Nobody is ever given a jug that can't be won.
 pub proof fn the_answer_succeeds(puzzle: Puzzle) {
@@ -58,6 +75,13 @@ fn drop_of(jug: Jug, marks: Marks, pile: [Stone], choice: Choice) -> Drop {
 
 // The order in which stones were picked makes no difference.
 pub fn falling_order(pile: [Stone], choice: Choice) -> List<Int> {
+  claim every position in result { 0 <= position < pile.size and choice.has(position) }
+  claim every position in 0..pile.size {
+    if choice.has(position) { result.has(position) }
+  }
+
+  claim every turn in 1..result.size { result[turn - 1] < result[turn] }
+
   List.filled_by(pile.size, position => Int(position)).filter(position => choice.has(position))
 }
 
@@ -65,6 +89,11 @@ pub fn falling_order(pile: [Stone], choice: Choice) -> List<Int> {
 // stones dry, or show that the whole pile chokes the jug before it spills. Either calls for more
 // water, so the next answer is smaller.
 pub fn Puzzle.new(seed: Int, hour: Hour) -> Puzzle {
+  claim result.marks.brim - result.marks.beak == hour.slack
+
+  // The scorecard shows the same jug as the one that's played.
+  claim identical((result.style, result.jug), jug_for(seed, hour))
+
   var rng = random.stream(seed, Int(hour))
   (style, jug) = blow_for(hour, edit rng)
   for volume in reverse least_stone..=jug.capacity * rng.between(46, 62) / 100 by 4 {
@@ -97,6 +126,9 @@ fn blow_for(hour: Hour, edit rng: Rng) -> (Style, Jug) {
 // A pile, and a choice from it that has just this volume. The number of spare stones varies, so
 // that taking a fixed share of the pile doesn't work.
 fn pile_around(volume: Int, edit rng: Rng) -> (List<Stone>, Choice) {
+  claim every i in 1..result.0.size { result.0[i - 1].volume >= result.0[i].volume }
+  claim every position in result.1 { 0 <= position < result.0.size }
+
   needed = split(volume, edit rng)
   wanted = max(least_spare_volume, volume * rng.between(35, 110) / 100)
   spare = split(min(wanted, most_pile_volume - volume), edit rng)

@@ -1,4 +1,4 @@
-test "the answer wins and lies under water, and the whole pile spills" (seed: u32, hour: Hour) {
+test "the answer wins and lies under water, and the whole pile spills" (seed: Int, hour: Hour) {
   set_time_limit(120s)
   puzzle = Puzzle(seed, hour)
   drop = puzzle.drop(puzzle.answer)

@@ -11,6 +11,14 @@ pub const flight_seconds = 0.6
 pub data Attempt { drop: Drop, positions: List<Int> }
 
 pub fn Attempt.new(posed: Puzzle, choice: Choice) -> Attempt {
+  claim identical(result.drop, posed.drop(choice))
+
+  // Each stone that flies is one that was picked, and is the same stone that lands in the jug.
+  claim result.positions.size == result.drop.stones.size
+  claim every turn, position in result.positions {
+    choice.has(position) and identical(posed.pile[position], result.drop.stones[turn])
+  }
+
   drop = posed.drop(choice)
   Attempt { positions: falling_order(posed.pile, choice)[..drop.stones.size], drop }
 }

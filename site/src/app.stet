@@ -2,10 +2,20 @@ import widgets/toasts
 import widgets/tooltips
 
 import ./bar { Bar }
+import ./day
 import ./header { Header }
 import ./help { Help }
+import ./rules/scorecard { Scorecard }
+import ./scene/attempt { Attempt }
 import ./stage { Stage }
 import ./summary { Summary }
+
+// Whichever handler scores a drop, it has made a drop and scores that drop's own verdict.
+claim before day.record(_, move) {
+  move == :gave_up or any Attempt.new returned made { move == :dropped(made.drop.outcome.verdict) }
+}
+
+claim never uses Scorecard.record except [day.record]
 
 view Page() {
   <main

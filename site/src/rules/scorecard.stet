@@ -20,6 +20,7 @@ pub fn Score.feathers(self) -> Int {
   claim 0 <= result <= 3
   claim (result > 0) == (@ending == :won)
   claim (result == 3) == (@ending == :won and @misses.is_empty())
+  claim (result == 2) == (@ending == :won and @misses.size == 1)
 
   if @ending == :won { @prize() } else { 0 }
 }
@@ -59,10 +60,29 @@ pub fn Scorecard.record(edit self, hour: Hour, move: Move) {
     @at(hour).misses.size == (old self).at(hour).misses.size + 1
   }
 
+  // Each miss is kept as its exact amount, after the earlier ones, and leaves the jug open.
+  spec was = (old self).at(hour)
+  claim if was.ending == :open {
+    match move {
+      :dropped(:short(units)) =>
+        @at(hour).ending == :open and @at(hour).misses == was.misses + [-units]
+      :dropped(:spilled(units)) =>
+        @at(hour).ending == :open and @at(hour).misses == was.misses + [units]
+      :dropped(:just_enough) => @at(hour).misses == was.misses
+      :gave_up => @at(hour).ending == :given_up and @at(hour).misses == was.misses
+    }
+  }
+
   @scores[Int(hour)] = @at(hour).after(move)
 }
 
 pub fn Scorecard.first_open(self) -> Hour? {
+  claim (result is none) == every hour: Hour { @at(hour).ending != :open }
+  claim if result is some(first) {
+    @at(first).ending == :open
+      and every hour: Hour { Int(hour) >= Int(first) or @at(hour).ending != :open }
+  }
+
   Hour.all.first_where(hour => @at(hour).ending == :open)
 }
 

@@ -45,6 +45,42 @@ test "one pebble too many spills" {
   expect message(tab)[1].starts_with("70 of water and 147 of stone make 217.")
 }
 
+test "a heap that stands above the beak falls short, though its total is enough" {
+  tab = playing.open_still(20270109, :afternoon)
+  pick(tab, [1, 3, 4, 6, 9, 10, 11])
+  tab.click("Drop 7 pebbles")
+  expect message(tab) == [
+    "Still thirsty. Short by 6.",
+    "76 of water and 109 of stone make 185. The beak is at 191, and the brim at 201. "
+      + "Another 7 of stone sat too high to count.",
+  ]
+}
+
+test "giving up drops an answer that really wins" {
+  tab = playing.open_still(1, :dawn)
+  pick(tab, [1])
+  press(tab, "Drop 1 pebble")
+  press(tab, "Give up")
+  expect message(tab) == [
+    "This would have done it.",
+    "70 of water and 132 of stone make 202. The beak is at 191, and the brim at 213.",
+  ]
+}
+
+test "a screen reader hears each pebble's true size" {
+  // These are 21, 19, 18, 15, 14, 11 and 5.
+  tab = open_game()
+  expect [1, 6, 7, 8, 9, 12, 13].map(number => tab.name_of(pebble(number))) == [
+    "Pebble 1, huge granite",
+    "Pebble 6, huge jasper",
+    "Pebble 7, large granite",
+    "Pebble 8, large jasper",
+    "Pebble 9, middling slate",
+    "Pebble 12, middling slate",
+    "Pebble 13, tiny sandstone",
+  ]
+}
+
 test "a double click doesn't press the button that takes the place of the first" {
   tab = open_game()
   pick(tab, [1, 2, 3])

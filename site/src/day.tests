@@ -57,3 +57,66 @@ test "a saved scorecard that lacks some of its jugs is set aside" {
   tab.reload()
   expect tally(tab) == "0" and tab.has_text(css("header p"), "Jug 1 of 5")
 }
+
+test "a scorecard that the first version saved is still read, under its own link" {
+  tab = open_game("/?jugs=20270109")
+  finished = `{"misses":[-6,2],"ending":"won"},{"misses":[],"ending":"won"},`
+    + `{"misses":[3],"ending":"given_up"}`
+  open = `{"misses":[-6],"ending":"open"},{"misses":[],"ending":"open"}`
+  tab.store(:local, "scorecards", `[[20270109,{"scores":[` + "{finished},{open}" + `]}]]`)
+  tab.reload()
+  expect tally(tab) == "4" and message(tab)[0] == "Your last try was 6 short."
+  tab.click(css(".tally"))
+  expect tab.texts(css("dialog li")) == [
+    "The Round Pot 6 short → 2 over → Just enough",
+    "The Amphora Just enough",
+    "The Hourglass 3 over → Gave up",
+    "The Lantern 6 short",
+    "The Toadstool Not tried yet",
+  ]
+
+  tab.visit("/?jugs=20270110")
+  expect tally(tab) == "0" and tab.has_text(css("header p"), "Jug 1 of 5")
+}
+
+test "tabs that drop at the same time lose none of each other's scores" {
+  set_time_limit(120s)
+  (first, second, other) = (open_game(), open_game(), open_game("/?jugs=20270109"))
+  pick(first, [1])
+  pick(second, [13])
+  pick(other, [1, 3, 4, 5, 7])
+  for tab in [first, other, second] { tab.click(css("#main")) }
+  for tab in [first, other] {
+    tab.reload()
+    tab.click(css(".tally"))
+  }
+
+  expect first.texts(css("dialog small"))[0] == "100 short → 116 short" and tally(first) == "0"
+  expect other.texts(css("dialog small"))[0] == "Just enough" and tally(other) == "3"
+}
+
+// The clock starts just after 09:00 UTC on 1 March, which is 23:00 the day before in Honolulu.
+test "today is the player's own day, and midnight takes no jugs away until a reload" {
+  set_time_limit(120s)
+  tab = test_tabs.open_blank_tab()
+  tab.set_time_zone("Pacific/Honolulu")
+  tab.visit("/")
+  tab.hide()
+  wait(61m)
+  tab.show()
+  for link in ["/?jugs=20270228", "/?jugs=20270301"] {
+    tab.click(css(".tally"))
+    tab.click("Copy score")
+    expect "{tab.copied() else ""}".ends_with(link)
+    tab.reload()
+  }
+}
+
+test "a jug can still be won and left behind when the browser can't save" {
+  tab = open_game()
+  tab.set_storage_full(true)
+  pick(tab, enough)
+  drop_and_skip(tab)
+  press(tab, "Next jug")
+  expect tally(tab) == "3" and tab.has_text(css("header p"), "Jug 2 of 5")
+}

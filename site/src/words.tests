@@ -37,3 +37,14 @@ expect history(Score {}) == "Not tried yet"
 
 // The first jug has 143 units of room, and a large pebble is about 16.
 expect scene(Puzzle(1, :dawn)).ends_with("as big as 9 large pebbles.")
+
+expect [6, 7, 10, 11].map(volume => "{size_word(volume)}").join(" ") == "tiny small small middling"
+
+test "a shared score tells a spill from a shortfall, and gives away neither amount" {
+  var card = Scorecard()
+  for verdict in [Verdict.spilled(7), :short(9), :just_enough] {
+    card.record(:dawn, :dropped(verdict))
+  }
+
+  expect boast(card) == "Just Enough Pebbles: 1 of 15 feathers\n🔺🔻💧 · 🏺 · 🏺 · 🏺 · 🏺"
+}

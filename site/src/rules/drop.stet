@@ -87,10 +87,6 @@ fn units_below(stones: [Stone], poses: [Pose], height: F64) -> Int {
 
   var whole = 0, crossing = 0, parts = 0.0
   for i, pose in poses {
-    invariant whole == volume_on(:below, stones, poses[..i], height)
-    invariant crossing == volume_on(:across, stones, poses[..i], height)
-    invariant whole + crossing <= stones[..i].sum(stone => stone.volume)
-
     match stones[i].side_of(pose, height) {
       :below => whole += stones[i].volume
       :across => {

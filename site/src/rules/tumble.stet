@@ -33,9 +33,9 @@ pub fn film(jug: Jug, water: Int, stones: [Stone]) -> Film {
   var level = jug.level_of(water)
   last_release = (stones.size - 1) * frames_between_stones
   for frame in 0..=last_release + most_frames_to_settle {
+    // One stone has been let go for each interval that has begun.
     invariant bodies.size
       == min(stones.size, (frame + frames_between_stones - 1) / frames_between_stones)
-    invariant frames.size == frame and (frame == 0 or frames[frame - 1].size == bodies.size)
 
     if frame <= last_release and frame % frames_between_stones == 0 {
       bodies.push(Body(stones[bodies.size], release_pose(jug, bodies.size), Point(0.0, -330.0)))

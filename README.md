@@ -21,30 +21,34 @@ SPEC.md leaves the rest open, and these are the choices that were made.
 - **The world is flat.** A unit of volume is one fixed area, whether of stone, water, puddle or empty glass. So all that the player has to judge is on the screen.
 - **Stones really pile up,** largest first, whatever order they were picked in. Only stone that lies below the beak helps the water reach it, and only stone below the brim spills any. A heap that stands higher is measured to the nearest unit, and stones that find the jug full stay on the ground. So now and then the right total misses, or too large a one wins. The page says when stone didn't count.
 - **A drop is scored as it begins,** so reloading doesn't undo a miss.
+- **A link always gives the same jugs,** and a saved score belongs to them. Since puzzles are chosen by trial drops, even a small change to the fall can change some. site/src/links.tests fails when it does.
 
 ## What's proved
 
 These hold for calls that return. Nothing is proved about panics.
 
-- However much stone is in the jug, the water that's kept and the water that's spilled add up to what there was. None spills while there's room, and none is kept that has no room.
-- A drop wins just when the water reaches the beak and none spills, and a miss is given as its exact amount. This goes by the measured heap. The fall, and measuring the heap, are only tested.
-- Every puzzle's answer wins, with no stone left out or dry. This rule is checked on every puzzle by a trial drop, and what's proved is that no puzzle can skip the check. That the generator always finds such an answer is only tested, and so is the check's own idea of dry.
-- The numbers on the slices add up to what the jug holds, with no gap or overlap.
-- Only a win earns feathers, and only a win with no misses earns three. Recording a move never changes a finished jug's score, or another jug's. That the page records the right move is only tested.
+- **Water.** However much stone is in the jug, the water that's kept and the water that's spilled add up to what there was. None spills while there's room, and none is kept that has no room.
+- **Verdicts.** A drop wins just when the water and the measured heap reach the beak and none spills, and a miss is given as its exact amount. However the stones lie, too small a total never wins, and a total that fits never spills.
+- **The heap** is measured where the stones come to rest, at the beak and at the brim. A stone that is clear below either counts in full there, and one that is clear above counts for nothing. Telling which stones are clear, measuring the others and finding the beak's height are only tested.
+- **The stones that fall** are the ones that were picked, each once and largest first. Some are left out only if the whole pick would leave a stone's middle above the brim. It isn't proved that as few as possible are left out.
+- **Puzzles.** Every puzzle's answer wins, with no stone left out and every corner of every stone under water. This rule is checked on every puzzle by a trial drop, and what's proved is that no puzzle can skip the check. That the generator always finds such an answer is only tested, and so is the water's level. Each jug of a day leaves less room between beak and brim than the one before.
+- **The explanation's numbers.** The slices make up the jug with no gap or overlap. Each dropped stone's label is its volume, and each slice's is what it holds, so those add up to the jug. The explanation writes nothing but its labels and its caption. That they reach the canvas, where a slice's label goes, and the words on the cylinder are only tested.
+- **Scores.** A win earns three feathers with no misses, two with one and one after that, and nothing else earns any. Each miss is kept as its exact amount. Recording a move never changes a finished jug's score, or another jug's. Whatever a handler records is giving up, or the verdict of a drop that it has made. That every drop is recorded, once and for the right jug, is only tested. Claims about handlers rest on Stet's experimental model of a page.
 
 ## What's only tested
 
-- Everything in floating point: that a stone's outline encloses its volume, that stones come to rest inside the glass, that the water's level and the spill add up all through a fall, and that a slice keeps its area on its way to the cylinder.
-- The painting. Tests read pixels back for the size of the stones, the water's level, the tip of the beak, the puddle and the cylinder's layers.
-- The page's words and figures, the keys, saving, links, two tabs at once, a small phone, double clicks and interrupted drops.
+- Everything in floating point: that a stone's outline encloses its volume, that stones come to rest inside the glass, that the water's level and the spill add up all through a fall, and that a slice keeps its area on its way to the cylinder. Tall heaps are counted on a grid, and verdicts are compared with the water's level.
+- That a link keeps its jugs. One jug of each of the ten styles is held to known figures, and won on the page. Checksums cover all the jugs of a month and of ten other numbers.
+- The painting, for the first jug of `?jugs=1`. Tests read pixels back for the size of a stone in the pile, in the air and under water, the areas of the water and the puddle, the beak and its line, and the cylinder's width and layers. They see that the numbers are written, but can't read them.
+- The page's words and figures, the keys, saving, full storage, midnight, several tabs at once, a small phone, double clicks and interrupted drops.
 
-No test listens to the sound.
+No test listens to the sound, or looks at how the crow takes a verdict.
 
 ## The code
 
 | In site/src | |
 |-|-|
-| rules/ | Water, stones, jugs, the fall, puzzles, slices and scores, with all the claims |
+| rules/ | Water, stones, jugs, the fall, puzzles, slices and scores, with most of the claims |
 | scene/ | Where things are at each moment: the camera, the pile, flying stones and the crow |
 | paint/ | How each thing is painted. picture.stet puts them together |
 | game.stet, day.stet | The state of play, and the saved scorecards |

@@ -56,6 +56,16 @@ test "a heap that stands above the beak falls short, though its total is enough"
   ]
 }
 
+test "a win counts stone that is under water above the beak" {
+  tab = playing.open_still(20270108, :dawn)
+  pick(tab, [1, 2, 3, 4, 5, 7, 10, 11, 12])
+  tab.click("Drop 9 pebbles")
+  expect message(tab) == [
+    "Just enough!",
+    "75 of water and 135 of stone make 210. The beak is at 188, and the brim at 210.",
+  ]
+}
+
 test "giving up drops an answer that really wins" {
   tab = playing.open_still(1, :dawn)
   pick(tab, [1])

@@ -1,0 +1,43 @@
+// What has to hold for anything that a player might pick from a real pile.
+import random
+
+import ./drop { Drop }
+import ./geometry { area, part_below }
+import ./puzzle { Choice, Hour, Puzzle }
+
+// Random stones from the pile, which reach the beak with at least this much to spare.
+fn pick_over(posed: Puzzle, excess: Int, seed: Int) -> Choice {
+  var rng = random.stream(seed, excess), positions = List.filled_by(posed.pile.size, i => Int(i))
+  rng.shuffle(edit positions)
+  var choice = Choice(), total = posed.marks.water
+  for position in positions {
+    if total >= posed.marks.beak + excess { break }
+    choice.add(position)
+    total += posed.pile[position].volume
+  }
+
+  choice
+}
+
+fn stone_under_water(tried: Drop) -> F64 {
+  level = tried.final_water().level
+  var covered = 0.0
+  for i, pose in tried.film.resting() {
+    covered += area(part_below(tried.stones[i].outline_at(pose), level))
+  }
+
+  covered / 256.0
+}
+
+// The sum is in whole units, so it may differ from the picture by half of one.
+test "all stone that is under water counts, and a win counts no other" (seed: u16, hour: Hour) {
+  set_time_limit(120s)
+  posed = Puzzle(seed, hour)
+  for excess in [-20, -8, 0, 4, 8, 20] {
+    tried = posed.drop(pick_over(posed, excess, seed))
+    expect F64(tried.lift()) > stone_under_water(tried) - 0.501
+    if tried.outcome.verdict == :just_enough {
+      expect F64(tried.lift()) < stone_under_water(tried) + 0.501
+    }
+  }
+}

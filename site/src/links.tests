@@ -19,7 +19,6 @@ data KnownJug {
   pile: List<Int>,
   answer: List<Int>,
   slices: List<Int>,
-  above_beak: Int = 0,  // How much of the answer lies under water, but too high to count.
 }
 
 fn known_jug(style: Style) -> KnownJug {
@@ -87,7 +86,6 @@ fn known_jug(style: Style) -> KnownJug {
       pile: [21, 21, 21, 20, 20, 20, 17, 16, 12, 12, 10],
       answer: [1, 2, 4, 5, 8, 9, 11],
       slices: [17, 14, 17, 26, 37, 30, 19, 13, 14, 14],
-      above_beak: 1,
     }
     :beads => KnownJug {
       seed: 1,
@@ -168,17 +166,11 @@ test "the page gives the same jug of each style, and its answer wins there" with
   pick(tab, known.answer)
   tab.click(css("#main"))
   marks = known.marks
-  stone = known.answer.sum(number => known.pile[number - 1]) - known.above_beak
-  aside = if known.above_beak > 0 {
-    " Another {known.above_beak} of stone sat too high to count."
-  } else {
-    ""
-  }
-
+  stone = known.answer.sum(number => known.pile[number - 1])
   expect message(tab) == [
     "Just enough!",
     "{marks.water} of water and {stone} of stone make {marks.water + stone}. "
-      + "The beak is at {marks.beak}, and the brim at {marks.brim}.{aside}",
+      + "The beak is at {marks.beak}, and the brim at {marks.brim}.",
   ]
 }
 

@@ -13,6 +13,7 @@ pub type Drop {
   pub readonly film: Film,
   pub readonly heap: Heap,
   pub readonly outcome: Outcome,
+  under_water: Int,  // How much stone the water covers in the end.
 }
   claim @outcome == @marks.outcome(@heap)
   claim @outcome.kept + @outcome.spilled == @marks.water
@@ -51,6 +52,7 @@ pub fn Drop.new(jug: Jug, marks: Marks, offered: [Stone]) -> Drop {
 
   stones = offered[..count]
   heap = measure_heap(jug, marks, stones, film.resting())
+  level = level_around(jug, stones, film.resting(), F64(marks.water))
   Drop {
     jug,
     marks,
@@ -59,6 +61,7 @@ pub fn Drop.new(jug: Jug, marks: Marks, offered: [Stone]) -> Drop {
     film,
     heap,
     outcome: marks.outcome(heap),
+    under_water: units_below(stones, film.resting(), level),
   }
 }
 
@@ -120,6 +123,13 @@ fn stone_below(stones: [Stone], poses: [Pose], height: F64) -> F64 {
   volume
 }
 
+// How high this much water stands among the stones.
+fn level_around(jug: Jug, stones: [Stone], poses: [Pose], water: F64) -> F64 {
+  height_holding(water, jug.height, height => {
+    jug.volume_below(height) - stone_below(stones, poses, height)
+  })
+}
+
 // Where the water is at one moment of the film.
 pub data Water { level: F64, spilled: F64 }
 
@@ -127,7 +137,7 @@ pub fn Drop.water_at(self, seconds: F64) -> Water {
   poses = @film.poses_at(seconds)
   water = F64(@marks.water)
   Water {
-    level: height_holding(water, @jug.height, height => @room_below(poses, height)),
+    level: level_around(@jug, @stones, poses, water),
     spilled: max(0.0, water - @room_below(poses, @jug.height)),
   }
 }
@@ -153,7 +163,8 @@ pub fn Drop.is_all_submerged(self) -> Bool {
 
 pub fn Drop.volume(self) -> Int { @stones.sum(stone => stone.volume) }
 
-// The volume of stone that the verdict went by.
+// The volume of stone that explains the verdict. A miss goes by the mark that was missed, and a win
+// by where the water stands, which is between the two marks.
 pub fn Drop.lift(self) -> Int {
   claim match @outcome.verdict {
     :short(units) => @marks.water + result + units == @marks.beak
@@ -161,7 +172,11 @@ pub fn Drop.lift(self) -> Int {
     :spilled(units) => @outcome.kept == 0 or @marks.water + result - units == @marks.brim
   }
 
-  if @outcome.verdict is :spilled(_) { @heap.below_brim } else { @heap.below_beak }
+  match @outcome.verdict {
+    :short(_) => @heap.below_beak
+    :just_enough => @under_water.clamp(@heap.below_beak, @heap.below_brim)
+    :spilled(_) => @heap.below_brim
+  }
 }
 
 // However the stones come to lie, a crow never drinks from too little of them, and water never

@@ -139,3 +139,17 @@ test "the verdict never contradicts the water that shows" (
       < F64(drop.marks.water) + 0.501
   }
 }
+
+// In each of these, the last stones knock the heap about after the water has reached the brim.
+test "a puddle doesn't drain back into the jug when the stones rebound" {
+  drop = Puzzle(20270177, :afternoon).drop(Set.of([1, 2, 3, 4, 5, 6, 7, 11]))
+  spills = List.filled_by(300, frame => drop.water_at(F64(frame) / 60.0).spilled)
+  for frame in 1..spills.size { expect spills[frame] > spills[frame - 1] - 1e-9 }
+  expect drop.outcome.verdict == :spilled(30)
+}
+
+test "a drop that has spilled doesn't win when the stones rebound" {
+  drop = Puzzle(20270188, :noon).drop(Set.of([0, 1, 2, 3, 6, 7, 9, 10, 11]))
+  expect List.filled_by(300, frame => drop.water_at(F64(frame) / 60.0)).any(it => it.spilled > 0.9)
+  expect drop.outcome.verdict == :spilled(1)
+}

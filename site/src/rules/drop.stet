@@ -24,6 +24,13 @@ pub type Drop {
   claim @heap.below_beak
     == min(@heap.below_brim, units_below(@stones, @film.resting(), @jug.level_of(@marks.beak)))
 
+  // Spilled water stays spilled: the water that's kept had room in the jug all through the film.
+  claim every poses in @film.frames {
+    poses.size <= @stones.size
+      and (@outcome.kept == 0
+        or @outcome.kept + units_below(@stones[..poses.size], poses, @jug.height) <= @marks.brim)
+  }
+
 pub fn Drop.new(jug: Jug, marks: Marks, offered: [Stone]) -> Drop {
   claim result.marks == marks and identical(result.jug, jug)
   claim result.left_out >= 0 and result.stones.size + result.left_out == offered.size

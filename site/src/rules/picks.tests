@@ -41,3 +41,20 @@ test "all stone that is under water counts, and a win counts no other" (seed: u1
     }
   }
 }
+
+test "spilled water stays out of the jug, and is what the verdict says" (seed: u16, hour: Hour) {
+  set_time_limit(120s)
+  posed = Puzzle(seed, hour)
+  for excess in [hour.slack, 40] {
+    tried = posed.drop(pick_over(posed, excess, seed))
+    var puddle = 0.0, seconds = 0.0
+    while seconds < tried.film.seconds() + 0.1 {
+      spilled = tried.water_at(seconds).spilled
+      expect spilled > puddle - 1e-9
+      puddle = spilled
+      seconds += 0.04
+    }
+
+    expect puddle.is_near(F64(tried.outcome.spilled), 0.501)
+  }
+}

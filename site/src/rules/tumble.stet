@@ -15,7 +15,7 @@ const resting_speed = 4.0
 pub data Splash { seconds: F64, place: Point, volume: Int }
 
 // Each frame has a pose for every stone that has been let go so far.
-pub type Film { frames: List<List<Pose>>, pub readonly splashes: List<Splash> }
+pub type Film { pub readonly frames: List<List<Pose>>, pub readonly splashes: List<Splash> }
 
 pub fn release_seconds(turn: Int) -> F64 { F64(turn * frames_between_stones) * frame_seconds }
 
@@ -28,6 +28,7 @@ pub fn release_pose(jug: Jug, turn: Int) -> Pose {
 pub fn film(jug: Jug, water: Int, stones: [Stone]) -> Film {
   // Every stone is let go, and none is lost on the way down.
   claim result.resting().size == stones.size
+  claim every poses in result.frames { poses.size <= stones.size }
 
   var bodies = List<Body>(), frames = List<List<Pose>>(), splashes = List<Splash>()
   var level = jug.level_of(water)

@@ -1,5 +1,5 @@
-// One try: some stones go into a jug, and the water is judged by where they come to rest.
-import ./geometry { Pose, height_holding }
+// One try: some stones go into a jug, and the water is judged by where they go.
+import ./geometry { Pose, height_holding, mix }
 import ./jug { Jug }
 import ./stone { Side, Stone }
 import ./tumble { Film }
@@ -13,22 +13,23 @@ pub type Drop {
   pub readonly film: Film,
   pub readonly heap: Heap,
   pub readonly outcome: Outcome,
-  under_water: Int,  // How much stone the water covers in the end.
+  spills: List<F64>,  // How much has spilled by each frame of the film.
+  under_water: Int,   // How much stone the water covers in the end.
 }
   claim @outcome == @marks.outcome(@heap)
   claim @outcome.kept + @outcome.spilled == @marks.water
   claim @film.resting().size == @stones.size
+  claim every poses in @film.frames { poses.size <= @stones.size }
 
-  // The heap that is judged is the one that the film ends on, as far as the beak and the brim.
-  claim @heap.below_brim == units_below(@stones, @film.resting(), @jug.height)
+  // The heap is measured at the brim when the jug is fullest, and at the beak when the film ends.
+  claim every poses in @film.frames { units_below(@stones, poses, @jug.height) <= @heap.below_brim }
+  claim any poses in @film.frames { units_below(@stones, poses, @jug.height) == @heap.below_brim }
   claim @heap.below_beak
     == min(@heap.below_brim, units_below(@stones, @film.resting(), @jug.level_of(@marks.beak)))
 
   // Spilled water stays spilled: the water that's kept had room in the jug all through the film.
   claim every poses in @film.frames {
-    poses.size <= @stones.size
-      and (@outcome.kept == 0
-        or @outcome.kept + units_below(@stones[..poses.size], poses, @jug.height) <= @marks.brim)
+    @outcome.kept == 0 or @outcome.kept + units_below(@stones, poses, @jug.height) <= @marks.brim
   }
 
 pub fn Drop.new(jug: Jug, marks: Marks, offered: [Stone]) -> Drop {
@@ -58,8 +59,9 @@ pub fn Drop.new(jug: Jug, marks: Marks, offered: [Stone]) -> Drop {
   }
 
   stones = offered[..count]
-  heap = measure_heap(jug, marks, stones, film.resting())
-  level = level_around(jug, stones, film.resting(), F64(marks.water))
+  heap = measure_heap(jug, marks, stones, film)
+  spills = measure_spills(jug, marks, stones, film)
+  level = level_around(jug, stones, film.resting(), F64(marks.water) - spills[spills.size - 1])
   Drop {
     jug,
     marks,
@@ -68,6 +70,7 @@ pub fn Drop.new(jug: Jug, marks: Marks, offered: [Stone]) -> Drop {
     film,
     heap,
     outcome: marks.outcome(heap),
+    spills,
     under_water: units_below(stones, film.resting(), level),
   }
 }
@@ -77,17 +80,29 @@ fn overflow(jug: Jug, film: Film) -> Size {
   film.resting().count(pose => pose.center.y > jug.height)
 }
 
-fn measure_heap(jug: Jug, marks: Marks, stones: [Stone], poses: [Pose]) -> Heap {
-  proved require poses.size == stones.size
+fn measure_heap(jug: Jug, marks: Marks, stones: [Stone], film: Film) -> Heap {
+  proved require film.frames.size > 0 and every poses in film.frames { poses.size <= stones.size }
 
-  below_brim = units_below(stones, poses, jug.height)
-  below_beak = units_below(stones, poses, jug.level_of(marks.beak))
+  in_jug = film.frames.map(poses => units_below(stones, poses, jug.height))
+  below_brim = in_jug.max() else panic("a film has at least one frame")
+  below_beak = units_below(stones, film.resting(), jug.level_of(marks.beak))
   Heap { below_beak: min(below_beak, below_brim), below_brim }
+}
+
+// Stones that rebound make room again, but the water that they pushed out doesn't come back.
+fn measure_spills(jug: Jug, marks: Marks, stones: [Stone], film: Film) -> List<F64> {
+  var spills = List<F64>(), spilled = 0.0
+  for poses in film.frames {
+    spilled = max(spilled, F64(marks.water) - room_below(jug, stones, poses, jug.height))
+    spills.push(spilled)
+  }
+
+  spills
 }
 
 // Only the stones that cross the height have to be measured, which is done to the nearest unit.
 fn units_below(stones: [Stone], poses: [Pose], height: F64) -> Int {
-  proved require poses.size == stones.size
+  proved require poses.size <= stones.size
 
   // A stone that is all below counts in full, and one that is all above counts for nothing.
   spec sunk = volume_on(:below, stones, poses, height)
@@ -124,33 +139,25 @@ spec fn are_below(stones: [Stone], poses: [Pose], height: F64) -> Bool {
     and every i, stone in stones { stone.side_of(poses[i], height) == :below }
 }
 
-fn stone_below(stones: [Stone], poses: [Pose], height: F64) -> F64 {
-  var volume = 0.0
-  for i, pose in poses { volume += stones[i].volume_below(pose, height) }
-  volume
+fn room_below(jug: Jug, stones: [Stone], poses: [Pose], height: F64) -> F64 {
+  var taken = 0.0
+  for i, pose in poses { taken += stones[i].volume_below(pose, height) }
+  jug.volume_below(height) - taken
 }
 
 // How high this much water stands among the stones.
 fn level_around(jug: Jug, stones: [Stone], poses: [Pose], water: F64) -> F64 {
-  height_holding(water, jug.height, height => {
-    jug.volume_below(height) - stone_below(stones, poses, height)
-  })
+  height_holding(water, jug.height, height => room_below(jug, stones, poses, height))
 }
 
 // Where the water is at one moment of the film.
 pub data Water { level: F64, spilled: F64 }
 
 pub fn Drop.water_at(self, seconds: F64) -> Water {
-  poses = @film.poses_at(seconds)
-  water = F64(@marks.water)
-  Water {
-    level: level_around(@jug, @stones, poses, water),
-    spilled: max(0.0, water - @room_below(poses, @jug.height)),
-  }
-}
-
-fn Drop.room_below(self, poses: [Pose], height: F64) -> F64 {
-  @jug.volume_below(height) - stone_below(@stones, poses, height)
+  (frame, next, share) = @film.frames_around(seconds)
+  spilled = mix(@spills[frame], @spills[next], share)
+  level = level_around(@jug, @stones, @film.poses_at(seconds), F64(@marks.water) - spilled)
+  Water { level, spilled }
 }
 
 pub fn Drop.final_water(self) -> Water { @water_at(@film.seconds()) }
@@ -166,6 +173,11 @@ pub fn Drop.is_all_submerged(self) -> Bool {
   }
 
   true
+}
+
+// Whether the stones, as they lie at rest, leave too little room for the water.
+pub fn Drop.is_overfull(self) -> Bool {
+  @marks.water + units_below(@stones, @film.resting(), @jug.height) > @marks.brim
 }
 
 pub fn Drop.volume(self) -> Int { @stones.sum(stone => stone.volume) }

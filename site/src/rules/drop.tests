@@ -135,8 +135,12 @@ test "the verdict never contradicts the water that shows" (
   if drop.outcome.verdict is :short(units) {
     expect past_beak < 0.501 - F64(units)
   } else {
-    expect drop.room_below(drop.film.resting(), drop.jug.level_of(drop.marks.beak))
-      < F64(drop.marks.water) + 0.501
+    expect room_below(
+      drop.jug,
+      drop.stones,
+      drop.film.resting(),
+      drop.jug.level_of(drop.marks.beak),
+    ) < F64(drop.marks.water) + 0.501
   }
 }
 

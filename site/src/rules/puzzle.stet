@@ -105,7 +105,7 @@ pub fn Puzzle.new(seed: Int, hour: Hour) -> Puzzle {
 
     (pile, answer) = pile_around(volume, edit rng)
     if not is_clean_win(drop_of(jug, marks, pile, answer)) { continue }
-    if Drop(jug, marks, pile).outcome.spilled == 0 { continue }
+    if not Drop(jug, marks, pile).is_overfull() { continue }
     return Puzzle { style, jug, marks, pile, answer }
   }
 

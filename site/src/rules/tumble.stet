@@ -28,7 +28,7 @@ pub fn release_pose(jug: Jug, turn: Int) -> Pose {
 pub fn film(jug: Jug, water: Int, stones: [Stone]) -> Film {
   // Every stone is let go, and none is lost on the way down.
   claim result.resting().size == stones.size
-  claim every poses in result.frames { poses.size <= stones.size }
+  claim result.frames.size > 0 and every poses in result.frames { poses.size <= stones.size }
 
   var bodies = List<Body>(), frames = List<List<Pose>>(), splashes = List<Splash>()
   var level = jug.level_of(water)
@@ -79,19 +79,22 @@ pub fn Film.seconds(self) -> F64 { F64(@frames.size - 1) * frame_seconds }
 
 pub fn Film.resting(self) -> List<Pose> { @frames[@frames.size - 1] }
 
-// A time between two frames gets a blend of them, since screens run at different rates.
+// A time between two frames gets a blend of them, since screens run at different rates. This gives
+// the two frames, and how much of the blend is the second.
+pub fn Film.frames_around(self, seconds: F64) -> (Int, Int, F64) {
+  (position, last) = (max(0.0, seconds / frame_seconds), @frames.size - 1)
+  frame = position.floor().to_int_clamped()
+  if frame >= last { (last, last, 0.0) } else { (frame, frame + 1, position - F64(frame)) }
+}
+
 pub fn Film.poses_at(self, seconds: F64) -> List<Pose> {
   if seconds < 0.0 { return [] }
-  position = seconds / frame_seconds
-  frame = position.floor().to_int_clamped()
-  if frame >= @frames.size - 1 { return @resting() }
-
-  share = position - F64(frame)
+  (frame, next, share) = @frames_around(seconds)
   List.filled_by(@frames[frame].size, i => {
-    (now, next) = (@frames[frame][i], @frames[frame + 1][i])
+    (from, to) = (@frames[frame][i], @frames[next][i])
     Pose {
-      center: now.center.moved_toward(next.center, share),
-      angle: mix(now.angle, next.angle, share),
+      center: from.center.moved_toward(to.center, share),
+      angle: mix(from.angle, to.angle, share),
     }
   })
 }

@@ -4,8 +4,8 @@
 // How much water the jug starts with, and how much it holds up to the beak and up to the brim.
 pub data Marks { water: Int, beak: Int, brim: Int } where 0 < water < beak <= brim
 
-// How much stone lies below the beak, and below the brim. Unless the heap stands that high, both
-// are the volume of all the stones.
+// How much stone comes to rest below the beak, and the most that is ever below the brim. Unless the
+// heap stands that high, both are the volume of all the stones.
 pub data Heap { below_beak: Int, below_brim: Int } where 0 <= below_beak <= below_brim
 
 pub fn Heap.sunk(volume: Int) -> Heap {

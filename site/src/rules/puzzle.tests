@@ -29,3 +29,10 @@ test "the order of picking makes no difference" {
   puzzle = Puzzle(7, :dawn)
   expect puzzle.drop(Set.of([5, 0, 3])) == puzzle.drop(Set.of([0, 3, 5]))
 }
+
+// This pick is 51 too much. Its seven largest stones would win, and the eighth doesn't fit on them.
+test "a small stone still goes in after a larger one has been left out" {
+  drop = Puzzle(20270113, :afternoon).drop(Set.of([0, 1, 2, 4, 5, 6, 7, 9, 10, 11, 12, 13]))
+  expect drop.outcome.verdict is :spilled(_)
+  expect drop.stones.size == 8 and drop.left_out == 4
+}

@@ -4,6 +4,7 @@ import random
 import ./drop { Drop }
 import ./geometry { area, part_below }
 import ./puzzle { Choice, Hour, Puzzle }
+import ./tumble
 
 // Random stones from the pile, which reach the beak with at least this much to spare.
 fn pick_over(posed: Puzzle, excess: Int, seed: Int) -> Choice {
@@ -57,4 +58,23 @@ test "spilled water stays out of the jug, and is what the verdict says" (seed: u
 
     expect puddle.is_near(F64(tried.outcome.spilled), 0.501)
   }
+}
+
+test "a stone is left out only if it doesn't fit on those before it" (seed: u16, hour: Hour) {
+  set_time_limit(120s)
+  posed = Puzzle(seed, hour)
+  choice = pick_over(posed, 60, seed)
+  tried = posed.drop(choice)
+  var inside = 0
+  for position, stone in posed.pile {
+    if not choice.has(position) { continue }
+    if tried.stones.get(inside) == stone {
+      inside += 1
+    } else {
+      fall = tumble.film(posed.jug, posed.marks.water, tried.stones[..inside] + [stone])
+      expect fall.resting().any(pose => pose.center.y > posed.jug.height)
+    }
+  }
+
+  expect inside == tried.stones.size
 }

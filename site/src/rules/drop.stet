@@ -9,7 +9,8 @@ pub type Drop {
   pub readonly jug: Jug,
   pub readonly marks: Marks,
   pub readonly stones: List<Stone>,  // Those that went in, in the order that they fell.
-  pub readonly left_out: Int,  // How many more were offered, and found the jug full of stones.
+  pub readonly admitted: List<Int>,  // Where each of them was among those that were offered.
+  pub readonly left_out: Int,        // How many more were offered, and didn't fit.
   pub readonly film: Film,
   pub readonly heap: Heap,
   pub readonly outcome: Outcome,
@@ -35,7 +36,7 @@ pub type Drop {
 pub fn Drop.new(jug: Jug, marks: Marks, offered: [Stone]) -> Drop {
   claim result.marks == marks and identical(result.jug, jug)
   claim result.left_out >= 0 and result.stones.size + result.left_out == offered.size
-  claim identical(result.stones[..], offered[..result.stones.size])
+  claim is_selection(result.stones, result.admitted, offered)
 
   // Stones that all lie below the beak are judged by their total alone.
   spec is_low = every height in [jug.level_of(marks.beak), jug.height] {
@@ -50,15 +51,18 @@ pub fn Drop.new(jug: Jug, marks: Marks, offered: [Stone]) -> Drop {
   claim if result.left_out > 0 { overflow(jug, tumble.film(jug, marks.water, offered)) > 0 }
   claim every pose in result.film.resting() { not (pose.center.y > jug.height) }
 
-  var count = offered.size
-  var film = tumble.film(jug, marks.water, offered)
-  while count > 0 and overflow(jug, film) > 0 {
-    // Fewer stones may not jam where more did, so only half of the overflow is given up at a time.
-    count = max(0, count - (overflow(jug, film) + 1) / 2)
-    film = tumble.film(jug, marks.water, offered[..count])
+  // A stone is left out only if it doesn't fit on those that went in before it.
+  claim every index in 0..offered.size {
+    result.admitted.has(index)
+      or overflows_with(
+        jug,
+        marks.water,
+        ahead_of(index, result.stones, result.admitted),
+        offered[index],
+      )
   }
 
-  stones = offered[..count]
+  (stones, admitted, film) = admit(jug, marks.water, offered)
   heap = measure_heap(jug, marks, stones, film)
   spills = measure_spills(jug, marks, stones, film)
   level = level_around(jug, stones, film.resting(), F64(marks.water) - spills[spills.size - 1])
@@ -66,13 +70,85 @@ pub fn Drop.new(jug: Jug, marks: Marks, offered: [Stone]) -> Drop {
     jug,
     marks,
     stones,
-    left_out: offered.size - count,
+    admitted,
+    left_out: offered.size - stones.size,
     film,
     heap,
     outcome: marks.outcome(heap),
     spills,
     under_water: units_below(stones, film.resting(), level),
   }
+}
+
+// Each of the stones is the one that was offered at its index, and they're in the same order.
+spec fn is_selection(stones: [Stone], indexes: [Int], offered: [Stone]) -> Bool {
+  indexes.size == stones.size
+    and (every turn, index in indexes {
+      0 <= index < offered.size and identical(stones[turn], offered[index])
+    })
+    and every turn in 1..indexes.size { indexes[turn - 1] < indexes[turn] }
+}
+
+spec fn ahead_of(index: Int, stones: [Stone], indexes: [Int]) -> [Stone] {
+  stones[..min(stones.size, indexes.count(other => other < index))]
+}
+
+spec fn overflows_with(jug: Jug, water: Int, inside: [Stone], stone: Stone) -> Bool {
+  overflow(jug, film_with(jug, water, inside, stone)) > 0
+}
+
+// The stones that go in, their indexes, and their fall. A smaller stone may fit where a larger one
+// didn't, so each of those that are left over gets a trial of its own.
+fn admit(jug: Jug, water: Int, offered: [Stone]) -> (List<Stone>, List<Int>, Film) {
+  (count, first_film) = first_that_fit(jug, water, offered)
+  var stones: List<Stone> = offered[..count], film = first_film
+  var admitted = List.filled_by(count, index => Int(index))
+  for index in count..offered.size {
+    invariant admitted.size == stones.size and admitted.all(other => other < index)
+    invariant every earlier in 0..index {
+      admitted.has(earlier)
+        or overflows_with(jug, water, ahead_of(earlier, stones, admitted), offered[earlier])
+    }
+
+    prove admitted.count(other => other < index) == admitted.size
+    prove identical(ahead_of(index, stones, admitted), stones[..])
+    trial = film_with(jug, water, stones, offered[index])
+    if overflow(jug, trial) > 0 { continue }
+    spec was_stones = stones
+    spec was_admitted = admitted
+    stones.push(offered[index])
+    admitted.push(index)
+    prove every earlier in 0..index {
+      identical(ahead_of(earlier, stones, admitted), ahead_of(earlier, was_stones, was_admitted))
+    }
+
+    film = trial
+  }
+
+  (stones, admitted, film)
+}
+
+fn film_with(jug: Jug, water: Int, inside: [Stone], stone: Stone) -> Film {
+  tumble.film(jug, water, inside + [stone])
+}
+
+// How many of the first stones fit in the jug together, and their fall.
+fn first_that_fit(jug: Jug, water: Int, offered: [Stone]) -> (Int, Film) {
+  var count = offered.size
+  var film = tumble.film(jug, water, offered)
+  while count > 0 and overflow(jug, film) > 0 {
+    // Fewer stones may not jam where more did, so only half of the overflow is given up at a time.
+    count = max(0, count - (overflow(jug, film) + 1) / 2)
+    film = tumble.film(jug, water, offered[..count])
+  }
+
+  (count, film)
+}
+
+// Whether the first stones that fit leave too little room for the water, once they're at rest.
+pub fn would_overfill(jug: Jug, marks: Marks, offered: [Stone]) -> Bool {
+  (_, film) = first_that_fit(jug, marks.water, offered)
+  marks.water + units_below(offered, film.resting(), jug.height) > marks.brim
 }
 
 // How many stones end up more out of the jug than in it.
@@ -173,11 +249,6 @@ pub fn Drop.is_all_submerged(self) -> Bool {
   }
 
   true
-}
-
-// Whether the stones, as they lie at rest, leave too little room for the water.
-pub fn Drop.is_overfull(self) -> Bool {
-  @marks.water + units_below(@stones, @film.resting(), @jug.height) > @marks.brim
 }
 
 pub fn Drop.volume(self) -> Int { @stones.sum(stone => stone.volume) }

@@ -1,7 +1,7 @@
 // Builds each puzzle around a selection of stones that is known to succeed.
 import random { Rng }
 
-import ./drop { Drop }
+import ./drop { Drop, would_overfill }
 import ./glassblower { Style }
 import ./jug { Jug }
 import ./stone { Stone }
@@ -55,7 +55,12 @@ pub fn Puzzle.drop(self, choice: Choice) -> Drop {
   // The stones that go in are the ones that were picked, apart from any that are left out.
   spec picked = falling_order(@pile, choice)
   claim result.stones.size + result.left_out == picked.size and result.left_out >= 0
-  claim every turn, stone in result.stones { identical(stone, @pile[picked[turn]]) }
+  claim result.admitted.size == result.stones.size
+  claim every turn, index in result.admitted {
+    0 <= index < picked.size and identical(result.stones[turn], @pile[picked[index]])
+  }
+
+  claim every turn in 1..result.admitted.size { result.admitted[turn - 1] < result.admitted[turn] }
 
   drop_of(@jug, @marks, @pile, choice)
 }
@@ -105,7 +110,7 @@ pub fn Puzzle.new(seed: Int, hour: Hour) -> Puzzle {
 
     (pile, answer) = pile_around(volume, edit rng)
     if not is_clean_win(drop_of(jug, marks, pile, answer)) { continue }
-    if not Drop(jug, marks, pile).is_overfull() { continue }
+    if not would_overfill(jug, marks, pile) { continue }
     return Puzzle { style, jug, marks, pile, answer }
   }
 

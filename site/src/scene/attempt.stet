@@ -20,7 +20,8 @@ pub fn Attempt.new(posed: Puzzle, choice: Choice) -> Attempt {
   }
 
   drop = posed.drop(choice)
-  Attempt { positions: falling_order(posed.pile, choice)[..drop.stones.size], drop }
+  picked = falling_order(posed.pile, choice)
+  Attempt { positions: drop.admitted.map(index => picked[index]), drop }
 }
 
 // Goes smoothly from 0 at `start` to 1 once `length` more has passed.

@@ -101,6 +101,23 @@ test "a double click doesn't press the button that takes the place of the first"
   }
 }
 
+// On a phone, Skip fills the bar, and Give up takes the left of its place.
+test "a tap that just misses Skip, as the stones settle, doesn't give up the jug" {
+  tab = open_game()
+  tab.resize(390, 800)
+  pick(tab, [1])
+  press(tab, "Drop 1 pebble")
+  skip = tab.bounding_box("Skip")
+  expect becomes_true(5s, () => tab.is_visible("Give up"))
+  expect tab.bounding_box("Give up").overlaps(skip)
+  tab.tap("Give up")
+  expect message(tab)[0] == "Still thirsty. Short by 100."
+
+  wait(500ms)
+  tab.tap("Give up")
+  expect message(tab) == ["In they go…"]
+}
+
 test "someone who has asked for less motion gets the verdict at once" {
   tab = open_game()
   tab.set_reduced_motion(true)

@@ -15,6 +15,9 @@ claim before day.record(_, move) {
   move == :gave_up or any Attempt.new returned made { move == :dropped(made.drop.outcome.verdict) }
 }
 
+// A move can't be taken back, so none is made by a press that was meant for another button.
+claim before day.record(_, _) { bar.is_ready returned true }
+
 claim never uses Scorecard.record except [day.record]
 
 view Page() {

@@ -4,22 +4,24 @@ import ./sound
 import ./summary { Feathers }
 import ./words
 
-var is_ready = true
+var is_pausing = false
 
 live is_day_over = game.card.first_open() is none
 
-// The main button changes its meaning with the phase. It ignores a press just after that, which
-// was meant for its last meaning, or was the second half of a double click.
+// The buttons change with the phase. A press just after that was meant for the button that was
+// there before, or was the second half of a double click.
 task pause_between_phases {
   restart on game.phase
 
-  @is_ready = false
+  @is_pausing = true
   await sleep(400ms)
-  @is_ready = true
+  @is_pausing = false
 }
 
+pub fn is_ready() -> Bool { not @is_pausing }
+
 pub fn go_on() {
-  if not @is_ready { return }
+  if not is_ready() { return }
   sound.wake()
   match game.phase {
     :choosing => game.drop_chosen()

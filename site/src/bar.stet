@@ -34,6 +34,12 @@ pub fn go_on() {
   Window.focus(if game.phase == :choosing { "pile" } else { "main" })
 }
 
+fn give_up() {
+  if not is_ready() { return }
+  game.give_up()
+  Window.focus("main")
+}
+
 live main_label: Text = match game.phase {
   :choosing if game.choice.is_empty() => "Pick some pebbles"
   :choosing => "Drop {words.pebbles(game.choice.size)}"
@@ -53,15 +59,7 @@ pub view Bar() {
         </button>
       }
       if game.phase == :missed {
-        <button
-          class="ghost"
-          on.click={
-            game.give_up()
-            Window.focus("main")
-          }
-        >
-          "Give up"
-        </button>
+        <button class="ghost" on.click={give_up()}>"Give up"</button>
       }
       <button id="main" class="primary" disabled={game.choice.is_empty()} on.click={go_on()}>
         {@main_label}

@@ -126,6 +126,16 @@ test "someone who has asked for less motion gets the verdict at once" {
   expect message(tab)[0] == "Still thirsty. Short by 100."
 }
 
+test "the answer still falls for someone who turns motion back on after a miss" {
+  tab = open_game()
+  tab.set_reduced_motion(true)
+  pick(tab, [1])
+  press(tab, "Drop 1 pebble")
+  tab.set_reduced_motion(false)
+  press(tab, "Give up")
+  expect becomes_true(10s, () => message(tab)[0] == "This would have done it.")
+}
+
 test "sound that is turned off stays off after a reload" {
   tab = open_game()
   tab.click("Turn sound off")

@@ -147,6 +147,23 @@ test "the cylinder shows spilled water above its brim" {
   expect in_cylinder(tab, [146.0, 148.0, 216.0, 218.0]) == ["stone", "water", "water", "air"]
 }
 
+test "a drop ends in its cylinder, whenever the wish for less motion changes" {
+  set_time_limit(120s)
+  (was_reduced, delay) = (each(false, true), each(0s, 3s))
+  tab = open_game()
+  tab.set_reduced_motion(was_reduced)
+  playing.pick(tab, [1])
+  playing.press(tab, "Drop 1 pebble")
+  wait(delay)
+  tab.set_reduced_motion(not was_reduced)
+  wait(7s)
+  expect in_cylinder(tab, [20.0, 22.0, 92.0]) == ["stone", "water", "missing"]
+
+  playing.press(tab, "Give up")
+  wait(11s)
+  expect in_cylinder(tab, [131.0, 133.0, 204.0]) == ["stone", "water", "air"]
+}
+
 // Whether a level line through this place crosses dark writing, which no rock's color is.
 fn has_writing(tab: BrowserTab, place: Point) -> Bool {
   camera = explaining_camera()

@@ -83,11 +83,15 @@ task run_clock {
   run while @phase != :choosing
 
   var last_frame = await Window.next_frame()
-  while @phase == :falling or not is_motion_reduced() {
+  loop {
     now = await Window.next_frame()
+    if not is_motion_reduced() {
+      // A hidden tab gets no frames, and goes on from where it was.
+      @seconds += min(now - last_frame, 250.0) / 1000.0
+    } else if @attempt is some(shown) {
+      @seconds = max(@seconds, shown.finished_at())
+    }
 
-    // A hidden tab gets no frames, and goes on from where it was.
-    @seconds += min(now - last_frame, 250.0) / 1000.0
     last_frame = now
   }
 }

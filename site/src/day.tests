@@ -1,4 +1,4 @@
-import test_tabs { css, wait }
+import test_tabs { BrowserTab, css, wait }
 
 import ./playing { drop_and_skip, enough, message, open_game, pick, picked_count, press, tally }
 
@@ -110,6 +110,35 @@ test "today is the player's own day, and midnight takes no jugs away until a rel
     expect "{tab.copied() else ""}".ends_with(link)
     tab.reload()
   }
+}
+
+fn open_before_midnight(address: Str) -> BrowserTab {
+  tab = test_tabs.open_blank_tab()
+  tab.set_time_zone("Pacific/Honolulu")
+  tab.visit(address)
+  tab
+}
+
+fn leave_for(tab: BrowserTab, time: Duration) {
+  tab.hide()
+  wait(time)
+  tab.show()
+}
+
+fn copied_link(tab: BrowserTab) -> Text {
+  tab.click("Copy score")
+  (_, address) = (tab.copied() else "").cut_last('/')
+  address else ""
+}
+
+test "after midnight, Today’s jugs doesn't lead to yesterday's" {
+  set_time_limit(120s)
+  tab = open_before_midnight("/?jugs=1")
+  leave_for(tab, 61m)
+  tab.click(css(".tally"))
+  press(tab, "Today’s jugs")
+  tab.click(css(".tally"))
+  expect copied_link(tab) == "?jugs=20270301"
 }
 
 test "a jug can still be won and left behind when the browser can't save" {

@@ -141,6 +141,24 @@ test "after midnight, Today’s jugs doesn't lead to yesterday's" {
   expect copied_link(tab) == "?jugs=20270301"
 }
 
+// The scorecard stays open, as it does for someone who has finished the day's jugs.
+test "Today’s jugs is offered just when the jugs are another day's, and gives today's" {
+  set_time_limit(120s)
+  address = each("/", "/?jugs=20270228", "/?jugs=20270301")
+  (time, todays) = each((10m, "?jugs=20270228"), (62m, "?jugs=20270301"))
+  tab = open_before_midnight(address)
+  tab.click(css(".tally"))
+  opened = copied_link(tab)
+  leave_for(tab, time)
+  expect copied_link(tab) == opened
+  expect tab.is_visible("Today’s jugs") == (opened != todays)
+  if opened == todays { return }
+
+  press(tab, "Today’s jugs")
+  tab.click(css(".tally"))
+  expect copied_link(tab) == todays and not tab.is_visible("Today’s jugs")
+}
+
 test "a jug can still be won and left behind when the browser can't save" {
   tab = open_game()
   tab.set_storage_full(true)

@@ -96,22 +96,6 @@ test "tabs that drop at the same time lose none of each other's scores" {
 }
 
 // The clock starts just after 09:00 UTC on 1 March, which is 23:00 the day before in Honolulu.
-test "today is the player's own day, and midnight takes no jugs away until a reload" {
-  set_time_limit(120s)
-  tab = test_tabs.open_blank_tab()
-  tab.set_time_zone("Pacific/Honolulu")
-  tab.visit("/")
-  tab.hide()
-  wait(61m)
-  tab.show()
-  for link in ["/?jugs=20270228", "/?jugs=20270301"] {
-    tab.click(css(".tally"))
-    tab.click("Copy score")
-    expect "{tab.copied() else ""}".ends_with(link)
-    tab.reload()
-  }
-}
-
 fn open_before_midnight(address: Str) -> BrowserTab {
   tab = test_tabs.open_blank_tab()
   tab.set_time_zone("Pacific/Honolulu")
@@ -129,6 +113,17 @@ fn copied_link(tab: BrowserTab) -> Text {
   tab.click("Copy score")
   (_, address) = (tab.copied() else "").cut_last('/')
   address else ""
+}
+
+test "today is the player's own day, and midnight takes no jugs away until a reload" {
+  set_time_limit(120s)
+  tab = open_before_midnight("/")
+  leave_for(tab, 61m)
+  for link in ["?jugs=20270228", "?jugs=20270301"] {
+    tab.click(css(".tally"))
+    expect copied_link(tab) == link
+    tab.reload()
+  }
 }
 
 test "after midnight, Today’s jugs doesn't lead to yesterday's" {

@@ -1,4 +1,4 @@
-import test_tabs { BrowserTab, TestColor, wait }
+import test_tabs { BrowserTab, TestColor, css, wait }
 
 import ./playing {
   color_at, explaining_camera, first_camera, first_puzzle, is_water, open_game, open_still,
@@ -267,4 +267,10 @@ test "on a phone's sharp screen, the stones and the water are still to one scale
     expect is_white(color_at(tab, camera, corner + outward * 1.5))
     expect not is_white(color_at(tab, camera, corner - outward * 1.5))
   }
+}
+
+test "on a phone that's on its side, a picked pebble isn't hidden by its tick" {
+  tab = open_still(1, :dawn, screen: Screen { width: 667.0, height: 320.0 })
+  playing.pick(tab, [13])
+  expect tab.bounding_box(css(".tick")).width < tab.bounding_box(playing.pebble(13)).width
 }

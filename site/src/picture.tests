@@ -1,3 +1,4 @@
+import math { pi }
 import test_tabs { BrowserTab, TestColor, css, wait }
 
 import ./playing {
@@ -273,4 +274,20 @@ test "on a phone that's on its side, a picked pebble isn't hidden by its tick" {
   tab = open_still(1, :dawn, screen: Screen { width: 667.0, height: 320.0 })
   playing.pick(tab, [13])
   expect tab.bounding_box(css(".tick")).width < tab.bounding_box(playing.pebble(13)).width
+}
+
+// A pebble's narrowest width is about four fifths of that of a circle with its area.
+test "on any screen, each picked pebble shows all round its tick" {
+  set_time_limit(120s)
+  (width, height) = each((1280.0, 800.0), (390.0, 800.0), (320.0, 568.0), (568.0, 320.0))
+  (screen, pile) = (Screen { width, height }, first_puzzle().pile)
+  camera = Camera.showing(Layout(pile, screen.is_tall()).frame, screen)
+  tab = open_still(1, :dawn, screen: screen)
+  for number in 1..=pile.size { tab.press_in(playing.pebble(number), "space") }
+  ticks = tab.bounding_boxes(css(".tick"))
+  expect ticks.size == pile.size
+  for i, tick in ticks {
+    across = 2.0 * (F64(pile[i].volume) * 256.0 / pi).sqrt() * camera.scale
+    expect max(tick.width, tick.height) < 0.75 * across
+  }
 }

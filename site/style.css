@@ -66,21 +66,21 @@ canvas {
   .pile button:hover { background: radial-gradient(closest-side, #ffffff59, #ffffff26 70%, transparent) }
 }
 
+/* A tick shrinks with its pebble, ring and all, so that it never hides the pebble's size. */
 .tick {
   position: absolute;
   inset: 0;
   display: grid;
   place-items: center;
-  width: 20px;
-  height: 20px;
+  width: min(24px, 50%);
+  height: min(24px, 50%);
   margin: auto;
   border-radius: 50%;
   color: white;
-  background: #1f6f9c;
-  box-shadow: 0 0 0 2px white;
+  background: radial-gradient(closest-side, #1f6f9c 80%, white 86%);
 }
 
-.tick svg { width: 14px; height: 14px; stroke-width: 3.5 }
+.tick svg { position: absolute; width: 58%; height: 58%; stroke-width: 3.5 }
 
 @media (prefers-reduced-motion: no-preference) {
   .tick { animation: pop 0.22s cubic-bezier(0.3, 1.8, 0.6, 1) }

@@ -38,6 +38,9 @@ pub fn Drop.new(jug: Jug, marks: Marks, offered: [Stone]) -> Drop {
   claim result.left_out >= 0 and result.stones.size + result.left_out == offered.size
   claim is_selection(result.stones, result.admitted, offered)
 
+  // Of all the trials, the film that's kept is the one of just those stones.
+  claim identical(result.film, tumble.film(jug, marks.water, result.stones))
+
   // Stones that all lie below the beak are judged by their total alone.
   spec is_low = every height in [jug.level_of(marks.beak), jug.height] {
     are_below(result.stones, result.film.resting(), height)
@@ -89,6 +92,7 @@ spec fn is_selection(stones: [Stone], indexes: [Int], offered: [Stone]) -> Bool 
     and every turn in 1..indexes.size { indexes[turn - 1] < indexes[turn] }
 }
 
+// The stones of a selection that were offered before this index.
 spec fn ahead_of(index: Int, stones: [Stone], indexes: [Int]) -> [Stone] {
   stones[..min(stones.size, indexes.count(other => other < index))]
 }
@@ -146,6 +150,7 @@ fn first_that_fit(jug: Jug, water: Int, offered: [Stone]) -> (Int, Film) {
 }
 
 // Whether the first stones that fit leave too little room for the water, once they're at rest.
+// Puzzles are chosen by this, so changing it changes the jugs behind some links.
 pub fn would_overfill(jug: Jug, marks: Marks, offered: [Stone]) -> Bool {
   (_, film) = first_that_fit(jug, marks.water, offered)
   marks.water + units_below(offered, film.resting(), jug.height) > marks.brim

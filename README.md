@@ -17,6 +17,7 @@ SPEC.md doesn't settle these. The rates are from 24,000 random picks near the ri
 1. **Should a pick win if some of its stones didn't fit?** Today it's judged by those that went in. So about 1 in 110 picks that are too large win, and 1 in 220 are told that they fell short. In jug 5 of `?jugs=20270162`, every pebble but the second is 57 too much, and earns three feathers. The alternative is a third kind of miss, "too many", which changes how scores are saved and shared.
 2. **Should the right total always win?** About 1 in 160 such picks jam high in the jug and fall short, as pebbles 1, 3, 4, 6, 7 and 8 do in jug 4 of `?jugs=20270109`, by 10. The alternative is to judge by the total alone, and then the verdict would sometimes contradict the picture.
 3. **May the fall change, at the cost of some links' jugs?** A fall is cut off 2.5 seconds after the last stone is let go. In about 1 in 100, a stone is still moving then, and is judged where it is. In about 1 in 3,000, two stones end up overlapping by a few pixels.
+4. **Should the water have to touch the line?** A drop that lacks less than half a unit of water wins. Among crowded stones, that can leave the surface about 8 pixels below the beak, and about 1 win in 800 is visibly low. The alternative is to round against the player, and then more right totals would be short by 1.
 
 ## The rules that it keeps
 
@@ -29,7 +30,7 @@ SPEC.md leaves the rest open, and these are the choices that were made.
 - **The world is flat.** A unit of volume is one fixed area, whether of stone, water, puddle or empty glass. So all that the player has to judge is on the screen.
 - **Stones really pile up,** largest first, whatever order they were picked in. Only stone that lies below the beak helps the water reach it, and only stone below the brim spills any. A heap that stands higher is measured to the nearest unit. A stone that doesn't fit stays on the ground, and smaller ones may still go in after it. The page says when stone didn't count.
 - **Spilled water stays spilled,** even if the stones rebound and make room for it again.
-- **A win's sum** counts all the stone that's under water. A shortfall's counts the stone below the beak, wet or dry, so that it says how much water is missing.
+- **A win's sum** counts all the stone that's under water or below the beak. A shortfall's counts the stone below the beak, wet or dry, so that it says how much water is missing.
 - **The buttons that drop, go on and give up ignore a press** for 0.4 seconds after the bar changes.
 - **Midnight takes no jugs away.** The scorecard then offers the new day's, and so does a reload.
 - **A drop is scored as it begins,** so reloading doesn't undo a miss.
@@ -49,7 +50,7 @@ These hold for calls that return. Nothing is proved about panics.
 
 ## What's only tested
 
-- Everything in floating point: that a stone's outline encloses its volume, that stones come to rest inside the glass, that the water's level and the spill add up all through a fall, that a puddle never shrinks, that a win's sum is the stone under water, and that a slice keeps its area on its way to the cylinder. Tall heaps are counted on a grid, and verdicts are compared with the water's level.
+- Everything in floating point: that a stone's outline encloses its volume, that stones come to rest inside the glass, that the water's level and the spill add up all through a fall, that a puddle never shrinks, that a win's sum counts the right stone, and that a slice keeps its area on its way to the cylinder. Tall heaps are counted on a grid, and verdicts are compared with the water's level.
 - That a link keeps its jugs. One jug of each of the ten styles is held to known figures, and won on the page. Checksums cover all the jugs of a month and of ten other numbers.
 - The painting, for the first jug of `?jugs=1`. Tests read pixels back for the size of a stone in the pile, in the air and under water, the areas of the water and the puddle, the beak and its line, and the cylinder's width and layers. They see that the numbers are written, but can't read them. Ticks are measured against their pebbles on four screens.
 - The page's words and figures, the keys, saving, full storage, midnight, several tabs at once, a small phone, double clicks, late taps, interrupted drops and changes to reduced motion.

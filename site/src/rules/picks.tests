@@ -20,8 +20,7 @@ fn pick_over(posed: Puzzle, excess: Int, seed: Int) -> Choice {
   choice
 }
 
-fn stone_under_water(tried: Drop) -> F64 {
-  level = tried.final_water().level
+fn stone_below(tried: Drop, level: F64) -> F64 {
   var covered = 0.0
   for i, pose in tried.film.resting() {
     covered += area(part_below(tried.stones[i].outline_at(pose), level))
@@ -31,16 +30,26 @@ fn stone_under_water(tried: Drop) -> F64 {
 }
 
 // The sum is in whole units, so it may differ from the picture by half of one.
-test "all stone that is under water counts, and a win counts no other" (seed: u16, hour: Hour) {
+test "all wet stone counts, and a win counts no dry stone above the beak" (seed: u16, hour: Hour) {
   set_time_limit(120s)
   posed = Puzzle(seed, hour)
   for excess in [-20, -8, 0, 4, 8, 20] {
     tried = posed.drop(pick_over(posed, excess, seed))
-    expect F64(tried.lift()) > stone_under_water(tried) - 0.501
+    (level, beak) = (tried.final_water().level, posed.jug.level_of(posed.marks.beak))
+    expect F64(tried.lift()) > stone_below(tried, level) - 0.501
     if tried.outcome.verdict == :just_enough {
-      expect F64(tried.lift()) < stone_under_water(tried) + 0.501
+      expect F64(tried.lift()) < stone_below(tried, max(level, beak)) + 0.501
     }
   }
+}
+
+test "a drop that lacks less than half a unit of water wins, and its sum is the beak's" {
+  posed = Puzzle(20270121, :morning)
+  tried = posed.drop(Set.of([0, 1, 2, 3, 6, 7, 8, 9, 10, 11, 12]))
+  beak = posed.jug.level_of(201)
+  expect tried.outcome.verdict == :just_enough and 78 + tried.lift() == 201
+  expect 0.0 < 201.0 - 78.0 - stone_below(tried, beak) < 0.5
+  expect (beak - tried.final_water().level).is_near(8.0, 1.0)
 }
 
 test "spilled water stays out of the jug, and is what the verdict says" (seed: u16, hour: Hour) {

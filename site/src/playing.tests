@@ -51,6 +51,14 @@ pub fn press(tab: BrowserTab, label: Str) {
   wait(500ms)
 }
 
+// Opens one jug as `open_still` does, and drops these pebbles into it.
+pub fn open_dropped(seed: Int, hour: Hour, numbers: [Int], screen: Screen = desktop) -> BrowserTab {
+  tab = open_still(seed, hour, screen: screen)
+  pick(tab, numbers)
+  press(tab, css("#main"))
+  tab
+}
+
 pub fn drop_and_skip(tab: BrowserTab) {
   press(tab, css("#main"))
   press(tab, "Skip")

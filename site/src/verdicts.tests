@@ -1,0 +1,60 @@
+// What the page says and scores when not all of a pick ends up under water.
+import test_tabs { BrowserTab, css }
+
+import ./playing { message, open_dropped, press, tally }
+import ./rules/puzzle { Hour }
+
+with test_tabs
+
+// Opens the scorecard, and reads one jug's tries from it.
+fn tries(tab: BrowserTab, hour: Hour) -> Text {
+  tab.click(css(".tally"))
+  tab.texts(css("dialog small"))[Int(hour)]
+}
+
+test "too much stone is a miss, though the pebbles that fit would have won" {
+  set_time_limit(120s)
+  tab = open_dropped(20270162, :sunset, [1, 3, 4, 5, 6, 7, 8, 9, 10, 11, 12, 13, 14])
+  expect message(tab)[0] == "Too much stone. Over by 57."
+  expect tab.is_visible("Try again") and tally(tab) == "0"
+  expect tries(tab, :sunset) == "57 over"
+  tab.reload()
+  expect message(tab)[0] == "Your last try was 57 over."
+  expect tries(tab, :sunset) == "57 over"
+}
+
+test "a miss is over by all that was picked, and not just by what spilled" {
+  set_time_limit(120s)
+  tab = open_dropped(20270108, :sunset, [1, 2, 4, 5, 6, 7, 8, 9, 10])
+  expect message(tab)[0] == "Too much stone. Over by 22."
+}
+
+test "too much stone is over, and is shared as that, though the water is below the beak" {
+  set_time_limit(120s)
+  tab = open_dropped(20270112, :afternoon, [2, 3, 4, 5, 6, 8, 9, 10])
+  expect message(tab)[0] == "Too much stone. Over by 4."
+  expect tries(tab, :afternoon) == "4 over"
+  press(tab, "Copy score")
+  expect (tab.copied() else "").lines()[1] == "🏳️ · 🏳️ · 🏳️ · 🔺🏺 · 🏺"
+}
+
+test "one unit too much is a miss, though it all goes in and nothing spills" {
+  set_time_limit(120s)
+  tab = open_dropped(20270111, :noon, [1, 2, 4, 5, 6, 9, 10])
+  expect message(tab)[0] == "Too much stone. Over by 1."
+}
+
+test "too little stone is short by what wasn't picked, however high the heap stands" {
+  set_time_limit(120s)
+  tab = open_dropped(20270119, :sunset, [1, 2, 5, 7, 8, 9, 13])
+  expect message(tab)[0] == "Still thirsty. Short by 5."
+  expect tries(tab, :sunset) == "5 short"
+}
+
+test "a total that is just the brim's wins" {
+  set_time_limit(120s)
+  expect message(open_dropped(20270108, :dawn, [1, 2, 3, 4, 5, 6, 7, 8])) == [
+    "Just enough!",
+    "75 of water and 135 of stone make 210. The beak is at 188, and the brim at 210.",
+  ]
+}

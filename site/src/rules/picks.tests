@@ -4,6 +4,7 @@ import random
 import ./drop { Drop }
 import ./geometry { area, part_below }
 import ./puzzle { Choice, Hour, Puzzle }
+import ./scorecard { Scorecard }
 import ./tumble
 
 // Random stones from the pile, which reach the beak with at least this much to spare.
@@ -18,6 +19,21 @@ fn pick_over(posed: Puzzle, excess: Int, seed: Int) -> Choice {
   }
 
   choice
+}
+
+test "a miss is scored as the step to the nearest right total" (seed: u16, hour: Hour) {
+  set_time_limit(120s)
+  posed = Puzzle(seed, hour)
+  for excess in [-20, -8, 0, hour.slack, 40] {
+    choice = pick_over(posed, excess, seed)
+    var filled = posed.marks.water, card = Scorecard()
+    for position in choice { filled += posed.pile[position].volume }
+    card.record(hour, :dropped(posed.drop(choice).outcome.verdict))
+    step = filled - filled.clamp(posed.marks.beak, posed.marks.brim)
+    if step != 0 {
+      expect card.at(hour).misses == [step] and card.at(hour).ending == :open
+    }
+  }
 }
 
 fn stone_below(tried: Drop, level: F64) -> F64 {

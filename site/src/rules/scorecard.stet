@@ -1,7 +1,7 @@
 // How the player has done with each of a day's five jugs.
 import json { Json }
 
-import ./puzzle { Hour }
+import ./puzzle { Choice, Hour, Puzzle, falling_order }
 import ./water { Verdict }
 
 pub const most_feathers = 3
@@ -34,6 +34,24 @@ fn Score.after(self, move: Move) -> Score {
     :dropped(:short(units)) => Score { misses: @misses + [-units] }
     :dropped(:spilled(units)) => Score { misses: @misses + [units] }
     :gave_up => Score { ..self, ending: :given_up }
+  }
+}
+
+// From the pebbles that a player picks to the score that's kept, wherever those pebbles end up.
+pub proof fn a_pick_is_scored_by_its_total(was: Score, posed: Puzzle, choice: Choice) {
+  require was.ending == :open
+
+  spec marks = posed.marks
+  spec filled = marks.water + falling_order(posed.pile, choice).sum(at => posed.pile[at].volume)
+
+  // Any total but a right one is a miss, by just its distance from the nearest right one.
+  claim if was.after(:dropped(posed.drop(choice).outcome.verdict)) returns now {
+    (if filled < marks.beak {
+      now.ending == :open and now.misses == was.misses + [filled - marks.beak]
+    })
+      and if filled > marks.brim {
+        now.ending == :open and now.misses == was.misses + [filled - marks.brim]
+      }
   }
 }
 

@@ -51,8 +51,8 @@ test "a heap that stands above the beak falls short, though its total is enough"
   tab.click("Drop 7 pebbles")
   expect message(tab) == [
     "Still thirsty. Short by 6.",
-    "76 of water and 109 of stone make 185. The beak is at 191, and the brim at 201. "
-      + "Another 7 of stone sat too high to count.",
+    "76 of water and 116 of stone make 192. The beak is at 191, and the brim at 201. "
+      + "In the end, 7 of stone sat too high.",
   ]
 }
 

@@ -77,7 +77,7 @@ view Message() {
         <h2>"This would have done it."</h2>
       } else {
         <h2>
-          {words.headline(attempt.drop.outcome.verdict)}
+          {words.headline(attempt.drop.outcome)}
           if game.phase == :won { <Feathers count={game.score.feathers()}/> }
         </h2>
       }

@@ -83,11 +83,15 @@ fn painted_water(tab: BrowserTab, camera: Camera, part: Frame) -> F64 {
 // The words are rounded to a whole unit, and the paint isn't.
 test "the puddle covers as much as was spilled" {
   set_time_limit(120s)
-  (numbers, spilled) = each((playing.enough + [8], 4), (List.filled_by(11, i => i + 1), 17))
+  (numbers, spilled, words) = each(
+    (playing.enough + [8], 4, "Splash! You spilled 4."),
+    (List.filled_by(11, i => i + 1), 17, "In the end, 17 of water spilled,"),
+  )
+
   tab = open_still(1, :dawn)
   playing.pick(tab, numbers)
   playing.press(tab, "Drop {numbers.size} pebbles")
-  expect playing.message(tab)[0] == "Splash! You spilled {spilled}."
+  expect playing.message(tab).any(line => line.contains(words))
   ground = Frame { left: -40.0, right: 280.0, bottom: -50.0, top: -6.0 }
   expect painted_water(tab, explaining_camera(), ground).is_near(F64(spilled), 0.7)
 }

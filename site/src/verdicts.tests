@@ -15,7 +15,12 @@ fn tries(tab: BrowserTab, hour: Hour) -> Text {
 test "too much stone is a miss, though the pebbles that fit would have won" {
   set_time_limit(120s)
   tab = open_dropped(20270162, :sunset, [1, 3, 4, 5, 6, 7, 8, 9, 10, 11, 12, 13, 14])
-  expect message(tab)[0] == "Too much stone. Over by 57."
+  expect message(tab) == [
+    "Too much stone. Over by 57.",
+    "75 of water and 185 of stone make 260. The beak is at 195, and the brim at 203. In the end, "
+      + "no water spilled, 11 of stone sat too high and pebbles of 13, 13, 13, 7 and 7 didn’t fit.",
+  ]
+
   expect tab.is_visible("Try again") and tally(tab) == "0"
   expect tries(tab, :sunset) == "57 over"
   tab.reload()
@@ -26,7 +31,11 @@ test "too much stone is a miss, though the pebbles that fit would have won" {
 test "a miss is over by all that was picked, and not just by what spilled" {
   set_time_limit(120s)
   tab = open_dropped(20270108, :sunset, [1, 2, 4, 5, 6, 7, 8, 9, 10])
-  expect message(tab)[0] == "Too much stone. Over by 22."
+  expect message(tab) == [
+    "Too much stone. Over by 22.",
+    "91 of water and 130 of stone make 221. The beak is at 191, and the brim at 199. In the end, "
+      + "1 of water spilled, 2 of stone sat above the brim and pebbles of 10 and 9 didn’t fit.",
+  ]
 }
 
 test "too much stone is over, and is shared as that, though the water is below the beak" {
@@ -47,7 +56,12 @@ test "one unit too much is a miss, though it all goes in and nothing spills" {
 test "too little stone is short by what wasn't picked, however high the heap stands" {
   set_time_limit(120s)
   tab = open_dropped(20270119, :sunset, [1, 2, 5, 7, 8, 9, 13])
-  expect message(tab)[0] == "Still thirsty. Short by 5."
+  expect message(tab) == [
+    "Still thirsty. Short by 5.",
+    "76 of water and 115 of stone make 191. The beak is at 196, and the brim at 204. "
+      + "In the end, 7 of stone sat too high.",
+  ]
+
   expect tries(tab, :sunset) == "5 short"
 }
 

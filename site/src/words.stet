@@ -3,7 +3,7 @@ import ./rules/drop { Drop }
 import ./rules/puzzle { Hour, Puzzle }
 import ./rules/scorecard { Ending, Score, Scorecard, most_feathers }
 import ./rules/stone { Stone }
-import ./rules/water { Verdict }
+import ./rules/water { Outcome }
 
 // A screen reader gets a rough size, as the eye does.
 table size_word(volume: Int) -> Str {
@@ -26,27 +26,50 @@ pub fn scene(posed: Puzzle) -> Text {
 
 pub fn pebbles(count: Int) -> Text { count.with_noun("pebble", "pebbles") }
 
-pub fn headline(verdict: Verdict) -> Text {
-  match verdict {
+pub fn headline(outcome: Outcome) -> Text {
+  match outcome.verdict {
     :just_enough => "Just enough!"
     :short(units) if units <= 3 => "So close! Short by {units}."
     :short(units) => "Still thirsty. Short by {units}."
-    :spilled(units) if units <= 3 => "So close! You spilled {units}."
-    :spilled(units) => "Splash! You spilled {units}."
+    :over(units) if units != outcome.spilled => "Too much stone. Over by {units}."
+    :over(units) if units <= 3 => "So close! You spilled {units}."
+    :over(units) => "Splash! You spilled {units}."
   }
 }
 
-// The sum behind a verdict.
+// The sum behind a verdict, and what became of any stone that lifted no water.
 pub fn account(tried: Drop) -> Text {
-  (marks, lift) = (tried.marks, tried.lift())
-  var text = "{marks.water} of water and {lift} of stone make {marks.water + lift}."
+  (marks, total) = (tried.marks, tried.total)
+  var text = "{marks.water} of water and {total} of stone make {marks.water + total}."
   text.add(" The beak is at {marks.beak}, and the brim at {marks.brim}.")
-  if tried.volume() > lift {
-    text.add(" Another {tried.volume() - lift} of stone sat too high to count.")
+  if tried.lift() < total { text.add(" In the end, {listed(mishaps(tried))}.") }
+  text
+}
+
+fn mishaps(tried: Drop) -> List<Text> {
+  var clauses = List<Text>()
+  spilled = tried.outcome.spilled
+  if tried.outcome.verdict is :over(_) {
+    clauses.push(if spilled > 0 { "{spilled} of water spilled" } else { "no water spilled" })
   }
 
-  if tried.left_out > 0 { text.add(" {pebbles(tried.left_out)} didn’t fit.") }
-  text
+  if tried.too_high() > 0 {
+    place = if spilled > 0 { "above the brim" } else { "too high" }
+    clauses.push("{tried.too_high()} of stone sat {place}")
+  }
+
+  volumes = tried.left_out.map(stone => "{stone.volume}")
+  if volumes.size > 0 {
+    noun = if volumes.size == 1 { "a pebble" } else { "pebbles" }
+    clauses.push("{noun} of {listed(volumes)} didn’t fit")
+  }
+
+  clauses
+}
+
+fn listed(items: [Text]) -> Text {
+  last = items.size - 1
+  if last > 0 { "{items[..last].join(", ")} and {items[last]}" } else { items.join("") }
 }
 
 pub table advice(hour: Hour) -> Str {
@@ -107,6 +130,6 @@ pub fn habit(card: Scorecard) -> Text {
   } else if over > short {
     "Your first tries leaned over. A pebble takes more room than you think."
   } else {
-    "Your first tries fell short as often as they spilled."
+    "Your first tries fell short as often as they went over."
   }
 }

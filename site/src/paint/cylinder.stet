@@ -179,7 +179,8 @@ fn labels_of(tried: Drop) -> List<Label> {
     })
   }
 
-  if tried.outcome.verdict is :spilled(units) {
+  if tried.outcome.spilled > 0 {
+    units = tried.outcome.spilled
     place = Point(0.0, water_top + F64(units) * unit + 14.0)
     labels.push(Label { text: "{units} spilled", place, color: red_ink })
   }

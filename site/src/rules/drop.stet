@@ -1,4 +1,4 @@
-// One try: some stones go into a jug, and the water is judged by where they go.
+// One try: some stones go into a jug, and are judged by their total and by where they go.
 import ./geometry { Pose, height_holding, mix }
 import ./jug { Jug }
 import ./stone { Side, Stone }
@@ -8,16 +8,19 @@ import ./water { Heap, Marks, Outcome }
 pub type Drop {
   pub readonly jug: Jug,
   pub readonly marks: Marks,
-  pub readonly stones: List<Stone>,  // Those that went in, in the order that they fell.
-  pub readonly admitted: List<Int>,  // Where each of them was among those that were offered.
-  pub readonly left_out: Int,        // How many more were offered, and didn't fit.
+  pub readonly stones: List<Stone>,    // Those that went in, in the order that they fell.
+  pub readonly admitted: List<Int>,    // Where each of them was among those that were offered.
+  pub readonly left_out: List<Stone>,  // The others that were offered, which didn't fit.
+  pub readonly total: Int,             // The volume of all that were offered.
   pub readonly film: Film,
   pub readonly heap: Heap,
   pub readonly outcome: Outcome,
   spills: List<F64>,  // How much has spilled by each frame of the film.
   under_water: Int,   // How much stone the water covers in the end.
 }
-  claim @outcome == @marks.outcome(@heap)
+  claim @total == @stones.sum(stone => stone.volume) + @left_out.sum(stone => stone.volume)
+  claim @heap.below_brim <= @stones.sum(stone => stone.volume) <= @total
+  claim @outcome == @marks.outcome(@heap, @total)
   claim @outcome.kept + @outcome.spilled == @marks.water
   claim @film.resting().size == @stones.size
   claim every poses in @film.frames { poses.size <= @stones.size }
@@ -35,7 +38,8 @@ pub type Drop {
 
 pub fn Drop.new(jug: Jug, marks: Marks, offered: [Stone]) -> Drop {
   claim result.marks == marks and identical(result.jug, jug)
-  claim result.left_out >= 0 and result.stones.size + result.left_out == offered.size
+  claim result.total == offered.sum(stone => stone.volume)
+  claim result.stones.size + result.left_out.size == offered.size
   claim is_selection(result.stones, result.admitted, offered)
 
   // Of all the trials, the film that's kept is the one of just those stones.
@@ -51,7 +55,7 @@ pub fn Drop.new(jug: Jug, marks: Marks, offered: [Stone]) -> Drop {
   }
 
   // Stones are held back only from a pick that overflows, and none is left lying on top of the jug.
-  claim if result.left_out > 0 { overflow(jug, tumble.film(jug, marks.water, offered)) > 0 }
+  claim if result.left_out.size > 0 { overflow(jug, tumble.film(jug, marks.water, offered)) > 0 }
   claim every pose in result.film.resting() { not (pose.center.y > jug.height) }
 
   // A stone is left out only if it doesn't fit on those that went in before it.
@@ -65,7 +69,8 @@ pub fn Drop.new(jug: Jug, marks: Marks, offered: [Stone]) -> Drop {
       )
   }
 
-  (stones, admitted, film) = admit(jug, marks.water, offered)
+  (stones, admitted, left_out, film) = admit(jug, marks.water, offered)
+  total = offered.sum(stone => stone.volume)
   heap = measure_heap(jug, marks, stones, film)
   spills = measure_spills(jug, marks, stones, film)
   level = level_around(jug, stones, film.resting(), F64(marks.water) - spills[spills.size - 1])
@@ -74,10 +79,11 @@ pub fn Drop.new(jug: Jug, marks: Marks, offered: [Stone]) -> Drop {
     marks,
     stones,
     admitted,
-    left_out: offered.size - stones.size,
+    left_out,
+    total,
     film,
     heap,
-    outcome: marks.outcome(heap),
+    outcome: marks.outcome(heap, total),
     spills,
     under_water: units_below(stones, film.resting(), level),
   }
@@ -101,12 +107,12 @@ spec fn overflows_with(jug: Jug, water: Int, inside: [Stone], stone: Stone) -> B
   overflow(jug, film_with(jug, water, inside, stone)) > 0
 }
 
-// The stones that go in, their indexes, and their fall. A smaller stone may fit where a larger one
-// didn't, so each of those that are left over gets a trial of its own.
-fn admit(jug: Jug, water: Int, offered: [Stone]) -> (List<Stone>, List<Int>, Film) {
+// The stones that go in, their indexes, the stones that don't, and the fall. A smaller stone may
+// fit where a larger one didn't, so each of those that are left over gets a trial of its own.
+fn admit(jug: Jug, water: Int, offered: [Stone]) -> (List<Stone>, List<Int>, List<Stone>, Film) {
   (count, first_film) = first_that_fit(jug, water, offered)
   var stones: List<Stone> = offered[..count], film = first_film
-  var admitted = List.filled_by(count, index => Int(index))
+  var admitted = List.filled_by(count, index => Int(index)), left_out = List<Stone>()
   for index in count..offered.size {
     invariant admitted.size == stones.size and admitted.all(other => other < index)
     invariant every earlier in 0..index {
@@ -117,7 +123,11 @@ fn admit(jug: Jug, water: Int, offered: [Stone]) -> (List<Stone>, List<Int>, Fil
     prove admitted.count(other => other < index) == admitted.size
     prove identical(ahead_of(index, stones, admitted), stones[..])
     trial = film_with(jug, water, stones, offered[index])
-    if overflow(jug, trial) > 0 { continue }
+    if overflow(jug, trial) > 0 {
+      left_out.push(offered[index])
+      continue
+    }
+
     spec was_stones = stones
     spec was_admitted = admitted
     stones.push(offered[index])
@@ -129,7 +139,7 @@ fn admit(jug: Jug, water: Int, offered: [Stone]) -> (List<Stone>, List<Int>, Fil
     film = trial
   }
 
-  (stones, admitted, film)
+  (stones, admitted, left_out, film)
 }
 
 fn film_with(jug: Jug, water: Int, inside: [Stone], stone: Stone) -> Film {
@@ -258,20 +268,33 @@ pub fn Drop.is_all_submerged(self) -> Bool {
 
 pub fn Drop.volume(self) -> Int { @stones.sum(stone => stone.volume) }
 
-// The volume of stone that explains the verdict. A miss goes by the mark that was missed, and a win
-// by where the water stands, which is between the two marks.
+// The volume of stone that explains where the water is. Water that spilled or stayed low goes by
+// the mark that it missed, and water between the two marks by where it stands.
 pub fn Drop.lift(self) -> Int {
-  claim match @outcome.verdict {
-    :short(units) => @marks.water + result + units == @marks.beak
-    :just_enough => @marks.beak <= @marks.water + result <= @marks.brim
-    :spilled(units) => @outcome.kept == 0 or @marks.water + result - units == @marks.brim
+  claim 0 <= result <= @volume()
+  claim if @outcome.spilled > 0 {
+    @outcome.kept == 0 or @marks.water + result - @outcome.spilled == @marks.brim
+  } else if @marks.water + @heap.below_beak >= @marks.beak {
+    @marks.beak <= @marks.water + result <= @marks.brim
+  } else {
+    result == @heap.below_beak
   }
 
-  match @outcome.verdict {
-    :short(_) => @heap.below_beak
-    :just_enough => @under_water.clamp(@heap.below_beak, @heap.below_brim)
-    :spilled(_) => @heap.below_brim
+  if @outcome.spilled > 0 {
+    @heap.below_brim
+  } else if @marks.is_reached_by(@heap) {
+    @under_water.clamp(@heap.below_beak, @heap.below_brim)
+  } else {
+    @heap.below_beak
   }
+}
+
+// The volume of stone that went in, and sat too high to lift any water.
+pub fn Drop.too_high(self) -> Int {
+  // No part of the pick goes unexplained.
+  claim result >= 0 and @lift() + result + @left_out.sum(stone => stone.volume) == @total
+
+  @volume() - @lift()
 }
 
 // However the stones come to lie, a crow never drinks from too little of them, and water never

@@ -27,7 +27,7 @@ test "sunk stones raise the water by their volume" {
 test "what doesn't fit under the brim is spilled" {
   drop = into_beaker(130, [20, 12, 5])
   expect drop.final_water() == Water { level: 320.0, spilled: 7.0 }
-  expect drop.outcome == Outcome { kept: 123, spilled: 7, verdict: :spilled(7) }
+  expect drop.outcome == Outcome { kept: 123, spilled: 7, verdict: :over(7) }
 }
 
 test "a heap can stand out of too little water" {
@@ -44,7 +44,7 @@ test "a stone with only its top out of the water isn't submerged" {
 
 test "stones are left out once the jug is full of them" {
   drop = into_beaker(100, List.filled(12, 20))
-  expect 5 <= drop.stones.size <= 7 and drop.left_out == 12 - drop.stones.size
+  expect 5 <= drop.stones.size <= 7 and drop.left_out.size == 12 - drop.stones.size
   expect drop.film.resting().all(pose => pose.center.y <= 320.0)
 }
 
@@ -132,8 +132,10 @@ test "the verdict never contradicts the water that shows" (
   water = drop.final_water()
   past_beak = drop.jug.volume_below(water.level) - F64(drop.marks.beak)
   expect water.spilled.is_near(F64(drop.outcome.spilled), 0.501)
-  if drop.outcome.verdict is :short(units) {
-    expect past_beak < 0.501 - F64(units)
+  missing = drop.marks.beak - drop.marks.water - drop.heap.below_beak
+  if drop.outcome.verdict is :short(units) { expect past_beak < 0.501 - F64(units) }
+  if drop.outcome.verdict != :just_enough and drop.outcome.spilled == 0 and missing > 0 {
+    expect past_beak < 0.501 - F64(missing)
   } else {
     expect room_below(
       drop.jug,
@@ -149,11 +151,11 @@ test "a puddle doesn't drain back into the jug when the stones rebound" {
   drop = Puzzle(20270177, :afternoon).drop(Set.of([1, 2, 3, 4, 5, 6, 7, 11]))
   spills = List.filled_by(300, frame => drop.water_at(F64(frame) / 60.0).spilled)
   for frame in 1..spills.size { expect spills[frame] > spills[frame - 1] - 1e-9 }
-  expect drop.outcome.verdict == :spilled(30)
+  expect drop.outcome.spilled == 30
 }
 
 test "a drop that has spilled doesn't win when the stones rebound" {
   drop = Puzzle(20270188, :noon).drop(Set.of([0, 1, 2, 3, 6, 7, 9, 10, 11]))
   expect List.filled_by(300, frame => drop.water_at(F64(frame) / 60.0)).any(it => it.spilled > 0.9)
-  expect drop.outcome.verdict == :spilled(1)
+  expect drop.outcome.spilled == 1 and drop.outcome.verdict is :over(_)
 }

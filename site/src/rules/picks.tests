@@ -46,26 +46,26 @@ fn stone_below(tried: Drop, level: F64) -> F64 {
 }
 
 // The sum is in whole units, so it may differ from the picture by half of one.
-test "all wet stone counts, and a win counts no dry stone above the beak" (seed: u16, hour: Hour) {
+test "wet stone lifts the water, and dry stone above the beak doesn't" (seed: u16, hour: Hour) {
   set_time_limit(120s)
   posed = Puzzle(seed, hour)
   for excess in [-20, -8, 0, 4, 8, 20] {
     tried = posed.drop(pick_over(posed, excess, seed))
     (level, beak) = (tried.final_water().level, posed.jug.level_of(posed.marks.beak))
     expect F64(tried.lift()) > stone_below(tried, level) - 0.501
-    if tried.outcome.verdict == :just_enough {
+    if tried.outcome.spilled == 0 {
       expect F64(tried.lift()) < stone_below(tried, max(level, beak)) + 0.501
     }
   }
 }
 
-test "a drop that lacks less than half a unit of water wins, and its sum is the beak's" {
-  posed = Puzzle(20270121, :morning)
-  tried = posed.drop(Set.of([0, 1, 2, 3, 6, 7, 8, 9, 10, 11, 12]))
-  beak = posed.jug.level_of(201)
-  expect tried.outcome.verdict == :just_enough and 78 + tried.lift() == 201
-  expect 0.0 < 201.0 - 78.0 - stone_below(tried, beak) < 0.5
-  expect (beak - tried.final_water().level).is_near(8.0, 1.0)
+test "a drop that lacks less than half a unit of water wins, and lifts it to the beak" {
+  posed = Puzzle(20270283, :sunset)
+  tried = posed.drop(Set.of([1, 2, 3, 5, 6, 7, 9]))
+  beak = posed.jug.level_of(184)
+  expect tried.outcome.verdict == :just_enough and 80 + tried.lift() == 184
+  expect 0.0 < 184.0 - 80.0 - stone_below(tried, beak) < 0.5
+  expect (beak - tried.final_water().level).is_near(7.4, 1.0)
 }
 
 test "spilled water stays out of the jug, and is what the verdict says" (seed: u16, hour: Hour) {

@@ -46,7 +46,7 @@ pub type Puzzle {
   claim every position in @answer { 0 <= position < @pile.size }
 
 fn is_clean_win(drop: Drop) -> Bool {
-  drop.outcome.verdict == :just_enough and drop.left_out == 0 and drop.is_all_submerged()
+  drop.outcome.verdict == :just_enough and drop.left_out.is_empty() and drop.is_all_submerged()
 }
 
 pub fn Puzzle.drop(self, choice: Choice) -> Drop {
@@ -54,7 +54,8 @@ pub fn Puzzle.drop(self, choice: Choice) -> Drop {
 
   // The stones that go in are the ones that were picked, apart from any that are left out.
   spec picked = falling_order(@pile, choice)
-  claim result.stones.size + result.left_out == picked.size and result.left_out >= 0
+  claim result.total == picked.sum(position => @pile[position].volume)
+  claim result.stones.size + result.left_out.size == picked.size
   claim result.admitted.size == result.stones.size
   claim every turn, index in result.admitted {
     0 <= index < picked.size and identical(result.stones[turn], @pile[picked[index]])
@@ -68,7 +69,7 @@ pub fn Puzzle.drop(self, choice: Choice) -> Drop {
 // Nobody is ever given a jug that can't be won.
 pub proof fn the_answer_succeeds(puzzle: Puzzle) {
   claim if puzzle.drop(puzzle.answer) returns tried {
-    tried.outcome.verdict == :just_enough and tried.left_out == 0
+    tried.outcome.verdict == :just_enough and tried.left_out.is_empty()
   }
 
   claim if puzzle.drop(puzzle.answer).is_all_submerged() returns is_submerged { is_submerged }

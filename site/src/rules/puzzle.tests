@@ -10,13 +10,13 @@ test "the answer wins and lies under water, and the whole pile spills" (seed: In
       .all(corner => corner.y < puzzle.jug.level_of(total) + 0.001)
   }
 
-  expect Drop(puzzle.jug, puzzle.marks, puzzle.pile).outcome.verdict is :spilled(_)
+  expect Drop(puzzle.jug, puzzle.marks, puzzle.pile).outcome.spilled > 0
 }
 
 test "the whole pile spills even from jugs that large stones soon choke" {
   (seed, hour) = each((112, Hour.dawn), (68, Hour.noon), (12, Hour.sunset), (35, Hour.sunset))
   puzzle = Puzzle(seed, hour)
-  expect Drop(puzzle.jug, puzzle.marks, puzzle.pile).outcome.verdict is :spilled(_)
+  expect Drop(puzzle.jug, puzzle.marks, puzzle.pile).outcome.spilled > 0
 }
 
 test "a seed always gives the same puzzle, and the next gives another" {
@@ -33,6 +33,6 @@ test "the order of picking makes no difference" {
 // This pick is 51 too much. Its seven largest stones would win, and the eighth doesn't fit on them.
 test "a small stone still goes in after a larger one has been left out" {
   drop = Puzzle(20270113, :afternoon).drop(Set.of([0, 1, 2, 4, 5, 6, 7, 9, 10, 11, 12, 13]))
-  expect drop.outcome.verdict is :spilled(_)
-  expect drop.stones.size == 8 and drop.left_out == 4
+  expect drop.outcome.spilled > 0 and drop.outcome.verdict == :over(51)
+  expect drop.stones.size == 8 and drop.left_out.size == 4
 }

@@ -9,7 +9,7 @@ pub const most_feathers = 3
 pub type Ending = open | won | given_up
 Ending is Json
 
-// A miss is negative if it fell short, and positive if it spilled.
+// A miss is negative if it fell short, and positive if it was over.
 pub data Score { misses: List<Int> = [], ending: Ending = :open }
 Score is Json
 
@@ -32,7 +32,7 @@ fn Score.after(self, move: Move) -> Score {
   match move {
     :dropped(:just_enough) => Score { ..self, ending: :won }
     :dropped(:short(units)) => Score { misses: @misses + [-units] }
-    :dropped(:spilled(units)) => Score { misses: @misses + [units] }
+    :dropped(:over(units)) => Score { misses: @misses + [units] }
     :gave_up => Score { ..self, ending: :given_up }
   }
 }
@@ -84,7 +84,7 @@ pub fn Scorecard.record(edit self, hour: Hour, move: Move) {
     match move {
       :dropped(:short(units)) =>
         @at(hour).ending == :open and @at(hour).misses == was.misses + [-units]
-      :dropped(:spilled(units)) =>
+      :dropped(:over(units)) =>
         @at(hour).ending == :open and @at(hour).misses == was.misses + [units]
       :dropped(:just_enough) => @at(hour).misses == was.misses
       :gave_up => @at(hour).ending == :given_up and @at(hour).misses == was.misses

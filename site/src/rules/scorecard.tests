@@ -10,7 +10,7 @@ test "a win earns three feathers, then two, and then always one" {
 test "copying an answer that was shown earns nothing" {
   var card = Scorecard()
   card.record(:noon, :dropped(:short(4)))
-  card.record(:noon, :dropped(:spilled(6)))
+  card.record(:noon, :dropped(:over(6)))
   card.record(:noon, :gave_up)
   card.record(:noon, :dropped(:just_enough))
   expect card.at(:noon) == Score { misses: [-4, 6], ending: :given_up } and card.feathers() == 0

@@ -14,11 +14,14 @@ pub fn Heap.sunk(volume: Int) -> Heap {
   Heap { below_beak: volume, below_brim: volume }
 }
 
-pub type Verdict = short(Int) | just_enough | spilled(Int)
+pub type Verdict = short(Int) | just_enough | over(Int)
 
 pub data Outcome { kept: Int, spilled: Int, verdict: Verdict }
 
-pub fn Marks.outcome(self, heap: Heap) -> Outcome {
+// The water goes by the heap. A miss goes by the total of all that was picked, in the jug or not.
+pub fn Marks.outcome(self, heap: Heap, total: Int) -> Outcome {
+  require heap.below_brim <= total
+
   // Water is conserved, and no heap can spill water that wasn't there.
   claim result.kept + result.spilled == @water
   claim result.kept >= 0 and result.spilled >= 0
@@ -28,24 +31,31 @@ pub fn Marks.outcome(self, heap: Heap) -> Outcome {
   claim result.spilled == 0 or result.kept + heap.below_brim >= @brim
 
   claim match result.verdict {
-    :spilled(units) => units > 0 and units == result.spilled
-    :short(units) => units > 0 and result.spilled == 0 and @water + heap.below_beak + units == @beak
-    :just_enough => result.spilled == 0 and @water + heap.below_beak >= @beak
+    :over(units) => units > 0 and units >= result.spilled and @water + total - units == @brim
+    :short(units) => units > 0
+      and result.spilled == 0
+      and (@is_just_enough(total) or @water + total + units == @beak)
+    :just_enough =>
+      result.spilled == 0 and @is_just_enough(total) and @water + heap.below_beak >= @beak
   }
 
   kept = (@brim - heap.below_brim).clamp(0, @water)
-  spilled = @water - kept
-  missing = @beak - @water - heap.below_beak
-  verdict: Verdict = if spilled > 0 {
-    :spilled(spilled)
-  } else if missing > 0 {
-    :short(missing)
-  } else {
+  filled = @water + total
+  verdict: Verdict = if filled > @brim {
+    :over(filled - @brim)
+  } else if filled < @beak {
+    :short(@beak - filled)
+  } else if @is_reached_by(heap) {
     :just_enough
+  } else {
+    :short(@beak - @water - heap.below_beak)
   }
 
-  Outcome { kept, spilled, verdict }
+  Outcome { kept, spilled: @water - kept, verdict }
 }
+
+// Whether this heap lifts the water to the beak.
+pub fn Marks.is_reached_by(self, heap: Heap) -> Bool { @water + heap.below_beak >= @beak }
 
 // Whether this much stone, all of it under water, reaches the beak without spilling.
 pub fn Marks.is_just_enough(self, volume: Int) -> Bool {
@@ -54,5 +64,6 @@ pub fn Marks.is_just_enough(self, volume: Int) -> Bool {
 
 // A player whose stones all sink is judged by their total alone, and both ends of the range win.
 pub proof fn sunk_stones_are_judged_by_their_total(marks: Marks, volume: Size) {
-  claim (marks.outcome(Heap.sunk(volume)).verdict == :just_enough) == marks.is_just_enough(volume)
+  claim (marks.outcome(Heap.sunk(volume), volume).verdict == :just_enough)
+    == marks.is_just_enough(volume)
 }

@@ -46,7 +46,7 @@ pub fn during(shown: Attempt, seconds: F64) -> Posture {
   reaction = match shown.drop.outcome.verdict {
     :just_enough => drinking(leaning, since)
     :short(_) => Posture { ..leaning, gape: 0.25 * max(0.0, (since * 6.0).sin()) }
-    :spilled(_) => scolding(since)
+    :over(_) => scolding(since)
   }
 
   watching.toward(reaction, ease(since, 0.0, 0.4))

@@ -1,7 +1,7 @@
 // What the page says and scores when not all of a pick ends up under water.
 import test_tabs { BrowserTab, css }
 
-import ./playing { message, open_dropped, press, tally }
+import ./playing { message, open_dropped, pick, press, tally }
 import ./rules/puzzle { Hour }
 
 with test_tabs
@@ -71,4 +71,24 @@ test "a total that is just the brim's wins" {
     "Just enough!",
     "75 of water and 135 of stone make 210. The beak is at 188, and the brim at 210.",
   ]
+}
+
+// In the fourth jug of 20270109, these make just the beak's 191, but stand too high to lift it.
+const jamming: List<Int> = [1, 3, 4, 6, 7, 8]
+
+test "a right total that jams costs nothing, however often" {
+  set_time_limit(120s)
+  tab = open_dropped(20270109, :afternoon, jamming)
+  expect message(tab)[0] == "Jammed!"
+  press(tab, "Try again")
+  press(tab, "Drop 6 pebbles")
+  expect message(tab)[0] == "Jammed!"
+  press(tab, "Try again")
+  tab.click("Clear")
+  pick(tab, [1, 2, 4, 5, 8, 9, 11])
+  press(tab, "Drop 7 pebbles")
+  expect message(tab)[0] == "Just enough!" and tally(tab) == "3"
+  expect tries(tab, :afternoon) == "Just enough"
+  press(tab, "Copy score")
+  expect (tab.copied() else "").lines()[1] == "🏳️ · 🏳️ · 🏳️ · 💧 · 🏺"
 }

@@ -21,7 +21,7 @@ fn pick_over(posed: Puzzle, excess: Int, seed: Int) -> Choice {
   choice
 }
 
-test "a miss is scored as the step to the nearest right total" (seed: u16, hour: Hour) {
+test "a pick is scored as the step to the nearest right total" (seed: u16, hour: Hour) {
   set_time_limit(120s)
   posed = Puzzle(seed, hour)
   for excess in [-20, -8, 0, hour.slack, 40] {
@@ -30,7 +30,9 @@ test "a miss is scored as the step to the nearest right total" (seed: u16, hour:
     for position in choice { filled += posed.pile[position].volume }
     card.record(hour, :dropped(posed.drop(choice).outcome.verdict))
     step = filled - filled.clamp(posed.marks.beak, posed.marks.brim)
-    if step != 0 {
+    if step == 0 {
+      expect card.at(hour).prize() == 3
+    } else {
       expect card.at(hour).misses == [step] and card.at(hour).ending == :open
     }
   }

@@ -44,14 +44,15 @@ pub proof fn a_pick_is_scored_by_its_total(was: Score, posed: Puzzle, choice: Ch
   spec marks = posed.marks
   spec filled = marks.water + falling_order(posed.pile, choice).sum(at => posed.pile[at].volume)
 
-  // Any total but a right one is a miss, by just its distance from the nearest right one.
+  // A right total is never a miss. Any other is, by just its distance from the nearest right one.
   claim if was.after(:dropped(posed.drop(choice).outcome.verdict)) returns now {
-    (if filled < marks.beak {
+    if filled < marks.beak {
       now.ending == :open and now.misses == was.misses + [filled - marks.beak]
-    })
-      and if filled > marks.brim {
-        now.ending == :open and now.misses == was.misses + [filled - marks.brim]
-      }
+    } else if filled > marks.brim {
+      now.ending == :open and now.misses == was.misses + [filled - marks.brim]
+    } else {
+      now.ending != :given_up and now.misses == was.misses
+    }
   }
 }
 

@@ -45,14 +45,14 @@ test "one pebble too many spills" {
   expect message(tab)[1].starts_with("70 of water and 147 of stone make 217.")
 }
 
-test "a heap that stands above the beak falls short, though its total is enough" {
+test "a heap that stands above the beak jams, though its total is enough" {
   tab = playing.open_still(20270109, :afternoon)
   pick(tab, [1, 3, 4, 6, 9, 10, 11])
   tab.click("Drop 7 pebbles")
   expect message(tab) == [
-    "Still thirsty. Short by 6.",
-    "76 of water and 116 of stone make 192. The beak is at 191, and the brim at 201. "
-      + "In the end, 7 of stone sat too high.",
+    "Jammed!",
+    "The amount was right, so try another mix. 76 of water and 116 of stone make 192. "
+      + "The beak is at 191, and the brim at 201. In the end, 7 of stone sat too high.",
   ]
 }
 

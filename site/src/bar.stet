@@ -26,7 +26,7 @@ pub fn go_on() {
   match game.phase {
     :choosing => game.drop_chosen()
     :falling => game.skip()
-    :missed => game.try_again()
+    :thirsty => game.try_again()
     :won if @is_day_over => summary.open()
     :won => game.next_jug()
   }
@@ -44,7 +44,7 @@ live main_label: Text = match game.phase {
   :choosing if game.choice.is_empty() => "Pick some pebbles"
   :choosing => "Drop {words.pebbles(game.choice.size)}"
   :falling => "Skip"
-  :missed => "Try again"
+  :thirsty => "Try again"
   :won if @is_day_over => "See your score"
   :won => "Next jug"
 }
@@ -58,7 +58,7 @@ pub view Bar() {
           "Clear"
         </button>
       }
-      if game.phase == :missed {
+      if game.phase == :thirsty {
         <button class="ghost" on.click={give_up()}>"Give up"</button>
       }
       <button id="main" class="primary" disabled={game.choice.is_empty()} on.click={go_on()}>
@@ -73,7 +73,7 @@ view Message() {
     none => <Prompt/>
     some(_) if game.phase == :falling => <h2>"In they go…"</h2>
     some(attempt) => {
-      if game.is_showing_answer {
+      if game.last_move == :gave_up {
         <h2>"This would have done it."</h2>
       } else {
         <h2>
@@ -90,6 +90,11 @@ view Prompt() {
   if game.score.ending != :open {
     <h2>"You’ve finished this jug."</h2>
     <p>"Play with it all you like. Its score won’t change."</p>
+  } else if game.last_move == :dropped(:jammed) {
+    <h2>"Your last try jammed."</h2>
+    <p>
+      "The amount was right, so try another mix. A drink still earns {words.feathers(game.score.prize())}."
+    </p>
   } else if game.score.misses.last() is some(miss) {
     <h2>"Your last try was {words.miss(miss)}."</h2>
     <p>"Change your pick. A drink now earns {words.feathers(game.score.prize())}."</p>

@@ -4,15 +4,16 @@ import ./rules/puzzle { Choice, Hour, Puzzle }
 import ./rules/scorecard { Move, Scorecard }
 import ./scene/attempt { Attempt }
 
-pub type Phase = choosing | falling | missed | won
+// The crow is left thirsty by a miss or a jam.
+pub type Phase = choosing | falling | thirsty | won
 
 // The seed changes along with the rest of these, so a choice never outlives its pile.
 var seed = day.seed
 pub var hour: Hour = day.card.first_open() else :sunset
 pub var choice = Choice()
 pub var attempt: Attempt? = none
-pub var seconds = 0.0  // How long the attempt has been playing.
-pub var is_showing_answer = false
+pub var seconds = 0.0            // How long the attempt has been playing.
+pub var last_move: Move? = none  // This is how a jam is remembered, since it isn't scored.
 var card_before = Scorecard()
 
 pub live puzzle = Puzzle(@seed, @hour)
@@ -24,7 +25,7 @@ pub live score = @card.at(@hour)
 pub live phase: Phase = match @attempt {
   none => :choosing
   some(shown) if @seconds < shown.settled_at() => :falling
-  some(shown) => if shown.drop.outcome.verdict == :just_enough { :won } else { :missed }
+  some(shown) => if shown.drop.outcome.verdict == :just_enough { :won } else { :thirsty }
 }
 
 pub fn toggle(position: Int) {
@@ -43,7 +44,7 @@ pub fn drop_chosen() {
 }
 
 pub fn give_up() {
-  if @phase != :missed { return }
+  if @phase != :thirsty { return }
   @choice = @puzzle.answer
   play(:gave_up, Attempt(@puzzle, @choice))
 }
@@ -51,7 +52,7 @@ pub fn give_up() {
 fn play(move: Move, take shown: Attempt) {
   @card_before = day.card
   day.record(@hour, move)
-  @is_showing_answer = move == :gave_up
+  @last_move = move
   @seconds = if is_motion_reduced() { shown.finished_at() } else { 0.0 }
   @attempt = shown
 }
@@ -71,6 +72,7 @@ pub fn next_jug() {
   @hour = day.card.first_open() else :sunset
   @choice = Choice()
   @attempt = none
+  @last_move = none
 }
 
 task follow_address {

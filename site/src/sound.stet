@@ -37,7 +37,7 @@ task announce_verdict {
 
   match game.phase {
     :won => chime()
-    :missed => caw()
+    :thirsty => caw()
     else => {}
   }
 }

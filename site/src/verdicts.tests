@@ -81,6 +81,10 @@ test "a right total that jams costs nothing, however often" {
   tab = open_dropped(20270109, :afternoon, jamming)
   expect message(tab)[0] == "Jammed!"
   press(tab, "Try again")
+  expect message(tab) == [
+    "Your last try jammed.",
+    "The amount was right, so try another mix. A drink still earns 3 feathers.",
+  ]
   press(tab, "Drop 6 pebbles")
   expect message(tab)[0] == "Jammed!"
   press(tab, "Try again")
@@ -91,4 +95,48 @@ test "a right total that jams costs nothing, however often" {
   expect tries(tab, :afternoon) == "Just enough"
   press(tab, "Copy score")
   expect (tab.copied() else "").lines()[1] == "🏳️ · 🏳️ · 🏳️ · 💧 · 🏺"
+}
+
+test "the prompt tells of the last try, whether it jammed or missed" {
+  set_time_limit(120s)
+  tab = open_dropped(20270109, :afternoon, jamming)
+  var prompts = List<Text>()
+  for _ in 0..2 {
+    press(tab, "Try again")
+    pick(tab, [8])
+    press(tab, css("#main"))
+    press(tab, "Try again")
+    prompts.push(message(tab).join(" "))
+    press(tab, css("#main"))
+  }
+
+  expect prompts == [
+    "Your last try was 16 short. Change your pick. A drink now earns 2 feathers.",
+    "Your last try jammed. The amount was right, so try another mix. A drink still earns 1 feather.",
+  ]
+
+  expect tries(tab, :afternoon) == "16 short → 16 short"
+}
+
+test "a jug can be given up after a jam" {
+  set_time_limit(120s)
+  tab = open_dropped(20270109, :afternoon, jamming)
+  press(tab, "Give up")
+  expect message(tab)[0] == "This would have done it."
+  expect tries(tab, :afternoon) == "Gave up" and tally(tab) == "0"
+}
+
+test "a jam isn't carried over to other jugs" {
+  set_time_limit(120s)
+  tab = open_dropped(20270109, :afternoon, jamming)
+  expect tries(tab, :afternoon) == "Not tried yet"
+  press(tab, "Five new jugs")
+  expect message(tab)[0] == "Which pebbles will raise the water to the beak?"
+}
+
+test "a right total with a pebble that doesn't fit wins or jams, as the water has it" {
+  set_time_limit(120s)
+  expect message(open_dropped(20270189, :noon, [2, 3, 4, 6, 7, 8, 9, 10]))[0] == "Just enough!"
+  expect message(open_dropped(20270282, :afternoon, [1, 3, 4, 7, 9, 10, 11, 13, 15]))[0]
+    == "Jammed!"
 }

@@ -29,6 +29,7 @@ pub fn pebbles(count: Int) -> Text { count.with_noun("pebble", "pebbles") }
 pub fn headline(outcome: Outcome) -> Text {
   match outcome.verdict {
     :just_enough => "Just enough!"
+    :jammed => "Jammed!"
     :short(units) if units <= 3 => "So close! Short by {units}."
     :short(units) => "Still thirsty. Short by {units}."
     :over(units) if units != outcome.spilled => "Too much stone. Over by {units}."
@@ -40,7 +41,9 @@ pub fn headline(outcome: Outcome) -> Text {
 // The sum behind a verdict, and what became of any stone that lifted no water.
 pub fn account(tried: Drop) -> Text {
   (marks, total) = (tried.marks, tried.total)
-  var text = "{marks.water} of water and {total} of stone make {marks.water + total}."
+  var text = ""
+  if tried.outcome.verdict == :jammed { text.add("The amount was right, so try another mix. ") }
+  text.add("{marks.water} of water and {total} of stone make {marks.water + total}.")
   text.add(" The beak is at {marks.beak}, and the brim at {marks.brim}.")
   if tried.lift() < total { text.add(" In the end, {listed(mishaps(tried))}.") }
   text

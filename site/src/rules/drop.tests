@@ -53,7 +53,7 @@ test "stones are left out once the jug is full of them" {
 test "stone that rests between the beak and the brim doesn't help" {
   drop = Puzzle(20270109, :afternoon).drop(Set.of([0, 2, 3, 5, 8, 9, 10]))
   expect drop.volume() == 116 and drop.heap == Heap { below_beak: 109, below_brim: 114 }
-  expect drop.outcome.verdict == :short(6) and drop.lift() == 109
+  expect drop.outcome.verdict == :jammed and drop.lift() == 109
   expect drop.final_water().level < drop.jug.level_of(191)
   expect counted_room(drop, drop.film.resting(), drop.jug.height).is_near(201.0 - 114.0, 0.8)
 }
@@ -134,6 +134,7 @@ test "the verdict never contradicts the water that shows" (
   expect water.spilled.is_near(F64(drop.outcome.spilled), 0.501)
   missing = drop.marks.beak - drop.marks.water - drop.heap.below_beak
   if drop.outcome.verdict is :short(units) { expect past_beak < 0.501 - F64(units) }
+  if drop.outcome.verdict == :jammed { expect past_beak < -0.499 }
   if drop.outcome.verdict != :just_enough and drop.outcome.spilled == 0 and missing > 0 {
     expect past_beak < 0.501 - F64(missing)
   } else {

@@ -31,6 +31,7 @@ fn Score.after(self, move: Move) -> Score {
   if @ending != :open { return self }
   match move {
     :dropped(:just_enough) => Score { ..self, ending: :won }
+    :dropped(:jammed) => self
     :dropped(:short(units)) => Score { misses: @misses + [-units] }
     :dropped(:over(units)) => Score { misses: @misses + [units] }
     :gave_up => Score { ..self, ending: :given_up }
@@ -75,7 +76,7 @@ pub fn Scorecard.record(edit self, hour: Hour, move: Move) {
   }
 
   // No miss goes uncounted.
-  claim if @at(hour).ending == :open {
+  claim if @at(hour).ending == :open and move != :dropped(:jammed) {
     @at(hour).misses.size == (old self).at(hour).misses.size + 1
   }
 
@@ -88,6 +89,7 @@ pub fn Scorecard.record(edit self, hour: Hour, move: Move) {
       :dropped(:over(units)) =>
         @at(hour).ending == :open and @at(hour).misses == was.misses + [units]
       :dropped(:just_enough) => @at(hour).misses == was.misses
+      :dropped(:jammed) => @at(hour) == was
       :gave_up => @at(hour).ending == :given_up and @at(hour).misses == was.misses
     }
   }

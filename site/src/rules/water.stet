@@ -14,7 +14,8 @@ pub fn Heap.sunk(volume: Int) -> Heap {
   Heap { below_beak: volume, below_brim: volume }
 }
 
-pub type Verdict = short(Int) | just_enough | over(Int)
+// A jam is a right total that leaves the water below the beak. It is neither a win nor a miss.
+pub type Verdict = short(Int) | just_enough | jammed | over(Int)
 
 pub data Outcome { kept: Int, spilled: Int, verdict: Verdict }
 
@@ -32,9 +33,8 @@ pub fn Marks.outcome(self, heap: Heap, total: Int) -> Outcome {
 
   claim match result.verdict {
     :over(units) => units > 0 and units >= result.spilled and @water + total - units == @brim
-    :short(units) => units > 0
-      and result.spilled == 0
-      and (@is_just_enough(total) or @water + total + units == @beak)
+    :short(units) => units > 0 and result.spilled == 0 and @water + total + units == @beak
+    :jammed => result.spilled == 0 and @is_just_enough(total) and @water + heap.below_beak < @beak
     :just_enough =>
       result.spilled == 0 and @is_just_enough(total) and @water + heap.below_beak >= @beak
   }
@@ -48,7 +48,7 @@ pub fn Marks.outcome(self, heap: Heap, total: Int) -> Outcome {
   } else if @is_reached_by(heap) {
     :just_enough
   } else {
-    :short(@beak - @water - heap.below_beak)
+    :jammed
   }
 
   Outcome { kept, spilled: @water - kept, verdict }

@@ -19,7 +19,7 @@ test "no more can spill than there was" {
 }
 
 test "stone that stands above the beak lifts no water to it" {
-  expect marks.outcome(Heap { below_beak: 47, below_brim: 55 }, 55).verdict == :short(3)
+  expect marks.outcome(Heap { below_beak: 47, below_brim: 55 }, 55).verdict == :jammed
 }
 
 test "a miss goes by the total, and the water by the heap" {

@@ -45,7 +45,7 @@ pub fn during(shown: Attempt, seconds: F64) -> Posture {
 
   reaction = match shown.drop.outcome.verdict {
     :just_enough => drinking(leaning, since)
-    :short(_) => Posture { ..leaning, gape: 0.25 * max(0.0, (since * 6.0).sin()) }
+    :short(_) | :jammed => Posture { ..leaning, gape: 0.25 * max(0.0, (since * 6.0).sin()) }
     :over(_) => scolding(since)
   }
 

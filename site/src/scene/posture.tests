@@ -25,3 +25,8 @@ test "the crow doesn't drink after too much stone, though the water is within re
   heights = beak_heights(Puzzle(20270111, :noon), [0, 1, 3, 4, 5, 8, 9])
   expect heights.all(height => height > 100.0)
 }
+
+test "the crow strains after a jam" {
+  heights = beak_heights(Puzzle(20270109, :afternoon), [0, 2, 3, 5, 6, 7])
+  expect heights.all(height => height.abs() < 0.01)
+}

@@ -115,6 +115,9 @@ fn admit(jug: Jug, water: Int, offered: [Stone]) -> (List<Stone>, List<Int>, Lis
   var admitted = List.filled_by(count, index => Int(index)), left_out = List<Stone>()
   for index in count..offered.size {
     invariant admitted.size == stones.size and admitted.all(other => other < index)
+    invariant stones.size + left_out.size == index and stones.size >= count
+    invariant stones.sum(stone => stone.volume) + left_out.sum(stone => stone.volume)
+      == offered[..index].sum(stone => stone.volume)
     invariant every earlier in 0..index {
       admitted.has(earlier)
         or overflows_with(jug, water, ahead_of(earlier, stones, admitted), offered[earlier])
@@ -148,6 +151,8 @@ fn film_with(jug: Jug, water: Int, inside: [Stone], stone: Stone) -> Film {
 
 // How many of the first stones fit in the jug together, and their fall.
 fn first_that_fit(jug: Jug, water: Int, offered: [Stone]) -> (Int, Film) {
+  claim result.0 == offered.size or overflow(jug, tumble.film(jug, water, offered)) > 0
+
   var count = offered.size
   var film = tumble.film(jug, water, offered)
   while count > 0 and overflow(jug, film) > 0 {

@@ -21,7 +21,7 @@ pub data Outcome { kept: Int, spilled: Int, verdict: Verdict }
 
 // The water goes by the heap. A miss goes by the total of all that was picked, in the jug or not.
 pub fn Marks.outcome(self, heap: Heap, total: Int) -> Outcome {
-  require heap.below_brim <= total
+  proved require heap.below_brim <= total
 
   // Water is conserved, and no heap can spill water that wasn't there.
   claim result.kept + result.spilled == @water
@@ -40,11 +40,11 @@ pub fn Marks.outcome(self, heap: Heap, total: Int) -> Outcome {
   }
 
   kept = (@brim - heap.below_brim).clamp(0, @water)
-  filled = @water + total
-  verdict: Verdict = if filled > @brim {
-    :over(filled - @brim)
-  } else if filled < @beak {
-    :short(@beak - filled)
+  (least, most) = (@beak - @water, @brim - @water)
+  verdict: Verdict = if total > most {
+    :over(total - most)
+  } else if total < least {
+    :short(least - total)
   } else if @is_reached_by(heap) {
     :just_enough
   } else {
@@ -55,7 +55,7 @@ pub fn Marks.outcome(self, heap: Heap, total: Int) -> Outcome {
 }
 
 // Whether this heap lifts the water to the beak.
-pub fn Marks.is_reached_by(self, heap: Heap) -> Bool { @water + heap.below_beak >= @beak }
+pub fn Marks.is_reached_by(self, heap: Heap) -> Bool { heap.below_beak >= @beak - @water }
 
 // Whether this much stone, all of it under water, reaches the beak without spilling.
 pub fn Marks.is_just_enough(self, volume: Int) -> Bool {

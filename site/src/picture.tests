@@ -295,3 +295,17 @@ test "on any screen, each picked pebble shows all round its tick" {
     expect max(tick.width, tick.height) < 0.75 * across
   }
 }
+
+// Pebbles 9 and 10 don't fit. They're slate, and the only other slate in this pick is under water.
+fn open_overfilled(screen: Screen) -> BrowserTab {
+  playing.open_dropped(20270108, :sunset, [1, 2, 4, 5, 6, 7, 8, 9, 10], screen: screen)
+}
+
+fn is_dry_slate(color: TestColor) -> Bool { (color.r, color.g, color.b) == (0x78, 0x80, 0x8e) }
+
+test "pebbles that didn't fit are still in view once the cylinder is" {
+  set_time_limit(120s)
+  tab = open_overfilled(playing.desktop)
+  window = Frame { left: 0.0, right: 1280.0, bottom: -676.0, top: -56.0 }
+  expect sample(tab, Camera { origin: Point {}, scale: 1.0 }, window).any(is_dry_slate)
+}

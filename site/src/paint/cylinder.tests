@@ -1,5 +1,6 @@
 import ../playing { enough, first_puzzle }
 import ../rules/geometry { area }
+import ../rules/puzzle { Puzzle }
 
 fn dropping(numbers: [Int]) -> Drop {
   first_puzzle().drop(Set.of(numbers.map(number => number - 1)))
@@ -12,6 +13,13 @@ fn words_after_dropping(numbers: [Int]) -> Text { words_of(labels_of(dropping(nu
 expect words_after_dropping([1, 2]) == "brim 213, beak 191, 41 stone, 70 water, 80 short"
 expect words_after_dropping(enough) == "brim 213, beak 191, 132 stone, 70 water"
 expect words_after_dropping(enough + [8]) == "brim 213, beak 191, 147 stone, 66 water, 4 spilled"
+
+test "stone that sat too high is among the cylinder's figures" {
+  expect words_of(labels_of(Puzzle(20270119, :sunset).drop(Set.of([0, 1, 4, 6, 7, 8, 12]))))
+    == "brim 204, beak 196, 108 stone, 76 water, 7 too high, 5 short"
+  expect words_of(labels_of(Puzzle(20270108, :sunset).drop(Set.of([0, 1, 3, 4, 5, 6, 7, 8, 9]))))
+    == "brim 199, beak 191, 109 stone, 90 water, 1 spilled, 2 too high"
+}
 
 test "each stone is labeled with the volume that it covers" {
   tried = dropping([13, 1, 8])

@@ -66,6 +66,7 @@ fn write_all(pen: Pen, labels: [Label]) {
 
 // Each stone that went in has its own volume written on it.
 fn stone_labels(tried: Drop) -> List<Label> {
+  claim result.sum(label => label.text.to_int() else 0) == tried.total
   claim result.size == tried.stones.size
   claim every i, stone in tried.stones {
     result[i].text.to_int() == stone.volume

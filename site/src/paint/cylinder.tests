@@ -1,6 +1,7 @@
 import ../playing { enough, first_puzzle }
 import ../rules/geometry { area }
-import ../rules/puzzle { Puzzle }
+import ../rules/picks { pick_over }
+import ../rules/puzzle { Hour, Puzzle }
 
 fn dropping(numbers: [Int]) -> Drop {
   first_puzzle().drop(Set.of(numbers.map(number => number - 1)))
@@ -19,6 +20,32 @@ test "stone that sat too high is among the cylinder's figures" {
     == "brim 204, beak 196, 108 stone, 76 water, 7 too high, 5 short"
   expect words_of(labels_of(Puzzle(20270108, :sunset).drop(Set.of([0, 1, 3, 4, 5, 6, 7, 8, 9]))))
     == "brim 199, beak 191, 109 stone, 90 water, 1 spilled, 2 too high"
+}
+
+// The figure in the label that has this word, as a player would read it. None is the same as 0.
+fn figure(labels: [Label], word: Str) -> Int {
+  labels
+    .filter(label => label.text.contains(word))
+    .sum(label => label.text.words().list().sum(part => part.to_int() else 0))
+}
+
+test "the picture's figures add up to the verdict's number" (seed: u16, hour: Hour) {
+  set_time_limit(120s)
+  posed = Puzzle(seed, hour)
+  for excess in [-8, 0, hour.slack, 60] {
+    tried = posed.drop(pick_over(posed, excess, seed))
+    labels = labels_of(tried)
+    on_ground = stone_labels(tried)[tried.stones.size..]
+    filled = ["stone", "water", "spilled", "too high"].sum(word => figure(labels, word))
+      + figure(on_ground, "")
+    (beak, brim) = (figure(labels, "beak"), figure(labels, "brim"))
+    expect figure(labels, "short") == max(0, beak - filled)
+    match tried.outcome.verdict {
+      :short(units) => expect filled == beak - units
+      :over(units) => expect filled == brim + units
+      :just_enough | :jammed => expect beak <= filled <= brim
+    }
+  }
 }
 
 test "each stone is labeled with the volume that it covers" {

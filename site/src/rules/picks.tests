@@ -8,7 +8,7 @@ import ./scorecard { Scorecard }
 import ./tumble
 
 // Random stones from the pile, which reach the beak with at least this much to spare.
-fn pick_over(posed: Puzzle, excess: Int, seed: Int) -> Choice {
+pub fn pick_over(posed: Puzzle, excess: Int, seed: Int) -> Choice {
   var rng = random.stream(seed, excess), positions = List.filled_by(posed.pile.size, i => Int(i))
   rng.shuffle(edit positions)
   var choice = Choice(), total = posed.marks.water

@@ -14,13 +14,13 @@ import ./scene/camera { Frame }
 import ./scene/layout { Layout }
 import ./scene/posture
 
-pub fn paint(pen: Pen, layout: Layout, view: Frame, clock: F64) {
+pub fn paint(pen: Pen, layout: Layout, explanation: Layout, view: Frame, clock: F64) {
   pen.line_cap = :round
   pen.line_join = :round
   scenery.paint(pen, view, game.hour, clock)
   match game.attempt {
     none => paint_puzzle(pen, layout, clock)
-    some(shown) => paint_attempt(pen, layout, shown, game.seconds, clock)
+    some(shown) => paint_attempt(pen, layout, explanation, shown, game.seconds, clock)
   }
 }
 
@@ -33,7 +33,14 @@ fn paint_puzzle(pen: Pen, layout: Layout, clock: F64) {
   crow.paint(pen, posture.perch(jug), posture.reaching(jug, beak), clock)
 }
 
-fn paint_attempt(pen: Pen, layout: Layout, shown: Attempt, seconds: F64, clock: F64) {
+fn paint_attempt(
+  pen: Pen,
+  layout: Layout,
+  explanation: Layout,
+  shown: Attempt,
+  seconds: F64,
+  clock: F64,
+) {
   (jug, stones) = (shown.drop.jug, shown.drop.stones)
   (water, beak) = (shown.water_at(seconds), jug.level_of(shown.drop.marks.beak))
   poses = shown.poses_at(seconds, layout.places)
@@ -41,8 +48,12 @@ fn paint_attempt(pen: Pen, layout: Layout, shown: Attempt, seconds: F64, clock: 
 
   flow = 1.0 - ease(seconds, shown.settled_at(), 1.0)
   splashes.paint_spill(pen, jug, water.spilled, flow, seconds)
-  gone = shown.positions[..poses.size]
+  gone = shown.positions[..poses.size] + shown.left_behind
   faded(pen, 1.0 - shown.room_made(seconds), () => paint_pile(pen, layout, gone))
+  for i, pose in shown.poses_left_behind(seconds, layout.places, explanation.places) {
+    pebble.paint_on_ground(pen, shown.drop.left_out[i], pose, true)
+  }
+
   glass.paint_back(pen, jug, water.level, beak)
   for turn in 0..inside { pebble.paint(pen, stones[turn], poses[turn]) }
   for splash in shown.drop.film.splashes {
@@ -52,7 +63,7 @@ fn paint_attempt(pen: Pen, layout: Layout, shown: Attempt, seconds: F64, clock: 
   glass.paint_front(pen, jug, water.level, beak)
   crow.paint(pen, posture.perch(jug), posture.during(shown, seconds), clock)
   for turn in inside..poses.size { pebble.paint(pen, stones[turn], poses[turn]) }
-  cylinder.paint(pen, shown.drop, layout.cylinder_distance, seconds - shown.explained_from())
+  cylinder.paint(pen, shown.drop, explanation, seconds - shown.explained_from())
 }
 
 fn paint_pile(pen: Pen, layout: Layout, gone: [Int]) {

@@ -4,7 +4,9 @@ import test_tabs { BrowserTab, TestColor, css, wait }
 import ./playing {
   color_at, explaining_camera, first_camera, first_puzzle, is_water, open_game, open_still,
 }
+import ./rules/drop { Drop }
 import ./rules/geometry { Point, mix }
+import ./rules/puzzle { Puzzle }
 import ./scene/camera { Camera, Screen }
 
 with test_tabs
@@ -93,7 +95,9 @@ test "the puddle covers as much as was spilled" {
   playing.press(tab, "Drop {numbers.size} pebbles")
   expect playing.message(tab).any(line => line.contains(words))
   ground = Frame { left: -40.0, right: 280.0, bottom: -50.0, top: -6.0 }
-  expect painted_water(tab, explaining_camera(), ground).is_near(F64(spilled), 0.7)
+  tried = first_puzzle().drop(Set.of(numbers.map(number => number - 1)))
+  expect painted_water(tab, explaining_camera(left_out: tried.left_out), ground)
+    .is_near(F64(spilled), 0.7)
 }
 
 // The pale line of the surface hides about a unit.
@@ -107,11 +111,16 @@ test "the water in the jug covers as much after a drop as it did before" {
   expect painted_water(tab, camera, around_jug).is_near(70.0, 2.0)
 }
 
-// What the cylinder shows at each of these volumes.
+// What the first jug's cylinder shows at each of these volumes.
 fn in_cylinder(tab: BrowserTab, volumes: [F64]) -> List<Text> {
-  (puzzle, camera) = (first_puzzle(), explaining_camera())
+  in_cylinder_of(tab, first_puzzle().drop(Set.of([0])), volumes)
+}
+
+fn in_cylinder_of(tab: BrowserTab, tried: Drop, volumes: [F64]) -> List<Text> {
+  camera = explaining_camera(left_out: tried.left_out)
   volumes.map(volume => {
-    color = color_at(tab, camera, Point(480.0, puzzle.jug.height * volume / 213.0))
+    height = tried.jug.height * volume / F64(tried.marks.brim)
+    color = color_at(tab, camera, Point(480.0, height))
     match (color.r, color.g) {
       (0xa3, 0x91) => "stone"
       (0xf7, 0xc3) => "missing"
@@ -170,8 +179,7 @@ test "a drop ends in its cylinder, whenever the wish for less motion changes" {
 }
 
 // Whether a level line through this place crosses dark writing, which no rock's color is.
-fn has_writing(tab: BrowserTab, place: Point) -> Bool {
-  camera = explaining_camera()
+fn has_writing(tab: BrowserTab, camera: Camera, place: Point) -> Bool {
   List.filled_by(21, i => place + Point(F64(i) - 10.0, 0.0)).any(point => {
     color = color_at(tab, camera, point)
     color.r < 125 and color.b < 100 and color.r - color.b < 30
@@ -184,17 +192,21 @@ test "a number is written on each dropped stone, and beside each slice" {
   (tab, puzzle) = (open_still(1, :dawn), first_puzzle())
   playing.pick(tab, [1, 8, 13])
   playing.press(tab, "Drop 3 pebbles")
-  rests = puzzle.drop(Set.of([0, 7, 12])).film.resting()
-  expect rests.all(rest => has_writing(tab, rest.center))
-  expect not has_writing(tab, rests[0].center + Point(0.0, 16.0))
+  (rests, camera) = (puzzle.drop(Set.of([0, 7, 12])).film.resting(), explaining_camera())
+  expect rests.all(rest => has_writing(tab, camera, rest.center))
+  expect not has_writing(tab, camera, rests[0].center + Point(0.0, 16.0))
 
   var below = 0.0
   for volume in [33.0, 34.0, 29.0, 25.0, 19.0, 16.0, 14.0, 14.0, 14.0, 15.0] {
-    expect has_writing(tab, Point(324.0, (below + volume / 2.0) * puzzle.jug.height / 213.0))
+    expect has_writing(
+      tab,
+      camera,
+      Point(324.0, (below + volume / 2.0) * puzzle.jug.height / 213.0),
+    )
     below += volume
   }
 
-  expect not has_writing(tab, Point(324.0, 33.0 * puzzle.jug.height / 213.0))
+  expect not has_writing(tab, camera, Point(324.0, 33.0 * puzzle.jug.height / 213.0))
 }
 
 fn is_white(color: TestColor) -> Bool { color.b > 240 }
@@ -308,4 +320,49 @@ test "pebbles that didn't fit are still in view once the cylinder is" {
   tab = open_overfilled(playing.desktop)
   window = Frame { left: 0.0, right: 1280.0, bottom: -676.0, top: -56.0 }
   expect sample(tab, Camera { origin: Point {}, scale: 1.0 }, window).any(is_dry_slate)
+}
+
+fn overfilled() -> Drop {
+  Puzzle(20270108, :sunset).drop(Set.of([0, 1, 3, 4, 5, 6, 7, 8, 9]))
+}
+
+test "each pebble that didn't fit is painted to its outline, and has its number" {
+  set_time_limit(120s)
+  screen = each(playing.desktop, Screen { width: 390.0, height: 800.0 })
+  (tab, left_out) = (open_overfilled(screen), overfilled().left_out)
+  layout = Layout(Puzzle(20270108, :sunset).pile, screen.is_tall()).explaining(left_out)
+  camera = Camera.showing(layout.frame, screen)
+  expect layout.places.size == 2
+  for i, place in layout.places {
+    expect has_writing(tab, camera, place.center)
+    for angle in [1.5, 4.5] {
+      edge = left_out[i].farthest(place, angle)
+      expect is_white(color_at(tab, camera, edge + Point.toward(angle) * 1.5))
+      expect not is_white(color_at(tab, camera, edge - Point.toward(angle) * 1.5))
+    }
+  }
+}
+
+test "the cylinder shows stone above the brim as stone, on the water that spilled" {
+  set_time_limit(120s)
+  tab = open_overfilled(playing.desktop)
+  expect in_cylinder_of(tab, overfilled(), [107.0, 111.0, 197.0, 201.0, 203.0])
+    == ["stone", "water", "water", "stone", "air"]
+}
+
+test "the cylinder shows stone that sat too high as stone, and just the shortfall as missing" {
+  set_time_limit(120s)
+  tab = playing.open_dropped(20270119, :sunset, [1, 2, 5, 7, 8, 9, 13])
+  tried = Puzzle(20270119, :sunset).drop(Set.of([0, 1, 4, 6, 7, 8, 12]))
+  expect in_cylinder_of(tab, tried, [107.0, 109.0, 183.0, 185.0, 188.0, 192.0, 194.5, 198.0])
+    == ["stone", "water", "water", "stone", "stone", "missing", "missing", "air"]
+}
+
+test "too much stone that spills nothing leaves no puddle, and no water above the brim" {
+  set_time_limit(120s)
+  tab = playing.open_dropped(20270111, :noon, [1, 2, 4, 5, 6, 9, 10])
+  tried = Puzzle(20270111, :noon).drop(Set.of([0, 1, 3, 4, 5, 8, 9]))
+  ground = Frame { left: -40.0, right: 280.0, bottom: -50.0, top: -6.0 }
+  expect painted_water(tab, explaining_camera(), ground) == 0.0
+  expect in_cylinder_of(tab, tried, [209.0, 211.6, 213.0]) == ["water", "stone", "air"]
 }

@@ -3,6 +3,7 @@ import test_tabs { BrowserTab, TestColor, css, open_blank_tab, wait }
 
 import ./rules/geometry { Point }
 import ./rules/puzzle { Hour, Puzzle }
+import ./rules/stone { Stone }
 import ./scene/camera { Camera, Screen }
 import ./scene/layout { Layout }
 
@@ -75,8 +76,8 @@ pub fn first_camera() -> Camera {
 }
 
 // The camera once the cylinder is in view.
-pub fn explaining_camera() -> Camera {
-  Camera.showing(Layout(first_puzzle().pile, false).explanation_frame(), desktop)
+pub fn explaining_camera(left_out: [Stone] = []) -> Camera {
+  Camera.showing(Layout(first_puzzle().pile, false).explaining(left_out).frame, desktop)
 }
 
 pub fn color_at(tab: BrowserTab, camera: Camera, place: Point) -> TestColor {

@@ -13,8 +13,9 @@ import ./words
 pub var screen = measure_screen()
 
 live layout = Layout(game.puzzle.pile, @screen.is_tall())
+live explanation = @layout.explaining(game.attempt?.drop.left_out else [])
 live room_made = game.attempt?.room_made(game.seconds) else 0.0
-live camera = Camera.showing(@layout.frame.toward(@layout.explanation_frame(), @room_made), @screen)
+live camera = Camera.showing(@layout.frame.toward(@explanation.frame, @room_made), @screen)
 
 fn measure_screen() -> Screen {
   (width, height) = Window.size()
@@ -38,7 +39,7 @@ fn animate(canvas: HTMLCanvasElement) {
 
     (origin, scale) = (@camera.origin * sharpness, @camera.scale * sharpness)
     pen.set_transform(scale, 0, 0, -scale, origin.x, origin.y)
-    picture.paint(pen, @layout, @camera.view(@screen), clock)
+    picture.paint(pen, @layout, @explanation, @camera.view(@screen), clock)
   }
 }
 

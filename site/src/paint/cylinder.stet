@@ -2,10 +2,12 @@
 import browser
 
 import ../rules/drop { Drop }
-import ../rules/geometry { Point, mix }
+import ../rules/geometry { Point, Pose, mix }
 import ../rules/jug { Jug, mirrored }
 import ../rules/slices { JugSlice, cylinder_level, cylinder_radius, slices_of }
+import ../rules/stone { Stone }
 import ../scene/attempt { ease }
+import ../scene/layout { Layout, bounds_of }
 import ./glass
 import ./pen {
   Pen, faded, fill_shape, ink, placed, red_ink, stroke_line, stroke_traced, trace_shape, write,
@@ -14,9 +16,10 @@ import ./pen {
 const pale_ink = "#5d4f45"
 const stone_color = "#a3917f"
 const water_color = "#55b5e2"
+const spilled_color = "#2f93c9"
 const missing_color = "#f7c3ae"
 const air_color = "#f6f8f2"
-const caption = "The same jug, straightened"
+const line_height = 22.0
 
 data Label { text: Text, place: Point, size: F64 = 19.0, color: Text = ink }
 
@@ -25,16 +28,17 @@ spec fn is_among(text: Str, place: Point, labels: [Label]) -> Bool {
 }
 
 // `seconds` counts from when the first slice begins to move.
-pub fn paint(pen: Pen, tried: Drop, distance: F64, seconds: F64) {
+pub fn paint(pen: Pen, tried: Drop, layout: Layout, seconds: F64) {
   // Nothing is written but the labels below, each in its place.
   claim before write(_, text, place) {
-    is_among(text, place, stone_labels(tried))
-      or is_among(text, place, slice_labels(tried.jug, distance))
+    is_among(text, place, stone_labels(tried, layout.places))
+      or is_among(text, place, slice_labels(tried.jug, layout.cylinder_distance))
       or is_among(text, place, labels_of(tried))
-      or text == caption
+      or is_among(text, place, captions(tried, layout))
   }
 
   if seconds <= 0.0 { return }
+  distance = layout.cylinder_distance
   labels = ease(seconds, 2.2, 0.5)
   faded(pen, labels, () => paint_ribbons(pen, tried.jug, distance))
   faded(pen, ease(seconds, 0.0, 0.25), () => {
@@ -46,12 +50,12 @@ pub fn paint(pen: Pen, tried: Drop, distance: F64, seconds: F64) {
   })
 
   faded(pen, labels, () => {
-    write_all(pen, stone_labels(tried))
+    write_all(pen, stone_labels(tried, layout.places))
+    write_all(pen, captions(tried, layout))
     placed(pen, Point(distance, 0.0), 0.0, () => {
-      paint_spilled(pen, tried)
+      paint_excess(pen, tried)
       paint_marks(pen, tried)
       write_all(pen, labels_of(tried))
-      write(pen, caption, Point(0.0, -28.0), size: 16.0, color: pale_ink)
     })
   })
 }
@@ -64,21 +68,37 @@ fn write_all(pen: Pen, labels: [Label]) {
   }
 }
 
-// Each stone that went in has its own volume written on it.
-fn stone_labels(tried: Drop) -> List<Label> {
+// Each stone that was picked has its own volume written on it, in the jug or where it lies `aside`.
+fn stone_labels(tried: Drop, aside: [Pose]) -> List<Label> {
   claim result.sum(label => label.text.to_int() else 0) == tried.total
-  claim result.size == tried.stones.size
-  claim every i, stone in tried.stones {
-    result[i].text.to_int() == stone.volume
-      and identical(result[i].place, tried.film.resting()[i].center)
+  claim result.size == tried.stones.size + tried.left_out.size
+  claim every i, stone in tried.stones { is_label_of(result[i], stone, tried.film.resting()[i]) }
+  claim every i, stone in tried.left_out {
+    is_label_of(result[tried.stones.size + i], stone, aside[i])
   }
 
-  poses = tried.film.resting()
-  List.filled_by(poses.size, i => Label {
-    text: "{tried.stones[i].volume}",
-    place: poses[i].center,
-  })
+  volume_labels(tried.stones, tried.film.resting()) + volume_labels(tried.left_out, aside)
 }
+
+spec fn is_label_of(label: Label, stone: Stone, pose: Pose) -> Bool {
+  label.text.to_int() == stone.volume and identical(label.place, pose.center)
+}
+
+fn volume_labels(stones: [Stone], poses: [Pose]) -> List<Label> {
+  List.filled_by(stones.size, i => Label { text: "{stones[i].volume}", place: poses[i].center })
+}
+
+fn captions(tried: Drop, layout: Layout) -> List<Label> {
+  var labels: List<Label> = [
+    caption("The same jug, straightened", Point(layout.cylinder_distance, -28.0)),
+  ]
+  if tried.left_out.is_empty() { return labels }
+  heap = bounds_of(tried.left_out, layout.places)
+  labels.push(caption("Didn’t fit", Point(mix(heap.left, heap.right, 0.5), heap.top + 4.0)))
+  labels
+}
+
+fn caption(text: Str, place: Point) -> Label { Label { text, place, size: 16.0, color: pale_ink } }
 
 // Each slice of the cylinder has what it holds written beside it.
 fn slice_labels(vessel: Jug, distance: F64) -> List<Label> {
@@ -96,11 +116,14 @@ fn slice_labels(vessel: Jug, distance: F64) -> List<Label> {
   })
 }
 
-// The stone is packed solid at the bottom, and the water lies on top of it.
+// The stone that lifts the water is packed solid at the bottom, and the water lies on top of it.
+// Any stone that sat too high comes above that.
 fn paint_slice(pen: Pen, tried: Drop, slice: JugSlice, share: F64) {
   layers = [
     (tried.marks.brim, air_color),
     (tried.marks.beak, missing_color),
+    (tried.marks.beak - missing_from(tried), air_color),
+    (tried.marks.water + tried.volume(), stone_color),
     (tried.lift() + tried.outcome.kept, water_color),
     (tried.lift(), stone_color),
   ]
@@ -145,11 +168,20 @@ fn paint_marks(pen: Pen, tried: Drop) {
   stroke_line(pen, [Point(side + 10.0, brim), Point(side + 104.0, brim)], "#3f7482", 2.0)
 }
 
-// Spilled water is stacked above the brim, where a taller cylinder would have held it.
-fn paint_spilled(pen: Pen, tried: Drop) {
-  corner = Point(cylinder_radius(tried.jug), tried.jug.height)
-  depth = cylinder_level(tried.jug, F64(tried.outcome.spilled))
-  fill_shape(pen, mirrored([corner, corner + Point(0.0, depth)]), "#2f93c9")
+// Spilled water and then stone are stacked above the brim, where a taller cylinder would have held
+// them.
+fn paint_excess(pen: Pen, tried: Drop) {
+  (side, brim) = (cylinder_radius(tried.jug), tried.marks.brim)
+  water_top = brim + tried.outcome.spilled
+  layers = [
+    (brim, water_top, spilled_color),
+    (water_top, tried.marks.water + tried.volume(), stone_color),
+  ]
+  for (from, to, color) in layers {
+    if to <= from { continue }
+    wall = [from, to].map(volume => Point(side, cylinder_level(tried.jug, F64(volume))))
+    fill_shape(pen, mirrored(wall), color)
+  }
 }
 
 // These are placed from the middle of the cylinder's floor.
@@ -169,22 +201,39 @@ fn labels_of(tried: Drop) -> List<Label> {
     Label { text: "{tried.outcome.kept} water", place: Point(0.0, mix(stone_top, water_top, 0.5)) },
   ]
 
-  if tried.outcome.verdict is :short(units) {
-    // A thin band has its label above it.
-    depth = F64(units) * unit
-    rise = if depth > 22.0 { depth / 2.0 } else { depth + 14.0 }
+  // A band that is too thin for its label has it above all the bands.
+  bands = bands_of(tried)
+  var free = F64(bands.map(band => band.from + band.units).max() else 0) * unit + 14.0
+  for band in bands {
+    is_thin = F64(band.units) * unit <= line_height
+    height = if is_thin { free } else { (F64(band.from) + F64(band.units) / 2.0) * unit }
     labels.push(Label {
-      text: "{units} short",
-      place: Point(0.0, water_top + rise),
-      color: red_ink,
+      text: "{band.units} {band.name}",
+      place: Point(0.0, height),
+      color: band.color,
     })
-  }
 
-  if tried.outcome.spilled > 0 {
-    units = tried.outcome.spilled
-    place = Point(0.0, water_top + F64(units) * unit + 14.0)
-    labels.push(Label { text: "{units} spilled", place, color: red_ink })
+    if is_thin { free += line_height }
   }
 
   labels
+}
+
+data Band { name: Text, from: Int, units: Int, color: Text }
+
+// What the cylinder shows above the water that's kept, from the bottom up.
+fn bands_of(tried: Drop) -> List<Band> {
+  (water_top, spilled) = (tried.lift() + tried.outcome.kept, tried.outcome.spilled)
+  missing = missing_from(tried)
+  bands = [
+    Band { name: "spilled", from: water_top, units: spilled, color: red_ink },
+    Band { name: "too high", from: water_top + spilled, units: tried.too_high(), color: ink },
+    Band { name: "short", from: tried.marks.beak - missing, units: missing, color: red_ink },
+  ]
+
+  bands.filter(band => band.units > 0)
+}
+
+fn missing_from(tried: Drop) -> Int {
+  if tried.outcome.verdict is :short(units) { units } else { 0 }
 }

@@ -35,7 +35,10 @@ test "the picture's figures add up to the verdict's number" (seed: u16, hour: Ho
   for excess in [-8, 0, hour.slack, 60] {
     tried = posed.drop(pick_over(posed, excess, seed))
     labels = labels_of(tried)
-    on_ground = stone_labels(tried)[tried.stones.size..]
+    on_ground = stone_labels(
+      tried,
+      Layout(posed.pile, false).explaining(tried.left_out).places,
+    )[tried.stones.size..]
     filled = ["stone", "water", "spilled", "too high"].sum(word => figure(labels, word))
       + figure(on_ground, "")
     (beak, brim) = (figure(labels, "beak"), figure(labels, "brim"))
@@ -50,7 +53,7 @@ test "the picture's figures add up to the verdict's number" (seed: u16, hour: Ho
 
 test "each stone is labeled with the volume that it covers" {
   tried = dropping([13, 1, 8])
-  labels = stone_labels(tried)
+  labels = stone_labels(tried, [])
   expect words_of(labels) == "21, 15, 5"
   for i, pose in tried.film.resting() {
     expect "{(area(tried.stones[i].outline_at(pose)) / 256.0).to_fixed(0)}" == labels[i].text
@@ -58,9 +61,14 @@ test "each stone is labeled with the volume that it covers" {
   }
 }
 
-test "stones that were left out get no label" {
-  expect words_of(stone_labels(dropping([1, 2, 3, 4, 5, 6, 7, 8, 9, 10, 11])))
-    == "21, 20, 20, 19, 19, 19, 18, 15, 14"
+test "stones that were left out are labeled where they lie, and said not to have fitted" {
+  tried = dropping([1, 2, 3, 4, 5, 6, 7, 8, 9, 10, 11])
+  layout = Layout(first_puzzle().pile, false).explaining(tried.left_out)
+  labels = stone_labels(tried, layout.places)
+  expect words_of(labels) == "21, 20, 20, 19, 19, 19, 18, 15, 14, 12, 12"
+  expect labels[9..].map(label => label.place) == layout.places.map(pose => pose.center)
+  expect words_of(captions(tried, layout)) == "The same jug, straightened, Didn’t fit"
+  expect words_of(captions(dropping([1]), layout.explaining([]))) == "The same jug, straightened"
 }
 
 test "each slice is labeled with what it alone holds, level with its middle" {

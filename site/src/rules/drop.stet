@@ -11,6 +11,7 @@ pub type Drop {
   pub readonly stones: List<Stone>,    // Those that went in, in the order that they fell.
   pub readonly admitted: List<Int>,    // Where each of them was among those that were offered.
   pub readonly left_out: List<Stone>,  // The others that were offered, which didn't fit.
+  pub readonly refused: List<Int>,     // Where each of those was.
   pub readonly total: Int,             // The volume of all that were offered.
   pub readonly film: Film,
   pub readonly heap: Heap,
@@ -41,6 +42,8 @@ pub fn Drop.new(jug: Jug, marks: Marks, offered: [Stone]) -> Drop {
   claim result.total == offered.sum(stone => stone.volume)
   claim result.stones.size + result.left_out.size == offered.size
   claim is_selection(result.stones, result.admitted, offered)
+  claim is_selection(result.left_out, result.refused, offered)
+  claim every index in result.refused { not result.admitted.has(index) }
 
   // Of all the trials, the film that's kept is the one of just those stones.
   claim identical(result.film, tumble.film(jug, marks.water, result.stones))
@@ -69,7 +72,7 @@ pub fn Drop.new(jug: Jug, marks: Marks, offered: [Stone]) -> Drop {
       )
   }
 
-  (stones, admitted, left_out, film) = admit(jug, marks.water, offered)
+  (stones, admitted, left_out, refused, film) = admit(jug, marks.water, offered)
   total = offered.sum(stone => stone.volume)
   heap = measure_heap(jug, marks, stones, film)
   spills = measure_spills(jug, marks, stones, film)
@@ -80,6 +83,7 @@ pub fn Drop.new(jug: Jug, marks: Marks, offered: [Stone]) -> Drop {
     stones,
     admitted,
     left_out,
+    refused,
     total,
     film,
     heap,
@@ -107,12 +111,17 @@ spec fn overflows_with(jug: Jug, water: Int, inside: [Stone], stone: Stone) -> B
   overflow(jug, film_with(jug, water, inside, stone)) > 0
 }
 
-// The stones that go in, their indexes, the stones that don't, and the fall. A smaller stone may
-// fit where a larger one didn't, so each of those that are left over gets a trial of its own.
-fn admit(jug: Jug, water: Int, offered: [Stone]) -> (List<Stone>, List<Int>, List<Stone>, Film) {
+// The stones that go in and their indexes, the same for those that don't, and the fall. A smaller
+// stone may fit where a larger one didn't, so each that is left over gets a trial of its own.
+fn admit(
+  jug: Jug,
+  water: Int,
+  offered: [Stone],
+) -> (List<Stone>, List<Int>, List<Stone>, List<Int>, Film) {
   (count, first_film) = first_that_fit(jug, water, offered)
   var stones: List<Stone> = offered[..count], film = first_film
-  var admitted = List.filled_by(count, index => Int(index)), left_out = List<Stone>()
+  var admitted = List.filled_by(count, index => Int(index))
+  var left_out = List<Stone>(), refused = List<Int>()
   for index in count..offered.size {
     invariant admitted.size == stones.size and admitted.all(other => other < index)
     invariant stones.size + left_out.size == index and stones.size >= count
@@ -128,6 +137,7 @@ fn admit(jug: Jug, water: Int, offered: [Stone]) -> (List<Stone>, List<Int>, Lis
     trial = film_with(jug, water, stones, offered[index])
     if overflow(jug, trial) > 0 {
       left_out.push(offered[index])
+      refused.push(index)
       continue
     }
 
@@ -142,7 +152,7 @@ fn admit(jug: Jug, water: Int, offered: [Stone]) -> (List<Stone>, List<Int>, Lis
     film = trial
   }
 
-  (stones, admitted, left_out, film)
+  (stones, admitted, left_out, refused, film)
 }
 
 fn film_with(jug: Jug, water: Int, inside: [Stone], stone: Stone) -> Film {

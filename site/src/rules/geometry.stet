@@ -27,6 +27,10 @@ pub fn Point.moved_toward(self, other: Point, share: F64) -> Point { self + (oth
 // Where something is, and how far it has turned.
 pub data Pose { center: Point = Point {}, angle: F64 = 0.0 }
 
+pub fn Pose.toward(self, other: Pose, share: F64) -> Pose {
+  Pose { center: @center.moved_toward(other.center, share), angle: mix(@angle, other.angle, share) }
+}
+
 pub fn mix(from: F64, to: F64, share: F64) -> F64 { from + (to - from) * share }
 
 // The area of a polygon whose corners run counterclockwise.

@@ -61,6 +61,11 @@ pub fn Puzzle.drop(self, choice: Choice) -> Drop {
     0 <= index < picked.size and identical(result.stones[turn], @pile[picked[index]])
   }
 
+  claim result.refused.size == result.left_out.size
+  claim every turn, index in result.refused {
+    0 <= index < picked.size and identical(result.left_out[turn], @pile[picked[index]])
+  }
+
   claim every turn in 1..result.admitted.size { result.admitted[turn - 1] < result.admitted[turn] }
 
   drop_of(@jug, @marks, @pile, choice)

@@ -1,7 +1,7 @@
 // Drops stones into a jug one after another, and films them until they lie still. The whole film
 // is made before any of it is shown, so a slow screen can't change how it ends.
 import ./body { Body, keep_apart }
-import ./geometry { Point, Pose, mix }
+import ./geometry { Point, Pose }
 import ./jug { Jug }
 import ./stone { Stone }
 
@@ -90,11 +90,5 @@ pub fn Film.frames_around(self, seconds: F64) -> (Int, Int, F64) {
 pub fn Film.poses_at(self, seconds: F64) -> List<Pose> {
   if seconds < 0.0 { return [] }
   (frame, next, share) = @frames_around(seconds)
-  List.filled_by(@frames[frame].size, i => {
-    (from, to) = (@frames[frame][i], @frames[next][i])
-    Pose {
-      center: from.center.moved_toward(to.center, share),
-      angle: mix(from.angle, to.angle, share),
-    }
-  })
+  List.filled_by(@frames[frame].size, i => @frames[frame][i].toward(@frames[next][i], share))
 }

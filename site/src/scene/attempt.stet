@@ -7,8 +7,8 @@ import ../rules/tumble
 // Each stone flies from the pile to the mouth of the jug, where the film takes over.
 pub const flight_seconds = 0.6
 
-// `positions` has the place in the pile of each stone that goes in.
-pub data Attempt { drop: Drop, positions: List<Int> }
+// `positions` has the place in the pile of each stone that goes in, and `left_behind` of the rest.
+pub data Attempt { drop: Drop, positions: List<Int>, left_behind: List<Int> }
 
 pub fn Attempt.new(posed: Puzzle, choice: Choice) -> Attempt {
   claim identical(result.drop, posed.drop(choice))
@@ -19,9 +19,19 @@ pub fn Attempt.new(posed: Puzzle, choice: Choice) -> Attempt {
     choice.has(position) and identical(posed.pile[position], result.drop.stones[turn])
   }
 
+  // The same goes for each stone that stays on the ground.
+  claim result.left_behind.size == result.drop.left_out.size
+  claim every turn, position in result.left_behind {
+    choice.has(position) and identical(posed.pile[position], result.drop.left_out[turn])
+  }
+
   drop = posed.drop(choice)
   picked = falling_order(posed.pile, choice)
-  Attempt { positions: drop.admitted.map(index => picked[index]), drop }
+  Attempt {
+    positions: drop.admitted.map(index => picked[index]),
+    left_behind: drop.refused.map(index => picked[index]),
+    drop,
+  }
 }
 
 // Goes smoothly from 0 at `start` to 1 once `length` more has passed.
@@ -52,6 +62,14 @@ pub fn Attempt.poses_at(self, seconds: F64, places: [Pose]) -> List<Pose> {
   }
 
   poses
+}
+
+// The stones that didn't fit slide from their places in the pile, out of the cylinder's way.
+pub fn Attempt.poses_left_behind(self, seconds: F64, places: [Pose], aside: [Pose]) -> List<Pose> {
+  List.filled_by(
+    @left_behind.size,
+    i => places[@left_behind[i]].toward(aside[i], @room_made(seconds)),
+  )
 }
 
 // A lob that swings round the right of the jug, and comes down into its mouth.

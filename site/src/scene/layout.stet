@@ -11,32 +11,47 @@ const pile_stretch = 2.3
 // This has room for the widest jug, and for the crow on top of the tallest.
 const jug_frame = Frame { left: -250.0, right: 230.0, bottom: -55.0, top: 515.0 }
 
-pub data Layout { places: List<Pose>, frame: Frame, cylinder_distance: F64 }
+pub data Layout { places: List<Pose>, frame: Frame, cylinder_distance: F64, is_tall: Bool }
 
 pub fn Layout.new(pile: [Stone], is_tall: Bool) -> Layout {
-  centers = gather(pile)
-  bounds = frame_around(pile, centers, Frame { left: 0.0, right: 0.0, bottom: 0.0, top: 0.0 })
+  heap = gather(pile)
+  bounds = bounds_of(pile, heap)
   shift = if is_tall {
     Point(-(bounds.left + bounds.right) / 2.0, -14.0 - bounds.top)
   } else {
     Point(195.0 - bounds.left, min(85.0, 235.0 - bounds.top))
   }
 
-  shifted = centers.map(center => center + shift)
+  places = heap.map(pose => Pose { ..pose, center: pose.center + shift })
   Layout {
-    places: shifted.map(center => Pose { center, angle: 0.45 * (center.x - shift.x).sin() }),
-    frame: frame_around(pile, shifted, jug_frame),
+    places,
+    frame: frame_around(pile, places, jug_frame),
     cylinder_distance: if is_tall { 275.0 } else { 420.0 },
+    is_tall,
   }
 }
 
-// On a narrow screen the crow's tail gives way, so that the numbers can be read.
-pub fn Layout.explanation_frame(self) -> Frame {
-  Frame { ..jug_frame, left: -0.65 * @cylinder_distance, right: @cylinder_distance + 200.0 }
+// The layout once the cylinder is in view. All that's left of the pile is the stones that didn't
+// fit, which lie clear of the cylinder, the puddle and their words.
+pub fn Layout.explaining(self, left_out: [Stone]) -> Layout {
+  // On a narrow screen the crow's tail gives way, so that the numbers can be read.
+  least = Frame { ..jug_frame, left: -0.65 * @cylinder_distance, right: @cylinder_distance + 200.0 }
+  if left_out.is_empty() { return Layout { ..self, places: [], frame: least } }
+
+  heap = gather(left_out)
+  bounds = bounds_of(left_out, heap)
+  shift = if @is_tall {
+    Point((@cylinder_distance - bounds.left - bounds.right) / 2.0, -90.0 - bounds.top)
+  } else {
+    Point(@cylinder_distance + 120.0 - bounds.left, -10.0 - bounds.bottom)
+  }
+
+  places = heap.map(pose => Pose { ..pose, center: pose.center + shift })
+  Layout { ..self, places, frame: frame_around(left_out, places, least) }
 }
 
 // Puts each stone as near to the origin as it will go.
-fn gather(pile: [Stone]) -> List<Point> {
+fn gather(pile: [Stone]) -> List<Pose> {
   var centers = List<Point>()
   for stone in pile {
     var step = 0
@@ -44,7 +59,7 @@ fn gather(pile: [Stone]) -> List<Point> {
     centers.push(spiral(step))
   }
 
-  centers
+  centers.map(center => Pose { center, angle: 0.45 * center.x.sin() })
 }
 
 fn is_free(pile: [Stone], centers: [Point], place: Point, radius: F64) -> Bool {
@@ -62,10 +77,17 @@ fn spiral(step: Int) -> Point {
   Point(direction.x * pile_stretch, direction.y) * reach
 }
 
-fn frame_around(pile: [Stone], centers: [Point], least: Frame) -> Frame {
+pub fn bounds_of(pile: [Stone], places: [Pose]) -> Frame {
+  require places.size > 0
+
+  Point { x, y } = places[0].center
+  frame_around(pile, places, Frame { left: x, right: x, bottom: y, top: y })
+}
+
+fn frame_around(pile: [Stone], places: [Pose], least: Frame) -> Frame {
   var frame = least
-  for i, center in centers {
-    reach = pile[i].radius + 18.0
+  for i, place in places {
+    (center, reach) = (place.center, pile[i].radius + 18.0)
     frame = Frame {
       left: min(frame.left, center.x - reach),
       right: max(frame.right, center.x + reach),

@@ -13,3 +13,16 @@ test "every stone is in the frame, and hides neither the jug nor another stone" 
     }
   }
 }
+
+// No cylinder is more than 100 in radius, its caption ends 40 below it, and no puddle is 80 deep.
+test "stones that didn't fit are in the frame, and clear of the jug and the cylinder" {
+  pile = Puzzle(each(0..6), :sunset).pile
+  left_out = pile[pile.size - each(1, 2, 7)..]
+  layout = Layout(pile, each(false, true)).explaining(left_out)
+  for i, stone in left_out {
+    for corner in stone.outline_at(layout.places[i]) {
+      expect layout.frame.left < corner.x < layout.frame.right and layout.frame.bottom < corner.y
+      expect corner.y < -80.0 or (corner.x > layout.cylinder_distance + 110.0 and corner.y < 236.0)
+    }
+  }
+}

@@ -1,0 +1,29 @@
+import test_tabs { BrowserTab, css }
+
+import ./playing { message, open_dropped }
+import ./scene/camera { Screen }
+
+with test_tabs
+
+// The words and the buttons are all in the bar and on the screen, with no need to scroll.
+fn shows_everything(tab: BrowserTab, screen: Screen) -> Bool {
+  top = tab.bounding_box(css(".bar")).y
+  tab.bounding_boxes(css(".bar h2, .bar p, .bar button")).all(box => {
+    box.x >= 0.0
+      and box.x + box.width <= screen.width
+      and box.y >= top
+      and box.y + box.height <= screen.height
+  })
+}
+
+test "on a phone that's on its side, the bar takes a third of the height at most" {
+  set_time_limit(120s)
+  screen = Screen { width: 568.0, height: 320.0 }
+  tab = open_dropped(20270108, :sunset, [1, 2, 4, 5, 6, 7, 8, 9, 10], screen: screen)
+  expect message(tab)[0] == "Too much stone. Over by 22."
+  expect tab.bounding_box(css(".bar")).height <= 106.0
+  expect shows_everything(tab, screen) and tab.is_visible("Give up")
+  tab.tap("Try again")
+  expect message(tab)[0] == "Your last try was 22 over."
+  expect tab.bounding_box(css(".bar")).height <= 106.0 and shows_everything(tab, screen)
+}

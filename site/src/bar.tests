@@ -1,4 +1,4 @@
-import test_tabs { BrowserTab, css }
+import test_tabs { BrowserTab, css, wait }
 
 import ./playing { message, open_dropped }
 import ./scene/camera { Screen }
@@ -26,4 +26,19 @@ test "on a phone that's on its side, the bar takes a third of the height at most
   tab.tap("Try again")
   expect message(tab)[0] == "Your last try was 22 over."
   expect tab.bounding_box(css(".bar")).height <= 106.0 and shows_everything(tab, screen)
+}
+
+// This pick has about the longest words there are. The camera keeps the picture clear of a bar that
+// is as high as it expects.
+test "on any screen, the longest words fit in the bar without covering the picture" {
+  set_time_limit(120s)
+  tab = open_dropped(20270161, :dawn, List.filled_by(14, i => i + 1))
+  expect message(tab)[1].char_count() > 190
+  for (width, height) in playing.screen_sizes {
+    screen = Screen { width: F64(width), height: F64(height) }
+    tab.resize(width, height)
+    wait(500ms)
+    expect tab.bounding_box(css(".bar")).height == screen.bar_height()
+    expect shows_everything(tab, screen)
+  }
 }

@@ -9,6 +9,11 @@ import ./scene/layout { Layout }
 
 pub const desktop = Screen { width: 1280.0, height: 800.0 }
 
+// Phones on their sides and upright, a tablet and a desktop.
+pub const screen_sizes: List<(Int, Int)> = [
+  (568, 320), (667, 375), (844, 390), (320, 568), (390, 800), (768, 1024), (1280, 800),
+]
+
 // The first jug has 70 of water, its beak at 191 and its brim at 213. Its pebbles are
 // 21, 20, 20, 19, 19, 19, 18, 15, 14, 12, 12, 11 and 5. These make 132.
 pub const enough: List<Int> = [2, 3, 4, 5, 9, 10, 11, 12, 13]

@@ -1,7 +1,8 @@
-import ../playing { enough, first_puzzle }
+import ../playing { enough, first_puzzle, screen_sizes }
 import ../rules/geometry { area }
 import ../rules/picks { pick_over }
 import ../rules/puzzle { Hour, Puzzle }
+import ../scene/camera { Camera, Screen }
 
 fn dropping(numbers: [Int]) -> Drop {
   first_puzzle().drop(Set.of(numbers.map(number => number - 1)))
@@ -79,4 +80,22 @@ test "each slice is labeled with what it alone holds, level with its middle" {
   expect labels.map(label => label.place.y)
     == [9.0, 28.0, 50.0, 76.0, 105.0, 137.0, 172.0, 210.0, 252.0, 297.0]
   expect labels.all(label => label.place.x == 420.0 - 128.0 - 19.0)
+}
+
+test "on any screen, every number is large enough to read" (seed: u16, hour: Hour) {
+  set_time_limit(120s)
+  posed = Puzzle(seed, hour)
+  tried = posed.drop(pick_over(posed, Int(seed) % 80 - 20, seed))
+  for (width, height) in screen_sizes {
+    screen = Screen { width: F64(width), height: F64(height) }
+    layout = Layout(posed.pile, screen.is_tall()).explaining(tried.left_out)
+    camera = Camera.showing(layout.frame, screen)
+    for label in labels_of(tried) + stone_labels(tried, layout.places) {
+      expect label.size * camera.scale >= 10.0
+    }
+
+    for label in slice_labels(tried.jug, layout.cylinder_distance) {
+      expect label.size * camera.scale >= 8.0
+    }
+  }
 }

@@ -1,3 +1,13 @@
+type Side = Int where 320 <= it <= 4000
+
+test "on any screen that's wider than it's tall, the bar takes a third of the height at most" (
+  one: Side,
+  other: Side,
+) {
+  screen = Screen { width: F64(max(one, other) + 1), height: F64(min(one, other)) }
+  expect screen.bar_height() <= screen.height / 3.0
+}
+
 test "the frame is in view, clear of the header and the bar, and as large as fits" {
   (width, height) = each((1280.0, 800.0), (390.0, 800.0), (844.0, 390.0), (2560.0, 1080.0))
   screen = Screen { width, height }

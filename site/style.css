@@ -111,14 +111,30 @@ canvas {
 .actions button { min-height: 46px; padding-inline: 18px; font-size: 1rem }
 .actions .primary { min-width: 11rem }
 
-@media (width < 640px), (height < 500px) {
+@media (width < 900px), (height < 500px) {
   .bar h2 { font-size: 1.1rem }
   .bar p { font-size: 0.85rem }
 }
 
-@media (width < 640px) {
-  .bar { flex-direction: column; align-items: stretch; padding: 12px 16px }
+@media (width < 640px) and (orientation: portrait) {
+  .bar { flex-direction: column; align-items: stretch; padding: 11px 16px }
   .actions .primary { flex: 1; min-width: 0 }
+}
+
+@media (width < 380px) and (orientation: portrait) {
+  .bar { gap: 4px; padding-block: 6px }
+  .bar p { line-height: 1.25 }
+}
+
+/* On a sideways phone the bar never grows. Words that still don't fit can be scrolled. */
+@media (height < 500px) and (orientation: landscape) {
+  .bar { gap: 10px; height: var(--bar-height); padding: 0 12px }
+  .bar [role="status"] { max-height: 100%; overflow-y: auto }
+  .bar h2 { font-size: 1rem }
+  .bar p { margin-top: 2px; font-size: 0.8rem; line-height: 1.2 }
+  .actions { gap: 4px }
+  .actions button { padding-inline: 10px; font-size: 0.9rem }
+  .actions .primary { min-width: 6.5rem }
 }
 
 /* Feathers, and the scorecard */

@@ -11,7 +11,7 @@ pub const desktop = Screen { width: 1280.0, height: 800.0 }
 
 // Phones on their sides and upright, a tablet and a desktop.
 pub const screen_sizes: List<(Int, Int)> = [
-  (568, 320), (667, 375), (844, 390), (320, 568), (390, 800), (768, 1024), (1280, 800),
+  (568, 320), (667, 375), (844, 390), (320, 568), (360, 640), (390, 800), (768, 1024), (1280, 800),
 ]
 
 // The first jug has 70 of water, its beak at 191 and its brim at 213. Its pebbles are

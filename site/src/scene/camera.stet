@@ -9,8 +9,9 @@ pub data Screen { width: F64, height: F64 }
 
 pub fn Screen.is_tall(self) -> Bool { @width < @height * 0.9 }
 
+// On an upright phone the buttons go below the words. style.css tells the same screens apart.
 pub fn Screen.bar_height(self) -> F64 {
-  if @width < 640.0 { 176.0 } else if @height < 500.0 { 88.0 } else { 124.0 }
+  if @width < 640.0 and @width <= @height { 176.0 } else if @height < 500.0 { 88.0 } else { 124.0 }
 }
 
 // A rectangle of the world that has to be in view.

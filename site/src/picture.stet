@@ -14,13 +14,23 @@ import ./scene/camera { Frame }
 import ./scene/layout { Layout }
 import ./scene/posture
 
-pub fn paint(pen: Pen, layout: Layout, explanation: Layout, view: Frame, clock: F64) {
+pub fn paint(
+  pen: Pen,
+  layout: Layout,
+  explanation: Layout,
+  view: Frame,
+  lettering: F64,
+  clock: F64,
+) {
   pen.line_cap = :round
   pen.line_join = :round
   scenery.paint(pen, view, game.hour, clock)
   match game.attempt {
     none => paint_puzzle(pen, layout, clock)
-    some(shown) => paint_attempt(pen, layout, explanation, shown, game.seconds, clock)
+    some(shown) => {
+      paint_attempt(pen, layout, explanation, shown, game.seconds, clock)
+      cylinder.paint(pen, shown.drop, explanation, lettering, game.seconds - shown.explained_from())
+    }
   }
 }
 
@@ -63,7 +73,6 @@ fn paint_attempt(
   glass.paint_front(pen, jug, water.level, beak)
   crow.paint(pen, posture.perch(jug), posture.during(shown, seconds), clock)
   for turn in inside..poses.size { pebble.paint(pen, stones[turn], poses[turn]) }
-  cylinder.paint(pen, shown.drop, explanation, seconds - shown.explained_from())
 }
 
 fn paint_pile(pen: Pen, layout: Layout, gone: [Int]) {

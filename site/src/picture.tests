@@ -366,3 +366,21 @@ test "too much stone that spills nothing leaves no puddle, and no water above th
   expect painted_water(tab, explaining_camera(), ground) == 0.0
   expect in_cylinder_of(tab, tried, [209.0, 211.6, 213.0]) == ["water", "stone", "air"]
 }
+
+// This looks where "brim 199" is. At its usual size, that would darken about 70 of the points.
+test "on a phone that's on its side, the picture's writing is enlarged" {
+  set_time_limit(120s)
+  (screen, tried) = (Screen { width: 568.0, height: 320.0 }, overfilled())
+  tab = open_overfilled(screen)
+  layout = Layout(Puzzle(20270108, :sunset).pile, false).explaining(tried.left_out)
+  side = 420.0 + 199.0 * 256.0 / tried.jug.height / 2.0
+  writing = Frame {
+    left: side + 14.0,
+    right: side + 180.0,
+    bottom: tried.jug.height + 8.0,
+    top: tried.jug.height + 42.0,
+  }
+
+  dark = sample(tab, Camera.showing(layout.frame, screen), writing).count(color => color.r < 140)
+  expect dark > 120
+}

@@ -39,7 +39,7 @@ fn animate(canvas: HTMLCanvasElement) {
 
     (origin, scale) = (@camera.origin * sharpness, @camera.scale * sharpness)
     pen.set_transform(scale, 0, 0, -scale, origin.x, origin.y)
-    picture.paint(pen, @layout, @explanation, @camera.view(@screen), clock)
+    picture.paint(pen, @layout, @explanation, @camera.view(@screen), @camera.lettering(), clock)
   }
 }
 

@@ -19,7 +19,6 @@ const water_color = "#55b5e2"
 const spilled_color = "#2f93c9"
 const missing_color = "#f7c3ae"
 const air_color = "#f6f8f2"
-const line_height = 22.0
 
 data Label { text: Text, place: Point, size: F64 = 19.0, color: Text = ink }
 
@@ -27,20 +26,20 @@ spec fn is_among(text: Str, place: Point, labels: [Label]) -> Bool {
   any label in labels { label.text == text and identical(label.place, place) }
 }
 
-// `seconds` counts from when the first slice begins to move.
-pub fn paint(pen: Pen, tried: Drop, layout: Layout, seconds: F64) {
+// `seconds` counts from when the first slice begins to move. `lettering` enlarges the writing.
+pub fn paint(pen: Pen, tried: Drop, layout: Layout, lettering: F64, seconds: F64) {
   // Nothing is written but the labels below, each in its place.
   claim before write(_, text, place) {
     is_among(text, place, stone_labels(tried, layout.places))
-      or is_among(text, place, slice_labels(tried.jug, layout.cylinder_distance))
-      or is_among(text, place, labels_of(tried))
+      or is_among(text, place, slice_labels(tried.jug, layout.cylinder_distance, lettering))
+      or is_among(text, place, labels_of(tried, lettering))
       or is_among(text, place, captions(tried, layout))
   }
 
   if seconds <= 0.0 { return }
   distance = layout.cylinder_distance
   labels = ease(seconds, 2.2, 0.5)
-  faded(pen, labels, () => paint_ribbons(pen, tried.jug, distance))
+  faded(pen, labels, () => paint_ribbons(pen, tried.jug, distance, lettering))
   faded(pen, ease(seconds, 0.0, 0.25), () => {
     for i, slice in slices_of(tried.jug) {
       stroke_line(pen, glass.across(tried.jug, tried.jug.level_of(slice.to)), "#3f748244", 1.0)
@@ -50,21 +49,21 @@ pub fn paint(pen: Pen, tried: Drop, layout: Layout, seconds: F64) {
   })
 
   faded(pen, labels, () => {
-    write_all(pen, stone_labels(tried, layout.places))
-    write_all(pen, captions(tried, layout))
+    write_all(pen, stone_labels(tried, layout.places), lettering)
+    write_all(pen, captions(tried, layout), lettering)
     placed(pen, Point(distance, 0.0), 0.0, () => {
       paint_excess(pen, tried)
-      paint_marks(pen, tried)
-      write_all(pen, labels_of(tried))
+      paint_marks(pen, tried, lettering)
+      write_all(pen, labels_of(tried, lettering), lettering)
     })
   })
 }
 
-fn write_all(pen: Pen, labels: [Label]) {
+fn write_all(pen: Pen, labels: [Label], lettering: F64) {
   claim write.calls.size == labels.size
 
   for label in labels {
-    write(pen, label.text, label.place, size: label.size, color: label.color)
+    write(pen, label.text, label.place, size: label.size * lettering, color: label.color)
   }
 }
 
@@ -101,14 +100,14 @@ fn captions(tried: Drop, layout: Layout) -> List<Label> {
 fn caption(text: Str, place: Point) -> Label { Label { text, place, size: 16.0, color: pale_ink } }
 
 // Each slice of the cylinder has what it holds written beside it.
-fn slice_labels(vessel: Jug, distance: F64) -> List<Label> {
+fn slice_labels(vessel: Jug, distance: F64, lettering: F64) -> List<Label> {
   claim result.map(label => label.text) == slices_of(vessel).map(slice => "{slice.to - slice.from}")
   claim result.sum(label => label.text.to_int() else 0) == vessel.capacity
 
   slices_of(vessel).map(slice => Label {
     text: "{slice.volume()}",
     place: Point(
-      distance - cylinder_radius(vessel) - 19.0,
+      distance - cylinder_radius(vessel) - 9.0 - 10.0 * lettering,
       cylinder_level(vessel, F64(slice.from + slice.to) / 2.0),
     ),
     size: 15.0,
@@ -139,7 +138,7 @@ fn paint_slice(pen: Pen, tried: Drop, slice: JugSlice, share: F64) {
 }
 
 // A ribbon joins each slice of the jug to the same slice of the cylinder, and says what it holds.
-fn paint_ribbons(pen: Pen, vessel: Jug, distance: F64) {
+fn paint_ribbons(pen: Pen, vessel: Jug, distance: F64, lettering: F64) {
   side = distance - cylinder_radius(vessel)
   for i, slice in slices_of(vessel) {
     (low, high) = (cylinder_level(vessel, F64(slice.from)), cylinder_level(vessel, F64(slice.to)))
@@ -150,7 +149,7 @@ fn paint_ribbons(pen: Pen, vessel: Jug, distance: F64) {
     fill_shape(pen, wall + upper + lower.reversed(), color)
   }
 
-  write_all(pen, slice_labels(vessel, distance))
+  write_all(pen, slice_labels(vessel, distance, lettering), lettering)
 }
 
 // It runs level until it's clear of the widest jug, and then bends toward its end.
@@ -160,12 +159,13 @@ fn ribbon_edge(height: F64, end: Point) -> List<Point> {
     .map(share => Point(mix(150.0, end.x, share), mix(height, end.y, ease(share, 0.0, 0.8))))
 }
 
-fn paint_marks(pen: Pen, tried: Drop) {
+fn paint_marks(pen: Pen, tried: Drop, lettering: F64) {
   (side, brim) = (cylinder_radius(tried.jug), tried.jug.height)
   beak = cylinder_level(tried.jug, F64(tried.marks.beak))
+  end = side + 12.0 + 92.0 * lettering
   glass.paint_wall(pen, [Point(side + 3.0, 0.0), Point(side + 3.0, brim)])
-  glass.paint_beak_line(pen, [Point(-side, beak), Point(side + 104.0, beak)])
-  stroke_line(pen, [Point(side + 10.0, brim), Point(side + 104.0, brim)], "#3f7482", 2.0)
+  glass.paint_beak_line(pen, [Point(-side, beak), Point(end, beak)])
+  stroke_line(pen, [Point(side + 10.0, brim), Point(end, brim)], "#3f7482", 2.0)
 }
 
 // Spilled water and then stone are stacked above the brim, where a taller cylinder would have held
@@ -185,27 +185,28 @@ fn paint_excess(pen: Pen, tried: Drop) {
 }
 
 // These are placed from the middle of the cylinder's floor.
-fn labels_of(tried: Drop) -> List<Label> {
+fn labels_of(tried: Drop, lettering: F64) -> List<Label> {
   unit = cylinder_level(tried.jug, 1.0)
-  beside = cylinder_radius(tried.jug) + 58.0
+  beside = cylinder_radius(tried.jug) + 12.0 + 46.0 * lettering
+  (line, gap) = (22.0 * lettering, 14.0 * lettering)
   stone_top = F64(tried.lift()) * unit
   water_top = stone_top + F64(tried.outcome.kept) * unit
   var labels: List<Label> = [
-    Label { text: "brim {tried.marks.brim}", place: Point(beside, tried.jug.height + 14.0) },
+    Label { text: "brim {tried.marks.brim}", place: Point(beside, tried.jug.height + gap) },
     Label {
       text: "beak {tried.marks.beak}",
-      place: Point(beside, F64(tried.marks.beak) * unit - 15.0),
+      place: Point(beside, F64(tried.marks.beak) * unit - 1.0 - gap),
       color: red_ink,
     },
-    Label { text: "{tried.lift()} stone", place: Point(0.0, max(11.0, stone_top / 2.0)) },
+    Label { text: "{tried.lift()} stone", place: Point(0.0, max(line / 2.0, stone_top / 2.0)) },
     Label { text: "{tried.outcome.kept} water", place: Point(0.0, mix(stone_top, water_top, 0.5)) },
   ]
 
   // A band that is too thin for its label has it above all the bands.
   bands = bands_of(tried)
-  var free = F64(bands.map(band => band.from + band.units).max() else 0) * unit + 14.0
+  var free = F64(bands.map(band => band.from + band.units).max() else 0) * unit + gap
   for band in bands {
-    is_thin = F64(band.units) * unit <= line_height
+    is_thin = F64(band.units) * unit <= line
     height = if is_thin { free } else { (F64(band.from) + F64(band.units) / 2.0) * unit }
     labels.push(Label {
       text: "{band.units} {band.name}",
@@ -213,7 +214,7 @@ fn labels_of(tried: Drop) -> List<Label> {
       color: band.color,
     })
 
-    if is_thin { free += line_height }
+    if is_thin { free += line }
   }
 
   labels

@@ -10,17 +10,18 @@ fn dropping(numbers: [Int]) -> Drop {
 
 fn words_of(labels: [Label]) -> Text { labels.map(label => label.text).join(", ") }
 
-fn words_after_dropping(numbers: [Int]) -> Text { words_of(labels_of(dropping(numbers))) }
+fn words_after_dropping(numbers: [Int]) -> Text { words_of(labels_of(dropping(numbers), 1.0)) }
 
 expect words_after_dropping([1, 2]) == "brim 213, beak 191, 41 stone, 70 water, 80 short"
 expect words_after_dropping(enough) == "brim 213, beak 191, 132 stone, 70 water"
 expect words_after_dropping(enough + [8]) == "brim 213, beak 191, 147 stone, 66 water, 4 spilled"
 
 test "stone that sat too high is among the cylinder's figures" {
-  expect words_of(labels_of(Puzzle(20270119, :sunset).drop(Set.of([0, 1, 4, 6, 7, 8, 12]))))
+  expect words_of(labels_of(Puzzle(20270119, :sunset).drop(Set.of([0, 1, 4, 6, 7, 8, 12])), 1.0))
     == "brim 204, beak 196, 108 stone, 76 water, 7 too high, 5 short"
-  expect words_of(labels_of(Puzzle(20270108, :sunset).drop(Set.of([0, 1, 3, 4, 5, 6, 7, 8, 9]))))
-    == "brim 199, beak 191, 109 stone, 90 water, 1 spilled, 2 too high"
+  expect words_of(
+    labels_of(Puzzle(20270108, :sunset).drop(Set.of([0, 1, 3, 4, 5, 6, 7, 8, 9])), 1.0)
+  ) == "brim 199, beak 191, 109 stone, 90 water, 1 spilled, 2 too high"
 }
 
 // The figure in the label that has this word, as a player would read it. None is the same as 0.
@@ -35,7 +36,7 @@ test "the picture's figures add up to the verdict's number" (seed: u16, hour: Ho
   posed = Puzzle(seed, hour)
   for excess in [-8, 0, hour.slack, 60] {
     tried = posed.drop(pick_over(posed, excess, seed))
-    labels = labels_of(tried)
+    labels = labels_of(tried, 1.0)
     on_ground = stone_labels(
       tried,
       Layout(posed.pile, false).explaining(tried.left_out).places,
@@ -75,27 +76,49 @@ test "stones that were left out are labeled where they lie, and said not to have
 test "each slice is labeled with what it alone holds, level with its middle" {
   // This cone is 320 high and holds 320, so a unit is 1 deep in its cylinder, which is 256 across.
   cone = Jug(List.filled_by(81, row => 63.9999 + 1.6 * F64(row)))
-  labels = slice_labels(cone, 420.0)
+  labels = slice_labels(cone, 420.0, 1.0)
   expect words_of(labels) == "18, 20, 24, 28, 30, 34, 36, 40, 44, 46"
   expect labels.map(label => label.place.y)
     == [9.0, 28.0, 50.0, 76.0, 105.0, 137.0, 172.0, 210.0, 252.0, 297.0]
   expect labels.all(label => label.place.x == 420.0 - 128.0 - 19.0)
 }
 
-test "on any screen, every number is large enough to read" (seed: u16, hour: Hour) {
+// Half the width and height of a label's writing, going by the shapes of bold Helvetica.
+fn reach_of(label: Label, lettering: F64) -> Point {
+  var width = 0.0
+  for letter in label.text.chars {
+    width += if letter is ' ' | 'i' | 'l' | 't' { 0.3 } else { 0.6 }
+  }
+
+  Point(width, 0.72) * (label.size * lettering / 2.0)
+}
+
+test "on any screen, every number is large enough to read, in view and clear of the others" (
+  seed: u16,
+  hour: Hour,
+) {
   set_time_limit(120s)
   posed = Puzzle(seed, hour)
-  tried = posed.drop(pick_over(posed, Int(seed) % 80 - 20, seed))
+  tried = posed.drop(pick_over(posed, Int(seed) % 120 - 30, seed))
   for (width, height) in screen_sizes {
     screen = Screen { width: F64(width), height: F64(height) }
     layout = Layout(posed.pile, screen.is_tall()).explaining(tried.left_out)
     camera = Camera.showing(layout.frame, screen)
-    for label in labels_of(tried) + stone_labels(tried, layout.places) {
-      expect label.size * camera.scale >= 10.0
-    }
+    (lettering, distance) = (camera.lettering(), layout.cylinder_distance)
+    figures = stone_labels(tried, layout.places) + labels_of(tried, lettering)
+      .map(label => Label { ..label, place: label.place + Point(distance, 0.0) })
+    expect figures.all(label => label.size * lettering * camera.scale >= 10.0)
 
-    for label in slice_labels(tried.jug, layout.cylinder_distance) {
-      expect label.size * camera.scale >= 8.0
+    labels = figures + slice_labels(tried.jug, distance, lettering) + captions(tried, layout)
+    for i, label in labels {
+      reach = reach_of(label, lettering)
+      corner = camera.to_screen(label.place + Point(reach.x, -reach.y))
+      expect label.size * lettering * camera.scale >= 8.0
+      expect corner.x < screen.width and corner.y < screen.height - screen.bar_height()
+      for other in labels[..i] {
+        (apart, least) = (other.place - label.place, reach + reach_of(other, lettering))
+        expect apart.x.abs() > least.x or apart.y.abs() > least.y
+      }
     }
   }
 }

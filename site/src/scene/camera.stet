@@ -41,6 +41,10 @@ pub fn Camera.showing(frame: Frame, screen: Screen) -> Camera {
   Camera { origin: Point(screen.width / 2.0 - middle * scale, top + frame.top * scale), scale }
 }
 
+// How much larger than usual the picture's writing has to be, so that it can be read on a phone.
+// Beyond 1.8, the slices' numbers would run into each other.
+pub fn Camera.lettering(self) -> F64 { (0.55 / @scale).clamp(1.0, 1.8) }
+
 pub fn Camera.to_screen(self, point: Point) -> Point { @origin + Point(point.x, -point.y) * @scale }
 
 // All of the world that the window shows.

@@ -6,7 +6,7 @@ import ./playing {
 }
 import ./rules/drop { Drop }
 import ./rules/geometry { Point, mix }
-import ./rules/puzzle { Puzzle }
+import ./rules/puzzle { Hour, Puzzle }
 import ./scene/camera { Camera, Screen }
 
 with test_tabs
@@ -383,4 +383,34 @@ test "on a phone that's on its side, the picture's writing is enlarged" {
 
   dark = sample(tab, Camera.showing(layout.frame, screen), writing).count(color => color.r < 140)
   expect dark > 120
+}
+
+fn luminance(color: TestColor) -> F64 {
+  [r, g, b] = [color.r, color.g, color.b].map(
+    part => ((F64(part) / 255.0 + 0.055) / 1.055).pow(2.4)
+  ) else panic("three parts")
+  0.2126 * r + 0.7152 * g + 0.0722 * b
+}
+
+// This is WCAG's ratio, which is 1 for two colors that are equally light, whatever their hues.
+fn contrast(one: TestColor, other: TestColor) -> F64 {
+  (first, second) = (luminance(one) + 0.05, luminance(other) + 0.05)
+  max(first, second) / min(first, second)
+}
+
+test "the band between beak and brim stands out from the sky and from the glass below it" {
+  set_time_limit(120s)
+  hour = Hour.afternoon
+  (tab, puzzle) = (open_still(20270108, hour), Puzzle(20270108, hour))
+  camera = Camera.showing(Layout(puzzle.pile, false).frame, playing.desktop)
+  (beak, brim) = (puzzle.jug.level_of(puzzle.marks.beak), puzzle.jug.height)
+  band = color_at(tab, camera, Point(38.0, mix(beak, brim, 0.5)))
+  expect not is_water(band)
+  for place in [
+    Point(38.0, brim + 6.0),
+    Point(150.0, mix(beak, brim, 0.5)),
+    Point(38.0, beak - 6.0),
+  ] {
+    expect contrast(band, color_at(tab, camera, place)) > 1.7
+  }
 }

@@ -398,9 +398,9 @@ fn contrast(one: TestColor, other: TestColor) -> F64 {
   max(first, second) / min(first, second)
 }
 
-test "the band between beak and brim stands out from the sky and from the glass below it" {
+test "at every hour, the band between beak and brim stands out from the sky and from the glass" {
   set_time_limit(120s)
-  hour = Hour.afternoon
+  hour = Hour.all[each(0..Hour.all.size)]
   (tab, puzzle) = (open_still(20270108, hour), Puzzle(20270108, hour))
   camera = Camera.showing(Layout(puzzle.pile, false).frame, playing.desktop)
   (beak, brim) = (puzzle.jug.level_of(puzzle.marks.beak), puzzle.jug.height)

@@ -21,7 +21,8 @@ test "the water is painted up to the level that its volume fills" {
 test "the crow's beak reaches just to the mark that the water is judged by" {
   (tab, camera, puzzle) = (open_game(), first_camera(), first_puzzle())
   tip = Point(53.0 - puzzle.jug.mouth_radius(), puzzle.jug.level_of(puzzle.marks.beak))
-  expect color_at(tab, camera, tip + Point(1.0, 5.0)).r < 90
+  beak = color_at(tab, camera, tip + Point(1.0, 5.0))
+  expect beak.r < 90 and beak.g < 90
   expect color_at(tab, camera, tip + Point(1.0, -3.0)).r > 200
 }
 

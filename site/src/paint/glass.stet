@@ -7,10 +7,13 @@ import ./pen { Pen, apart, fill_oval, fill_shape, red_ink, stroke_line, trace_sh
 
 const thickness = 6.0
 
+// The band between beak and brim is darker than any sky, and isn't the color of water or of a rock.
+const band_color = "#2a9440dd"
+
 pub fn paint_back(pen: Pen, jug: Jug, level: F64, beak: F64) {
   fill_oval(pen, Point(8.0, -thickness), jug.radius_at(0.0) + 34.0, 11.0, "#5a351826")
   fill_shape(pen, jug.outline(), "#f2fcffa6")
-  fill_shape(pen, mirrored(jug.wall(beak, jug.height)), "#ffd24a55")
+  fill_shape(pen, mirrored(jug.wall(beak, jug.height)), band_color)
 
   depths = pen.create_linear_gradient(0, 0, 0, jug.height)
   depths.add_color_stop(0, "#2f93c9")

@@ -148,6 +148,9 @@ canvas {
 .game dialog { width: min(29rem, 100vw - 24px); color: var(--ink); background: var(--paper) }
 .game dialog h2 { font-family: var(--font-heading); font-size: 1.6rem }
 .game dialog p { color: inherit }
+/* The button that has the focus is always in view, so the help opens at its top on a small screen. */
+.help footer { position: sticky; bottom: 0 }
+
 .summary li { align-items: center; padding-block: 6px }
 .summary li > * { align-self: center }
 .summary footer button { flex: auto }

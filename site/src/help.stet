@@ -35,16 +35,26 @@ pub fn hear(event: KeyEvent) {
 }
 
 pub view Help() {
-  <dialog.Dialog aria-label="How to play" on.close={@is_open = false}>
+  <dialog.Dialog class="help" aria-label="How to play" on.close={@is_open = false}>
     <h2>"How to play"</h2>
     <p>
       "The crow can reach down to the dashed line. Pick the pebbles that will raise the water "
-      "that far, but not over the brim, and drop them all at once."
+      "into the green band above it, but not over the brim, and drop them all at once."
     </p>
     <p>
       <strong>"What you see is all there is. "</strong>
       "The jug and the pebbles are flat, so a pebble pushes aside just as much water as it covers. "
       "Only the shape of the jug is out to fool you."
+    </p>
+    <p>
+      <strong>"Too much stone "</strong>
+      "is a miss even if nothing spills, since every pebble that you pick counts, whether it fits or not. "
+      "A miss says just how far off your whole pick was."
+    </p>
+    <p>
+      <strong>"Jammed "</strong>
+      "means that the amount was right, but the pebbles wedged too high to lift the water. "
+      "It costs no feather, so try another mix."
     </p>
     <p>"There are five new jugs every day. Tab moves among the pebbles, and Space picks one."</p>
     <shortcuts.Sheet commands={commands}/>

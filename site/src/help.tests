@@ -41,3 +41,22 @@ test "a button that is only an icon has a tooltip" {
   wait(500ms)
   expect tab.has_text(role(:tooltip), "How to play")
 }
+
+test "the help explains too much stone and a jam" {
+  tab = open_game()
+  tab.click("How to play")
+  paragraphs = tab.texts(css("dialog p"))
+  expect paragraphs.any(it => it.starts_with("Too much stone is a miss even if nothing spills"))
+  expect paragraphs.any(it => it.starts_with("Jammed means") and it.contains("costs no feather"))
+}
+
+test "on a small screen the help opens at its top, with its button in view" {
+  set_time_limit(120s)
+  (width, height) = each((568, 320), (320, 568))
+  tab = open_game()
+  tab.resize(width, height)
+  strike(tab, ["?"])
+  for box in [tab.bounding_box(css("dialog h2")), tab.bounding_box("Got it")] {
+    expect box.y >= 0.0 and box.y + box.height <= F64(height)
+  }
+}

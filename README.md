@@ -10,49 +10,62 @@ Click or tap a pebble to pick it, or use Tab and Space. The `?` key lists the sh
 
 It's written in Stet, whose pages are experimental. It has been tried only in Chromium.
 
-## Questions for the owner
-
-SPEC.md doesn't settle these. The rates are from 24,000 random picks near the right total.
-
-1. **Should a pick win if some of its stones didn't fit?** Today it's judged by those that went in. So about 1 in 110 picks that are too large win, and 1 in 220 are told that they fell short. In jug 5 of `?jugs=20270162`, every pebble but the second is 57 too much, and earns three feathers. The alternative is a third kind of miss, "too many", which changes how scores are saved and shared.
-2. **Should the right total always win?** About 1 in 160 such picks jam high in the jug and fall short, as pebbles 1, 3, 4, 6, 7 and 8 do in jug 4 of `?jugs=20270109`, by 10. The alternative is to judge by the total alone, and then the verdict would sometimes contradict the picture.
-3. **May the fall change, at the cost of some links' jugs?** A fall is cut off 2.5 seconds after the last stone is let go. In about 1 in 100, a stone is still moving then, and is judged where it is. In about 1 in 3,000, two stones end up overlapping by a few pixels.
-4. **Should the water have to touch the line?** A drop that lacks less than half a unit of water wins. Among crowded stones, that can leave the surface about 8 pixels below the beak, and about 1 win in 800 is visibly low. The alternative is to round against the player, and then more right totals would be short by 1.
-
 ## The rules that it keeps
 
 1. Stone volumes are whole units, and water is conserved, including any that spills.
 2. Each puzzle is built around a known selection that succeeds with all its stones submerged.
 3. A stone's drawn size always agrees with its volume.
+4. Only a right total ever wins, and a right total never costs a feather.
+5. The number of a miss is exactly how far the total was from the nearest right one.
+
+A pick's **total** is the volume of every pebble picked, whether it went in or not. It's **right** if the starting water plus the total is from the beak to the brim, both included.
+
+| The total | The water | The verdict |
+|-|-|-|
+| is too small | | Short, by the beak less the water and the total |
+| is right | reaches the beak | "Just enough!" |
+| is right | stays below it | "Jammed!", which is neither a win nor a miss |
+| is too large | | Over, by the water and the total less the brim. The page says "You spilled" if just that much spilled, and otherwise "Too much stone" |
 
 SPEC.md leaves the rest open, and these are the choices that were made.
 
 - **The world is flat.** A unit of volume is one fixed area, whether of stone, water, puddle or empty glass. So all that the player has to judge is on the screen.
-- **Stones really pile up,** largest first, whatever order they were picked in. Only stone that lies below the beak helps the water reach it, and only stone below the brim spills any. A heap that stands higher is measured to the nearest unit. A stone that doesn't fit stays on the ground, and smaller ones may still go in after it. The page says when stone didn't count.
+- **Stones really pile up,** largest first, whatever order they were picked in. Only stone that lies below the beak helps the water reach it, and only stone below the brim spills any. A stone that doesn't fit stays on the ground, and smaller ones may still go in after it.
+- **A jam costs nothing, and isn't saved or shared.** The player may try again or give up. The next prompt says that the last try jammed, until the page is reloaded.
 - **Spilled water stays spilled,** even if the stones rebound and make room for it again.
-- **A win's sum** counts all the stone that's under water or below the beak. A shortfall's counts the stone below the beak, wet or dry, so that it says how much water is missing.
+- **The words add up the whole pick,** even after a win. They then say what spilled, what sat too high and which pebbles didn't fit, if any stone lifted no water.
+- **The cylinder** has the stone that lifts the water at its bottom: all that's under water or below the beak, or after a spill, all that was below the brim. Then come the water that's kept, the water that spilled and the stone that sat too high. Pebbles that didn't fit lie on the ground with their volumes. So each part of the pick has one figure, and they add up to the verdict.
+- **On a sideways phone** the bar is one row, 88 pixels high. The picture's writing is enlarged on small screens.
 - **The buttons that drop, go on and give up ignore a press** for 0.4 seconds after the bar changes.
 - **Midnight takes no jugs away.** The scorecard then offers the new day's, and so does a reload.
 - **A drop is scored as it begins,** so reloading doesn't undo a miss.
 - **A link always gives the same jugs,** and a saved score belongs to them. Since puzzles are chosen by trial drops, even a small change to the fall can change some. site/src/links.tests fails when it does.
+
+## Limits
+
+- **A fall is cut off** 2.5 seconds after the last stone is let go. In about 1 in 100, a stone is still moving then, and is measured where it is. In about 1 in 3,000, two stones end up overlapping by a few pixels.
+- **A heap is measured to the nearest unit.** So a right total that lacks less than half a unit of water wins. Among crowded stones, that can leave the surface about 8 pixels below the beak.
+- **Jugs start a third to just over half full,** since the answer must lie under water.
 
 ## What's proved
 
 These hold for calls that return. Nothing is proved about panics.
 
 - **Water.** However much stone is in the jug, the water that's kept and the water that's spilled add up to what there was. None spills unless the jug runs out of room, and the water that's kept had room in every frame of the fall.
-- **Verdicts.** A drop wins just when the water and the measured heap reach the beak and none spills, and a miss is given as its exact amount. However the stones lie, too small a total never wins, and a total that fits never spills.
+- **Verdicts.** From the pebbles that are picked to the score that's kept, and however the stones lie: only a right total wins, a right total is never a miss, and any other is a miss by just its distance from the nearest right one. A right total never spills. It wins if the water and the measured heap reach the beak, and otherwise jams.
 - **The heap** is measured at the beak where the fall ends, and at the brim when the jug is fullest. A stone that is clear below either counts in full there, and one that is clear above counts for nothing. Telling which stones are clear, measuring the others and finding the beak's height are only tested.
 - **The stones that fall** are the ones that were picked, each once and largest first. Some are left out only if the whole pick would leave a stone's middle above the brim, and each of those only if dropping it after the ones before it would too. Another order might fit more.
 - **Puzzles.** Every puzzle's answer wins, with no stone left out and every corner of every stone under water. This rule is checked on every puzzle by a trial drop, and what's proved is that no puzzle can skip the check. That the generator always finds such an answer is only tested, and so is the water's level. Each jug of a day leaves less room between beak and brim than the one before.
-- **The explanation's numbers.** The slices make up the jug with no gap or overlap. Each dropped stone's label is its volume, and each slice's is what it holds, so those add up to the jug. The explanation writes nothing but its labels and its caption. That they reach the canvas, where a slice's label goes, and the words on the cylinder are only tested.
-- **Scores.** A win earns three feathers with no misses, two with one and one after that, and nothing else earns any. Each miss is kept as its exact amount. Recording a move never changes a finished jug's score, or another jug's. Whatever a handler records is giving up, or the verdict of a drop that it has made. No handler records a move without asking whether the bar is ready. How long the bar pauses, and that every drop is recorded, once and for the right jug, are only tested. Claims about handlers rest on Stet's experimental model of a page.
+- **The explanation's numbers.** The slices make up the jug with no gap or overlap. Each slice's label is what it holds, so those add up to the jug. Each picked stone's label is its volume, whether it went in or not, so those add up to the total. The stone that lifts the water, the stone that sat too high and the pebbles that didn't fit add up to the total too. The explanation writes nothing but its labels and its captions. That they reach the canvas, where a slice's label goes, the words on the cylinder and the words in the bar are only tested.
+- **Scores.** A win earns three feathers with no misses, two with one and one after that, and nothing else earns any. Each miss is kept as its exact amount, and a jam changes no score. Recording a move never changes a finished jug's score, or another jug's. Whatever a handler records is giving up, or the verdict of a drop that it has made. No handler records a move without asking whether the bar is ready. How long the bar pauses, and that every drop is recorded, once and for the right jug, are only tested. Claims about handlers rest on Stet's experimental model of a page.
 
 ## What's only tested
 
-- Everything in floating point: that a stone's outline encloses its volume, that stones come to rest inside the glass, that the water's level and the spill add up all through a fall, that a puddle never shrinks, that a win's sum counts the right stone, and that a slice keeps its area on its way to the cylinder. Tall heaps are counted on a grid, and verdicts are compared with the water's level.
+- Everything in floating point: that a stone's outline encloses its volume, that stones come to rest inside the glass, that the water's level and the spill add up all through a fall, that a puddle never shrinks, that the right stone is said to lift the water, and that a slice keeps its area on its way to the cylinder. Tall heaps are counted on a grid, and verdicts are compared with the water's level.
 - That a link keeps its jugs. One jug of each of the ten styles is held to known figures, and won on the page. Checksums cover all the jugs of a month and of ten other numbers.
 - The painting, for the first jug of `?jugs=1`. Tests read pixels back for the size of a stone in the pile, in the air and under water, the areas of the water and the puddle, the beak and its line, and the cylinder's width and layers. They see that the numbers are written, but can't read them. Ticks are measured against their pebbles on four screens.
+- The painting of stone that sat too high and of pebbles that didn't fit, in three other jugs, and the band's contrast at all five hours.
+- That the picture's figures add up to the verdict, for random picks. On eight screens from 568x320 up, that they're large enough to read and clear of each other, and that the bar holds a long account without covering the picture.
 - The page's words and figures, the keys, saving, full storage, midnight, several tabs at once, a small phone, double clicks, late taps, interrupted drops and changes to reduced motion.
 - Where the crow puts its beak after each verdict.
 

@@ -93,7 +93,8 @@ view Prompt() {
   } else if game.last_move == :dropped(:jammed) {
     <h2>"Your last try jammed."</h2>
     <p>
-      "The amount was right, so try another mix. A drink still earns {words.feathers(game.score.prize())}."
+      "The amount was right, so try another mix. "
+      "A drink still earns {words.feathers(game.score.prize())}."
     </p>
   } else if game.score.misses.last() is some(miss) {
     <h2>"Your last try was {words.miss(miss)}."</h2>

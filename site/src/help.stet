@@ -48,8 +48,8 @@ pub view Help() {
     </p>
     <p>
       <strong>"Too much stone "</strong>
-      "is a miss even if nothing spills, since every pebble that you pick counts, whether it fits or not. "
-      "A miss says just how far off your whole pick was."
+      "is a miss even if nothing spills, since every pebble that you pick counts, whether it "
+      "fits or not. A miss says just how far off your whole pick was."
     </p>
     <p>
       <strong>"Jammed "</strong>

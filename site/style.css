@@ -43,6 +43,12 @@ canvas {
 .game > header button { color: inherit }
 .tally { border: 0; border-radius: 99px; background: #fdf6e9cc; font-size: 1.05rem; font-weight: 700 }
 
+@media (height < 500px) {
+  .game > header { padding-block: 3px }
+  .game > header h1 { font-size: 1rem }
+  .game > header p { font-size: 0.75rem }
+}
+
 /* The buttons over the pile */
 
 .pile { outline: none }

@@ -23,6 +23,7 @@ test "on a phone that's on its side, the bar takes a third of the height at most
   expect message(tab)[0] == "Too much stone. Over by 22."
   expect tab.bounding_box(css(".bar")).height <= 106.0
   expect shows_everything(tab, screen) and tab.is_visible("Give up")
+  expect tab.bounding_box(css(".game > header")).height <= 42.0
   tab.tap("Try again")
   expect message(tab)[0] == "Your last try was 22 over."
   expect tab.bounding_box(css(".bar")).height <= 106.0 and shows_everything(tab, screen)

@@ -98,8 +98,17 @@ test "on any screen, every number is large enough to read, in view and clear of 
   hour: Hour,
 ) {
   set_time_limit(120s)
+  expect_readable(seed, hour)
+}
+
+test "so are those of jugs with the thinnest slices or the narrowest cylinders" {
+  (seed, hour) = each((109, Hour.dawn), (1326, Hour.dawn), (1287, Hour.morning))
+  expect_readable(seed, hour)
+}
+
+fn expect_readable(seed: Int, hour: Hour) {
   posed = Puzzle(seed, hour)
-  tried = posed.drop(pick_over(posed, Int(seed) % 120 - 30, seed))
+  tried = posed.drop(pick_over(posed, seed % 120 - 30, seed))
   for (width, height) in screen_sizes {
     screen = Screen { width: F64(width), height: F64(height) }
     layout = Layout(posed.pile, screen.is_tall()).explaining(tried.left_out)

@@ -1,13 +1,15 @@
 // Fits a part of the world to the window.
 import ../rules/geometry { Point, mix }
 
-// The header lies over the top of the canvas, and the bar over its bottom.
-const header_height = 56.0
-
 // The size of the window, in CSS pixels.
 pub data Screen { width: F64, height: F64 }
 
 pub fn Screen.is_tall(self) -> Bool { @width < @height * 0.9 }
+
+// The header lies over the top of the canvas, and the bar over its bottom.
+fn Screen.header_height(self) -> F64 {
+  if @height < 500.0 { 42.0 } else { 56.0 }
+}
 
 // On an upright phone the buttons go below the words. style.css tells the same screens apart.
 pub fn Screen.bar_height(self) -> F64 {
@@ -31,19 +33,19 @@ pub fn Frame.toward(self, other: Frame, share: F64) -> Frame {
 pub data Camera { origin: Point, scale: F64 }
 
 pub fn Camera.showing(frame: Frame, screen: Screen) -> Camera {
-  room = max(1.0, screen.height - header_height - screen.bar_height())
+  room = max(1.0, screen.height - screen.header_height() - screen.bar_height())
   (width, height) = (frame.right - frame.left, frame.top - frame.bottom)
   scale = min(max(1.0, screen.width) / width, room / height)
 
   // Most of any spare height goes to the sky.
-  top = header_height + (room - height * scale) * 0.75
+  top = screen.header_height() + (room - height * scale) * 0.75
   middle = mix(frame.left, frame.right, 0.5)
   Camera { origin: Point(screen.width / 2.0 - middle * scale, top + frame.top * scale), scale }
 }
 
 // How much larger than usual the picture's writing has to be, so that it can be read on a phone.
-// Beyond 1.8, the slices' numbers would run into each other.
-pub fn Camera.lettering(self) -> F64 { (0.55 / @scale).clamp(1.0, 1.8) }
+// Beyond 1.7, the slices' numbers would run into each other.
+pub fn Camera.lettering(self) -> F64 { (0.55 / @scale).clamp(1.0, 1.7) }
 
 pub fn Camera.to_screen(self, point: Point) -> Point { @origin + Point(point.x, -point.y) * @scale }
 

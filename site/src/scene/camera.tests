@@ -9,11 +9,12 @@ test "on any screen that's wider than it's tall, the bar takes a third of the he
 }
 
 test "the frame is in view, clear of the header and the bar, and as large as fits" {
-  (width, height) = each((1280.0, 800.0), (390.0, 800.0), (844.0, 390.0), (2560.0, 1080.0))
+  (width, height, header) =
+    each((1280.0, 800.0, 56.0), (390.0, 800.0, 56.0), (844.0, 390.0, 42.0), (2560.0, 1080.0, 56.0))
   screen = Screen { width, height }
   camera = Camera.showing(Frame { left: -250.0, right: 700.0, bottom: -50.0, top: 500.0 }, screen)
   (first, last) = (camera.to_screen(Point(-250.0, 500.0)), camera.to_screen(Point(700.0, -50.0)))
   expect first.x > -0.01 and last.x < width + 0.01
-  expect first.y > 55.99 and last.y < height - screen.bar_height() + 0.01
-  expect first.x < 0.01 or first.y < 56.01
+  expect first.y > header - 0.01 and last.y < height - screen.bar_height() + 0.01
+  expect first.x < 0.01 or first.y < header + 0.01
 }

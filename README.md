@@ -41,6 +41,26 @@ SPEC.md leaves the rest open, and these are the choices that were made.
 - **A drop is scored as it begins,** so reloading doesn't undo a miss.
 - **A link always gives the same jugs,** and a saved score belongs to them. Since puzzles are chosen by trial drops, even a small change to the fall can change some. site/src/links.tests fails when it does.
 
+## Flights
+
+`?flight=N` is a flight: jugs without end, always the same for that whole number, on three feathers. "Long flight", on the scorecard and in the help, goes back to the flight last played, or starts a new one if that has ended. The five rules above hold in a flight, and so do these.
+
+6. A flight's feathers and length are exactly what its moves add up to. No reload or second tab undoes a miss or counts a jug twice, and an ended flight never changes.
+7. No total that's right for one jug of a flight is right for the next.
+
+- **The jugs.** Each ten has each shape once, and no shape comes twice running. The room between beak and brim is 16 at jug 1, and shrinks by one a jug until it's 6. A jug's **need**, its least right total, is from 40 to 110, and at least 20 from the one before. The sky goes round the five hours.
+- **The pile** has 12 to 16 pebbles that total 160 to 205, and at least four are 8 or less. Their volumes are drawn with no regard to the need.
+- **The feathers.** A miss costs one, and a jam changes nothing. Three jugs in a row won without a miss give one back, up to three. The count restarts then, and after a miss, whose jug doesn't count. A flight ends with its last feather, or with "End flight", and its **length** is the number of jugs won.
+- **The log,** behind the feather in the corner, has the length, the best length in this browser and each jug reached. It says "New best!" when the flight is longer than every other, and at least 1.
+
+The ticket left these open.
+
+- **A flight has been played** once a win, a miss or "End flight" has counted in it. So looking at a friend's link, or at an old log, doesn't change where "Long flight" leads.
+- **An address that names `jugs`** gives a day, even if its number can't be read.
+- **"End flight"** is offered where "Give up" is: after a miss or a jam. The feathers that were left stay in the header.
+- **An ended flight's pebbles can't be picked.** Its bar offers an answer to the jug that ended it, even after a reload.
+- **A jug is reached** as soon as the one before it is won. The jug that took the last feather has only its misses for marks.
+
 ## Limits
 
 - **A fall is cut off** 2.5 seconds after the last stone is let go. In about 1 in 100, a stone is still moving then, and is measured where it is. In about 1 in 3,000, two stones end up overlapping by a few pixels.

@@ -8,6 +8,7 @@ import ./playing { message, open_game, open_still, pick, press }
 import ./rules/geometry { Point }
 import ./rules/glassblower { Style }
 import ./rules/puzzle { Hour, Puzzle, falling_order, jug_for }
+import ./rules/route { puzzle_at }
 import ./rules/slices { slices_of }
 import ./rules/water { Marks }
 
@@ -123,24 +124,25 @@ fn spelled(points: [Point]) -> Text {
 
 // This also covers where each answer comes to rest. The generator goes by trial drops, so any
 // change to the fall changes some links' jugs, even if it spares these.
-fn checksum(seeds: [Int]) -> u32 {
+fn checksum_of(puzzles: [Puzzle]) -> u32 {
   var sum: u32 = 0
-  for seed in seeds {
-    for hour in Hour.all {
-      puzzle = Puzzle(seed, hour)
-      marks = puzzle.marks
-      var text = "{puzzle.style.title} {marks.water} {marks.beak} {marks.brim} "
-      text.add(spelled(puzzle.jug.outline()))
-      for position, stone in puzzle.pile {
-        text.add(" {stone.rock.name} {puzzle.answer.has(position)} {spelled(stone.outline)}")
-      }
-
-      text.add(spelled(puzzle.drop(puzzle.answer).film.resting().map(pose => pose.center)))
-      sum = crc32(sum, text)
+  for puzzle in puzzles {
+    marks = puzzle.marks
+    var text = "{puzzle.style.title} {marks.water} {marks.beak} {marks.brim} "
+    text.add(spelled(puzzle.jug.outline()))
+    for position, stone in puzzle.pile {
+      text.add(" {stone.rock.name} {puzzle.answer.has(position)} {spelled(stone.outline)}")
     }
+
+    text.add(spelled(puzzle.drop(puzzle.answer).film.resting().map(pose => pose.center)))
+    sum = crc32(sum, text)
   }
 
   sum
+}
+
+fn checksum(seeds: [Int]) -> u32 {
+  checksum_of(seeds.flat_map(seed => Hour.all.map(hour => Puzzle(seed, hour))))
 }
 
 test "a month of days keeps its jugs, to the outline of each stone" {
@@ -152,6 +154,14 @@ test "so do the numbers that Five new jugs draws, and any that's typed into a li
   set_time_limit(120s)
   seeds = [0, 1, 12, 35, 68, 112, 999_999, -1, Int.min_value(), Int.max_value()]
   expect checksum(seeds) == 1447146891
+}
+
+test "a flight keeps its jugs too" {
+  set_time_limit(120s)
+  seeds = [1, 2, 0, -1, 999_999, Int.max_value()]
+  numbers = List.filled_by(12, i => i + 1) + [21, 500]
+  expect checksum_of(seeds.flat_map(seed => numbers.map(number => puzzle_at(seed, number))))
+    == 721229868
 }
 
 // The tests above run as native code, and the page makes its own jugs in JavaScript.

@@ -7,13 +7,13 @@ import ./jug { Jug }
 import ./stone { Stone }
 import ./water { Marks }
 
-const least_stone = 4
-const largest_stone = 21
+pub const least_stone = 4
+pub const largest_stone = 21
 const least_spare_volume = 30
 
 // The pile has to fit on the ground beside the jug.
-const most_stones = 16
-const most_pile_volume = 205
+pub const most_stones = 16
+pub const most_pile_volume = 205
 
 // A day has five jugs. `slack` is the room between the beak and the brim, which shrinks as it goes.
 pub table Hour | title: Str  | slack: Int | styles: List<Style> {
@@ -121,6 +121,23 @@ pub fn Puzzle.new(seed: Int, hour: Hour) -> Puzzle {
   }
 
   panic("one small stone always sinks in a jug that is nearly full")
+}
+
+// A puzzle that's made elsewhere, if a trial shows that its answer wins with every stone under
+// water.
+pub fn Puzzle.on_trial(
+  style: Style,
+  jug: Jug,
+  marks: Marks,
+  pile: [Stone],
+  answer: Choice,
+) -> Puzzle? {
+  proved require marks.brim == jug.capacity
+  proved require every i in 1..pile.size { pile[i - 1].volume >= pile[i].volume }
+  proved require every position in answer { 0 <= position < pile.size }
+
+  if not is_clean_win(drop_of(jug, marks, pile, answer)) { return none }
+  Puzzle { style, jug, marks, pile, answer }
 }
 
 // The jug of `Puzzle(seed, hour)`, without the cost of its trial drops.

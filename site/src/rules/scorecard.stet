@@ -27,7 +27,7 @@ pub fn Score.feathers(self) -> Int {
 
 pub type Move = dropped(Verdict) | gave_up
 
-fn Score.after(self, move: Move) -> Score {
+pub fn Score.after(self, move: Move) -> Score {
   if @ending != :open { return self }
   match move {
     :dropped(:just_enough) => Score { ..self, ending: :won }

@@ -152,7 +152,8 @@ pub proof fn only_a_wrong_total_costs_a_feather(was: Flight, posed: Puzzle, choi
   }
 }
 
-fn after(was: Flight, move: Move) -> Flight {
+// The flight after a move at the jug that it has reached.
+pub fn after(was: Flight, move: Move) -> Flight {
   var now = was
   _ = now.record(was.reached(), move)
   now

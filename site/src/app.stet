@@ -3,8 +3,10 @@ import widgets/tooltips
 
 import ./bar { Bar }
 import ./day
+import ./flights
 import ./header { Header }
 import ./help { Help }
+import ./rules/logbook { Logbook }
 import ./rules/scorecard { Scorecard }
 import ./scene/attempt { Attempt }
 import ./stage { Stage }
@@ -15,10 +17,16 @@ claim before day.record(_, move) {
   move == :gave_up or any Attempt.new returned made { move == :dropped(made.drop.outcome.verdict) }
 }
 
+claim before flights.record(_, _, move) {
+  move == :gave_up or any Attempt.new returned made { move == :dropped(made.drop.outcome.verdict) }
+}
+
 // A move can't be taken back, so none is made by a press that was meant for another button.
 claim before day.record(_, _) { bar.is_ready returned true }
+claim before flights.record(_, _, _) { bar.is_ready returned true }
 
 claim never uses Scorecard.record except [day.record]
+claim never uses Logbook.record except [flights.record]
 
 view Page() {
   <main

@@ -1,12 +1,13 @@
 // The bar along the bottom, which says what has happened and what to do next.
 import ./game
+import ./rules/flight { Flight }
 import ./sound
 import ./summary { Feathers }
 import ./words
 
 var is_pausing = false
 
-live is_day_over = game.card.first_open() is none
+live is_day_over = game.flown is none and game.card.first_open() is none
 
 // The buttons change with the phase. A press just after that was meant for the button that was
 // there before, or was the second half of a double click.
@@ -40,6 +41,12 @@ fn give_up() {
   Window.focus("main")
 }
 
+fn catch_up() {
+  if not is_ready() { return }
+  game.next_jug()
+  Window.focus("pile")
+}
+
 live main_label: Text = match game.phase {
   :choosing if game.choice.is_empty() => "Pick some pebbles"
   :choosing => "Drop {words.pebbles(game.choice.size)}"
@@ -53,14 +60,7 @@ pub view Bar() {
   <footer class="bar">
     <div role="status"><Message/></div>
     <div class="actions">
-      if game.phase == :choosing {
-        <button class="ghost" disabled={game.choice.is_empty()} on.click={game.put_all_back()}>
-          "Clear"
-        </button>
-      }
-      if game.phase == :thirsty {
-        <button class="ghost" on.click={give_up()}>"Give up"</button>
-      }
+      <SideButton/>
       <button id="main" class="primary" disabled={game.choice.is_empty()} on.click={go_on()}>
         {@main_label}
       </button>
@@ -68,9 +68,24 @@ pub view Bar() {
   </footer>
 }
 
+view SideButton() {
+  match game.phase {
+    :choosing if not (game.is_behind and game.choice.is_empty()) => {
+      <button class="ghost" disabled={game.choice.is_empty()} on.click={game.put_all_back()}>
+        "Clear"
+      </button>
+    }
+    :choosing | :thirsty if game.is_behind => {
+      <button class="ghost" on.click={catch_up()}>"Next jug"</button>
+    }
+    :thirsty => <button class="ghost" on.click={give_up()}>"Give up"</button>
+    else => {}
+  }
+}
+
 view Message() {
   match game.attempt {
-    none => <Prompt/>
+    none => if game.flown is some(flown) { <FlightPrompt flown={flown}/> } else { <Prompt/> }
     some(_) if game.phase == :falling => <h2>"In they go…"</h2>
     some(attempt) => {
       if game.last_move == :gave_up {
@@ -78,10 +93,15 @@ view Message() {
       } else {
         <h2>
           {words.headline(attempt.drop.outcome)}
-          if game.phase == :won { <Feathers count={game.score.feathers()}/> }
+          if game.phase == :won and game.flown is none { <Feathers count={game.score.feathers()}/> }
+          if game.effect == :feather_regained { " A feather came back." }
         </h2>
       }
-      <p>{words.account(attempt.drop)}</p>
+      if game.effect == :too_late {
+        <p>"This jug was already finished, so that drop scored nothing."</p>
+      } else {
+        <p>{words.account(attempt.drop)}</p>
+      }
     }
   }
 }
@@ -102,5 +122,23 @@ view Prompt() {
   } else {
     <h2>"Which pebbles will raise the water to the beak?"</h2>
     <p>{words.advice(game.hour)}</p>
+  }
+}
+
+view FlightPrompt(flown: Flight) {
+  left = "You have {words.feathers(flown.feathers())} left."
+
+  if game.is_behind {
+    <h2>"You’ve finished this jug."</h2>
+    <p>"A drop here scores nothing. The flight is at jug {flown.reached()}. {left}"</p>
+  } else if game.last_move == :dropped(:jammed) {
+    <h2>"Your last try jammed."</h2>
+    <p>"The amount was right, so try another mix. {left}"</p>
+  } else if flown.current.misses.last() is some(miss) {
+    <h2>"Your last try was {words.miss(miss)}."</h2>
+    <p>"Change your pick. {left}"</p>
+  } else {
+    <h2>"Which pebbles will raise the water to the beak?"</h2>
+    <p>"{words.flight_advice(game.hour)} {left}"</p>
   }
 }

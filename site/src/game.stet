@@ -1,26 +1,47 @@
 // The state of play.
 import ./day
+import ./flights
+import ./rules/flight { Effect, Flight }
+import ./rules/logbook { Logbook }
 import ./rules/puzzle { Choice, Hour, Puzzle }
+import ./rules/route { JugNumber }
 import ./rules/scorecard { Move, Scorecard }
 import ./scene/attempt { Attempt }
 
 // The crow is left thirsty by a miss or a jam.
 pub type Phase = choosing | falling | thirsty | won
 
-// The seed changes along with the rest of these, so a choice never outlives its pile.
-var seed = day.seed
-pub var hour: Hour = day.card.first_open() else :sunset
+// Which jug is on the screen.
+pub type Place = in_day(seed: Int, hour: Hour) | in_flight(seed: Int, number: JugNumber)
+
+// The place changes along with the rest of these, so a choice never outlives its pile.
+pub var place = first_open()
 pub var choice = Choice()
 pub var attempt: Attempt? = none
 pub var seconds = 0.0            // How long the attempt has been playing.
 pub var last_move: Move? = none  // This is how a jam is remembered, since it isn't scored.
+pub var effect = Effect.counted  // What the attempt did to the flight.
 var card_before = Scorecard()
+var book_before = Logbook()
 
-pub live puzzle = Puzzle(@seed, @hour)
+pub live hour: Hour = match @place {
+  :in_day(_, of_day) => of_day
+  :in_flight(_, number) => route.hour_of(number)
+}
+
+pub live puzzle = match @place {
+  :in_day(seed, of_day) => Puzzle(seed, of_day)
+  :in_flight(seed, number) => route.puzzle_at(seed, number)
+}
 
 // A move is scored as it's made, but the score isn't shown until the stones have settled.
 pub live card = if @phase == :falling { @card_before } else { day.card }
 pub live score = @card.at(@hour)
+pub live book = if @phase == :falling { @book_before } else { flights.book }
+pub live flown: Flight? = if @place is :in_flight(seed, _) { @book.flight(seed) } else { none }
+
+// Whether the flight has gone on from the jug that's on the screen, perhaps in another tab.
+pub live is_behind = @place is :in_flight(_, number) and @flown?.reached() != number
 
 pub live phase: Phase = match @attempt {
   none => :choosing
@@ -51,7 +72,12 @@ pub fn give_up() {
 
 fn play(move: Move, take shown: Attempt) {
   @card_before = day.card
-  day.record(@hour, move)
+  @book_before = flights.book
+  match @place {
+    :in_day(_, of_day) => day.record(of_day, move)
+    :in_flight(seed, number) => @effect = flights.record(seed, number, move)
+  }
+
   @last_move = move
   @seconds = if is_motion_reduced() { shown.finished_at() } else { 0.0 }
   @attempt = shown
@@ -66,17 +92,24 @@ pub fn skip() {
 // The choice is kept, so that the player can adjust it.
 pub fn try_again() { @attempt = none }
 
-// Goes to the first jug that isn't finished, or else to the last.
+// The first jug at this address that isn't finished, or else the last.
+fn first_open() -> Place {
+  match flights.seed {
+    some(seed) => :in_flight(seed, flights.book.flight(seed).reached())
+    none => :in_day(day.seed, day.card.first_open() else :sunset)
+  }
+}
+
 pub fn next_jug() {
-  @seed = day.seed
-  @hour = day.card.first_open() else :sunset
+  @place = first_open()
   @choice = Choice()
   @attempt = none
   @last_move = none
+  @effect = :counted
 }
 
 task follow_address {
-  restart on day.seed
+  restart on day.seed, flights.seed
 
   next_jug()
 }

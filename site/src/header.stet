@@ -9,12 +9,16 @@ import ./words
 
 pub view Header() {
   live sound_label = if sound.is_on { "Turn sound off" } else { "Turn sound on" }
+  live feathers = game.flown?.feathers() else game.card.feathers()
 
   <header>
     <hgroup>
       <h1>"Just Enough Pebbles"</h1>
       <p>
-        "Jug {Int(game.hour) + 1} of {Hour.all.size} · "
+        match game.place {
+          :in_day(_, hour) => "Jug {Int(hour) + 1} of {Hour.all.size} · "
+          :in_flight(_, number) => "Jug {number} · "
+        }
         <span class="wide-only">"{game.hour.title} · "</span>
         {game.puzzle.style.title}
       </p>
@@ -23,11 +27,11 @@ pub view Header() {
       class="tally"
       data-tip="Scorecard"
       data-tip-keys="S"
-      aria-label="Scorecard, {words.feathers(game.card.feathers())}"
+      aria-label="Scorecard, {words.feathers(@feathers)}"
       on.click={summary.open()}
     >
       <Icon name={icons.feather}/>
-      "{game.card.feathers()}"
+      "{@feathers}"
     </button>
     <button
       class="ghost icon"

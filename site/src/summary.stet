@@ -5,6 +5,7 @@ import widgets/dialog
 import widgets/toasts
 
 import ./day
+import ./flights
 import ./game
 import ./rules/jug { Jug }
 import ./rules/puzzle { Hour, jug_for }
@@ -17,9 +18,9 @@ pub fn open() { @is_open = true }
 
 // Someone who comes back to a finished day is shown its score.
 task follow_address {
-  restart on day.seed
+  restart on day.seed, flights.seed
 
-  @is_open = day.card.first_open() is none
+  @is_open = flights.seed is none and day.card.first_open() is none
 }
 
 action copy_score() {

@@ -83,6 +83,11 @@ pub table advice(hour: Hour) -> Str {
   :sunset    => "This is the last jug, and it leaves the least room for error."
 }
 
+// A flight has no last jug.
+pub fn flight_advice(hour: Hour) -> Str {
+  if hour == :sunset { "The size of the pile says nothing about the jug." } else { advice(hour) }
+}
+
 pub fn feathers(count: Int) -> Text { count.with_noun("feather", "feathers") }
 
 pub fn miss(units: Int) -> Text {

@@ -1,0 +1,24 @@
+// Which flight is being flown, if any, and the logbook, which the browser keeps.
+import router
+import storage
+
+import ./rules/flight { Effect }
+import ./rules/logbook { Logbook }
+import ./rules/route { JugNumber }
+import ./rules/scorecard { Move }
+
+live saved = storage.slot("flights", Logbook())
+
+pub live book: Logbook = @saved.value
+
+// An address that names both gives the day's jugs.
+pub live seed: Int? = if router.query("jugs") is none {
+  router.query("flight")?.to_int()
+} else {
+  none
+}
+
+// The move is judged against what's saved now, which may be ahead of what this tab has heard.
+pub fn record(flown: Int, number: JugNumber, move: Move) -> Effect {
+  @saved.change(it => it.record(flown, number, move))
+}

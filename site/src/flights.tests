@@ -1,0 +1,162 @@
+import json
+import test_tabs { css, wait }
+
+import ./flying { answer_to, drop_only, drop_smallest, drop_whole_pile, open_flying, standing, win }
+import ./playing { message, pick, press, tally }
+import ./rules/logbook { logged }
+
+with test_tabs
+
+const scored_nothing = "This jug was already finished, so that drop scored nothing."
+
+// The first jug of flight 1 takes from 100 to 116. Its pile makes 183, and its smallest pebble
+// is 6.
+test "a miss costs a feather, three clean wins give one back, and the day is left alone" {
+  set_time_limit(240s)
+  tab = open_flying("/?flight=1")
+  expect tab.texts(css(".game > header p")) == ["Jug 1 · Dawn · The Trumpet"]
+  expect message(tab)[1].ends_with("You have 3 feathers left.")
+  drop_smallest(tab)
+  expect message(tab)[0] == "Still thirsty. Short by 94." and standing(tab) == "Jug 1, 2"
+  drop_whole_pile(tab)
+  press(tab, "Try again")
+  expect message(tab)
+    == ["Your last try was 67 over.", "Change your pick. You have 1 feather left."]
+  win(tab, 1, 1, 1)
+  expect standing(tab) == "Jug 2, 1"
+  win(tab, 1, 2, 3)
+  expect standing(tab) == "Jug 4, 1"
+  drop_only(tab, answer_to(1, 4))
+  expect message(tab)[0] == "Just enough! A feather came back." and tally(tab) == "2"
+  press(tab, "Next jug")
+  win(tab, 1, 5, 7)
+  expect standing(tab) == "Jug 8, 3"
+
+  for address in ["/?jugs=1&flight=1", "/?jugs=1"] {
+    tab.visit(address)
+    expect standing(tab) == "Jug 1 of 5, 0" and tab.has_text(css("header p"), "The Decanter")
+    expect message(tab)[0] == "Which pebbles will raise the water to the beak?"
+  }
+
+  wait(500ms)
+  drop_only(tab, [2, 3, 4, 5, 8, 9, 10, 11, 12, 13])
+  expect message(tab)[0] == "Splash! You spilled 4."
+  tab.visit("/?flight=1")
+  expect standing(tab) == "Jug 8, 3"
+}
+
+test "no feather comes back beyond three, and a jug with a miss doesn't count toward one" {
+  set_time_limit(240s)
+  tab = open_flying("/?flight=1")
+  win(tab, 1, 1, 2)
+  drop_only(tab, answer_to(1, 3))
+  expect message(tab)[0] == "Just enough!" and tab.count(css(".bar .feathers")) == 0
+  press(tab, "Next jug")
+  win(tab, 1, 4, 4)
+  expect tab.texts(css(".game > header p")) == ["Jug 5 · Sunset · The Decanter"]
+  expect message(tab)[1]
+    == "The size of the pile says nothing about the jug. You have 3 feathers left."
+  win(tab, 1, 5, 5)
+  expect tab.texts(css(".game > header p")) == ["Jug 6 · Dawn · The Amphora"] and tally(tab) == "3"
+  drop_smallest(tab)
+  win(tab, 1, 6, 6)
+  expect standing(tab) == "Jug 7, 2"
+  win(tab, 1, 7, 8)
+  expect standing(tab) == "Jug 9, 2"
+  win(tab, 1, 9, 9)
+  expect standing(tab) == "Jug 10, 3"
+}
+
+test "a jam costs neither the last feather nor the count toward the next" {
+  set_time_limit(120s)
+  tab = open_flying("/?flight=2", earlier: [(2, "sswww")])
+  before = tab.stored(:local, "flights")
+  drop_only(tab, [2, 3, 5, 6, 8, 10, 12, 15])
+  expect message(tab)[0] == "Jammed!" and standing(tab) == "Jug 4, 1"
+  expect tab.stored(:local, "flights") == before
+  press(tab, "Try again")
+  expect message(tab) == [
+    "Your last try jammed.",
+    "The amount was right, so try another mix. You have 1 feather left.",
+  ]
+  win(tab, 2, 4, 4)
+  expect standing(tab) == "Jug 5, 2"
+}
+
+test "a flight's number has to be whole, and any jugs in the address win" {
+  tab = open_flying(each("/?flight=crow", "/?flight=1.5", "/?flight=", "/?flight=1&jugs=crow"))
+  tab.click(css(".tally"))
+  press(tab, "Copy score")
+  expect (tab.copied() else "").ends_with("/?jugs=20270301")
+}
+
+test "the page gives the same jugs as the tests, far into a flight and for odd numbers" {
+  set_time_limit(120s)
+  (flown, number) = each((1, 500), (0, 1), (-1, 11), (Int.max_value(), 2))
+  tab = open_flying("/?flight={flown}", earlier: [(flown, "w".repeat(number - 1))])
+  win(tab, flown, number, number)
+  expect standing(tab) == "Jug {number + 1}, 3"
+}
+
+test "the feathers don't give a drop away while it falls, but a reload doesn't undo it" {
+  set_time_limit(120s)
+  (is_win, reloaded) = each((false, "Jug 4, 1"), (true, "Jug 5, 3"))
+  tab = open_flying("/?flight=1", earlier: [(1, "swww")])
+  tab.set_reduced_motion(false)
+  drop_only(tab, if is_win { answer_to(1, 4) } else { [1] })
+  expect message(tab) == ["In they go…"] and standing(tab) == "Jug 4, 2"
+  tab.reload()
+  expect standing(tab) == reloaded
+}
+
+test "neither a win nor a miss scores in a tab that still shows a finished jug" {
+  set_time_limit(120s)
+  (first, second) = (open_flying("/?flight=4"), open_flying("/?flight=4"))
+  win(first, 4, 1, 1)
+  expect message(second) == [
+    "You’ve finished this jug.",
+    "A drop here scores nothing. The flight is at jug 2. You have 3 feathers left.",
+  ]
+
+  drop_smallest(second)
+  expect message(second)[1] == scored_nothing and standing(second) == "Jug 1, 3"
+  drop_only(second, answer_to(4, 1))
+  expect message(second) == ["Just enough!", scored_nothing]
+  for tab in [first, second] {
+    tab.reload()
+    expect standing(tab) == "Jug 2, 3"
+  }
+}
+
+test "nor does one in a tab that hasn't heard yet, which can then catch up" {
+  set_time_limit(120s)
+  tab = open_flying("/?flight=4")
+  tab.store(:local, "flights", json.encode(logged([(4, "ww")])), is_heard: false)
+  drop_smallest(tab)
+  expect message(tab)[1] == scored_nothing and standing(tab) == "Jug 1, 3"
+  press(tab, "Next jug")
+  expect standing(tab) == "Jug 3, 3"
+}
+
+test "tabs that drop at the same time lose no miss, and count no jug twice" {
+  set_time_limit(120s)
+  tabs = List.filled_by(4, _ => open_flying("/?flight=4"))
+  for i, tab in tabs {
+    pick(tab, if i < 2 { [1] } else { answer_to(4, 1) })
+  }
+
+  for tab in tabs { tab.click(css("#main")) }
+  for tab in tabs {
+    tab.reload()
+    expect standing(tab) == "Jug 2, 1"
+  }
+}
+
+test "a flight goes on when the browser can't save" {
+  set_time_limit(120s)
+  tab = open_flying("/?flight=4")
+  tab.set_storage_full(true)
+  drop_smallest(tab)
+  win(tab, 4, 1, 1)
+  expect standing(tab) == "Jug 2, 2"
+}

@@ -160,4 +160,8 @@ canvas {
 .summary li { align-items: center; padding-block: 6px }
 .summary li > * { align-self: center }
 .summary footer button { flex: auto }
+.log h2 .badge { font-family: var(--font-sans); vertical-align: middle }
+.log > header { flex-wrap: nowrap }
+/* A log may have any number of rows, which scroll behind its buttons. */
+.log footer { position: sticky; bottom: 0; padding-top: 8px; background: var(--paper); box-shadow: 0 24px var(--paper) }
 .silhouette { flex: none; width: 40px; height: 46px; fill: #bfe6f3; stroke: #3f7482; stroke-width: 12 }

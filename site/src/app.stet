@@ -4,8 +4,10 @@ import widgets/tooltips
 import ./bar { Bar }
 import ./day
 import ./flights
+import ./game
 import ./header { Header }
 import ./help { Help }
+import ./log { FlightLog }
 import ./rules/logbook { Logbook }
 import ./rules/scorecard { Scorecard }
 import ./scene/attempt { Attempt }
@@ -37,7 +39,9 @@ view Page() {
     <Header/>
     <Stage/>
     <Bar/>
-    if summary.is_open { <Summary/> }
+    if summary.is_open {
+      if game.place is :in_flight(seed, _) { <FlightLog seed={seed}/> } else { <Summary/> }
+    }
     if help.is_open { <Help/> }
     <toasts.ToastList/>
     <tooltips.Tooltips/>

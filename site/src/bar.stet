@@ -126,7 +126,7 @@ view Prompt() {
 }
 
 view FlightPrompt(flown: Flight) {
-  left = "You have {words.feathers(flown.feathers())} left."
+  left = words.feathers_left(flown)
 
   if game.is_behind {
     <h2>"You’ve finished this jug."</h2>

@@ -22,3 +22,10 @@ pub live seed: Int? = if router.query("jugs") is none {
 pub fn record(flown: Int, number: JugNumber, move: Move) -> Effect {
   @saved.change(it => it.record(flown, number, move))
 }
+
+// The flight on the screen isn't new, even if no move has been made in it yet.
+pub fn visit_new_flight() {
+  var next = @book.unplayed_from(Random.below(1_000_000))
+  if next == @seed { next = @book.unplayed_from(next + 1) }
+  router.push("?flight={next}")
+}

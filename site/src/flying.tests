@@ -58,3 +58,14 @@ pub fn standing(tab: BrowserTab) -> Text {
   (jug, _) = tab.texts(css(".game > header p")).join("").cut_text(" · ")
   "{jug}, {tally(tab)}"
 }
+
+// Opens the log unless it's open, and reads its title and the line below that.
+pub fn log_of(tab: BrowserTab) -> List<Text> {
+  if tab.count(css("dialog")) == 0 { tab.click(css(".tally")) }
+  tab.texts(css(".log h2, .log > p"))
+}
+
+pub fn copied_score(tab: BrowserTab) -> List<Text> {
+  press(tab, "Copy score")
+  (tab.copied() else "").lines().map(line => "{line}")
+}

@@ -10,6 +10,7 @@ import ./words
 pub view Header() {
   live sound_label = if sound.is_on { "Turn sound off" } else { "Turn sound on" }
   live feathers = game.flown?.feathers() else game.card.feathers()
+  live tally_name = if game.flown is none { "Scorecard" } else { "Flight log" }
 
   <header>
     <hgroup>
@@ -25,9 +26,9 @@ pub view Header() {
     </hgroup>
     <button
       class="tally"
-      data-tip="Scorecard"
+      data-tip={@tally_name}
       data-tip-keys="S"
-      aria-label="Scorecard, {words.feathers(@feathers)}"
+      aria-label="{@tally_name}, {words.feathers(@feathers)}"
       on.click={summary.open()}
     >
       <Icon name={icons.feather}/>

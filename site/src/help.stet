@@ -15,7 +15,7 @@ var listener = shortcuts.Listener()
 const commands: List<Command<Shortcut>> = [
   Command { id: :go_on, label: "Drop, skip or go on", keys: "d" },
   Command { id: :clear, label: "Clear your pick", keys: "c" },
-  Command { id: :scorecard, label: "Open the scorecard", keys: "s" },
+  Command { id: :scorecard, label: "Open the scorecard or log", keys: "s" },
   Command { id: :sound, label: "Turn sound on or off", keys: "m" },
   Command { id: :help, label: "Open this help", keys: "?" },
 ]

@@ -15,19 +15,23 @@ import ./words
 pub var is_open = false
 
 pub fn open() { @is_open = true }
+pub fn close() { @is_open = false }
 
-// Someone who comes back to a finished day is shown its score.
+// Someone who comes back to a finished day or an ended flight is shown its score.
 task follow_address {
   restart on day.seed, flights.seed
 
-  @is_open = flights.seed is none and day.card.first_open() is none
+  @is_open = match flights.seed {
+    some(seed) => flights.book.flight(seed).has_ended()
+    none => day.card.first_open() is none
+  }
 }
 
-action copy_score() {
+pub action copy_score(boast: Text, query: Text) {
   skip if running
 
-  link = "{window.location.origin}{window.location.pathname}?jugs={day.seed}"
-  if await Clipboard.write("{words.boast(game.card)}\n{link}") {
+  link = "{window.location.origin}{window.location.pathname}?{query}"
+  if await Clipboard.write("{boast}\n{link}") {
     toasts.show("Copied, with a link to these jugs.", kind: :success)
   } else {
     toasts.show("This browser wouldn’t copy it.", kind: :error)
@@ -35,13 +39,8 @@ action copy_score() {
 }
 
 pub view Summary() {
-  <dialog.Dialog class="summary" aria-label="Scorecard" on.close={@is_open = false}>
-    <header>
-      <h2>{words.total(game.card)}</h2>
-      <button class="ghost icon" aria-label="Close" on.click={@is_open = false}>
-        <Icon name={icons.x}/>
-      </button>
-    </header>
+  <dialog.Dialog class="summary" aria-label="Scorecard" on.close={close()}>
+    <Title>{words.total(game.card)}</Title>
     <p>{words.habit(game.card)}</p>
     <ul class="list">
       for hour in Hour.all { <Row hour={hour}/> }
@@ -50,10 +49,17 @@ pub view Summary() {
       if not day.is_today {
         <button class="ghost" on.click={day.visit_todays_jugs()}>"Today’s jugs"</button>
       }
-      <button on.click={copy_score()}>"Copy score"</button>
+      <button on.click={copy_score(words.boast(game.card), "jugs={day.seed}")}>"Copy score"</button>
       <button class="primary" on.click={day.visit_new_jugs()}>"Five new jugs"</button>
     </footer>
   </dialog.Dialog>
+}
+
+pub view Title(children: view()) {
+  <header>
+    <h2>children()</h2>
+    <button class="ghost icon" aria-label="Close" on.click={close()}><Icon name={icons.x}/></button>
+  </header>
 }
 
 view Row(hour: Hour) {
@@ -66,7 +72,7 @@ view Row(hour: Hour) {
   </li>
 }
 
-view Silhouette(shape: Jug) {
+pub view Silhouette(shape: Jug) {
   corners = shape.outline().map(corner => "{corner.x.to_fixed(1)},{-corner.y}")
 
   <svg class="silhouette" viewBox="-160 -365 320 375" aria-hidden="true">

@@ -1,5 +1,6 @@
 // What the page says about stones, drops and scores.
 import ./rules/drop { Drop }
+import ./rules/flight { Flight }
 import ./rules/puzzle { Hour, Puzzle }
 import ./rules/scorecard { Ending, Score, Scorecard, most_feathers }
 import ./rules/stone { Stone }
@@ -109,14 +110,32 @@ pub fn total(card: Scorecard) -> Text {
   "{card.feathers()} of {most_feathers * card.scores.size} feathers"
 }
 
+pub fn jugs(count: Int) -> Text { count.with_noun("jug", "jugs") }
+
+pub fn length(flown: Flight) -> Text { "A flight of {jugs(flown.length())}" }
+
+pub fn standing(flown: Flight) -> Text {
+  if flown.has_ended() { "This flight has ended." } else { feathers_left(flown) }
+}
+
+pub fn feathers_left(flown: Flight) -> Text { "You have {feathers(flown.feathers())} left." }
+
 // A score to send to a friend. It has no numbers that would spoil the jugs.
 pub fn boast(card: Scorecard) -> Text {
-  jugs = card.scores.map(score => {
-    misses = score.misses.map(units => if units < 0 { "🔻" } else { "🔺" })
-    misses.join("") + ending_emoji(score.ending)
-  })
+  "Just Enough Pebbles: {total(card)}\n{card.scores.map(marks_of).join(" · ")}"
+}
 
-  "Just Enough Pebbles: {total(card)}\n{jugs.join(" · ")}"
+// The jug that took the last feather isn't waiting to be won, so it has only its misses.
+pub fn flight_boast(flown: Flight) -> Text {
+  last = if flown.feathers() == 0 { miss_marks(flown.current) } else { marks_of(flown.current) }
+  "Just Enough Pebbles: a flight of {jugs(flown.length())}\n"
+    + (flown.won.map(marks_of) + [last]).join(" · ")
+}
+
+fn marks_of(score: Score) -> Text { miss_marks(score) + ending_emoji(score.ending) }
+
+fn miss_marks(score: Score) -> Text {
+  score.misses.map(units => if units < 0 { "🔻" } else { "🔺" }).join("")
 }
 
 table ending_emoji(ending: Ending) -> Str {

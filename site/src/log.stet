@@ -1,0 +1,41 @@
+// A flight's log, which takes the place of the scorecard.
+import widgets/dialog
+
+import ./day
+import ./flights
+import ./game
+import ./rules/route { JugNumber }
+import ./rules/scorecard { Score }
+import ./summary { Silhouette, Title }
+import ./words
+
+pub view FlightLog(seed: Int) {
+  live flown = game.book.flight(seed)
+
+  <dialog.Dialog class="summary log" aria-label="Flight log" on.close={summary.close()}>
+    <Title>
+      {words.length(@flown)}
+      if game.book.is_new_best(seed) { " " <span class="badge success">"New best!"</span> }
+    </Title>
+    <p>"{words.standing(@flown)} Your best is {words.jugs(game.book.best())}."</p>
+    <ul class="list">
+      for i, score in @flown.scores() key i { <Row seed={seed} number={i + 1} score={score}/> }
+    </ul>
+    <footer>
+      <button class="ghost" on.click={day.visit_todays_jugs()}>"Today’s jugs"</button>
+      <button on.click={summary.copy_score(words.flight_boast(@flown), "flight={seed}")}>
+        "Copy score"
+      </button>
+      <button class="primary" on.click={flights.visit_new_flight()}>"New flight"</button>
+    </footer>
+  </dialog.Dialog>
+}
+
+view Row(seed: Int, number: JugNumber, score: Score) {
+  live blown = route.jug_at(seed, number)
+
+  <li>
+    <Silhouette shape={@blown.1}/>
+    <div>"{number}. {@blown.0.title}"<small>{words.history(score)}</small></div>
+  </li>
+}

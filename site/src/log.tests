@@ -1,0 +1,81 @@
+import test_tabs { becomes_true, css, wait }
+
+import ./flying { answer_to, copied_score, drop_only, log_of, open_flying, standing }
+import ./playing { message, press }
+
+with test_tabs
+
+test "the log has the length, the best and each jug reached" {
+  set_time_limit(120s)
+  tab = open_flying("/?flight=2", earlier: [(9, "wwwe"), (2, "soww")])
+  expect tab.name_of(css(".tally")) == "Flight log, 1 feather"
+  expect log_of(tab) == ["A flight of 2 jugs", "You have 1 feather left. Your best is 3 jugs."]
+  expect tab.texts(css("dialog li")) == [
+    "1. The Toadstool 4 short → 6 over → Just enough",
+    "2. The Gourd Just enough",
+    "3. {route.jug_at(2, 3).0.title} Not tried yet",
+  ]
+
+  corners = route.jug_at(2, 2).1.outline().map(corner => "{corner.x.to_fixed(1)},{-corner.y}")
+  expect tab.attribute(css("dialog li:nth-child(2) polygon"), "points") == corners.join(" ")
+
+  copied = copied_score(tab)
+  expect copied[..2] == ["Just Enough Pebbles: a flight of 2 jugs", "🔻🔺💧 · 💧 · 🏺"]
+  expect copied.size == 3 and copied[2].ends_with("/?flight=2")
+}
+
+test "a flight that hasn't begun is no new best" {
+  tab = open_flying("/?flight=2")
+  expect log_of(tab) == ["A flight of 0 jugs", "You have 3 feathers left. Your best is 0 jugs."]
+  expect tab.count(css("dialog li")) == 1
+}
+
+test "the log gives away neither a win nor a new best while the pebbles are falling" {
+  set_time_limit(120s)
+  tab = open_flying("/?flight=2")
+  tab.set_reduced_motion(false)
+  drop_only(tab, answer_to(2, 1))
+  expect log_of(tab) == ["A flight of 0 jugs", "You have 3 feathers left. Your best is 0 jugs."]
+  expect copied_score(tab)[1] == "🏺"
+  expect becomes_true(20s, () => message(tab)[0] == "Just enough!")
+  expect log_of(tab)
+    == ["A flight of 1 jug New best!", "You have 3 feathers left. Your best is 1 jug."]
+}
+
+test "New flight leads to one that hasn't been played, and Today’s jugs to the day" {
+  set_time_limit(120s)
+  tab = open_flying("/?flight=2", earlier: [(2, "wsso")])
+  press(tab, "New flight")
+  expect tab.count(css("dialog")) == 0 and standing(tab) == "Jug 1, 3"
+  expect tab.address().contains("?flight=") and not tab.address().ends_with("?flight=2")
+  tab.back()
+  expect log_of(tab)[1] == "This flight has ended. Your best is 1 jug."
+  press(tab, "Today’s jugs")
+  expect tab.count(css("dialog")) == 0 and standing(tab) == "Jug 1 of 5, 0"
+}
+
+test "on a small screen, every row and button of a log with 30 jugs can be reached" {
+  set_time_limit(120s)
+  (width, height) = each((568, 320), (320, 568))
+  tab = open_flying("/?flight=1", earlier: [(1, "w".repeat(29))])
+  tab.resize(width, height)
+  tab.press("s")
+  wait(500ms)
+  expect tab.bounding_box("Close").y >= 0.0 and tab.count(css("dialog li")) == 30
+  for box in tab.bounding_boxes(css("dialog button")) {
+    expect box.x >= 0.0 and box.x + box.width <= F64(width) and box.y + box.height <= F64(height)
+  }
+
+  // A row has been reached once all of it has been in the dialog, and clear of the buttons.
+  var reached = Set<Int>()
+  for _ in 0..25 {
+    (top, bottom) = (tab.bounding_box(css("dialog")).y, tab.bounding_box(css("dialog footer")).y)
+    for i, row in tab.bounding_boxes(css("dialog li")) {
+      if row.y >= top and row.y + row.height <= bottom + 0.5 { reached.add(i) }
+    }
+
+    tab.scroll_by(css("dialog"), 0.0, 90.0)
+  }
+
+  expect reached.size == 30
+}

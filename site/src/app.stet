@@ -1,3 +1,4 @@
+import widgets/dialog
 import widgets/toasts
 import widgets/tooltips
 
@@ -27,6 +28,9 @@ claim before flights.record(_, _, move) {
 claim before day.record(_, _) { bar.is_ready returned true }
 claim before flights.record(_, _, _) { bar.is_ready returned true }
 
+// No flight is given up without asking.
+claim before flights.record(_, _, move) { move != :gave_up or dialog.confirm returned true }
+
 claim never uses Scorecard.record except [day.record]
 claim never uses Logbook.record except [flights.record]
 
@@ -43,6 +47,7 @@ view Page() {
       if game.place is :in_flight(seed, _) { <FlightLog seed={seed}/> } else { <Summary/> }
     }
     if help.is_open { <Help/> }
+    <dialog.ConfirmDialog/>
     <toasts.ToastList/>
     <tooltips.Tooltips/>
   </main>

@@ -1,4 +1,6 @@
 // The bar along the bottom, which says what has happened and what to do next.
+import widgets/dialog
+
 import ./game
 import ./rules/flight { Flight }
 import ./sound
@@ -27,6 +29,8 @@ pub fn go_on() {
   match game.phase {
     :choosing => game.drop_chosen()
     :falling => game.skip()
+    :thirsty | :won if game.has_flight_ended => summary.open()
+    :grounded => summary.open()
     :thirsty => game.try_again()
     :won if @is_day_over => summary.open()
     :won => game.next_jug()
@@ -41,6 +45,29 @@ fn give_up() {
   Window.focus("main")
 }
 
+action end_flight() {
+  skip if running
+
+  if not is_ready() { return }
+  is_agreed = await dialog.confirm(
+    "End this flight?",
+    detail: "You’ll see an answer to this jug. The flight keeps its length, and can’t be flown again.",
+    accept: "End it",
+    decline: "Keep flying",
+    is_destructive: true,
+  )
+
+  if not is_agreed { return }
+  game.end_flight()
+  Window.focus("main")
+}
+
+fn see_answer() {
+  if not is_ready() { return }
+  game.see_answer()
+  Window.focus("main")
+}
+
 fn catch_up() {
   if not is_ready() { return }
   game.next_jug()
@@ -51,6 +78,8 @@ live main_label: Text = match game.phase {
   :choosing if game.choice.is_empty() => "Pick some pebbles"
   :choosing => "Drop {words.pebbles(game.choice.size)}"
   :falling => "Skip"
+  :thirsty | :won if game.has_flight_ended => "See your log"
+  :grounded => "See your log"
   :thirsty => "Try again"
   :won if @is_day_over => "See your score"
   :won => "Next jug"
@@ -61,7 +90,7 @@ pub view Bar() {
     <div role="status"><Message/></div>
     <div class="actions">
       <SideButton/>
-      <button id="main" class="primary" disabled={game.choice.is_empty()} on.click={go_on()}>
+      <button id="main" class="primary" disabled={game.phase == :choosing and game.choice.is_empty()} on.click={go_on()}>
         {@main_label}
       </button>
     </div>
@@ -75,8 +104,14 @@ view SideButton() {
         "Clear"
       </button>
     }
+    :thirsty | :grounded if game.has_flight_ended => {
+      <button class="ghost" on.click={see_answer()}>"See an answer"</button>
+    }
     :choosing | :thirsty if game.is_behind => {
       <button class="ghost" on.click={catch_up()}>"Next jug"</button>
+    }
+    :thirsty if game.flown is not none => {
+      <button class="ghost" on.click={end_flight()}>"End flight"</button>
     }
     :thirsty => <button class="ghost" on.click={give_up()}>"Give up"</button>
     else => {}
@@ -95,6 +130,7 @@ view Message() {
           {words.headline(attempt.drop.outcome)}
           if game.phase == :won and game.flown is none { <Feathers count={game.score.feathers()}/> }
           if game.effect == :feather_regained { " A feather came back." }
+          if game.flown?.feathers() == 0 { " No feathers left." }
         </h2>
       }
       if game.effect == :too_late {
@@ -128,7 +164,10 @@ view Prompt() {
 view FlightPrompt(flown: Flight) {
   left = words.feathers_left(flown)
 
-  if game.is_behind {
+  if flown.has_ended() {
+    <h2>"This flight has ended."</h2>
+    <p>"The crow won {words.jugs(flown.length())}. {left}"</p>
+  } else if game.is_behind {
     <h2>"You’ve finished this jug."</h2>
     <p>"A drop here scores nothing. The flight is at jug {flown.reached()}. {left}"</p>
   } else if game.last_move == :dropped(:jammed) {

@@ -1,8 +1,11 @@
 import json
-import test_tabs { css, wait }
+import test_tabs { css, role, wait }
 
-import ./flying { answer_to, drop_only, drop_smallest, drop_whole_pile, open_flying, standing, win }
-import ./playing { message, pick, press, tally }
+import ./flying {
+  answer_to, copied_score, drop_only, drop_smallest, drop_whole_pile, log_of, open_flying, standing,
+  win,
+}
+import ./playing { message, pebble, pick, press, strike, tally }
 import ./rules/logbook { logged }
 
 with test_tabs
@@ -159,4 +162,100 @@ test "a flight goes on when the browser can't save" {
   drop_smallest(tab)
   win(tab, 4, 1, 1)
   expect standing(tab) == "Jug 2, 2"
+}
+
+test "the miss that takes the last feather is explained, and an answer may then be seen" {
+  set_time_limit(120s)
+  tab = open_flying("/?flight=2", earlier: [(2, "ss")])
+  expect not tab.is_visible("See an answer")
+  drop_smallest(tab)
+  expect message(tab) == [
+    "Still thirsty. Short by 82. No feathers left.",
+    "87 of water and 5 of stone make 92. The beak is at 174, and the brim at 190.",
+  ]
+
+  expect tab.texts(css(".bar button")) == ["See an answer", "See your log"] and tally(tab) == "0"
+  ended = tab.stored(:local, "flights")
+  press(tab, "See an answer")
+  expect message(tab)[0] == "This would have done it." and tab.stored(:local, "flights") == ended
+  expect tab.texts(css(".bar button")) == ["See your log"]
+  press(tab, "See your log")
+  expect log_of(tab) == ["A flight of 0 jugs", "This flight has ended. Your best is 0 jugs."]
+}
+
+test "a reload while the last miss is falling opens the log of an ended flight" {
+  set_time_limit(120s)
+  tab = open_flying("/?flight=2")
+  win(tab, 2, 1, 1)
+  drop_smallest(tab)
+  drop_smallest(tab)
+  tab.set_reduced_motion(false)
+  drop_whole_pile(tab)
+  expect message(tab) == ["In they go…"] and tab.texts(css(".bar button")) == ["Skip"]
+  expect tally(tab) == "1" and log_of(tab)[1].starts_with("You have 1 feather left.")
+  tab.reload()
+  tab.set_reduced_motion(true)
+  wait(500ms)
+  expect tab.is_visible(role(:dialog, "Flight log"))
+  for is_answer_seen in [false, true] {
+    expect log_of(tab)
+      == ["A flight of 1 jug New best!", "This flight has ended. Your best is 1 jug."]
+    copied = copied_score(tab)
+    expect copied[..2] == ["Just Enough Pebbles: a flight of 1 jug", "💧 · 🔻🔻🔺"]
+    expect copied.size == 3 and copied[2].ends_with("/?flight=2")
+    if is_answer_seen { break }
+
+    press(tab, "Close")
+    expect message(tab)
+      == ["This flight has ended.", "The crow won 1 jug. You have 0 feathers left."]
+    expect tab.count(css(".pile button")) == 0 and standing(tab) == "Jug 2, 0"
+    press(tab, "See an answer")
+    expect message(tab)[0] == "This would have done it."
+  }
+}
+
+test "End flight asks first, and then shows an answer and ends the flight" {
+  set_time_limit(120s)
+  tab = open_flying("/?flight=3", earlier: [(2, "wsso")])
+  win(tab, 3, 1, 1)
+  drop_smallest(tab)
+  expect tab.texts(css(".bar button")) == ["End flight", "Try again"]
+  press(tab, "End flight")
+  press(tab, "Keep flying")
+  expect standing(tab) == "Jug 2, 2" and tab.is_visible("Try again")
+  press(tab, "End flight")
+  press(tab, "End it")
+  expect message(tab)[0] == "This would have done it."
+  press(tab, "See your log")
+  expect log_of(tab) == ["A flight of 1 jug", "This flight has ended. Your best is 1 jug."]
+  expect copied_score(tab)[1] == "💧 · 🔻🏳️"
+  tab.visit("/?flight=2")
+  expect log_of(tab) == ["A flight of 1 jug", "This flight has ended. Your best is 1 jug."]
+}
+
+test "a flight that ended in another tab can't be flown on, whether this one has heard or not" {
+  set_time_limit(120s)
+  is_heard = each(true, false)
+  tab = open_flying("/?flight=4")
+  pick(tab, answer_to(4, 1))
+  ended = json.encode(logged([(4, "se")]))
+  tab.store(:local, "flights", ended, is_heard: is_heard)
+  wait(500ms)
+  press(tab, css("#main"))
+  if not is_heard { expect message(tab)[1] == scored_nothing }
+  expect log_of(tab)[0] == "A flight of 0 jugs" and tab.stored(:local, "flights") == ended
+}
+
+test "a flight can be flown and ended with the keyboard" {
+  set_time_limit(120s)
+  tab = open_flying("/?flight=4")
+  for number in answer_to(4, 1) { tab.press_in(pebble(number), "space") }
+  strike(tab, ["d", "d", "tab", "space", "d", "shift+tab", "enter", "escape"])
+  expect standing(tab) == "Jug 2, 2" and tab.is_focused("End flight")
+  strike(tab, ["enter", "tab", "enter"])
+  expect message(tab)[0] == "This would have done it."
+  strike(tab, ["enter"])
+  expect tab.is_visible(role(:dialog, "Flight log"))
+  strike(tab, ["tab", "tab", "tab", "enter"])
+  expect standing(tab) == "Jug 1, 3"
 }

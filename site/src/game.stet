@@ -8,8 +8,8 @@ import ./rules/route { JugNumber }
 import ./rules/scorecard { Move, Scorecard }
 import ./scene/attempt { Attempt }
 
-// The crow is left thirsty by a miss or a jam.
-pub type Phase = choosing | falling | thirsty | won
+// The crow is left thirsty by a miss or a jam. It's grounded at a jug of a flight that has ended.
+pub type Phase = choosing | falling | thirsty | won | grounded
 
 // Which jug is on the screen.
 pub type Place = in_day(seed: Int, hour: Hour) | in_flight(seed: Int, number: JugNumber)
@@ -40,10 +40,13 @@ pub live score = @card.at(@hour)
 pub live book = if @phase == :falling { @book_before } else { flights.book }
 pub live flown: Flight? = if @place is :in_flight(seed, _) { @book.flight(seed) } else { none }
 
+pub live has_flight_ended = @flown?.has_ended() else false
+
 // Whether the flight has gone on from the jug that's on the screen, perhaps in another tab.
 pub live is_behind = @place is :in_flight(_, number) and @flown?.reached() != number
 
 pub live phase: Phase = match @attempt {
+  none if @place is :in_flight(seed, _) and flights.book.flight(seed).has_ended() => :grounded
   none => :choosing
   some(shown) if @seconds < shown.settled_at() => :falling
   some(shown) => if shown.drop.outcome.verdict == :just_enough { :won } else { :thirsty }
@@ -61,23 +64,50 @@ pub fn put_all_back() {
 pub fn drop_chosen() {
   if @phase != :choosing or @choice.is_empty() { return }
   shown = Attempt(@puzzle, @choice)
-  play(:dropped(shown.drop.outcome.verdict), shown)
-}
-
-pub fn give_up() {
-  if @phase != :thirsty { return }
-  @choice = @puzzle.answer
-  play(:gave_up, Attempt(@puzzle, @choice))
-}
-
-fn play(move: Move, take shown: Attempt) {
-  @card_before = day.card
-  @book_before = flights.book
+  move = Move.dropped(shown.drop.outcome.verdict)
+  hold_scores()
   match @place {
     :in_day(_, of_day) => day.record(of_day, move)
     :in_flight(seed, number) => @effect = flights.record(seed, number, move)
   }
 
+  play(move, shown)
+}
+
+pub fn give_up() {
+  if @phase != :thirsty or @flown is not none { return }
+  hold_scores()
+  day.record(@hour, :gave_up)
+  play_answer()
+}
+
+pub fn end_flight() {
+  :in_flight(seed, number) = @place else return
+  ending = flights.record(seed, number, :gave_up)
+  see_answer()
+  @effect = ending
+}
+
+// No answer is shown to a jug that could still be won.
+pub fn see_answer() {
+  :in_flight(seed, number) = @place else return
+  if flights.book.flight(seed).is_open(number) { return }
+  hold_scores()
+  @effect = :counted
+  play_answer()
+}
+
+fn hold_scores() {
+  @card_before = day.card
+  @book_before = flights.book
+}
+
+fn play_answer() {
+  @choice = @puzzle.answer
+  play(:gave_up, Attempt(@puzzle, @choice))
+}
+
+fn play(move: Move, take shown: Attempt) {
   @last_move = move
   @seconds = if is_motion_reduced() { shown.finished_at() } else { 0.0 }
   @attempt = shown
@@ -115,7 +145,7 @@ task follow_address {
 }
 
 task run_clock {
-  run while @phase != :choosing
+  run while @attempt is not none
 
   var last_frame = await Window.next_frame()
   loop {

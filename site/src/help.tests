@@ -1,15 +1,8 @@
-import test_tabs { BrowserTab, css, role, wait }
+import test_tabs { css, role, wait }
 
-import ./playing { enough, message, open_game, pebble, picked_count }
+import ./playing { enough, message, open_game, pebble, picked_count, strike }
 
 with test_tabs
-
-fn strike(tab: BrowserTab, keys: [Str]) {
-  for key in keys {
-    tab.press(key)
-    wait(500ms)
-  }
-}
 
 test "a jug can be won with the keyboard, and Tab then goes to the next pile" {
   tab = open_game()

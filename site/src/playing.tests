@@ -57,6 +57,13 @@ pub fn press(tab: BrowserTab, label: Str) {
   wait(500ms)
 }
 
+pub fn strike(tab: BrowserTab, keys: [Str]) {
+  for key in keys {
+    tab.press(key)
+    wait(500ms)
+  }
+}
+
 // Opens one jug as `open_still` does, and drops these pebbles into it.
 pub fn open_dropped(seed: Int, hour: Hour, numbers: [Int], screen: Screen = desktop) -> BrowserTab {
   tab = open_still(seed, hour, screen: screen)

@@ -154,14 +154,18 @@ canvas {
 .game dialog { width: min(29rem, 100vw - 24px); color: var(--ink); background: var(--paper) }
 .game dialog h2 { font-family: var(--font-heading); font-size: 1.6rem }
 .game dialog p { color: inherit }
-/* The button that has the focus is always in view, so the help opens at its top on a small screen. */
-.help footer { position: sticky; bottom: 0 }
+/* These buttons are always in view, so the help opens at its top and a long log can be left. */
+.help footer, .log footer {
+  position: sticky;
+  bottom: 0;
+  padding-top: 8px;
+  background: var(--paper);
+  box-shadow: 0 24px var(--paper);
+}
 
 .summary li { align-items: center; padding-block: 6px }
 .summary li > * { align-self: center }
 .summary footer button { flex: auto }
 .log h2 .badge { font-family: var(--font-sans); vertical-align: middle }
 .log > header { flex-wrap: nowrap }
-/* A log may have any number of rows, which scroll behind its buttons. */
-.log footer { position: sticky; bottom: 0; padding-top: 8px; background: var(--paper); box-shadow: 0 24px var(--paper) }
 .silhouette { flex: none; width: 40px; height: 46px; fill: #bfe6f3; stroke: #3f7482; stroke-width: 12 }

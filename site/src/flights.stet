@@ -29,3 +29,11 @@ pub fn visit_new_flight() {
   if next == @seed { next = @book.unplayed_from(next + 1) }
   router.push("?flight={next}")
 }
+
+// `shown` is the logbook as the page shows it, so this gives away no drop that's still falling.
+pub fn visit_long_flight(shown: Logbook) {
+  match shown.unfinished() {
+    some(last) => if last != @seed { router.push("?flight={last}") }
+    none => visit_new_flight()
+  }
+}

@@ -1,5 +1,5 @@
 import json
-import test_tabs { css, role, wait }
+import test_tabs { BrowserTab, css, role, wait }
 
 import ./flying {
   answer_to, copied_score, drop_only, drop_smallest, drop_whole_pile, log_of, open_flying, standing,
@@ -257,5 +257,36 @@ test "a flight can be flown and ended with the keyboard" {
   strike(tab, ["enter"])
   expect tab.is_visible(role(:dialog, "Flight log"))
   strike(tab, ["tab", "tab", "tab", "enter"])
+  expect standing(tab) == "Jug 1, 3"
+}
+
+// Presses Long flight in the dialog that this key opens, and reads the address that it leads to.
+fn long_flight(tab: BrowserTab, key: Str) -> Text {
+  strike(tab, [key])
+  press(tab, "Long flight")
+  expect tab.count(css("dialog")) == 0
+  tab.address()
+}
+
+test "Long flight goes back to the flight last played" {
+  set_time_limit(120s)
+  tab = open_flying("/?flight=4", earlier: [(9, "www")])
+  win(tab, 4, 1, 1)
+
+  // Looking at another flight isn't playing it.
+  tab.visit("/?flight=5")
+  strike(tab, ["s"])
+  press(tab, "Today’s jugs")
+  expect long_flight(tab, each("s", "?")) == "/?flight=4" and standing(tab) == "Jug 2, 3"
+  pick(tab, [1])
+  expect long_flight(tab, "?") == "/?flight=4" and tab.is_visible("Drop 1 pebble")
+}
+
+test "Long flight starts a new one if the last has ended, or there has been none" {
+  set_time_limit(120s)
+  earlier = [(9, "w"), (2, "wsso"), (3, "wse")][..each(0, 3)]
+  tab = open_flying("/", earlier: earlier)
+  number = long_flight(tab, "s").strip_prefix("/?flight=")?.to_int()
+  expect number is some(new) and not [9, 2, 3].has(new)
   expect standing(tab) == "Jug 1, 3"
 }

@@ -3,6 +3,7 @@ import widgets/dialog
 import widgets/shortcuts { Command }
 
 import ./bar
+import ./flights
 import ./game
 import ./sound
 import ./summary
@@ -34,6 +35,11 @@ pub fn hear(event: KeyEvent) {
   }
 }
 
+fn take_flight() {
+  @is_open = false
+  flights.visit_long_flight(game.book)
+}
+
 pub view Help() {
   <dialog.Dialog class="help" aria-label="How to play" on.close={@is_open = false}>
     <h2>"How to play"</h2>
@@ -56,8 +62,16 @@ pub view Help() {
       "means that the amount was right, but the pebbles wedged too high to lift the water. "
       "It costs no feather, so try another mix."
     </p>
+    <p>
+      <strong>"A long flight "</strong>
+      "is jug after jug, on three feathers. A miss costs one, and three jugs in a row won without "
+      "a miss give one back. The flight ends when they’re all gone, so see how many jugs you can win."
+    </p>
     <p>"There are five new jugs every day. Tab moves among the pebbles, and Space picks one."</p>
     <shortcuts.Sheet commands={commands}/>
-    <footer><button class="primary" on.click={@is_open = false}>"Got it"</button></footer>
+    <footer>
+      <button on.click={take_flight()}>"Long flight"</button>
+      <button class="primary" autofocus on.click={@is_open = false}>"Got it"</button>
+    </footer>
   </dialog.Dialog>
 }

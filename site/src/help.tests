@@ -53,3 +53,11 @@ test "on a small screen the help opens at its top, with its button in view" {
     expect box.y >= 0.0 and box.y + box.height <= F64(height)
   }
 }
+
+test "the help explains flights, and Enter still just closes it" {
+  tab = open_game()
+  strike(tab, ["?"])
+  expect tab.texts(css("dialog p")).any(it => it.starts_with("A long flight is jug after jug"))
+  strike(tab, ["enter"])
+  expect tab.count(css("dialog")) == 0 and tab.address() == "/?jugs=1"
+}

@@ -50,6 +50,7 @@ pub view Summary() {
         <button class="ghost" on.click={day.visit_todays_jugs()}>"Today’s jugs"</button>
       }
       <button on.click={copy_score(words.boast(game.card), "jugs={day.seed}")}>"Copy score"</button>
+      <button on.click={flights.visit_long_flight(game.book)}>"Long flight"</button>
       <button class="primary" on.click={day.visit_new_jugs()}>"Five new jugs"</button>
     </footer>
   </dialog.Dialog>

@@ -1,12 +1,14 @@
 import math { pi }
 import test_tabs { BrowserTab, TestColor, css, wait }
 
+import ./flying
 import ./playing {
   color_at, explaining_camera, first_camera, first_puzzle, is_water, open_game, open_still,
 }
 import ./rules/drop { Drop }
 import ./rules/geometry { Point, mix }
 import ./rules/puzzle { Hour, Puzzle }
+import ./rules/route
 import ./scene/camera { Camera, Screen }
 
 with test_tabs
@@ -414,4 +416,22 @@ test "at every hour, the band between beak and brim stands out from the sky and 
   ] {
     expect contrast(band, color_at(tab, camera, place)) > 1.7
   }
+}
+
+test "the tallest cylinder of a flight is painted with sky above it" {
+  set_time_limit(120s)
+  tab = flying.open_flying("/?flight=915", earlier: [(915, "w".repeat(10))])
+  flying.drop_whole_pile(tab)
+  posed = route.puzzle_at(915, 11)
+  tried = posed.drop(Set.of(List.filled_by(posed.pile.size, i => Int(i))))
+  frame = Layout(posed.pile, false).explaining(tried.left_out).frame
+  camera = Camera.showing(frame, playing.desktop, peak: cylinder.peak(tried))
+
+  // The spilled water ends at 358, and 4 of stone lie on it.
+  colors = [356.0, 360.0, 364.0].map(volume => {
+    color_at(tab, camera, Point(490.0, volume / 227.0 * posed.jug.height))
+  })
+
+  expect is_water(colors[0]) and colors[1].r > colors[1].b and colors[2].b > 200
+  expect not is_water(colors[2])
 }

@@ -3,6 +3,7 @@ import browser
 import icons { Icon }
 
 import ./game
+import ./paint/cylinder
 import ./picture
 import ./rules/geometry { Point }
 import ./rules/stone { Stone }
@@ -15,7 +16,9 @@ pub var screen = measure_screen()
 live layout = Layout(game.puzzle.pile, @screen.is_tall())
 live explanation = @layout.explaining(game.attempt?.drop.left_out else [])
 live room_made = game.attempt?.room_made(game.seconds) else 0.0
-live camera = Camera.showing(@layout.frame.toward(@explanation.frame, @room_made), @screen)
+live peak = if game.attempt is some(shown) { cylinder.peak(shown.drop) * @room_made } else { 0.0 }
+live frame = @layout.frame.toward(@explanation.frame, @room_made)
+live camera = Camera.showing(@frame, @screen, peak: @peak)
 
 fn measure_screen() -> Screen {
   (width, height) = Window.size()

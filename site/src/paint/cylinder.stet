@@ -184,6 +184,11 @@ fn paint_excess(pen: Pen, tried: Drop) {
   }
 }
 
+// How high the picture goes, with a label on top. A full jug that spills much can outgrow the crow.
+pub fn peak(tried: Drop) -> F64 {
+  cylinder_level(tried.jug, F64(tried.marks.water + tried.volume())) + 40.0
+}
+
 // These are placed from the middle of the cylinder's floor.
 fn labels_of(tried: Drop, lettering: F64) -> List<Label> {
   unit = cylinder_level(tried.jug, 1.0)

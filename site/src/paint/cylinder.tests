@@ -2,6 +2,7 @@ import ../playing { enough, first_puzzle, screen_sizes }
 import ../rules/geometry { area }
 import ../rules/picks { pick_over }
 import ../rules/puzzle { Hour, Puzzle }
+import ../rules/route
 import ../scene/camera { Camera, Screen }
 
 fn dropping(numbers: [Int]) -> Drop {
@@ -108,11 +109,25 @@ test "so are those of jugs with the thinnest slices or the narrowest cylinders" 
 
 fn expect_readable(seed: Int, hour: Hour) {
   posed = Puzzle(seed, hour)
-  tried = posed.drop(pick_over(posed, seed % 120 - 30, seed))
+  expect_readable_after(posed, posed.drop(pick_over(posed, seed % 120 - 30, seed)))
+}
+
+test "so are those of a flight's jugs" (seed: u16) {
+  set_time_limit(240s)
+  posed = route.puzzle_at(seed, seed % 12 + 1)
+  expect_readable_after(posed, posed.drop(pick_over(posed, seed % 190 - 30, seed)))
+}
+
+test "so are those of the fullest jugs of a flight, when the whole pile goes in" {
+  posed = route.puzzle_at(each(85, 496, 683, 915, 1113), 11)
+  expect_readable_after(posed, posed.drop(pick_over(posed, 205, 0)))
+}
+
+fn expect_readable_after(posed: Puzzle, tried: Drop) {
   for (width, height) in screen_sizes {
     screen = Screen { width: F64(width), height: F64(height) }
     layout = Layout(posed.pile, screen.is_tall()).explaining(tried.left_out)
-    camera = Camera.showing(layout.frame, screen)
+    camera = Camera.showing(layout.frame, screen, peak: peak(tried))
     (lettering, distance) = (camera.lettering(), layout.cylinder_distance)
     figures = stone_labels(tried, layout.places) + labels_of(tried, lettering)
       .map(label => Label { ..label, place: label.place + Point(distance, 0.0) })
@@ -124,6 +139,10 @@ fn expect_readable(seed: Int, hour: Hour) {
       corner = camera.to_screen(label.place + Point(reach.x, -reach.y))
       expect label.size * lettering * camera.scale >= 8.0
       expect corner.x < screen.width and corner.y < screen.height - screen.bar_height()
+
+      // The header's three buttons are in the top right corner.
+      top = camera.to_screen(label.place + reach).y
+      expect top > 0.0 and (top > 52.0 or corner.x < screen.width - 150.0)
       for other in labels[..i] {
         (apart, least) = (other.place - label.place, reach + reach_of(other, lettering))
         expect apart.x.abs() > least.x or apart.y.abs() > least.y

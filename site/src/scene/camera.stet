@@ -32,15 +32,20 @@ pub fn Frame.toward(self, other: Frame, share: F64) -> Frame {
 // everything, so two stones of the same volume cover the same area wherever they are.
 pub data Camera { origin: Point, scale: F64 }
 
-pub fn Camera.showing(frame: Frame, screen: Screen) -> Camera {
+// `peak` is a height that has to be in view too. On a wide screen it may rise between the header's
+// title and its buttons, since a sideways phone's numbers can't be made any smaller.
+pub fn Camera.showing(frame: Frame, screen: Screen, peak: F64 = 0.0) -> Camera {
+  ceiling = if screen.is_tall() { screen.header_height() } else { 0.0 }
   room = max(1.0, screen.height - screen.header_height() - screen.bar_height())
   (width, height) = (frame.right - frame.left, frame.top - frame.bottom)
-  scale = min(max(1.0, screen.width) / width, room / height)
+  under_peak = (room + screen.header_height() - ceiling) / max(height, peak - frame.bottom)
+  scale = min(max(1.0, screen.width) / width, min(room / height, under_peak))
 
   // Most of any spare height goes to the sky.
   top = screen.header_height() + (room - height * scale) * 0.75
   middle = mix(frame.left, frame.right, 0.5)
-  Camera { origin: Point(screen.width / 2.0 - middle * scale, top + frame.top * scale), scale }
+  floor = max(top + frame.top * scale, ceiling + peak * scale)
+  Camera { origin: Point(screen.width / 2.0 - middle * scale, floor), scale }
 }
 
 // How much larger than usual the picture's writing has to be, so that it can be read on a phone.

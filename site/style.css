@@ -129,6 +129,7 @@ canvas {
 
 @media (width < 380px) and (orientation: portrait) {
   .bar { gap: 4px; padding-block: 6px }
+  .bar h2.long { font-size: 0.9rem }
   .bar p { line-height: 1.25 }
 }
 

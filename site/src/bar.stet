@@ -90,7 +90,12 @@ pub view Bar() {
     <div role="status"><Message/></div>
     <div class="actions">
       <SideButton/>
-      <button id="main" class="primary" disabled={game.phase == :choosing and game.choice.is_empty()} on.click={go_on()}>
+      <button
+        id="main"
+        class="primary"
+        disabled={game.phase == :choosing and game.choice.is_empty()}
+        on.click={go_on()}
+      >
         {@main_label}
       </button>
     </div>
@@ -126,11 +131,12 @@ view Message() {
       if game.last_move == :gave_up {
         <h2>"This would have done it."</h2>
       } else {
-        <h2>
+        is_last_miss = game.flown?.feathers() == 0
+        <h2 class.long={is_last_miss}>
           {words.headline(attempt.drop.outcome)}
           if game.phase == :won and game.flown is none { <Feathers count={game.score.feathers()}/> }
           if game.effect == :feather_regained { " A feather came back." }
-          if game.flown?.feathers() == 0 { " No feathers left." }
+          if is_last_miss { " No feathers left." }
         </h2>
       }
       if game.effect == :too_late {

@@ -1,5 +1,6 @@
 import test_tabs { BrowserTab, css, wait }
 
+import ./flying { drop_whole_pile, open_flying }
 import ./playing { message, open_dropped }
 import ./scene/camera { Screen }
 
@@ -35,6 +36,19 @@ test "on any screen, the longest words fit in the bar without covering the pictu
   set_time_limit(120s)
   tab = open_dropped(20270161, :dawn, List.filled_by(14, i => i + 1))
   expect message(tab)[1].char_count() > 190
+  expect_room_on_any_screen(tab)
+}
+
+test "so do a flight's, with its longer buttons and the news of its end" {
+  set_time_limit(240s)
+  tab = open_flying("/?flight=241", earlier: [(241, "w".repeat(10) + each("", "ss"))])
+  expect_room_on_any_screen(tab)
+  drop_whole_pile(tab)
+  expect message(tab)[1].char_count() > 200
+  expect_room_on_any_screen(tab)
+}
+
+fn expect_room_on_any_screen(tab: BrowserTab) {
   for (width, height) in playing.screen_sizes {
     screen = Screen { width: F64(width), height: F64(height) }
     tab.resize(width, height)

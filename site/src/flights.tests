@@ -290,3 +290,8 @@ test "Long flight starts a new one if the last has ended, or there has been none
   expect number is some(new) and not [9, 2, 3].has(new)
   expect standing(tab) == "Jug 1, 3"
 }
+
+test "pressing things at random in a flight breaks nothing" {
+  set_time_limit(240s)
+  open_flying("/?flight=1", earlier: [(1, "wss")]).run_random_steps(40)
+}

@@ -67,9 +67,14 @@ test "so do far jugs, and those of flights with odd numbers" {
   expect_rules_kept(seed, each(1, 2, 10, 11, 500, 1_000_000_000))
 }
 
-test "in 400 jugs, no fixed number of the largest pebbles is right in more than a quarter" {
+test "in 400 jugs, the room shrinks, and no count of the largest pebbles is often right" {
   set_time_limit(240s)
   puzzles = List.filled_by(400, i => puzzle_at(i / 20 + 1, i % 20 + 1))
+  for jugs in puzzles.chunks(20) {
+    expect [1, 10, 11, 20].map(number => jugs[number - 1].marks).map(it => it.brim - it.beak)
+      == [16, 7, 6, 6]
+  }
+
   for count in 1..=16 {
     expect puzzles.count(posed => {
       posed.marks.is_just_enough(posed.pile[..min(count, posed.pile.size)].sum(it => it.volume))

@@ -6,7 +6,7 @@ A thirsty crow is perched on a glass jug. Pick by eye the pebbles that will rais
     stet test    # needs Node 22.15 or later, and Chromium
     stet prove
 
-Click or tap a pebble to pick it, or use Tab and Space. The `?` key lists the shortcuts. Each day has five jugs, from dawn to sunset, with less room for error in each. A jug earns three feathers on the first try, two on the second and one after that. Giving up shows an answer, and earns none. The scorecard, behind the feather in the corner, offers five more jugs, and copies your score with a link that gives a friend the same ones. Scores are kept in the browser.
+Click or tap a pebble to pick it, or use Tab and Space. The `?` key lists the shortcuts. Each day has five jugs, from dawn to sunset, with less room for error in each. A jug earns three feathers on the first try, two on the second and one after that. Giving up shows an answer, and earns none. The scorecard, behind the feather in the corner, offers five more jugs, and copies your score with a link that gives a friend the same ones. It also offers a long flight, in which only a good eye gets far. Scores are kept in the browser.
 
 It's written in Stet, whose pages are experimental. It has been tried only in Chromium.
 
@@ -53,19 +53,22 @@ SPEC.md leaves the rest open, and these are the choices that were made.
 - **The feathers.** A miss costs one, and a jam changes nothing. Three jugs in a row won without a miss give one back, up to three. The count restarts then, and after a miss, whose jug doesn't count. A flight ends with its last feather, or with "End flight", and its **length** is the number of jugs won.
 - **The log,** behind the feather in the corner, has the length, the best length in this browser and each jug reached. It says "New best!" when the flight is longer than every other, and at least 1.
 
-The ticket left these open.
+These are the choices that were made for flights.
 
 - **A flight has been played** once a win, a miss or "End flight" has counted in it. So looking at a friend's link, or at an old log, doesn't change where "Long flight" leads.
 - **An address that names `jugs`** gives a day, even if its number can't be read.
 - **"End flight"** is offered where "Give up" is: after a miss or a jam. The feathers that were left stay in the header.
-- **An ended flight's pebbles can't be picked.** Its bar offers an answer to the jug that ended it, even after a reload.
+- **An ended flight's pebbles can't be picked.** Its bar offers an answer, even after a reload.
 - **A jug is reached** as soon as the one before it is won. The jug that took the last feather has only its misses for marks.
+- **A tab that has fallen behind** keeps its jug, says that a drop there scores nothing, and offers "Next jug".
+- **A flight's known answer** is found among the pile's right totals by trial drops. Its jugs hold at least 190, which keeps those few.
 
 ## Limits
 
 - **A fall is cut off** 2.5 seconds after the last stone is let go. In about 1 in 100, a stone is still moving then, and is measured where it is. In about 1 in 3,000, two stones end up overlapping by a few pixels.
 - **A heap is measured to the nearest unit.** So a right total that lacks less than half a unit of water wins. Among crowded stones, that can leave the surface about 8 pixels below the beak.
-- **Jugs start a third to just over half full,** since the answer must lie under water.
+- **A day's jugs start a third to just over half full,** since the answer must lie under water. A flight's start up to four fifths full.
+- **A flight is only as safe as the browser's storage.** If that's full, the page says so and plays on, but a reload goes back to what was saved. It has no lock either, so of two drops made in two tabs within a few milliseconds, one may be lost.
 
 ## What's proved
 
@@ -78,15 +81,18 @@ These hold for calls that return. Nothing is proved about panics.
 - **Puzzles.** Every puzzle's answer wins, with no stone left out and every corner of every stone under water. This rule is checked on every puzzle by a trial drop, and what's proved is that no puzzle can skip the check. That the generator always finds such an answer is only tested, and so is the water's level. Each jug of a day leaves less room between beak and brim than the one before.
 - **The explanation's numbers.** The slices make up the jug with no gap or overlap. Each slice's label is what it holds, so those add up to the jug. Each picked stone's label is its volume, whether it went in or not, so those add up to the total. The stone that lifts the water, the stone that sat too high and the pebbles that didn't fit add up to the total too. The explanation writes nothing but its labels and its captions. That they reach the canvas, where a slice's label goes, the words on the cylinder and the words in the bar are only tested.
 - **Scores.** A win earns three feathers with no misses, two with one and one after that, and nothing else earns any. Each miss is kept as its exact amount, and a jam changes no score. Recording a move never changes a finished jug's score, or another jug's. Whatever a handler records is giving up, or the verdict of a drop that it has made. No handler records a move without asking whether the bar is ready. How long the bar pauses, and that every drop is recorded, once and for the right jug, are only tested. Claims about handlers rest on Stet's experimental model of a page.
+- **A flight's jugs.** The room, the range of the need, its distance from the one before, and the pile's count, total and small pebbles are as given above, for every jug of every flight. No total is right for two jugs running. Each has passed the same trial as a day's puzzle, and is the jug that the log is given to draw. The order of the shapes, the spread of the needs, that the pile doesn't go with the need, and that an answer is always found are only tested.
+- **A flight's score.** It starts with three feathers, and each move changes the feathers, the length and the count toward a feather just as given above. From the pebbles that are picked, only a wrong total costs a feather, and it's kept as its exact distance. A move at any jug but the one reached changes nothing, and nor does a jam, or any move in an ended flight. No move takes back a win or a miss, or changes another flight. The best, "New best!" and the flight to go back to are worked out as given above. Whatever a handler records is the verdict of a drop that it has made, or an end that the player has agreed to. That every drop is recorded for the jug on the screen, that a reload or another tab reads the same flight back, and all that the page shows of it are only tested.
 
 ## What's only tested
 
 - Everything in floating point: that a stone's outline encloses its volume, that stones come to rest inside the glass, that the water's level and the spill add up all through a fall, that a puddle never shrinks, that the right stone is said to lift the water, and that a slice keeps its area on its way to the cylinder. Tall heaps are counted on a grid, and verdicts are compared with the water's level.
-- That a link keeps its jugs. One jug of each of the ten styles is held to known figures, and won on the page. Checksums cover all the jugs of a month and of ten other numbers.
+- That a link keeps its jugs. One jug of each of the ten styles is held to known figures, and won on the page. Checksums cover all the jugs of a month and of ten other numbers, and 14 jugs from each of six flights.
 - The painting, for the first jug of `?jugs=1`. Tests read pixels back for the size of a stone in the pile, in the air and under water, the areas of the water and the puddle, the beak and its line, and the cylinder's width and layers. They see that the numbers are written, but can't read them. Ticks are measured against their pebbles on four screens.
 - The painting of stone that sat too high and of pebbles that didn't fit, in three other jugs, and the band's contrast at all five hours.
 - That the picture's figures add up to the verdict, for random picks. On eight screens from 568x320 up, that they're large enough to read and clear of each other, and that the bar holds a long account without covering the picture.
 - The page's words and figures, the keys, saving, full storage, midnight, several tabs at once, a small phone, double clicks, late taps, interrupted drops and changes to reduced motion.
+- Flights on the page: the header, the prompts, the log and its copy, that nothing shows a result before the stones settle, tabs that are behind or drop at once, the keys, and a log of 30 jugs on a small phone. The feathers are also compared with a plain model, through a save after every move.
 - Where the crow puts its beak after each verdict.
 
 No test listens to the sound.
@@ -95,10 +101,10 @@ No test listens to the sound.
 
 | In site/src | |
 |-|-|
-| rules/ | Water, stones, jugs, the fall, puzzles, slices and scores, with most of the claims |
+| rules/ | Water, stones, jugs, the fall, puzzles, slices, scores and flights, with most of the claims |
 | scene/ | Where things are at each moment: the camera, the pile, flying stones and the crow |
 | paint/ | How each thing is painted. picture.stet puts them together |
-| game.stet, day.stet | The state of play, and the saved scorecards |
+| game.stet, day.stet, flights.stet | The state of play, the saved scorecards and the saved flights |
 | The other files | The views, their words and the sound |
 
-The page uses Stet's look, icons, dialog, toasts, tooltips and shortcuts. It leaves out extra/data_table, because the scorecard is a fixed list of five jugs, with no columns to sort or filter. The page stays light in dark mode, since its sky tells the hour.
+The page uses Stet's look, icons, dialog, toasts, tooltips and shortcuts. It leaves out extra/data_table, because the scorecard and the log are lists of jugs in a fixed order, with no columns to sort or filter. The page stays light in dark mode, since its sky tells the hour.

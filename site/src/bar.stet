@@ -51,7 +51,7 @@ action end_flight() {
   if not is_ready() { return }
   is_agreed = await dialog.confirm(
     "End this flight?",
-    detail: "You’ll see an answer to this jug. The flight keeps its length, and can’t be flown again.",
+    detail: "You’ll see an answer. The flight keeps its length, and can’t be flown again.",
     accept: "End it",
     decline: "Keep flying",
     is_destructive: true,

@@ -65,7 +65,7 @@ pub view Help() {
     <p>
       <strong>"A long flight "</strong>
       "is jug after jug, on three feathers. A miss costs one, and three jugs in a row won without "
-      "a miss give one back. The flight ends when they’re all gone, so see how many jugs you can win."
+      "a miss give one back. The flight ends when they’re all gone, so see how far you get."
     </p>
     <p>"There are five new jugs every day. Tab moves among the pebbles, and Space picks one."</p>
     <shortcuts.Sheet commands={commands}/>

@@ -63,6 +63,19 @@ These are the choices that were made for flights.
 - **A tab that has fallen behind** keeps its jug, says that a drop there scores nothing, and offers "Next jug".
 - **A flight's known answer** is found among the pile's right totals by trial drops. Its jugs hold at least 190, which keeps those few.
 
+## The drink
+
+After a win, in a day or a flight, the crow drinks all that it can reach. The water sinks to the dashed line, in the jug and in the cylinder, and within four seconds the crow is content. A faint ring stays where the water had stood. The bar adds "The crow drank 11." with the verdict, or "The crow just wet its beak." if that's nothing, and then there's no ring. A win that scores nothing gets its drink too, and with reduced motion it's finished at once. It isn't saved or shared.
+
+8. The crow drinks only after the player's own win, and never takes the water below the dashed line.
+9. Drinking changes no verdict, feather, saved score or link.
+
+These are the choices that were made for the drink.
+
+- **The crow drinks only water.** Stone that stands above the dashed line, or didn't fit, is no part of the drink. So after such a win, the crow drinks less than the bar's sum less the beak.
+- **The cylinder's figures still add up to the verdict.** They give the water that's left and the water that was drunk. Stone that the drink uncovers moves above the water, and is "left dry".
+- **At an answer that's shown,** the crow dips its beak for as long as it's watched, but takes no water.
+
 ## Limits
 
 - **A fall is cut off** 2.5 seconds after the last stone is let go. In about 1 in 100, a stone is still moving then, and is measured where it is. In about 1 in 3,000, two stones end up overlapping by a few pixels.

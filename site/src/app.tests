@@ -62,7 +62,8 @@ test "a win counts stone that is under water above the beak" {
   tab.click("Drop 9 pebbles")
   expect message(tab) == [
     "Just enough!",
-    "75 of water and 135 of stone make 210. The beak is at 188, and the brim at 210.",
+    "75 of water and 135 of stone make 210. The beak is at 188, and the brim at 210. "
+      + "The crow drank 15.",
   ]
 }
 

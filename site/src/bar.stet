@@ -139,11 +139,14 @@ view Message() {
           if is_last_miss { " No feathers left." }
         </h2>
       }
-      if game.effect == :too_late {
-        <p>"This jug was already finished, so that drop scored nothing."</p>
-      } else {
-        <p>{words.account(attempt.drop)}</p>
-      }
+      <p>
+        if game.effect == :too_late {
+          "This jug was already finished, so that drop scored nothing."
+        } else {
+          {words.account(attempt.drop)}
+        }
+        if attempt.drink is some(drink) { " {words.drank(drink)}" }
+      </p>
     }
   }
 }

@@ -124,7 +124,7 @@ test "neither a win nor a miss scores in a tab that still shows a finished jug" 
   drop_smallest(second)
   expect message(second)[1] == scored_nothing and standing(second) == "Jug 1, 3"
   drop_only(second, answer_to(4, 1))
-  expect message(second) == ["Just enough!", scored_nothing]
+  expect message(second) == ["Just enough!", "{scored_nothing} The crow drank 4."]
   for tab in [first, second] {
     tab.reload()
     expect standing(tab) == "Jug 2, 3"
@@ -242,7 +242,10 @@ test "a flight that ended in another tab can't be flown on, whether this one has
   tab.store(:local, "flights", ended, is_heard: is_heard)
   wait(500ms)
   press(tab, css("#main"))
-  if not is_heard { expect message(tab)[1] == scored_nothing }
+  if not is_heard {
+    expect message(tab)[1] == "{scored_nothing} The crow drank 4."
+  }
+
   expect log_of(tab)[0] == "A flight of 0 jugs" and tab.stored(:local, "flights") == ended
 }
 

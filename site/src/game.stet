@@ -104,10 +104,13 @@ fn hold_scores() {
 
 fn play_answer() {
   @choice = @puzzle.answer
-  play(:gave_up, Attempt(@puzzle, @choice))
+  play(:gave_up, Attempt.of_answer(@puzzle))
 }
 
 fn play(move: Move, take shown: Attempt) {
+  // The crow drinks after each of the player's own wins, scored or not, and after nothing else.
+  proved require (shown.drink is not none) == (move == :dropped(:just_enough))
+
   @last_move = move
   @seconds = if is_motion_reduced() { shown.finished_at() } else { 0.0 }
   @attempt = shown

@@ -69,7 +69,8 @@ test "a total that is just the brim's wins" {
   set_time_limit(120s)
   expect message(open_dropped(20270108, :dawn, [1, 2, 3, 4, 5, 6, 7, 8])) == [
     "Just enough!",
-    "75 of water and 135 of stone make 210. The beak is at 188, and the brim at 210.",
+    "75 of water and 135 of stone make 210. The beak is at 188, and the brim at 210. "
+      + "The crow drank 12.",
   ]
 }
 

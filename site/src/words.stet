@@ -1,4 +1,5 @@
 // What the page says about stones, drops and scores.
+import ./rules/drink { Drink }
 import ./rules/drop { Drop }
 import ./rules/flight { Flight }
 import ./rules/puzzle { Hour, Puzzle }
@@ -48,6 +49,10 @@ pub fn account(tried: Drop) -> Text {
   text.add(" The beak is at {marks.beak}, and the brim at {marks.brim}.")
   if tried.lift() < total { text.add(" In the end, {listed(mishaps(tried))}.") }
   text
+}
+
+pub fn drank(drink: Drink) -> Text {
+  if drink.water == 0 { "The crow just wet its beak." } else { "The crow drank {drink.water}." }
 }
 
 fn mishaps(tried: Drop) -> List<Text> {

@@ -1,4 +1,5 @@
 // A drop as it's shown. Times are in seconds since the player let the stones go.
+import ../rules/drink { Drink, drink_from }
 import ../rules/drop { Drop, Water }
 import ../rules/geometry { Point, Pose, mix }
 import ../rules/puzzle { Choice, Puzzle, falling_order }
@@ -8,10 +9,11 @@ import ../rules/tumble
 pub const flight_seconds = 0.6
 
 // `positions` has the place in the pile of each stone that goes in, and `left_behind` of the rest.
-pub data Attempt { drop: Drop, positions: List<Int>, left_behind: List<Int> }
+pub data Attempt { drop: Drop, positions: List<Int>, left_behind: List<Int>, drink: Drink? }
 
 pub fn Attempt.new(posed: Puzzle, choice: Choice) -> Attempt {
   claim identical(result.drop, posed.drop(choice))
+  claim result.drink == drink_from(result.drop)
 
   // Each stone that flies is one that was picked, and is the same stone that lands in the jug.
   claim result.positions.size == result.drop.stones.size
@@ -30,8 +32,16 @@ pub fn Attempt.new(posed: Puzzle, choice: Choice) -> Attempt {
   Attempt {
     positions: drop.admitted.map(index => picked[index]),
     left_behind: drop.refused.map(index => picked[index]),
+    drink: drink_from(drop),
     drop,
   }
+}
+
+// An answer that's shown isn't the player's own win, so it earns no drink.
+pub fn Attempt.of_answer(posed: Puzzle) -> Attempt {
+  claim result.drink is none and identical(result.drop, posed.drop(posed.answer))
+
+  Attempt { ..Attempt(posed, posed.answer), drink: none }
 }
 
 // Goes smoothly from 0 at `start` to 1 once `length` more has passed.

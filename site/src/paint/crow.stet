@@ -26,6 +26,7 @@ const wing = """
 const quills = "M -46 -4 L -100 -22 M -38 -13 L -76 -27 M -26 -21 L -50 -31"
 const upper_beak = "M 14 15 C 38 17 58 11 {beak_reach} 0 L 14 -1 Z"
 const lower_beak = "M 12 0 L 64 0 Q 44 -11 12 -13 Z"
+const smiling_eye = "M -4 3 C -3 18 15 18 16 3 C 11 10 1 10 -4 3 Z"
 
 pub fn paint(pen: Pen, feet: Point, posture: Posture, clock: F64) {
   breath = 0.015 * (clock * 2.2).sin()
@@ -33,7 +34,7 @@ pub fn paint(pen: Pen, feet: Point, posture: Posture, clock: F64) {
     paint_legs(pen)
     paint_neck(pen, posture)
     placed(pen, hip, posture.tilt + breath, () => paint_body(pen, posture.wing))
-    placed(pen, posture.head, posture.gaze, () => paint_head(pen, posture.gape, clock))
+    placed(pen, posture.head, posture.gaze, () => paint_head(pen, posture, clock))
   })
 }
 
@@ -70,11 +71,12 @@ fn paint_body(pen: Pen, wing_lift: F64) {
   })
 }
 
-fn paint_head(pen: Pen, gape: F64, clock: F64) {
-  placed(pen, Point {}, -gape, () => fill_path(pen, lower_beak, "#30323f"))
+fn paint_head(pen: Pen, posture: Posture, clock: F64) {
+  placed(pen, Point {}, -posture.gape, () => fill_path(pen, lower_beak, "#30323f"))
   fill_circle(pen, Point {}, 25.0, black)
   fill_path(pen, upper_beak, horn)
   fill_circle(pen, Point(8.0, 4.0), 14.0, black)
+  if posture.is_content { return fill_path(pen, smiling_eye, "#fdf6e9") }
 
   is_blinking = (clock * 1.5).sin() > 0.995
   eye = Point(6.0, 7.0)

@@ -8,6 +8,9 @@ import ../rules/tumble
 // Each stone flies from the pile to the mouth of the jug, where the film takes over.
 pub const flight_seconds = 0.6
 
+// How long the crow keeps its beak in the water for each sip.
+pub const sip_seconds = 0.5
+
 // `positions` has the place in the pile of each stone that goes in, and `left_behind` of the rest.
 pub data Attempt { drop: Drop, positions: List<Int>, left_behind: List<Int>, drink: Drink? }
 
@@ -60,7 +63,31 @@ pub fn Attempt.explained_from(self) -> F64 { @settled_at() + 1.2 }
 // Nothing but the crow moves after this.
 pub fn Attempt.finished_at(self) -> F64 { @explained_from() + 2.7 }
 
-pub fn Attempt.water_at(self, seconds: F64) -> Water { @drop.water_at(seconds - flight_seconds) }
+// When each sip begins. The last is late enough to be seen in the cylinder.
+pub fn Attempt.sips(self) -> List<F64> {
+  drink = @drink else return []
+  List.filled_by(if drink.water == 0 { 1 } else { 3 }, sip => @settled_at() + 0.4 + 1.15 * F64(sip))
+}
+
+// How far the crow has got with its drink, from 0 to 1.
+fn Attempt.share_drunk(self, seconds: F64) -> F64 {
+  sips = @sips()
+  var share = 0.0
+  for start in sips { share += ease(seconds, start, sip_seconds) / F64(sips.size) }
+  share
+}
+
+pub fn Attempt.water_at(self, seconds: F64) -> Water {
+  spec raised = @drop.water_at(seconds - flight_seconds)
+  claim if @drink is none { identical(result, raised) }
+
+  water = @drop.water_at(seconds - flight_seconds)
+  if @drink is none { return water }
+
+  // A win can leave the water a hair below the line, and then there's none to take.
+  lowest = min(water.level, @drop.jug.level_of(@drop.marks.beak))
+  Water { ..water, level: mix(lowest, water.level, 1.0 - @share_drunk(seconds)) }
+}
 
 // The poses of the stones that have left their places in the pile, in the order that they left.
 pub fn Attempt.poses_at(self, seconds: F64, places: [Pose]) -> List<Pose> {

@@ -1,3 +1,6 @@
+import ../rules/picks { pick_over }
+import ../rules/puzzle { Hour }
+import ../rules/route
 import ./layout { Layout }
 
 test "each stone travels from its own place in the pile to its rest, without a jump" {
@@ -34,4 +37,45 @@ test "a stone that didn't fit slides aside from its own place, and never leaves 
   for i, pose in last {
     expect (pose.center - explanation.places[i].center).length() < 0.001
   }
+}
+
+// The level at each twentieth of a second from the verdict, for five seconds.
+fn levels_of(shown: Attempt) -> List<F64> {
+  List.filled_by(101, step => shown.water_at(shown.settled_at() + F64(step) / 20.0).level)
+}
+
+test "a win's water sinks to the line in four seconds, and no other water moves" (
+  seed: u16,
+  hour: Hour,
+  is_flight: Bool,
+) {
+  set_time_limit(120s)
+  posed = if is_flight { route.puzzle_at(seed, seed % 12 + 1) } else { Puzzle(seed, hour) }
+  line = posed.jug.level_of(posed.marks.beak)
+  for choice in [posed.answer] + [-20, 0, 4, 30].map(excess => pick_over(posed, excess, seed)) {
+    shown = Attempt(posed, choice)
+    (levels, stood) = (levels_of(shown), shown.drop.final_water().level)
+    if shown.drop.outcome.verdict != :just_enough or stood < line {
+      expect levels.all(level => level.is_near(stood, 0.001))
+      continue
+    }
+
+    expect levels[0].is_near(stood, 0.001)
+    for step in 1..levels.size { expect line - 0.001 < levels[step] <= levels[step - 1] }
+    expect levels[80..].all(level => level.is_near(line, 0.001))
+    expect shown.water_at(shown.finished_at()).level.is_near(line, 0.001)
+  }
+}
+
+test "an answer that's shown keeps its water" {
+  posed = Puzzle(1, :dawn)
+  expect levels_of(Attempt.of_answer(posed))
+    .all(level => level.is_near(posed.jug.level_of(202), 0.001))
+}
+
+test "a win that leaves the water a hair below the line neither lowers nor lifts it" {
+  shown = Attempt(Puzzle(20270283, :sunset), Set.of([1, 2, 3, 5, 6, 7, 9]))
+  stood = shown.drop.final_water().level
+  expect shown.drink == Drink { water: 0 } and stood < shown.drop.jug.level_of(184) - 5.0
+  expect levels_of(shown).all(level => level.is_near(stood, 0.001))
 }

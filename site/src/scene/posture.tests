@@ -1,14 +1,16 @@
 import ../rules/puzzle { Puzzle }
 
-// How far the tip of the beak is above its mark, at each tenth of a second once the crow has had
-// time to take in the verdict.
+// How far the tip of the beak is above its mark.
+fn beak_height(shown: Attempt, seconds: F64) -> F64 {
+  (jug, stance) = (shown.drop.jug, during(shown, seconds))
+  tip = perch(jug) + stance.head + Point.toward(stance.gaze) * beak_reach
+  tip.y - jug.level_of(shown.drop.marks.beak)
+}
+
+// The same at each tenth of a second once the crow has had time to take in the verdict.
 fn beak_heights(posed: Puzzle, positions: [Int]) -> List<F64> {
   shown = Attempt(posed, Set.of(positions))
-  List.filled_by(60, tenth => {
-    stance = during(shown, shown.settled_at() + 0.4 + F64(tenth) / 10.0)
-    tip = perch(posed.jug) + stance.head + Point.toward(stance.gaze) * beak_reach
-    tip.y - posed.jug.level_of(posed.marks.beak)
-  })
+  List.filled_by(60, tenth => beak_height(shown, shown.settled_at() + 0.4 + F64(tenth) / 10.0))
 }
 
 test "the crow drinks after a win, strains after a shortfall, and stands back from a spill" {
@@ -29,4 +31,35 @@ test "the crow doesn't drink after too much stone, though the water is within re
 test "the crow strains after a jam" {
   heights = beak_heights(Puzzle(20270109, :afternoon), [0, 2, 3, 5, 6, 7])
   expect heights.all(height => height.abs() < 0.01)
+}
+
+test "the water sinks only while the beak is in it" {
+  shown = Attempt(Puzzle(1, :dawn), Set.of([1, 2, 3, 4, 8, 9, 10, 11, 12]))
+  var sinking = 0
+  for frame in 0..500 {
+    seconds = shown.settled_at() + F64(frame) / 100.0
+    if shown.water_at(seconds).level == shown.water_at(seconds + 0.01).level { continue }
+    expect beak_height(shown, seconds).abs() < 1.0
+    sinking += 1
+  }
+
+  expect sinking > 100
+}
+
+test "the crow dips its beak after any win, and is then content for good" {
+  positions: List<Int> = each([1, 2, 3, 4, 8, 9, 10, 11, 12], [1, 2, 3, 5, 8, 9, 10, 12])
+  shown = Attempt(Puzzle(1, :dawn), Set.of(positions))
+  dip = shown.settled_at() + 0.5
+  expect beak_height(shown, dip).abs() < 0.01 and not during(shown, dip).is_content
+  for seconds in [shown.finished_at(), shown.settled_at() + 4.0, shown.settled_at() + 14.0, 1e6] {
+    expect during(shown, seconds).is_content and beak_height(shown, seconds) > 100.0
+  }
+}
+
+test "at an answer that's shown, the crow goes on dipping its beak" {
+  shown = Attempt.of_answer(Puzzle(1, :dawn))
+  moments = List.filled_by(40, tenth => 60.0 + F64(tenth) / 10.0)
+  heights = moments.map(seconds => beak_height(shown, seconds))
+  expect heights.any(height => height.abs() < 0.01) and heights.any(height => height > 100.0)
+  expect not moments.any(seconds => during(shown, seconds).is_content)
 }

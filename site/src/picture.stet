@@ -29,7 +29,8 @@ pub fn paint(
     none => paint_puzzle(pen, layout, clock)
     some(shown) => {
       paint_attempt(pen, layout, explanation, shown, game.seconds, clock)
-      cylinder.paint(pen, shown.drop, explanation, lettering, game.seconds - shown.explained_from())
+      (drunk, seconds) = (shown.drunk_at(game.seconds), game.seconds - shown.explained_from())
+      cylinder.paint(pen, shown.drop, drunk, explanation, lettering, seconds)
     }
   }
 }

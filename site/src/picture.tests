@@ -164,6 +164,25 @@ test "the cylinder shows spilled water above its brim" {
   expect in_cylinder(tab, [146.0, 148.0, 216.0, 218.0]) == ["stone", "water", "water", "air"]
 }
 
+test "four seconds after a win, the cylinder's water has gone down to the dashed line" {
+  set_time_limit(120s)
+  tab = open_game()
+  playing.pick(tab, playing.enough)
+  playing.drop_and_skip(tab)
+  wait(3500ms)
+  expect in_cylinder(tab, [131.0, 133.0, 189.5, 192.5, 201.0])
+    == ["stone", "water", "water", "air", "air"]
+}
+
+// The total is 210 and the beak is at 188, but 10 of that difference is stone.
+test "stone that the drink uncovers lies above the cylinder's water" {
+  set_time_limit(120s)
+  tab = playing.open_dropped(20270108, :dawn, [1, 2, 3, 4, 5, 6, 7, 8])
+  tried = Puzzle(20270108, :dawn).drop(Set.of([0, 1, 2, 3, 4, 5, 6, 7]))
+  expect in_cylinder_of(tab, tried, [124.0, 126.0, 186.5, 189.5, 197.0, 199.0])
+    == ["stone", "water", "water", "stone", "stone", "air"]
+}
+
 test "a drop ends in its cylinder, whenever the wish for less motion changes" {
   set_time_limit(120s)
   (was_reduced, delay) = (each(false, true), each(0s, 3s))

@@ -1,6 +1,7 @@
 // The explanation: the jug's slices slide out one by one, and then settle into a plain cylinder.
 import browser
 
+import ../rules/drink { Drink }
 import ../rules/drop { Drop }
 import ../rules/geometry { Point, Pose, mix }
 import ../rules/jug { Jug, mirrored }
@@ -27,12 +28,13 @@ spec fn is_among(text: Str, place: Point, labels: [Label]) -> Bool {
 }
 
 // `seconds` counts from when the first slice begins to move. `lettering` enlarges the writing.
-pub fn paint(pen: Pen, tried: Drop, layout: Layout, lettering: F64, seconds: F64) {
+// `drunk` is what the crow has had so far.
+pub fn paint(pen: Pen, tried: Drop, drunk: Drink, layout: Layout, lettering: F64, seconds: F64) {
   // Nothing is written but the labels below, each in its place.
   claim before write(_, text, place) {
     is_among(text, place, stone_labels(tried, layout.places))
       or is_among(text, place, slice_labels(tried.jug, layout.cylinder_distance, lettering))
-      or is_among(text, place, labels_of(tried, lettering))
+      or is_among(text, place, labels_of(tried, drunk, lettering))
       or is_among(text, place, captions(tried, layout))
   }
 
@@ -44,7 +46,7 @@ pub fn paint(pen: Pen, tried: Drop, layout: Layout, lettering: F64, seconds: F64
     for i, slice in slices_of(tried.jug) {
       stroke_line(pen, glass.across(tried.jug, tried.jug.level_of(slice.to)), "#3f748244", 1.0)
       place = Point(distance * ease(seconds, 0.07 * F64(i), 0.65), 0.0)
-      placed(pen, place, 0.0, () => paint_slice(pen, tried, slice, ease(seconds, 1.3, 1.1)))
+      placed(pen, place, 0.0, () => paint_slice(pen, tried, drunk, slice, ease(seconds, 1.3, 1.1)))
     }
   })
 
@@ -54,7 +56,7 @@ pub fn paint(pen: Pen, tried: Drop, layout: Layout, lettering: F64, seconds: F64
     placed(pen, Point(distance, 0.0), 0.0, () => {
       paint_excess(pen, tried)
       paint_marks(pen, tried, lettering)
-      write_all(pen, labels_of(tried, lettering), lettering)
+      write_all(pen, labels_of(tried, drunk, lettering), lettering)
     })
   })
 }
@@ -116,15 +118,15 @@ fn slice_labels(vessel: Jug, distance: F64, lettering: F64) -> List<Label> {
 }
 
 // The stone that lifts the water is packed solid at the bottom, and the water lies on top of it.
-// Any stone that sat too high comes above that.
-fn paint_slice(pen: Pen, tried: Drop, slice: JugSlice, share: F64) {
+// Any stone that sat too high, or that the drink has left dry, comes above that.
+fn paint_slice(pen: Pen, tried: Drop, drunk: Drink, slice: JugSlice, share: F64) {
   layers = [
     (tried.marks.brim, air_color),
     (tried.marks.beak, missing_color),
     (tried.marks.beak - missing_from(tried), air_color),
-    (tried.marks.water + tried.volume(), stone_color),
-    (tried.lift() + tried.outcome.kept, water_color),
-    (tried.lift(), stone_color),
+    (tried.marks.water + tried.volume() - drunk.water, stone_color),
+    (drunk.surface_in(tried), water_color),
+    (drunk.lift_in(tried), stone_color),
   ]
 
   for (top, color) in layers {
@@ -190,12 +192,13 @@ pub fn peak(tried: Drop) -> F64 {
 }
 
 // These are placed from the middle of the cylinder's floor.
-fn labels_of(tried: Drop, lettering: F64) -> List<Label> {
+fn labels_of(tried: Drop, drunk: Drink, lettering: F64) -> List<Label> {
   unit = cylinder_level(tried.jug, 1.0)
   beside = cylinder_radius(tried.jug) + 12.0 + 46.0 * lettering
   (line, gap) = (22.0 * lettering, 14.0 * lettering)
-  stone_top = F64(tried.lift()) * unit
-  water_top = stone_top + F64(tried.outcome.kept) * unit
+  (stone, water) = (drunk.lift_in(tried), tried.outcome.kept - drunk.water)
+  stone_top = F64(stone) * unit
+  water_top = stone_top + F64(water) * unit
   var labels: List<Label> = [
     Label { text: "brim {tried.marks.brim}", place: Point(beside, tried.jug.height + gap) },
     Label {
@@ -203,12 +206,12 @@ fn labels_of(tried: Drop, lettering: F64) -> List<Label> {
       place: Point(beside, F64(tried.marks.beak) * unit - 1.0 - gap),
       color: red_ink,
     },
-    Label { text: "{tried.lift()} stone", place: Point(0.0, max(line / 2.0, stone_top / 2.0)) },
-    Label { text: "{tried.outcome.kept} water", place: Point(0.0, mix(stone_top, water_top, 0.5)) },
+    Label { text: "{stone} stone", place: Point(0.0, max(line / 2.0, stone_top / 2.0)) },
+    Label { text: "{water} water", place: Point(0.0, mix(stone_top, water_top, 0.5)) },
   ]
 
   // A band that is too thin for its label has it above all the bands.
-  bands = bands_of(tried)
+  bands = bands_of(tried, drunk)
   var free = F64(bands.map(band => band.from + band.units).max() else 0) * unit + gap
   for band in bands {
     is_thin = F64(band.units) * unit <= line
@@ -228,12 +231,15 @@ fn labels_of(tried: Drop, lettering: F64) -> List<Label> {
 data Band { name: Text, from: Int, units: Int, color: Text }
 
 // What the cylinder shows above the water that's kept, from the bottom up.
-fn bands_of(tried: Drop) -> List<Band> {
-  (water_top, spilled) = (tried.lift() + tried.outcome.kept, tried.outcome.spilled)
+fn bands_of(tried: Drop, drunk: Drink) -> List<Band> {
+  (water_top, spilled) = (drunk.surface_in(tried), tried.outcome.spilled)
+  dry_top = water_top + spilled + drunk.uncovered
   missing = missing_from(tried)
   bands = [
     Band { name: "spilled", from: water_top, units: spilled, color: red_ink },
-    Band { name: "too high", from: water_top + spilled, units: tried.too_high(), color: ink },
+    Band { name: "left dry", from: water_top + spilled, units: drunk.uncovered, color: ink },
+    Band { name: "too high", from: dry_top, units: tried.too_high(), color: ink },
+    Band { name: "drunk", from: dry_top + tried.too_high(), units: drunk.water, color: ink },
     Band { name: "short", from: tried.marks.beak - missing, units: missing, color: red_ink },
   ]
 

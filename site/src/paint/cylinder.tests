@@ -1,4 +1,5 @@
 import ../playing { enough, first_puzzle, screen_sizes }
+import ../rules/drink { drink_from }
 import ../rules/geometry { area }
 import ../rules/picks { pick_over }
 import ../rules/puzzle { Hour, Puzzle }
@@ -11,18 +12,40 @@ fn dropping(numbers: [Int]) -> Drop {
 
 fn words_of(labels: [Label]) -> Text { labels.map(label => label.text).join(", ") }
 
-fn words_after_dropping(numbers: [Int]) -> Text { words_of(labels_of(dropping(numbers), 1.0)) }
+fn words_after_dropping(numbers: [Int]) -> Text {
+  words_of(labels_of(dropping(numbers), Drink {}, 1.0))
+}
 
 expect words_after_dropping([1, 2]) == "brim 213, beak 191, 41 stone, 70 water, 80 short"
 expect words_after_dropping(enough) == "brim 213, beak 191, 132 stone, 70 water"
 expect words_after_dropping(enough + [8]) == "brim 213, beak 191, 147 stone, 66 water, 4 spilled"
 
 test "stone that sat too high is among the cylinder's figures" {
-  expect words_of(labels_of(Puzzle(20270119, :sunset).drop(Set.of([0, 1, 4, 6, 7, 8, 12])), 1.0))
-    == "brim 204, beak 196, 108 stone, 76 water, 7 too high, 5 short"
   expect words_of(
-    labels_of(Puzzle(20270108, :sunset).drop(Set.of([0, 1, 3, 4, 5, 6, 7, 8, 9])), 1.0)
+    labels_of(Puzzle(20270119, :sunset).drop(Set.of([0, 1, 4, 6, 7, 8, 12])), Drink {}, 1.0)
+  ) == "brim 204, beak 196, 108 stone, 76 water, 7 too high, 5 short"
+  expect words_of(
+    labels_of(Puzzle(20270108, :sunset).drop(Set.of([0, 1, 3, 4, 5, 6, 7, 8, 9])), Drink {}, 1.0)
   ) == "brim 199, beak 191, 109 stone, 90 water, 1 spilled, 2 too high"
+}
+
+fn words_after_drinking(seed: Int, hour: Hour, positions: [Int]) -> Text {
+  tried = Puzzle(seed, hour).drop(Set.of(positions))
+  words_of(labels_of(tried, drink_from(tried) else panic("it's a win"), 1.0))
+}
+
+test "after a drink, the figures give the water that's left and the water that was drunk" {
+  expect words_after_drinking(1, :dawn, [1, 2, 3, 4, 8, 9, 10, 11, 12])
+    == "brim 213, beak 191, 132 stone, 59 water, 11 drunk"
+  expect words_after_drinking(1, :dawn, [1, 2, 3, 5, 8, 9, 10, 12])
+    == "brim 213, beak 191, 121 stone, 70 water"
+  expect words_after_drinking(20270108, :dawn, [0, 1, 2, 3, 4, 5, 6, 7])
+    == "brim 210, beak 188, 125 stone, 63 water, 10 left dry, 12 drunk"
+}
+
+// A win is explained with its drink, and a shown answer without.
+fn drinks_for(tried: Drop) -> List<Drink> {
+  if drink_from(tried) is some(drink) { [Drink {}, drink] } else { [Drink {}] }
 }
 
 // The figure in the label that has this word, as a player would read it. None is the same as 0.
@@ -37,19 +60,22 @@ test "the picture's figures add up to the verdict's number" (seed: u16, hour: Ho
   posed = Puzzle(seed, hour)
   for excess in [-8, 0, hour.slack, 60] {
     tried = posed.drop(pick_over(posed, excess, seed))
-    labels = labels_of(tried, 1.0)
     on_ground = stone_labels(
       tried,
       Layout(posed.pile, false).explaining(tried.left_out).places,
     )[tried.stones.size..]
-    filled = ["stone", "water", "spilled", "too high"].sum(word => figure(labels, word))
-      + figure(on_ground, "")
-    (beak, brim) = (figure(labels, "beak"), figure(labels, "brim"))
-    expect figure(labels, "short") == max(0, beak - filled)
-    match tried.outcome.verdict {
-      :short(units) => expect filled == beak - units
-      :over(units) => expect filled == brim + units
-      :just_enough | :jammed => expect beak <= filled <= brim
+    for drunk in drinks_for(tried) {
+      labels = labels_of(tried, drunk, 1.0)
+      filled = ["stone", "water", "spilled", "too high", "left dry", "drunk"].sum(
+        word => figure(labels, word)
+      ) + figure(on_ground, "")
+      (beak, brim) = (figure(labels, "beak"), figure(labels, "brim"))
+      expect figure(labels, "short") == max(0, beak - filled)
+      match tried.outcome.verdict {
+        :short(units) => expect filled == beak - units
+        :over(units) => expect filled == brim + units
+        :just_enough | :jammed => expect beak <= filled <= brim
+      }
     }
   }
 }
@@ -123,14 +149,41 @@ test "so are those of the fullest jugs of a flight, when the whole pile goes in"
   expect_readable_after(posed, posed.drop(pick_over(posed, 205, 0)))
 }
 
+test "so are those of wins that leave stone both dry and too high" {
+  set_time_limit(120s)
+  (seed, hour, positions) = each(
+    (8, Hour.afternoon, [0, 1, 2, 3, 4, 7, 10, 11][..]),
+    (31, Hour.sunset, [0, 1, 2, 5, 7, 8][..]),
+    (50, Hour.dawn, [0, 1, 5, 6, 7, 8, 9, 11][..]),
+  )
+
+  posed = Puzzle(seed, hour)
+  tried = posed.drop(Set.of(positions))
+  expect bands_of(tried, drinks_for(tried)[1]).size == 3
+  expect_readable_after(posed, tried)
+}
+
+test "so are those of other wins" (seed: u16, hour: Hour, is_flight: Bool) {
+  set_time_limit(120s)
+  posed = if is_flight { route.puzzle_at(seed, seed % 12 + 1) } else { Puzzle(seed, hour) }
+  for choice in [posed.answer, pick_over(posed, 0, seed)] {
+    expect_readable_after(posed, posed.drop(choice))
+  }
+}
+
 fn expect_readable_after(posed: Puzzle, tried: Drop) {
+  for drunk in drinks_for(tried) { expect_readable_with(posed, tried, drunk) }
+}
+
+fn expect_readable_with(posed: Puzzle, tried: Drop, drunk: Drink) {
   for (width, height) in screen_sizes {
     screen = Screen { width: F64(width), height: F64(height) }
     layout = Layout(posed.pile, screen.is_tall()).explaining(tried.left_out)
     camera = Camera.showing(layout.frame, screen, peak: peak(tried))
     (lettering, distance) = (camera.lettering(), layout.cylinder_distance)
-    figures = stone_labels(tried, layout.places) + labels_of(tried, lettering)
-      .map(label => Label { ..label, place: label.place + Point(distance, 0.0) })
+    figures = stone_labels(tried, layout.places)
+      + labels_of(tried, drunk, lettering)
+        .map(label => Label { ..label, place: label.place + Point(distance, 0.0) })
     expect figures.all(label => label.size * lettering * camera.scale >= 10.0)
 
     labels = figures + slice_labels(tried.jug, distance, lettering) + captions(tried, layout)

@@ -14,6 +14,8 @@ pub fn drink_from(tried: Drop) -> Drink? {
       and tried.lift() - drink.uncovered == tried.heap.below_beak
   }
 
+  claim if result is some(drink) { drink.surface_in(tried) == tried.marks.beak }
+
   // The crow never gets more than was picked beyond its need, and gets all of that if it all sank.
   spec spare = tried.marks.water + tried.total - tried.marks.beak
   claim if result is some(drink) {
@@ -26,3 +28,19 @@ pub fn drink_from(tried: Drop) -> Drink? {
     uncovered: tried.lift() - tried.heap.below_beak,
   }
 }
+
+// About this share of a drink, and never more than all of it.
+pub fn Drink.part(self, share: F64) -> Drink {
+  claim result.water <= @water and result.uncovered <= @uncovered
+
+  Drink {
+    water: (F64(@water) * share).round().to_int_clamped(0, @water),
+    uncovered: (F64(@uncovered) * share).round().to_int_clamped(0, @uncovered),
+  }
+}
+
+// The volume of stone that still lifts the water, once this much has been drunk.
+pub fn Drink.lift_in(self, tried: Drop) -> Int { tried.lift() - @uncovered }
+
+// The volume of that stone and of the water that's left, which is where the cylinder's water ends.
+pub fn Drink.surface_in(self, tried: Drop) -> Int { @lift_in(tried) + tried.outcome.kept - @water }

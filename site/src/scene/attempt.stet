@@ -12,7 +12,13 @@ pub const flight_seconds = 0.6
 pub const sip_seconds = 0.5
 
 // `positions` has the place in the pile of each stone that goes in, and `left_behind` of the rest.
-pub data Attempt { drop: Drop, positions: List<Int>, left_behind: List<Int>, drink: Drink? }
+pub type Attempt {
+  pub readonly drop: Drop,
+  pub readonly positions: List<Int>,
+  pub readonly left_behind: List<Int>,
+  pub readonly drink: Drink?,
+}
+  claim @drink is none or @drink == drink_from(@drop)
 
 pub fn Attempt.new(posed: Puzzle, choice: Choice) -> Attempt {
   claim identical(result.drop, posed.drop(choice))
@@ -75,6 +81,12 @@ fn Attempt.share_drunk(self, seconds: F64) -> F64 {
   var share = 0.0
   for start in sips { share += ease(seconds, start, sip_seconds) / F64(sips.size) }
   share
+}
+
+pub fn Attempt.drunk_at(self, seconds: F64) -> Drink {
+  claim if @drink is none { result == Drink {} } else { result.surface_in(@drop) >= @drop.marks.beak }
+
+  @drink?.part(@share_drunk(seconds)) else Drink {}
 }
 
 pub fn Attempt.water_at(self, seconds: F64) -> Water {

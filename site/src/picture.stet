@@ -28,7 +28,7 @@ pub fn paint(
   match game.attempt {
     none => paint_puzzle(pen, layout, clock)
     some(shown) => {
-      paint_attempt(pen, layout, explanation, shown, game.seconds, clock)
+      paint_attempt(pen, layout, explanation, shown, lettering, game.seconds, clock)
       (drunk, seconds) = (shown.drunk_at(game.seconds), game.seconds - shown.explained_from())
       cylinder.paint(pen, shown.drop, drunk, explanation, lettering, seconds)
     }
@@ -49,6 +49,7 @@ fn paint_attempt(
   layout: Layout,
   explanation: Layout,
   shown: Attempt,
+  lettering: F64,
   seconds: F64,
   clock: F64,
 ) {
@@ -70,6 +71,10 @@ fn paint_attempt(
   for splash in shown.drop.film.splashes {
     splashes.paint_splash(pen, jug, water.level, splash, seconds - flight_seconds)
   }
+
+  faded(pen, shown.ring_at(seconds), () => {
+    glass.paint_ring(pen, jug, shown.drop.final_water().level, lettering)
+  })
 
   glass.paint_front(pen, jug, water.level, beak)
   crow.paint(pen, posture.perch(jug), posture.during(shown, seconds), clock)

@@ -55,6 +55,14 @@ fn paint_gleams(pen: Pen, jug: Jug) {
   }
 }
 
+// The ring goes round the outside of the glass, so it shows even at the brim or the dashed line.
+// `boldness` thickens it for a small screen.
+pub fn paint_ring(pen: Pen, jug: Jug, level: F64, boldness: F64) {
+  ends = mirrored([Point(jug.radius_at(level) + thickness + 7.0 * boldness, level)])
+  stroke_line(pen, ends, "#14527aaa", 5.5 * boldness)
+  stroke_line(pen, ends, "#e9fbffcc", 2.5 * boldness)
+}
+
 pub fn paint_beak_line(pen: Pen, ends: [Point]) {
   apart(pen, () => {
     pen.set_line_dash([6.0, 6.0])

@@ -9,7 +9,7 @@ import ../rules/tumble
 pub const flight_seconds = 0.6
 
 // How long the crow keeps its beak in the water for each sip.
-pub const sip_seconds = 0.5
+pub const sip_seconds = 0.8
 
 // `positions` has the place in the pile of each stone that goes in, and `left_behind` of the rest.
 pub type Attempt {
@@ -69,10 +69,11 @@ pub fn Attempt.explained_from(self) -> F64 { @settled_at() + 1.2 }
 // Nothing but the crow moves after this.
 pub fn Attempt.finished_at(self) -> F64 { @explained_from() + 2.7 }
 
-// When each sip begins. The last is late enough to be seen in the cylinder.
+// When each sip begins. Between the two, the slices slide out of the jug and would hide the beak.
 pub fn Attempt.sips(self) -> List<F64> {
   drink = @drink else return []
-  List.filled_by(if drink.water == 0 { 1 } else { 3 }, sip => @settled_at() + 0.4 + 1.15 * F64(sip))
+  first = @settled_at() + 0.4
+  if drink.water == 0 { [first] } else { [first, @explained_from() + 1.2] }
 }
 
 // How far the crow has got with its drink, from 0 to 1.
@@ -84,9 +85,18 @@ fn Attempt.share_drunk(self, seconds: F64) -> F64 {
 }
 
 pub fn Attempt.drunk_at(self, seconds: F64) -> Drink {
-  claim if @drink is none { result == Drink {} } else { result.surface_in(@drop) >= @drop.marks.beak }
+  claim if @drink is none {
+    result == Drink {}
+  } else {
+    result.surface_in(@drop) >= @drop.marks.beak
+  }
 
   @drink?.part(@share_drunk(seconds)) else Drink {}
+}
+
+// How plain the ring is, from 0 to 1. It appears as the first sip takes the water away from it.
+pub fn Attempt.ring_at(self, seconds: F64) -> F64 {
+  if (@drink?.water else 0) == 0 { 0.0 } else { ease(seconds, @sips()[0], sip_seconds) }
 }
 
 pub fn Attempt.water_at(self, seconds: F64) -> Water {

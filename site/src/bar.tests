@@ -1,6 +1,6 @@
 import test_tabs { BrowserTab, css, wait }
 
-import ./flying { drop_whole_pile, open_flying }
+import ./flying { drop_only, drop_whole_pile, open_flying }
 import ./playing { message, open_dropped }
 import ./scene/camera { Screen }
 
@@ -46,6 +46,30 @@ test "so do a flight's, with its longer buttons and the news of its end" {
   drop_whole_pile(tab)
   expect message(tab)[1].char_count() > 200
   expect_room_on_any_screen(tab)
+}
+
+// These two are the longest that turned up among the wins of 400 days and 400 flights.
+test "so do a win's, with its feathers and its drink" {
+  set_time_limit(120s)
+  tab = open_dropped(86, :noon, [1, 2, 3, 5, 6, 7, 9, 11])
+  expect message(tab)[1].ends_with("and a pebble of 4 didn’t fit. The crow drank 2.")
+  expect_room_on_any_screen(tab)
+}
+
+test "so do those of a win in a flight, even when a feather comes back" {
+  set_time_limit(240s)
+  (flown, moves, numbers, headline, drank) = each(
+    (6, "", [3, 4, 7, 8, 9, 11, 12][..], "Just enough!", 15),
+    (163, "swww", [1, 3, 4, 8, 9, 10, 11, 12, 13, 14][..], "Just enough! A feather came back.", 1),
+  )
+
+  tab = open_flying("/?flight={flown}", earlier: [(flown, moves)])
+  drop_only(tab, numbers)
+  expect message(tab)[0] == headline and message(tab)[1].ends_with("The crow drank {drank}.")
+  expect_room_on_any_screen(tab)
+  tab.resize(390, 844)
+  wait(500ms)
+  expect shows_everything(tab, Screen { width: 390.0, height: 844.0 })
 }
 
 fn expect_room_on_any_screen(tab: BrowserTab) {

@@ -96,6 +96,8 @@ pub fn Attempt.drunk_at(self, seconds: F64) -> Drink {
 
 // How plain the ring is, from 0 to 1. It appears as the first sip takes the water away from it.
 pub fn Attempt.ring_at(self, seconds: F64) -> F64 {
+  claim if @drink is none or @drink?.water == 0 { result == 0.0 }
+
   if (@drink?.water else 0) == 0 { 0.0 } else { ease(seconds, @sips()[0], sip_seconds) }
 }
 
@@ -103,12 +105,16 @@ pub fn Attempt.water_at(self, seconds: F64) -> Water {
   spec raised = @drop.water_at(seconds - flight_seconds)
   claim if @drink is none { identical(result, raised) }
 
+  // The drink never takes the water below the dashed line.
+  claim if result.level < @drop.jug.level_of(@drop.marks.beak) { identical(result, raised) }
+
   water = @drop.water_at(seconds - flight_seconds)
   if @drink is none { return water }
 
   // A win can leave the water a hair below the line, and then there's none to take.
-  lowest = min(water.level, @drop.jug.level_of(@drop.marks.beak))
-  Water { ..water, level: mix(lowest, water.level, 1.0 - @share_drunk(seconds)) }
+  line = @drop.jug.level_of(@drop.marks.beak)
+  if water.level < line { return water }
+  Water { ..water, level: max(line, mix(water.level, line, @share_drunk(seconds))) }
 }
 
 // The poses of the stones that have left their places in the pile, in the order that they left.

@@ -74,12 +74,13 @@ These are the choices that were made for the drink.
 
 - **The crow drinks only water.** Stone that stands above the dashed line, or didn't fit, is no part of the drink. So after such a win, the crow drinks less than the bar's sum less the beak.
 - **The cylinder's figures still add up to the verdict.** They give the water that's left and the water that was drunk. Stone that the drink uncovers moves above the water, and is "left dry".
+- **The crow takes two sips,** before and after the slices slide out of the jug, or one to wet its beak. Like the fall, the drink waits while the tab is hidden.
 - **At an answer that's shown,** the crow dips its beak for as long as it's watched, but takes no water.
 
 ## Limits
 
 - **A fall is cut off** 2.5 seconds after the last stone is let go. In about 1 in 100, a stone is still moving then, and is measured where it is. In about 1 in 3,000, two stones end up overlapping by a few pixels.
-- **A heap is measured to the nearest unit.** So a right total that lacks less than half a unit of water wins. Among crowded stones, that can leave the surface about 8 pixels below the beak.
+- **A heap is measured to the nearest unit.** So a right total that lacks less than half a unit of water wins. Among crowded stones, that can leave the surface about 8 pixels below the beak, where the crow leaves it. The drink is rounded in the same way, so wetting the beak can take up to half a unit.
 - **A day's jugs start a third to just over half full,** since the answer must lie under water. A flight's start up to four fifths full.
 - **A flight is only as safe as the browser's storage.** If that's full, the page says so and plays on, but a reload goes back to what was saved. It has no lock either, so of two drops made in two tabs within a few milliseconds, one may be lost.
 
@@ -96,6 +97,7 @@ These hold for calls that return. Nothing is proved about panics.
 - **Scores.** A win earns three feathers with no misses, two with one and one after that, and nothing else earns any. Each miss is kept as its exact amount, and a jam changes no score. Recording a move never changes a finished jug's score, or another jug's. Whatever a handler records is giving up, or the verdict of a drop that it has made. No handler records a move without asking whether the bar is ready. How long the bar pauses, and that every drop is recorded, once and for the right jug, are only tested. Claims about handlers rest on Stet's experimental model of a page.
 - **A flight's jugs.** The room, the range of the need, its distance from the one before, and the pile's count, total and small pebbles are as given above, for every jug of every flight. No total is right for two jugs running. Each has passed the same trial as a day's puzzle, and is the jug that the log is given to draw. The order of the shapes, the spread of the needs, that the pile doesn't go with the need, and that an answer is always found are only tested.
 - **A flight's score.** It starts with three feathers, and each move changes the feathers, the length and the count toward a feather just as given above. From the pebbles that are picked, only a wrong total costs a feather, and it's kept as its exact distance. A move at any jug but the one reached changes nothing, and nor does a jam, or any move in an ended flight. No move takes back a win or a miss, or changes another flight. The best, "New best!" and the flight to go back to are worked out as given above. Whatever a handler records is the verdict of a drop that it has made, or an end that the player has agreed to. That every drop is recorded for the jug on the screen, that a reload or another tab reads the same flight back, and all that the page shows of it are only tested.
+- **The drink.** A drop that the page plays has a drink just when it's the player's own win, and never when it's an answer that's shown. The drink is the water for which the measured heap leaves no room below the beak. That's never more than the total has to spare, and is just that if all the stone is below the beak. At no moment does it take the water below the dashed line, in the jug or in the cylinder, and the whole of it leaves the cylinder's water at the line. Without a drink, the water is where the stones left it and there's no ring. There's none after a drink of nothing, either. That the water gets to the line in four seconds, that drinking changes no score, and all that the page shows of it are only tested.
 
 ## What's only tested
 
@@ -106,7 +108,8 @@ These hold for calls that return. Nothing is proved about panics.
 - That the picture's figures add up to the verdict, for random picks. On eight screens from 568x320 up, that they're large enough to read and clear of each other, and that the bar holds a long account without covering the picture.
 - The page's words and figures, the keys, saving, full storage, midnight, several tabs at once, a small phone, double clicks, late taps, interrupted drops and changes to reduced motion.
 - Flights on the page: the header, the prompts, the log and its copy, that nothing shows a result before the stones settle, tabs that are behind or drop at once, the keys, and a log of 30 jugs on a small phone. The feathers are also compared with a plain model, through a save after every move.
-- Where the crow puts its beak after each verdict.
+- Where the crow puts its beak after each verdict, that the water sinks only while the beak is in it, and that the crow ends up content.
+- The drink on the page: its words on nine screens, the painted water in the jug and the cylinder, the ring on a desktop and two phones, leaving in mid-drink, and wins that score nothing. For random picks, its figure is compared with the water that's drawn above the line.
 
 No test listens to the sound.
 
@@ -114,7 +117,7 @@ No test listens to the sound.
 
 | In site/src | |
 |-|-|
-| rules/ | Water, stones, jugs, the fall, puzzles, slices, scores and flights, with most of the claims |
+| rules/ | Water, stones, jugs, the fall, puzzles, slices, the drink, scores and flights, with most of the claims |
 | scene/ | Where things are at each moment: the camera, the pile, flying stones and the crow |
 | paint/ | How each thing is painted. picture.stet puts them together |
 | game.stet, day.stet, flights.stet | The state of play, the saved scorecards and the saved flights |

@@ -177,10 +177,14 @@ test "the page gives the same jug of each style, and its answer wins there" with
   tab.click(css("#main"))
   marks = known.marks
   stone = known.answer.sum(number => known.pile[number - 1])
+
+  // The tip of the lantern's heap stands above the beak, and isn't water.
+  drink = marks.water + stone - marks.beak - (if style == :lantern { 1 } else { 0 })
   expect message(tab) == [
     "Just enough!",
     "{marks.water} of water and {stone} of stone make {marks.water + stone}. "
-      + "The beak is at {marks.beak}, and the brim at {marks.brim}.",
+      + "The beak is at {marks.beak}, and the brim at {marks.brim}. "
+      + "The crow drank {drink}.",
   ]
 }
 

@@ -80,24 +80,31 @@ These are the choices that were made for the drink.
 ## Limits
 
 - **A fall is cut off** 2.5 seconds after the last stone is let go. In about 1 in 100, a stone is still moving then, and is measured where it is. In about 1 in 3,000, two stones end up overlapping by a few pixels.
-- **A heap is measured to the nearest unit.** So a right total that lacks less than half a unit of water wins. Among crowded stones, that can leave the surface about 8 pixels below the beak, where the crow leaves it. The drink is rounded in the same way, so wetting the beak can take up to half a unit.
+- **A heap is measured to the nearest unit.** So a right total that lacks less than half a unit of water wins. Among crowded stones, that has left the surface as much as 19 pixels below the beak on a desktop, where the crow leaves it. The drink is rounded in the same way, so wetting the beak can take up to half a unit.
 - **A day's jugs start a third to just over half full,** since the answer must lie under water. A flight's start up to four fifths full.
 - **A flight is only as safe as the browser's storage.** If that's full, the page says so and plays on, but a reload goes back to what was saved. It has no lock either, so of two drops made in two tabs within a few milliseconds, one may be lost.
 
 ## What's proved
 
-These hold for calls that return. Nothing is proved about panics.
+The proofs are about the game's rules, counted in whole units. They don't show that the game never panics or hangs, and they share three gaps, which are only tested:
 
-- **Water.** However much stone is in the jug, the water that's kept and the water that's spilled add up to what there was. None spills unless the jug runs out of room, and the water that's kept had room in every frame of the fall.
-- **Verdicts.** From the pebbles that are picked to the score that's kept, and however the stones lie: only a right total wins, a right total is never a miss, and any other is a miss by just its distance from the nearest right one. A right total never spills. It wins if the water and the measured heap reach the beak, and otherwise jams.
-- **The heap** is measured at the beak where the fall ends, and at the brim when the jug is fullest. A stone that is clear below either counts in full there, and one that is clear above counts for nothing. Telling which stones are clear, measuring the others and finding the beak's height are only tested.
-- **The stones that fall** are the ones that were picked, each once and largest first. Some are left out only if the whole pick would leave a stone's middle above the brim, and each of those only if dropping it after the ones before it would too. Another order might fit more.
-- **Puzzles.** Every puzzle's answer wins, with no stone left out and every corner of every stone under water. This rule is checked on every puzzle by a trial drop, and what's proved is that no puzzle can skip the check. That the generator always finds such an answer is only tested, and so is the water's level. Each jug of a day leaves less room between beak and brim than the one before.
-- **The explanation's numbers.** The slices make up the jug with no gap or overlap. Each slice's label is what it holds, so those add up to the jug. Each picked stone's label is its volume, whether it went in or not, so those add up to the total. The stone that lifts the water, the stone that sat too high and the pebbles that didn't fit add up to the total too. The explanation writes nothing but its labels and its captions. That they reach the canvas, where a slice's label goes, the words on the cylinder and the words in the bar are only tested.
-- **Scores.** A win earns three feathers with no misses, two with one and one after that, and nothing else earns any. Each miss is kept as its exact amount, and a jam changes no score. Recording a move never changes a finished jug's score, or another jug's. Whatever a handler records is giving up, or the verdict of a drop that it has made. No handler records a move without asking whether the bar is ready. How long the bar pauses, and that every drop is recorded, once and for the right jug, are only tested. Claims about handlers rest on Stet's experimental model of a page.
-- **A flight's jugs.** The room, the range of the need, its distance from the one before, and the pile's count, total and small pebbles are as given above, for every jug of every flight. No total is right for two jugs running. Each has passed the same trial as a day's puzzle, and is the jug that the log is given to draw. The order of the shapes, the spread of the needs, that the pile doesn't go with the need, and that an answer is always found are only tested.
-- **A flight's score.** It starts with three feathers, and each move changes the feathers, the length and the count toward a feather just as given above. From the pebbles that are picked, only a wrong total costs a feather, and it's kept as its exact distance. A move at any jug but the one reached changes nothing, and nor does a jam, or any move in an ended flight. No move takes back a win or a miss, or changes another flight. The best, "New best!" and the flight to go back to are worked out as given above. Whatever a handler records is the verdict of a drop that it has made, or an end that the player has agreed to. That every drop is recorded for the jug on the screen, that a reload or another tab reads the same flight back, and all that the page shows of it are only tested.
-- **The drink.** A drop that the page plays has a drink just when it's the player's own win, and never when it's an answer that's shown. The drink is the water for which the measured heap leaves no room below the beak. That's never more than the total has to spare, and is just that if all the stone is below the beak. At no moment does it take the water below the dashed line, in the jug or in the cylinder, and the whole of it leaves the cylinder's water at the line. Without a drink, the water is where the stones left it and there's no ring. There's none after a drink of nothing, either. That the water gets to the line in four seconds, that drinking changes no score, and all that the page shows of it are only tested.
+- **What the page shows:** the painting, the words in the bar and on the cylinder, the scorecard and the log.
+- **Measuring:** how much of a stone lies below a height, and how high the water and the dashed line stand. The proofs take these on trust, and don't say that the stones fall as real ones would.
+- **Getting from a press to a saved score:** that the pebbles dropped are the ones ticked on the screen, that each drop is recorded once and for that jug, and that a reload or another tab reads the same score back.
+
+Within those bounds, these are proved.
+
+- **Water.** The water that's kept and the water that's spilled add up to what there was. None spills unless the jug runs out of room, and the water that's kept had room all through the fall.
+- **Verdicts.** However the stones lie, only a right total wins. A right total never spills and is never a miss: it wins if the water and the stone below the beak reach the beak, and otherwise jams. Any other total is a miss by just its distance from the nearest right one.
+- **The heap** is measured at the beak when the fall ends, and at the brim when the jug is fullest. A stone that's found to be wholly below counts in full, and one wholly above counts for nothing.
+- **The stones that fall** are the ones that were picked, each once and largest first. A stone is left out only if two trial falls each end with some stone's middle above the brim: one of the whole pick, and one of that stone after those that went in before it. That doesn't prove that it had no room. A trial can be cut off with a stone still in the air, and another order might fit more.
+- **Puzzles.** Every puzzle's answer wins, with no stone left out and every stone under water. This is checked on every puzzle by a trial drop, and what's proved is that no puzzle can skip the check. That an answer is always found is only tested. Each jug of a day leaves less room between beak and brim than the one before.
+- **The explanation's numbers.** The slices' numbers add up to what the jug holds, with no part missed or counted twice. Each picked stone's number is its volume, whether it went in or not, and those add up to the total. So do the stone that lifts the water, the stone that sat too high and the pebbles that didn't fit.
+- **A day's score.** A win earns three feathers with no misses, two with one and one after that, and nothing else earns any. Each miss is kept as its exact amount, and a jam changes no score. No move changes a finished jug's score, or another jug's.
+- **A flight's jugs.** In every jug of every flight, the room, the need, and the pile's count, total and small pebbles keep to the figures under "Flights". No total is right for two jugs running. The order of the shapes, the spread of the needs, and that the pile gives no hint of the need are only tested.
+- **A flight's score.** It starts with three feathers, and each move changes the feathers and the length as "Flights" says. A miss is kept as its exact amount, and only a wrong total costs a feather. Nothing is changed by a jam, by a move at any jug but the one reached, or by any move in an ended flight. No move takes back a win or a miss, or changes another flight. The best length, "New best!" and the flight to go back to follow their rules too.
+- **What the buttons can record.** The page records only the verdict of a drop that it has made, or giving up. It ends a flight early only once the player has agreed, and it checks the buttons' pause before every move. The pause itself is only tested. These claims rest on Stet's experimental model of a page.
+- **The drink.** The crow drinks after each of the player's own wins, and never after a miss, a jam or an answer that's shown. It drinks the water that has no room below the beak. That's the starting water plus the total, less the beak, if all the stone lies below the beak, and it's never more. The drink never takes the water below the dashed line, in the jug or in the cylinder, and it leaves the cylinder's water at the line. Without a drink, the water stays where the stones left it. There's no ring then, or after a drink of nothing. That the jug's water gets to the line in four seconds, and that drinking changes no score, are only tested.
 
 ## What's only tested
 

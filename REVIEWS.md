@@ -22,11 +22,11 @@ No wrong verdict, feather or drink turned up. There are two bugs, both in the fa
 2. **A pebble "didn't fit" in a jug whose mouth is clear.**
    - Input: `?jugs=20270119`, jug 5, pebbles 2 3 4 6 7 8 10 13.
    - Right: the pebble of 5 goes in, and more water spills. README.md keeps a stone on the ground only if it doesn't fit. The other seven all lie under water, and beside the top one there's room for it.
-   - Seen: "Too much stone. Over by 6. … 1 of water spilled and a pebble of 5 didn’t fit." The pebble never leaves the ground. The 6 is right. This was the only such case among 90,000 picks near a right total.
+   - Seen: "Too much stone. Over by 6. … 1 of water spilled and a pebble of 5 didn’t fit." The pebble never leaves the ground. The 6 is right. It's rare: a search of 90,000 picks near a right total found only this one.
 
 ### For the owner to decide
 
-- **A win can leave the water plainly short of the beak.** `?jugs=1474`, jug 4, pebbles 1 3 4 5 6 8 9 gets "Just enough!" and "The crow just wet its beak.", with the water 19 pixels below the dashed line. The whole green band is 24. The cylinder shows the water at the line, and `?jugs=20270506`, jug 4, pebbles 1 3 5 6 7 8 10 11 12 jams with it only 2 pixels below. This is the rounding that README.md gives as a limit, but it said about 8 pixels. It's rare: of 97,000 other wins, 2 were over 8 pixels below.
+- **A win can leave the water plainly short of the beak.** `?jugs=1474`, jug 4, pebbles 1 3 4 5 6 8 9 gets "Just enough!" and "The crow just wet its beak.", with the water 19 pixels below the dashed line. The whole green band is 24. The cylinder shows the water at the line, and `?jugs=20270506`, jug 4, pebbles 1 3 5 6 7 8 10 11 12 jams with it only 2 pixels below. This is the rounding that README.md gives as a limit, but it said about 8 pixels. It's rare: 3 of some 110,000 wins were over 10 pixels below.
 - **A save that can't be read is dropped without a word.** With the saved flights cut short by five characters, every flight starts over on three feathers. The old text is kept as `flights.unread`, which the page never offers.
 - **A miss can be undone, in the two ways that README.md names.** With storage full, a flight that had lost its last feather came back on three after a reload, though the page had warned that it couldn't save. Two tabs that were scripted to miss in the same millisecond never had both misses count, in eight tries.
 - **"End it" may not end the flight.** Miss jug 1 of `?flight=6`, press "End flight", win that jug in another tab, and then press "End it". An answer is shown, with "This jug was already finished, so that drop scored nothing." The flight goes on, and the page doesn't say so.

@@ -1,4 +1,6 @@
-import ../rules/puzzle { Puzzle }
+import ../rules/drop { Drop }
+import ../rules/puzzle { Hour, Puzzle }
+import ../rules/water { Verdict }
 
 // How far the tip of the beak is above its mark.
 fn beak_height(shown: Attempt, seconds: F64) -> F64 {
@@ -62,4 +64,25 @@ test "at an answer that's shown, the crow goes on dipping its beak" {
   heights = moments.map(seconds => beak_height(shown, seconds))
   expect heights.any(height => height.abs() < 0.01) and heights.any(height => height > 100.0)
   expect not moments.any(seconds => during(shown, seconds).is_content)
+}
+
+// The crow stands back to watch the fall, and its eye is about level with the middle of its head.
+fn expect_below_head(tried: Drop) {
+  head = perch(tried.jug).y + watching.head.y
+  for poses in tried.film.frames {
+    for i, pose in poses {
+      expect tried.stones[i].outline_at(pose).all(corner => corner.y < head)
+    }
+  }
+}
+
+test "no pebble flies over the crow's head when the heap backs up to the mouth" {
+  (seed, hour, numbers, verdict) = each(
+    (20271024, Hour.dawn, [2, 4, 5, 6, 7, 8, 9, 10, 11][..], Verdict.over(23)),
+    (20270113, Hour.noon, [1, 2, 3, 7, 9, 10, 11, 12, 13][..], Verdict.just_enough),
+  )
+
+  tried = Puzzle(seed, hour).drop(Set.of(numbers.map(number => number - 1)))
+  expect_below_head(tried)
+  expect tried.outcome.verdict == verdict
 }

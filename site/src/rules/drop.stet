@@ -5,6 +5,9 @@ import ./stone { Side, Stone }
 import ./tumble { Film }
 import ./water { Heap, Marks, Outcome }
 
+// How far above the brim the middle of the standing crow's head is.
+pub const headroom = 125.0
+
 pub type Drop {
   pub readonly jug: Jug,
   pub readonly marks: Marks,
@@ -25,6 +28,11 @@ pub type Drop {
   claim @outcome.kept + @outcome.spilled == @marks.water
   claim @film.resting().size == @stones.size
   claim every poses in @film.frames { poses.size <= @stones.size }
+
+  // Once a stone has reached the jug, no part of it is ever higher than the crow's head.
+  claim every poses in @film.frames {
+    every i, pose in poses { not (pose.center.y + @stones[i].radius > @jug.height + headroom) }
+  }
 
   // The heap is measured at the brim when the jug is fullest, and at the beak when the film ends.
   claim every poses in @film.frames { units_below(@stones, poses, @jug.height) <= @heap.below_brim }

@@ -1,5 +1,7 @@
-import ../rules/drop { Drop }
+import ../rules/drop { Drop, headroom }
+import ../rules/picks { pick_over }
 import ../rules/puzzle { Hour, Puzzle }
+import ../rules/route
 import ../rules/water { Verdict }
 
 // How far the tip of the beak is above its mark.
@@ -85,4 +87,21 @@ test "no pebble flies over the crow's head when the heap backs up to the mouth" 
   tried = Puzzle(seed, hour).drop(Set.of(numbers.map(number => number - 1)))
   expect_below_head(tried)
   expect tried.outcome.verdict == verdict
+}
+
+test "nor does one in any other drop, up to the whole pile" (
+  seed: u16,
+  hour: Hour,
+  is_flight: Bool,
+) {
+  set_time_limit(240s)
+  posed = if is_flight { route.puzzle_at(seed, seed % 12 + 1) } else { Puzzle(seed, hour) }
+  for excess in [0, 30, 205] {
+    expect_below_head(posed.drop(pick_over(posed, excess, seed)))
+  }
+}
+
+test "the height that the rules keep stones under is no higher than the crow's head" {
+  jug = Puzzle(1, :dawn).jug
+  expect jug.height + headroom <= perch(jug).y + watching.head.y
 }

@@ -141,3 +141,10 @@ test "a right total with a pebble that doesn't fit wins or jams, as the water ha
   expect message(open_dropped(20270282, :afternoon, [1, 3, 4, 7, 9, 10, 11, 13, 15]))[0]
     == "Jammed!"
 }
+
+test "a pebble goes in when the mouth is clear" {
+  set_time_limit(120s)
+  words = message(open_dropped(20270119, :sunset, [2, 3, 4, 6, 7, 8, 10, 13]))
+  expect words[0].ends_with(" 6.") and not words[1].contains("didn’t fit")
+  expect words[1].starts_with("76 of water and 134 of stone make 210.")
+}

@@ -2,9 +2,10 @@
 import random
 
 import ./drop { Drop }
-import ./geometry { area, part_below }
+import ./geometry { Point, area, part_below }
 import ./puzzle { Choice, Hour, Puzzle }
 import ./scorecard { Scorecard }
+import ./stone { Stone }
 import ./tumble
 
 // Random stones from the pile, which reach the beak with at least this much to spare.
@@ -104,4 +105,42 @@ test "a stone is left out only if it doesn't fit on those before it" (seed: u16,
   }
 
   expect inside == tried.stones.size
+}
+
+// Whether a ring around the stone could be lowered straight down until it's all below the brim.
+fn is_mouth_clear_for(stone: Stone, tried: Drop) -> Bool {
+  var corners = tried.jug.outline()
+  for i, pose in tried.film.resting() { corners.extend(tried.stones[i].outline_at(pose)) }
+  sunk = tried.jug.height - stone.radius
+  List.filled_by(101, i => 2.0 * F64(i) - 100.0).any(x => {
+    x.abs() < tried.jug.mouth_radius()
+      and corners.all(corner => (corner - Point(x, max(sunk, corner.y))).length() > stone.radius)
+  })
+}
+
+// Each of these stones had its turn after the last that went in, so it met the heap that's shown.
+fn expect_no_room_left(tried: Drop) {
+  for turn, index in tried.refused {
+    if tried.admitted.all(other => other < index) {
+      expect not is_mouth_clear_for(tried.left_out[turn], tried)
+    }
+  }
+}
+
+test "no stone is left out of a mouth that's clear for it" (seed: u16, hour: Hour) {
+  set_time_limit(240s)
+  posed = Puzzle(seed, hour)
+  for excess in [30, 205] {
+    expect_no_room_left(posed.drop(pick_over(posed, excess, seed)))
+  }
+}
+
+test "nor is one whose first trial goes badly" {
+  (seed, hour, numbers) = each(
+    (20270119, Hour.sunset, [2, 3, 4, 6, 7, 8, 10, 13][..]),  // It's due as the mouth is blocked.
+    (20270248, Hour.dawn, [1, 2, 3, 4, 5, 6, 7, 8, 9, 10][..]),  // It wedges others in the neck.
+    (20270147, Hour.noon, [1, 2, 3, 4, 5, 6, 7, 8, 9][..]),  // It lands on the wrong side.
+  )
+
+  expect_no_room_left(Puzzle(seed, hour).drop(Set.of(numbers.map(number => number - 1))))
 }

@@ -122,8 +122,8 @@ fn spelled(points: [Point]) -> Text {
   points.map(point => "{point.x.to_fixed(1)},{point.y.to_fixed(1)}").join(" ")
 }
 
-// This also covers where each answer comes to rest. The generator goes by trial drops, so any
-// change to the fall changes some links' jugs, even if it spares these.
+// This also covers where each answer comes to rest. The sieve goes by trial falls, so any change to
+// how stones move changes some links' jugs, even if it spares these.
 fn checksum_of(puzzles: [Puzzle]) -> u32 {
   var sum: u32 = 0
   for puzzle in puzzles {
@@ -162,6 +162,16 @@ test "a flight keeps its jugs too" {
   numbers = List.filled_by(12, i => i + 1) + [21, 500]
   expect checksum_of(seeds.flat_map(seed => numbers.map(number => puzzle_at(seed, number))))
     == 721229868
+}
+
+test "a jug that's prone to jam keeps its figures, and its answer wins under water" {
+  puzzle = Puzzle(20270722, :afternoon)
+  expect puzzle.marks == Marks { water: 74, beak: 181, brim: 191 }
+  expect puzzle.pile.map(stone => Int(stone.volume))
+    == [21, 18, 18, 18, 18, 16, 15, 15, 14, 12, 11, 10, 10, 9]
+  shown = puzzle.drop(puzzle.answer)
+  expect shown.outcome.verdict == :just_enough
+  expect shown.left_out.is_empty() and shown.is_all_submerged()
 }
 
 // The tests above run as native code, and the page makes its own jugs in JavaScript.

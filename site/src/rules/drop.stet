@@ -182,19 +182,12 @@ fn first_that_fit(jug: Jug, water: Int, offered: [Stone]) -> (Int, Film) {
   (count, film)
 }
 
-// Whether the first stones that fit leave too little room for the water, once they're at rest.
-// Puzzles are chosen by this, so changing it changes the jugs behind some links.
-pub fn would_overfill(jug: Jug, marks: Marks, offered: [Stone]) -> Bool {
-  (_, film) = first_that_fit(jug, marks.water, offered)
-  marks.water + units_below(offered, film.resting(), jug.height) > marks.brim
-}
-
 // How many stones end up more out of the jug than in it.
 fn overflow(jug: Jug, film: Film) -> Size {
   film.resting().count(pose => pose.center.y > jug.height)
 }
 
-fn measure_heap(jug: Jug, marks: Marks, stones: [Stone], film: Film) -> Heap {
+pub fn measure_heap(jug: Jug, marks: Marks, stones: [Stone], film: Film) -> Heap {
   proved require film.frames.size > 0 and every poses in film.frames { poses.size <= stones.size }
 
   in_jug = film.frames.map(poses => units_below(stones, poses, jug.height))
@@ -215,7 +208,7 @@ fn measure_spills(jug: Jug, marks: Marks, stones: [Stone], film: Film) -> List<F
 }
 
 // Only the stones that cross the height have to be measured, which is done to the nearest unit.
-fn units_below(stones: [Stone], poses: [Pose], height: F64) -> Int {
+pub fn units_below(stones: [Stone], poses: [Pose], height: F64) -> Int {
   proved require poses.size <= stones.size
 
   // A stone that is all below counts in full, and one that is all above counts for nothing.
@@ -260,7 +253,7 @@ fn room_below(jug: Jug, stones: [Stone], poses: [Pose], height: F64) -> F64 {
 }
 
 // How high this much water stands among the stones.
-fn level_around(jug: Jug, stones: [Stone], poses: [Pose], water: F64) -> F64 {
+pub fn level_around(jug: Jug, stones: [Stone], poses: [Pose], water: F64) -> F64 {
   height_holding(water, jug.height, height => room_below(jug, stones, poses, height))
 }
 

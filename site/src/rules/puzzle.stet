@@ -1,9 +1,10 @@
 // Builds each puzzle around a selection of stones that is known to succeed.
 import random { Rng }
 
-import ./drop { Drop, would_overfill }
+import ./drop { Drop }
 import ./glassblower { Style }
 import ./jug { Jug }
+import ./sieve { sinks_and_wins, would_overfill }
 import ./stone { Stone }
 import ./water { Marks }
 
@@ -81,7 +82,11 @@ pub proof fn the_answer_succeeds(puzzle: Puzzle) {
 }
 
 fn drop_of(jug: Jug, marks: Marks, pile: [Stone], choice: Choice) -> Drop {
-  Drop(jug, marks, falling_order(pile, choice).map(position => pile[position]))
+  Drop(jug, marks, stones_in(pile, choice))
+}
+
+fn stones_in(pile: [Stone], choice: Choice) -> List<Stone> {
+  falling_order(pile, choice).map(position => pile[position])
 }
 
 // The order in which stones were picked makes no difference.
@@ -114,9 +119,10 @@ pub fn Puzzle.new(seed: Int, hour: Hour) -> Puzzle {
       brim: jug.capacity,
     }
 
-    (pile, answer) = pile_around(volume, edit rng)
-    if not is_clean_win(drop_of(jug, marks, pile, answer)) { continue }
+    (pile, intended) = pile_around(volume, edit rng)
+    if not sinks_and_wins(jug, marks, stones_in(pile, intended)) { continue }
     if not would_overfill(jug, marks, pile) { continue }
+    answer = answer_to(jug, marks, pile, intended) else continue
     return Puzzle { style, jug, marks, pile, answer }
   }
 
@@ -130,14 +136,33 @@ pub fn Puzzle.on_trial(
   jug: Jug,
   marks: Marks,
   pile: [Stone],
-  answer: Choice,
+  intended: Choice,
 ) -> Puzzle? {
   proved require marks.brim == jug.capacity
   proved require every i in 1..pile.size { pile[i - 1].volume >= pile[i].volume }
-  proved require every position in answer { 0 <= position < pile.size }
+  proved require every position in intended { 0 <= position < pile.size }
 
-  if not is_clean_win(drop_of(jug, marks, pile, answer)) { return none }
-  Puzzle { style, jug, marks, pile, answer }
+  if not sinks_and_wins(jug, marks, stones_in(pile, intended)) { return none }
+  Puzzle { style, jug, marks, pile, answer: try answer_to(jug, marks, pile, intended) }
+}
+
+// A pick that passed the sieve can lie differently in the fall that's shown. Then each right total
+// is tried in its place, beginning with those of the smallest stones, which pack best.
+fn answer_to(jug: Jug, marks: Marks, pile: [Stone], intended: Choice) -> Choice? {
+  if is_clean_win(drop_of(jug, marks, pile, intended)) { return intended }
+
+  var picks: List<Choice> = [Choice()]
+  for position in reverse 0..pile.size {
+    for smaller in 0..picks.size {
+      var pick = picks[smaller]
+      pick.add(position)
+      is_right = marks.is_just_enough(stones_in(pile, pick).sum(stone => stone.volume))
+      if is_right and is_clean_win(drop_of(jug, marks, pile, pick)) { return pick }
+      picks.push(pick)
+    }
+  }
+
+  none
 }
 
 // The jug of `Puzzle(seed, hour)`, without the cost of its trial drops.

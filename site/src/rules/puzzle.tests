@@ -36,3 +36,11 @@ test "a small stone still goes in after a larger one has been left out" {
   expect drop.outcome.spilled > 0 and drop.outcome.verdict == :over(51)
   expect drop.stones.size == 8 and drop.left_out.size == 4
 }
+
+test "a pick that doesn't win gives way to one that does, if the pile has any" {
+  Puzzle { jug, marks, pile, answer, .. } = Puzzle(7, :noon)
+  expect answer_to(jug, marks, pile, answer) == answer
+  expect answer_to(jug, marks, pile, Set.of([0])) is some(other)
+    and is_clean_win(drop_of(jug, marks, pile, other))
+  expect answer_to(jug, marks, pile[..3], Set.of([0])) is none
+}

@@ -30,7 +30,8 @@ A pick's **total** is the volume of every pebble picked, whether it went in or n
 SPEC.md leaves the rest open, and these are the choices that were made.
 
 - **The world is flat.** A unit of volume is one fixed area, whether of stone, water, puddle or empty glass. So all that the player has to judge is on the screen.
-- **Stones really pile up,** largest first, whatever order they were picked in. Only stone that lies below the beak helps the water reach it, and only stone below the brim spills any. A stone that doesn't fit stays on the ground, and smaller ones may still go in after it.
+- **Stones really pile up,** largest first, whatever order they were picked in. Only stone that lies below the beak helps the water reach it, and only stone below the brim spills any. Each waits on the ground until the mouth is clear for it. A stone that doesn't fit stays there, and smaller ones may still go in after it.
+- **No pebble that has reached the jug flies higher than the crow's head.** That's the middle of the head, as the crow stands to watch. A stone that would take the heap that high doesn't fit.
 - **A jam costs nothing, and isn't saved or shared.** The player may try again or give up. The next prompt says that the last try jammed, until the page is reloaded.
 - **Spilled water stays spilled,** even if the stones rebound and make room for it again.
 - **The words add up the whole pick,** even after a win. They then say what spilled, what sat too high and which pebbles didn't fit, if any stone lifted no water.
@@ -39,7 +40,7 @@ SPEC.md leaves the rest open, and these are the choices that were made.
 - **The buttons that drop, go on and give up ignore a press** for 0.4 seconds after the bar changes.
 - **Midnight takes no jugs away.** The scorecard then offers the new day's, and so does a reload.
 - **A drop is scored as it begins,** so reloading doesn't undo a miss.
-- **A link always gives the same jugs,** and a saved score belongs to them. Since puzzles are chosen by trial drops, even a small change to the fall can change some. site/src/links.tests fails when it does.
+- **A link always gives the same jugs,** and a saved score belongs to them. Puzzles are chosen by trial falls of their own, in rules/sieve.stet, which are never shown and mustn't change. They share the way that stones move and collide, so site/src/links.tests fails if that changes. If the answer that a puzzle was built around doesn't win under water in the fall that's shown, another right total takes its place.
 
 ## Flights
 

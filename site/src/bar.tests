@@ -60,7 +60,7 @@ test "so do those of a win in a flight, even when a feather comes back" {
   set_time_limit(240s)
   (flown, moves, numbers, headline, drank) = each(
     (6, "", [3, 4, 7, 8, 9, 11, 12][..], "Just enough!", 15),
-    (163, "swww", [1, 3, 4, 8, 9, 10, 11, 12, 13, 14][..], "Just enough! A feather came back.", 1),
+    (163, "swww", [1, 2, 4, 5, 7, 8, 12, 13, 14][..], "Just enough! A feather came back.", 2),
   )
 
   tab = open_flying("/?flight={flown}", earlier: [(flown, moves)])

@@ -137,7 +137,7 @@ test "a jam isn't carried over to other jugs" {
 
 test "a right total with a pebble that doesn't fit wins or jams, as the water has it" {
   set_time_limit(120s)
-  expect message(open_dropped(20270189, :noon, [2, 3, 4, 6, 7, 8, 9, 10]))[0] == "Just enough!"
+  expect message(open_dropped(86, :noon, [1, 2, 3, 5, 6, 7, 9, 11]))[0] == "Just enough!"
   expect message(open_dropped(20270282, :afternoon, [1, 3, 4, 7, 9, 10, 11, 13, 15]))[0]
     == "Jammed!"
 }
@@ -147,4 +147,13 @@ test "a pebble goes in when the mouth is clear" {
   words = message(open_dropped(20270119, :sunset, [2, 3, 4, 6, 7, 8, 10, 13]))
   expect words[0].ends_with(" 6.") and not words[1].contains("didn’t fit")
   expect words[1].starts_with("76 of water and 134 of stone make 210.")
+}
+
+test "a pick whose heap backs up to the mouth is judged by its total" {
+  set_time_limit(120s)
+  words = message(open_dropped(20271024, :dawn, [2, 4, 5, 6, 7, 8, 9, 10, 11]))
+  expect words[0] == "Too much stone. Over by 23."
+  expect words[1].starts_with(
+    "78 of water and 146 of stone make 224. The beak is at 179, and the brim at 201."
+  )
 }

@@ -54,9 +54,21 @@ fn Body.push_off_glass(edit self, point: Point, normal: Point, depth: F64) {
 }
 
 pub fn keep_apart(edit first: Body, edit second: Body) {
+  Overlap { point, normal, depth } = overlap_of(first, second) else return
+  correction = with_friction(normal, depth, second.movement_at(point) - first.movement_at(point))
+  impulse = correction / (first.give(point, correction) + second.give(point, correction))
+  first.push(point, impulse * -1.0)
+  second.push(point, impulse)
+}
+
+pub fn Body.overlaps(self, other: Body) -> Bool { overlap_of(self, other) is not none }
+
+data Overlap { point: Point, normal: Point, depth: F64 }
+
+fn overlap_of(first: Body, second: Body) -> Overlap? {
   apart = second.pose.center - first.pose.center
   distance = apart.length()
-  if distance >= first.stone.radius + second.stone.radius { return }
+  if distance >= first.stone.radius + second.stone.radius { return none }
 
   // Start along the line between the centers, and turn toward the direction of least overlap.
   var angle = apart.angle()
@@ -68,12 +80,7 @@ pub fn keep_apart(edit first: Body, edit second: Body) {
   normal = Point.toward(angle)
   point = first.stone.farthest(first.pose, angle)
   depth = (point - second.stone.nearest(second.pose, angle)).dot(normal)
-  if depth <= 0.0 { return }
-
-  correction = with_friction(normal, depth, second.movement_at(point) - first.movement_at(point))
-  impulse = correction / (first.give(point, correction) + second.give(point, correction))
-  first.push(point, impulse * -1.0)
-  second.push(point, impulse)
+  if depth <= 0.0 { none } else { Overlap { point, normal, depth } }
 }
 
 // The move that ends an overlap, and undoes as much of the sliding as friction can.

@@ -18,10 +18,10 @@ test "there is no drink after a shortfall, a spill or a jam" {
 }
 
 test "stone that stands above the beak, or didn't fit, isn't drunk" {
-  // These totals are 22 and 12 past the beak.
+  // These totals are 22 and 14 past the beak.
   expect drink_after(20270108, :dawn, [1, 2, 3, 4, 5, 6, 7, 8])
     == Drink { water: 12, uncovered: 10 }
-  expect drink_after(20270189, :noon, [2, 3, 4, 6, 7, 8, 9, 10]) == Drink { water: 8 }
+  expect drink_after(86, :noon, [1, 2, 3, 5, 6, 7, 9, 11]) == Drink { water: 2, uncovered: 5 }
 }
 
 // This goes by the shapes that are drawn, and not by the heap's measure.

@@ -2,7 +2,7 @@
 import ./geometry { Pose, height_holding, mix }
 import ./jug { Jug }
 import ./stone { Side, Stone }
-import ./tumble { Film }
+import ./tumble { Film, Toss }
 import ./water { Heap, Marks, Outcome }
 
 // How far above the brim the middle of the standing crow's head is.
@@ -31,7 +31,9 @@ pub type Drop {
 
   // Once a stone has reached the jug, no part of it is ever higher than the crow's head.
   claim every poses in @film.frames {
-    every i, pose in poses { not (pose.center.y + @stones[i].radius > @jug.height + headroom) }
+    every i, pose in poses {
+      not (pose.center.y + @stones[i].radius > @jug.height + headroom)
+    }
   }
 
   // The heap is measured at the brim when the jug is fullest, and at the beak when the film ends.
@@ -54,7 +56,7 @@ pub fn Drop.new(jug: Jug, marks: Marks, offered: [Stone]) -> Drop {
   claim every index in result.refused { not result.admitted.has(index) }
 
   // Of all the trials, the film that's kept is the one of just those stones.
-  claim identical(result.film, tumble.film(jug, marks.water, result.stones))
+  claim identical(result.film, film_of(jug, marks.water, result.stones))
 
   // Stones that all lie below the beak are judged by their total alone.
   spec is_low = every height in [jug.level_of(marks.beak), jug.height] {
@@ -66,7 +68,10 @@ pub fn Drop.new(jug: Jug, marks: Marks, offered: [Stone]) -> Drop {
   }
 
   // Stones are held back only from a pick that overflows, and none is left lying on top of the jug.
-  claim if result.left_out.size > 0 { overflow(jug, tumble.film(jug, marks.water, offered)) > 0 }
+  claim if result.left_out.size > 0 {
+    overflow(jug, offered, film_of(jug, marks.water, offered)) > 0
+  }
+
   claim every pose in result.film.resting() { not (pose.center.y > jug.height) }
 
   // A stone is left out only if it doesn't fit on those that went in before it.
@@ -116,7 +121,7 @@ spec fn ahead_of(index: Int, stones: [Stone], indexes: [Int]) -> [Stone] {
 }
 
 spec fn overflows_with(jug: Jug, water: Int, inside: [Stone], stone: Stone) -> Bool {
-  overflow(jug, film_with(jug, water, inside, stone)) > 0
+  overflow(jug, inside + [stone], film_of(jug, water, inside + [stone])) > 0
 }
 
 // The stones that go in and their indexes, the same for those that don't, and the fall. A smaller
@@ -142,8 +147,7 @@ fn admit(
 
     prove admitted.count(other => other < index) == admitted.size
     prove identical(ahead_of(index, stones, admitted), stones[..])
-    trial = film_with(jug, water, stones, offered[index])
-    if overflow(jug, trial) > 0 {
+    some(trial) = fall_with(jug, water, stones, offered[index]) else {
       left_out.push(offered[index])
       refused.push(index)
       continue
@@ -163,28 +167,49 @@ fn admit(
   (stones, admitted, left_out, refused, film)
 }
 
-fn film_with(jug: Jug, water: Int, inside: [Stone], stone: Stone) -> Film {
-  tumble.film(jug, water, inside + [stone])
+// The fall of one more stone after these, or none if it doesn't fit.
+fn fall_with(jug: Jug, water: Int, inside: [Stone], stone: Stone) -> Film? {
+  stones = inside + [stone]
+  film = film_of(jug, water, stones)
+  if overflow(jug, stones, film) > 0 { none } else { film }
+}
+
+fn film_of(jug: Jug, water: Int, stones: [Stone]) -> Film {
+  tumble.film(jug, water, stones, List.filled(stones.size, Toss.when_clear))
 }
 
 // How many of the first stones fit in the jug together, and their fall.
 fn first_that_fit(jug: Jug, water: Int, offered: [Stone]) -> (Int, Film) {
-  claim result.0 == offered.size or overflow(jug, tumble.film(jug, water, offered)) > 0
+  claim result.0 == offered.size or overflow(jug, offered, film_of(jug, water, offered)) > 0
 
   var count = offered.size
-  var film = tumble.film(jug, water, offered)
-  while count > 0 and overflow(jug, film) > 0 {
+  var film = film_of(jug, water, offered)
+  while count > 0 and overflow(jug, offered[..count], film) > 0 {
     // Fewer stones may not jam where more did, so only half of the overflow is given up at a time.
-    count = max(0, count - (overflow(jug, film) + 1) / 2)
-    film = tumble.film(jug, water, offered[..count])
+    count = max(0, count - (overflow(jug, offered[..count], film) + 1) / 2)
+    film = film_of(jug, water, offered[..count])
   }
 
   (count, film)
 }
 
-// How many stones end up more out of the jug than in it.
-fn overflow(jug: Jug, film: Film) -> Size {
-  film.resting().count(pose => pose.center.y > jug.height)
+// How many stones end up more out of the jug than in it. A heap that backs up past the crow's head
+// on the way has one stone too many, even if it sinks later.
+fn overflow(jug: Jug, stones: [Stone], film: Film) -> Size {
+  outside = film.resting().count(pose => pose.center.y > jug.height)
+  if outside > 0 or film.frames.all(poses => are_below_head(jug, stones, poses)) {
+    outside
+  } else {
+    1
+  }
+}
+
+fn are_below_head(jug: Jug, stones: [Stone], poses: [Pose]) -> Bool {
+  for i, pose in poses {
+    if pose.center.y + stones[i].radius > jug.height + headroom { return false }
+  }
+
+  true
 }
 
 pub fn measure_heap(jug: Jug, marks: Marks, stones: [Stone], film: Film) -> Heap {

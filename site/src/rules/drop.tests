@@ -113,7 +113,13 @@ test "a tall heap is measured as a grid would count it, at the beak and at the b
   expect drop.heap.below_beak < drop.heap.below_brim
   expect counted_room(drop, poses, drop.jug.level_of(marks.beak))
     .is_near(F64(marks.beak - drop.heap.below_beak), 0.8)
-  expect counted_room(drop, poses, drop.jug.height)
+
+  // The brim's measure is of the jug at its fullest, since a heap can rebound.
+  fullest = drop.film.frames.last_where(it => {
+    units_below(drop.stones, it, drop.jug.height) == drop.heap.below_brim
+  }) else panic("the heap is measured in some frame")
+
+  expect counted_room(drop, fullest, drop.jug.height)
     .is_near(F64(marks.brim - drop.heap.below_brim), 0.8)
 }
 
@@ -149,10 +155,11 @@ test "the verdict never contradicts the water that shows" (
 
 // In each of these, the last stones knock the heap about after the water has reached the brim.
 test "a puddle doesn't drain back into the jug when the stones rebound" {
-  drop = Puzzle(20270177, :afternoon).drop(Set.of([1, 2, 3, 4, 5, 6, 7, 11]))
+  drop = Puzzle(20270392, :afternoon).drop(Set.of([1, 2, 3, 4, 5, 6, 7, 8]))
+  expect units_below(drop.stones, drop.film.resting(), drop.jug.height) < drop.heap.below_brim - 1
   spills = List.filled_by(300, frame => drop.water_at(F64(frame) / 60.0).spilled)
   for frame in 1..spills.size { expect spills[frame] > spills[frame - 1] - 1e-9 }
-  expect drop.outcome.spilled == 30
+  expect drop.outcome.spilled == 17
 }
 
 test "a drop that has spilled doesn't win when the stones rebound" {

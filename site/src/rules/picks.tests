@@ -6,7 +6,7 @@ import ./geometry { Point, area, part_below }
 import ./puzzle { Choice, Hour, Puzzle }
 import ./scorecard { Scorecard }
 import ./stone { Stone }
-import ./tumble
+import ./tumble { Film, Toss }
 
 // Random stones from the pile, which reach the beak with at least this much to spare.
 pub fn pick_over(posed: Puzzle, excess: Int, seed: Int) -> Choice {
@@ -88,6 +88,15 @@ test "spilled water stays out of the jug, and is what the verdict says" (seed: u
   }
 }
 
+fn highest_in(fall: Film, stones: [Stone]) -> F64 {
+  var highest = 0.0
+  for poses in fall.frames {
+    for i, pose in poses { highest = max(highest, pose.center.y + stones[i].radius) }
+  }
+
+  highest
+}
+
 test "a stone is left out only if it doesn't fit on those before it" (seed: u16, hour: Hour) {
   set_time_limit(120s)
   posed = Puzzle(seed, hour)
@@ -99,8 +108,11 @@ test "a stone is left out only if it doesn't fit on those before it" (seed: u16,
     if tried.stones.get(inside) == stone {
       inside += 1
     } else {
-      fall = tumble.film(posed.jug, posed.marks.water, tried.stones[..inside] + [stone])
+      stones = tried.stones[..inside] + [stone]
+      tosses = List.filled(stones.size, Toss.when_clear)
+      fall = tumble.film(posed.jug, posed.marks.water, stones, tosses)
       expect fall.resting().any(pose => pose.center.y > posed.jug.height)
+        or highest_in(fall, stones) > posed.jug.height + 125.0
     }
   }
 

@@ -1,4 +1,7 @@
-test "the answer wins and lies under water, and the whole pile spills" (seed: Int, hour: Hour) {
+test "the answer wins and lies under water, and the whole pile is too much" (
+  seed: Int,
+  hour: Hour,
+) {
   set_time_limit(120s)
   puzzle = Puzzle(seed, hour)
   drop = puzzle.drop(puzzle.answer)
@@ -10,7 +13,19 @@ test "the answer wins and lies under water, and the whole pile spills" (seed: In
       .all(corner => corner.y < puzzle.jug.level_of(total) + 0.001)
   }
 
-  expect Drop(puzzle.jug, puzzle.marks, puzzle.pile).outcome.spilled > 0
+  expect would_overfill(puzzle.jug, puzzle.marks, puzzle.pile)
+  expect Drop(puzzle.jug, puzzle.marks, puzzle.pile).outcome.verdict is :over(_)
+}
+
+// The sieve's fall isn't the one that's shown, so it can't promise a spill.
+test "a whole pile nearly always spills, and one that chokes the jug first is still a miss" {
+  set_time_limit(120s)
+  puzzles = List.filled_by(200, i => Puzzle(20270101 + i / 5, Hour.all[i % 5]))
+  expect puzzles.count(it => Drop(it.jug, it.marks, it.pile).outcome.spilled == 0) <= 2
+
+  puzzle = Puzzle(120000001, :afternoon)
+  choked = Drop(puzzle.jug, puzzle.marks, puzzle.pile).outcome
+  expect choked.spilled == 0 and choked.verdict is :over(_)
 }
 
 test "the whole pile spills even from jugs that large stones soon choke" {

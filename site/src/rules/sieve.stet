@@ -3,7 +3,7 @@
 import ./drop { level_around, measure_heap, units_below }
 import ./jug { Jug }
 import ./stone { Stone }
-import ./tumble { Film }
+import ./tumble { Film, Toss }
 import ./water { Marks }
 
 // Whether these stones all go in, win, and lie under water.
@@ -26,9 +26,14 @@ pub fn would_overfill(jug: Jug, marks: Marks, pile: [Stone]) -> Bool {
   loop {
     poses = trial(jug, marks, pile[..count]).resting()
     outside = poses.count(pose => pose.center.y > jug.height)
-    if outside == 0 { return marks.water + units_below(pile, poses, jug.height) > marks.brim }
+    if outside == 0 {
+      return marks.water + units_below(pile, poses, jug.height) > marks.brim
+    }
+
     count -= (outside + 1) / 2
   }
 }
 
-fn trial(jug: Jug, marks: Marks, stones: [Stone]) -> Film { tumble.film(jug, marks.water, stones) }
+fn trial(jug: Jug, marks: Marks, stones: [Stone]) -> Film {
+  tumble.film(jug, marks.water, stones, List.filled(stones.size, Toss.on_the_beat))
+}

@@ -8,59 +8,84 @@ import ./stone { Stone }
 const steps_a_frame = 4
 const frame_seconds = F64(steps_a_frame) * body.step_seconds
 const frames_between_stones = 19
+const most_frames_to_wait = 60
 const most_frames_to_settle = 150
 const resting_speed = 4.0
 
 // A stone meeting the water.
 pub data Splash { seconds: F64, place: Point, volume: Int }
 
+// How a stone is let go. One that begins inside another is shot out of it, so the game waits until
+// the way is clear. Only the sieve, whose falls mustn't ever change, keeps to the beat regardless.
+pub type Toss = on_the_beat | when_clear
+
+// When and where a stone is let go.
+pub data Release { seconds: F64, pose: Pose }
+
 // Each frame has a pose for every stone that has been let go so far.
-pub type Film { pub readonly frames: List<List<Pose>>, pub readonly splashes: List<Splash> }
-
-pub fn release_seconds(turn: Int) -> F64 { F64(turn * frames_between_stones) * frame_seconds }
-
-// Stones are let go a little to either side, so that they don't balance in a tower.
-pub fn release_pose(jug: Jug, turn: Int) -> Pose {
-  side = if turn % 2 == 0 { 1.0 } else { -1.0 }
-  Pose { center: Point(4.0 * side, jug.height + 60.0), angle: 1.57 + 0.35 * side }
+pub type Film {
+  pub readonly frames: List<List<Pose>>,
+  pub readonly releases: List<Release>,
+  pub readonly splashes: List<Splash>,
 }
 
-pub fn film(jug: Jug, water: Int, stones: [Stone]) -> Film {
+pub fn film(jug: Jug, water: Int, stones: [Stone], tosses: [Toss]) -> Film {
+  require tosses.size == stones.size
+
   // Every stone is let go, and none is lost on the way down.
   claim result.resting().size == stones.size
   claim result.frames.size > 0 and every poses in result.frames { poses.size <= stones.size }
 
-  var bodies = List<Body>(), frames = List<List<Pose>>(), splashes = List<Splash>()
+  var bodies = List<Body>(), frames = List<List<Pose>>()
+  var releases = List<Release>(), splashes = List<Splash>()
   var level = jug.level_of(water)
-  last_release = (stones.size - 1) * frames_between_stones
-  for frame in 0..=last_release + most_frames_to_settle {
-    // One stone has been let go for each interval that has begun.
-    invariant bodies.size
-      == min(stones.size, (frame + frames_between_stones - 1) / frames_between_stones)
-
-    if frame <= last_release and frame % frames_between_stones == 0 {
-      bodies.push(Body(stones[bodies.size], release_pose(jug, bodies.size), Point(0.0, -330.0)))
+  var waited = frames_between_stones  // This counts the frames since a stone was last let go.
+  loop {
+    (seconds, turn) = (F64(frames.size) * frame_seconds, bodies.size)
+    if turn < stones.size
+        and let_go(stones[turn], tosses[turn], jug, bodies, waited) is some(next) {
+      releases.push(Release { seconds, pose: next.pose })
+      bodies.push(next)
+      waited = 0
     }
 
     // This rough level only slows the stones and places their splashes.
     if bodies.get(splashes.size) is some(next) and next.pose.center.y < level + 20.0 {
       place = Point(next.pose.center.x, level)
-      splashes.push(Splash {
-        seconds: F64(frame) * frame_seconds,
-        place,
-        volume: next.stone.volume,
-      })
-
+      splashes.push(Splash { seconds, place, volume: next.stone.volume })
       level = jug.level_of(water + splashes.sum(splash => splash.volume))
     }
 
     frames.push(bodies.map(it => it.pose))
-    if frame > last_release and bodies.all(it => it.speed() < resting_speed) { break }
+    if turn == stones.size and (are_still(bodies) or waited >= most_frames_to_settle) { break }
     for _ in 0..steps_a_frame { step(edit bodies, jug, level) }
+    waited += 1
   }
 
-  Film { frames, splashes }
+  Film { frames, releases, splashes }
 }
+
+// The stone as it begins its fall, or none if it has to wait.
+fn let_go(stone: Stone, toss: Toss, jug: Jug, bodies: [Body], waited: Int) -> Body? {
+  if waited < frames_between_stones { return none }
+  var pose = release_pose(jug, bodies.size)
+  loop {
+    next = Body(stone, pose, Point(0.0, -330.0))
+    if toss == :on_the_beat or not bodies.any(it => it.overlaps(next)) { return next }
+    if waited < most_frames_to_wait and not are_still(bodies) { return none }
+
+    // The heap isn't going to get out of the way, so the stone has to begin above it.
+    pose.center.y += 2.0
+  }
+}
+
+// Stones are let go a little to either side, so that they don't balance in a tower.
+fn release_pose(jug: Jug, turn: Int) -> Pose {
+  side = if turn % 2 == 0 { 1.0 } else { -1.0 }
+  Pose { center: Point(4.0 * side, jug.height + 60.0), angle: 1.57 + 0.35 * side }
+}
+
+fn are_still(bodies: [Body]) -> Bool { bodies.all(it => it.speed() < resting_speed) }
 
 fn step(edit bodies: List<Body>, jug: Jug, level: F64) {
   claim bodies.size == old bodies.size

@@ -3,7 +3,6 @@ import ../rules/drink { Drink, drink_from }
 import ../rules/drop { Drop, Water }
 import ../rules/geometry { Point, Pose, mix }
 import ../rules/puzzle { Choice, Puzzle, falling_order }
-import ../rules/tumble
 
 // Each stone flies from the pile to the mouth of the jug, where the film takes over.
 pub const flight_seconds = 0.6
@@ -121,9 +120,10 @@ pub fn Attempt.water_at(self, seconds: F64) -> Water {
 pub fn Attempt.poses_at(self, seconds: F64, places: [Pose]) -> List<Pose> {
   var poses = @drop.film.poses_at(seconds - flight_seconds)
   for turn in poses.size..@positions.size {
-    share = (seconds - tumble.release_seconds(turn)) / flight_seconds
+    release = @drop.film.releases[turn]
+    share = (seconds - release.seconds) / flight_seconds
     if share <= 0.0 { break }
-    poses.push(in_flight(places[@positions[turn]], tumble.release_pose(@drop.jug, turn), share))
+    poses.push(in_flight(places[@positions[turn]], release.pose, share))
   }
 
   poses

@@ -7,8 +7,13 @@ test "each stone travels from its own place in the pile to its rest, without a j
   posed = Puzzle(1, :dawn)
   places = Layout(posed.pile, each(false, true)).places
   attempt = Attempt(posed, Set.of([12, 0, 7]))
-  var last: List<Pose> = [places[0], places[7], places[12]]
-  for frame in 0..1200 {
+  expect attempt.positions == [0, 7, 12]
+  expect_smooth(attempt, places)
+}
+
+fn expect_smooth(attempt: Attempt, places: [Pose]) {
+  var last = attempt.positions.map(position => places[position])
+  for frame in 0..2000 {
     for turn, pose in attempt.poses_at(F64(frame) / 200.0, places) {
       expect (pose.center - last[turn].center).length() < 20.0
       last[turn] = pose
@@ -16,6 +21,14 @@ test "each stone travels from its own place in the pile to its rest, without a j
   }
 
   expect last == attempt.drop.film.resting()
+}
+
+test "so does one that has to wait for the mouth to clear" {
+  posed = Puzzle(20270119, :sunset)
+  places = Layout(posed.pile, false).places
+  attempt = Attempt(posed, Set.of([1, 2, 3, 5, 6, 7, 9, 12]))
+  expect attempt.drop.film.releases[7].seconds - attempt.drop.film.releases[6].seconds > 0.5
+  expect_smooth(attempt, places)
 }
 
 test "a stone that didn't fit slides aside from its own place, and never leaves the frame" {

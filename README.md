@@ -30,7 +30,7 @@ A pick's **total** is the volume of every pebble picked, whether it went in or n
 SPEC.md leaves the rest open, and these are the choices that were made.
 
 - **The world is flat.** A unit of volume is one fixed area, whether of stone, water, puddle or empty glass. So all that the player has to judge is on the screen.
-- **Stones really pile up,** largest first, whatever order they were picked in. Only stone that lies below the beak helps the water reach it, and only stone below the brim spills any. Each waits on the ground until the mouth is clear for it. A stone that doesn't fit stays there, and smaller ones may still go in after it.
+- **Stones really pile up,** largest first, whatever order they were picked in. Only stone that lies below the beak helps the water reach it, and only stone below the brim spills any. Each waits on the ground until the mouth is clear for it. If it would then overflow, but the heap leaves a gap in the mouth, it waits for the heap to settle and is aimed at that gap. A stone that still doesn't fit stays on the ground, and smaller ones may still go in after it.
 - **No pebble that has reached the jug flies higher than the crow's head.** That's the middle of the head, as the crow stands to watch. A stone that would take the heap that high doesn't fit.
 - **A jam costs nothing, and isn't saved or shared.** The player may try again or give up. The next prompt says that the last try jammed, until the page is reloaded.
 - **Spilled water stays spilled,** even if the stones rebound and make room for it again.

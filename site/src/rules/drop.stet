@@ -1,5 +1,5 @@
 // One try: some stones go into a jug, and are judged by their total and by where they go.
-import ./geometry { Pose, height_holding, mix }
+import ./geometry { Point, Pose, height_holding, mix }
 import ./jug { Jug }
 import ./stone { Side, Stone }
 import ./tumble { Film, Toss }
@@ -13,6 +13,7 @@ pub type Drop {
   pub readonly marks: Marks,
   pub readonly stones: List<Stone>,    // Those that went in, in the order that they fell.
   pub readonly admitted: List<Int>,    // Where each of them was among those that were offered.
+  pub readonly tosses: List<Toss>,     // How each of them was let go.
   pub readonly left_out: List<Stone>,  // The others that were offered, which didn't fit.
   pub readonly refused: List<Int>,     // Where each of those was.
   pub readonly total: Int,             // The volume of all that were offered.
@@ -56,7 +57,7 @@ pub fn Drop.new(jug: Jug, marks: Marks, offered: [Stone]) -> Drop {
   claim every index in result.refused { not result.admitted.has(index) }
 
   // Of all the trials, the film that's kept is the one of just those stones.
-  claim identical(result.film, film_of(jug, marks.water, result.stones))
+  claim identical(result.film, tumble.film(jug, marks.water, result.stones, result.tosses))
 
   // Stones that all lie below the beak are judged by their total alone.
   spec is_low = every height in [jug.level_of(marks.beak), jug.height] {
@@ -77,15 +78,18 @@ pub fn Drop.new(jug: Jug, marks: Marks, offered: [Stone]) -> Drop {
   // A stone is left out only if it doesn't fit on those that went in before it.
   claim every index in 0..offered.size {
     result.admitted.has(index)
-      or overflows_with(
+      or if has_no_room(
         jug,
         marks.water,
         ahead_of(index, result.stones, result.admitted),
+        ahead_of(index, result.tosses, result.admitted),
         offered[index],
-      )
+      ) returns is_full {
+        is_full
+      }
   }
 
-  (stones, admitted, left_out, refused, film) = admit(jug, marks.water, offered)
+  Admission { stones, admitted, tosses, film, left_out, refused } = admit(jug, marks.water, offered)
   total = offered.sum(stone => stone.volume)
   heap = measure_heap(jug, marks, stones, film)
   spills = measure_spills(jug, marks, stones, film)
@@ -95,6 +99,7 @@ pub fn Drop.new(jug: Jug, marks: Marks, offered: [Stone]) -> Drop {
     marks,
     stones,
     admitted,
+    tosses,
     left_out,
     refused,
     total,
@@ -115,65 +120,145 @@ spec fn is_selection(stones: [Stone], indexes: [Int], offered: [Stone]) -> Bool 
     and every turn in 1..indexes.size { indexes[turn - 1] < indexes[turn] }
 }
 
-// The stones of a selection that were offered before this index.
-spec fn ahead_of(index: Int, stones: [Stone], indexes: [Int]) -> [Stone] {
-  stones[..min(stones.size, indexes.count(other => other < index))]
+// The part of a selection that was offered before this index.
+spec fn ahead_of<T>(index: Int, items: [T], indexes: [Int]) -> [T] {
+  items[..min(items.size, indexes.count(other => other < index))]
 }
 
-spec fn overflows_with(jug: Jug, water: Int, inside: [Stone], stone: Stone) -> Bool {
-  overflow(jug, inside + [stone], film_of(jug, water, inside + [stone])) > 0
+// The stone overflows when it follows the others in, and again when it's aimed at any gap that they
+// leave in the mouth.
+spec fn has_no_room(jug: Jug, water: Int, inside: [Stone], tosses: [Toss], stone: Stone) -> Bool {
+  heap = tumble.film(jug, water, inside, tosses).resting()
+  fall_with(jug, water, inside, tosses, stone, :when_clear) is none
+    and if gap_for(stone, jug, inside, heap) is some(x) {
+      fall_with(jug, water, inside, tosses, stone, :aimed(x)) is none
+    }
 }
 
-// The stones that go in and their indexes, the same for those that don't, and the fall. A smaller
-// stone may fit where a larger one didn't, so each that is left over gets a trial of its own.
-fn admit(
-  jug: Jug,
-  water: Int,
-  offered: [Stone],
-) -> (List<Stone>, List<Int>, List<Stone>, List<Int>, Film) {
+// The stones that go in, with their indexes, tosses and fall, and those that don't, with their
+// indexes.
+data Admission {
+  stones: List<Stone>,
+  admitted: List<Int>,
+  tosses: List<Toss>,
+  film: Film,
+  left_out: List<Stone>,
+  refused: List<Int>,
+}
+
+// A smaller stone may fit where a larger one didn't, so each that is left over gets its own trials.
+fn admit(jug: Jug, water: Int, offered: [Stone]) -> Admission {
   (count, first_film) = first_that_fit(jug, water, offered)
   var stones: List<Stone> = offered[..count], film = first_film
   var admitted = List.filled_by(count, index => Int(index))
+  var tosses = List.filled(count, Toss.when_clear)
   var left_out = List<Stone>(), refused = List<Int>()
   for index in count..offered.size {
     invariant admitted.size == stones.size and admitted.all(other => other < index)
+    invariant tosses.size == stones.size
+      and identical(film, tumble.film(jug, water, stones, tosses))
     invariant stones.size + left_out.size == index and stones.size >= count
     invariant stones.sum(stone => stone.volume) + left_out.sum(stone => stone.volume)
       == offered[..index].sum(stone => stone.volume)
     invariant every earlier in 0..index {
       admitted.has(earlier)
-        or overflows_with(jug, water, ahead_of(earlier, stones, admitted), offered[earlier])
+        or if has_no_room(
+          jug,
+          water,
+          ahead_of(earlier, stones, admitted),
+          ahead_of(earlier, tosses, admitted),
+          offered[earlier],
+        ) returns is_full {
+          is_full
+        }
     }
 
     prove admitted.count(other => other < index) == admitted.size
     prove identical(ahead_of(index, stones, admitted), stones[..])
-    some(trial) = fall_with(jug, water, stones, offered[index]) else {
+    prove identical(ahead_of(index, tosses, admitted), tosses[..])
+    some((toss, trial)) = way_in(jug, water, stones, tosses, film, offered[index]) else {
       left_out.push(offered[index])
       refused.push(index)
       continue
     }
 
     spec was_stones = stones
+    spec was_tosses = tosses
     spec was_admitted = admitted
     stones.push(offered[index])
+    tosses.push(toss)
     admitted.push(index)
     prove every earlier in 0..index {
       identical(ahead_of(earlier, stones, admitted), ahead_of(earlier, was_stones, was_admitted))
+        and identical(
+          ahead_of(earlier, tosses, admitted),
+          ahead_of(earlier, was_tosses, was_admitted),
+        )
     }
 
     film = trial
   }
 
-  (stones, admitted, left_out, refused, film)
+  Admission { stones, admitted, tosses, film, left_out, refused }
 }
 
-// The fall of one more stone after these, or none if it doesn't fit.
-fn fall_with(jug: Jug, water: Int, inside: [Stone], stone: Stone) -> Film? {
+// How one more stone can go in after those of this film, and the fall of them all. One that simply
+// follows them can land on the wrong side of the heap, or wedge it before it has sunk.
+fn way_in(
+  jug: Jug,
+  water: Int,
+  inside: [Stone],
+  tosses: [Toss],
+  film: Film,
+  stone: Stone,
+) -> (Toss, Film)? {
+  if fall_with(jug, water, inside, tosses, stone, :when_clear) is some(trial) {
+    return (:when_clear, trial)
+  }
+
+  aimed = Toss.aimed(try gap_for(stone, jug, inside, film.resting()))
+  (aimed, try fall_with(jug, water, inside, tosses, stone, aimed))
+}
+
+// The fall of one more stone after these, or none if it overflows.
+fn fall_with(
+  jug: Jug,
+  water: Int,
+  inside: [Stone],
+  tosses: [Toss],
+  stone: Stone,
+  toss: Toss,
+) -> Film? {
   stones = inside + [stone]
-  film = film_of(jug, water, stones)
+  film = tumble.film(jug, water, stones, tosses + [toss])
   if overflow(jug, stones, film) > 0 { none } else { film }
 }
 
+// Where in the mouth the circle around this stone can be lowered farthest, if that takes its middle
+// below the brim.
+fn gap_for(stone: Stone, jug: Jug, inside: [Stone], poses: [Pose]) -> F64? {
+  var corners = List<Point>()
+  for i, pose in poses { corners.extend(inside[i].outline_at(pose)) }
+
+  var gap: F64? = none, lowest = jug.height
+  for tenths in -10..=10 {
+    x = (jug.mouth_radius() - stone.radius) * F64(tenths) / 10.0
+    var landing = 0.0
+    for corner in corners {
+      squared_rise = stone.radius.powi(2) - (corner.x - x).powi(2)
+      if squared_rise > 0.0 { landing = max(landing, corner.y + squared_rise.sqrt()) }
+    }
+
+    if landing < lowest {
+      gap = x
+      lowest = landing
+    }
+  }
+
+  gap
+}
+
+// The fall of stones that each follow the last as soon as they can.
 fn film_of(jug: Jug, water: Int, stones: [Stone]) -> Film {
   tumble.film(jug, water, stones, List.filled(stones.size, Toss.when_clear))
 }

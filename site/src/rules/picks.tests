@@ -109,7 +109,7 @@ test "a stone is left out only if it doesn't fit on those before it" (seed: u16,
       inside += 1
     } else {
       stones = tried.stones[..inside] + [stone]
-      tosses = List.filled(stones.size, Toss.when_clear)
+      tosses = tried.tosses[..inside] + [Toss.when_clear]
       fall = tumble.film(posed.jug, posed.marks.water, stones, tosses)
       expect fall.resting().any(pose => pose.center.y > posed.jug.height)
         or highest_in(fall, stones) > posed.jug.height + 125.0
@@ -154,5 +154,7 @@ test "nor is one whose first trial goes badly" {
     (20270147, Hour.noon, [1, 2, 3, 4, 5, 6, 7, 8, 9][..]),  // It lands on the wrong side.
   )
 
-  expect_no_room_left(Puzzle(seed, hour).drop(Set.of(numbers.map(number => number - 1))))
+  tried = Puzzle(seed, hour).drop(Set.of(numbers.map(number => number - 1)))
+  expect_no_room_left(tried)
+  expect tried.left_out.is_empty()
 }

@@ -149,11 +149,25 @@ pub fn Puzzle.on_trial(
 // A pick that passed the sieve can lie differently in the fall that's shown. Then each right total
 // is tried in its place, beginning with those of the smallest stones, which pack best.
 fn answer_to(jug: Jug, marks: Marks, pile: [Stone], intended: Choice) -> Choice? {
+  proved require every position in intended { 0 <= position < pile.size }
+  claim if result is some(answer) {
+    is_clean_win(drop_of(jug, marks, pile, answer))
+      and every position in answer { 0 <= position < pile.size }
+  }
+
   if is_clean_win(drop_of(jug, marks, pile, intended)) { return intended }
 
   var picks: List<Choice> = [Choice()]
   for position in reverse 0..pile.size {
+    invariant every pick in picks {
+      every at in pick { 0 <= at < pile.size }
+    }
+
     for smaller in 0..picks.size {
+      invariant every pick in picks {
+        every at in pick { 0 <= at < pile.size }
+      }
+
       var pick = picks[smaller]
       pick.add(position)
       is_right = marks.is_just_enough(stones_in(pile, pick).sum(stone => stone.volume))

@@ -17,7 +17,8 @@ pub data Splash { seconds: F64, place: Point, volume: Int }
 
 // How a stone is let go. One that begins inside another is shot out of it, so the game waits until
 // the way is clear. Only the sieve, whose falls mustn't ever change, keeps to the beat regardless.
-pub type Toss = on_the_beat | when_clear
+// A stone that's aimed waits until the heap has settled, and is let go this far from the middle.
+pub type Toss = on_the_beat | when_clear | aimed(F64)
 
 // When and where a stone is let go.
 pub data Release { seconds: F64, pose: Pose }
@@ -57,7 +58,7 @@ pub fn film(jug: Jug, water: Int, stones: [Stone], tosses: [Toss]) -> Film {
     }
 
     frames.push(bodies.map(it => it.pose))
-    if turn == stones.size and (are_still(bodies) or waited >= most_frames_to_settle) { break }
+    if turn == stones.size and have_settled(bodies, waited) { break }
     for _ in 0..steps_a_frame { step(edit bodies, jug, level) }
     waited += 1
   }
@@ -69,9 +70,14 @@ pub fn film(jug: Jug, water: Int, stones: [Stone], tosses: [Toss]) -> Film {
 fn let_go(stone: Stone, toss: Toss, jug: Jug, bodies: [Body], waited: Int) -> Body? {
   if waited < frames_between_stones { return none }
   var pose = release_pose(jug, bodies.size)
+  if toss is :aimed(x) {
+    if not have_settled(bodies, waited) { return none }
+    pose.center.x = x
+  }
+
   loop {
     next = Body(stone, pose, Point(0.0, -330.0))
-    if toss == :on_the_beat or not bodies.any(it => it.overlaps(next)) { return next }
+    if toss is :on_the_beat or not bodies.any(it => it.overlaps(next)) { return next }
     if waited < most_frames_to_wait and not are_still(bodies) { return none }
 
     // The heap isn't going to get out of the way, so the stone has to begin above it.
@@ -83,6 +89,10 @@ fn let_go(stone: Stone, toss: Toss, jug: Jug, bodies: [Body], waited: Int) -> Bo
 fn release_pose(jug: Jug, turn: Int) -> Pose {
   side = if turn % 2 == 0 { 1.0 } else { -1.0 }
   Pose { center: Point(4.0 * side, jug.height + 60.0), angle: 1.57 + 0.35 * side }
+}
+
+fn have_settled(bodies: [Body], waited: Int) -> Bool {
+  are_still(bodies) or waited >= most_frames_to_settle
 }
 
 fn are_still(bodies: [Body]) -> Bool { bodies.all(it => it.speed() < resting_speed) }

@@ -31,6 +31,13 @@ test "so does one that has to wait for the mouth to clear" {
   expect_smooth(attempt, places)
 }
 
+test "so does one that's aimed at a gap in the mouth" {
+  posed = Puzzle(20270147, :noon)
+  attempt = Attempt(posed, Set.of([0, 1, 2, 3, 4, 5, 6, 7, 8]))
+  expect attempt.drop.left_out.is_empty() and attempt.drop.tosses[8] is :aimed(_)
+  expect_smooth(attempt, Layout(posed.pile, each(false, true)).places)
+}
+
 test "a stone that didn't fit slides aside from its own place, and never leaves the frame" {
   posed = Puzzle(20270108, :sunset)
   attempt = Attempt(posed, Set.of([0, 1, 3, 4, 5, 6, 7, 8, 9]))

@@ -42,3 +42,38 @@ await withTab(async tab => {
     assert.deepEqual(heard, isOn ? { plops: 6, chimes: 1, caws: 0 } : silence)
   }
 })
+
+// Each way to start a drop, after a first miss that was made with the sound off.
+const starts = [
+  ["/?jugs=1", ["Try again", "Drop"], "Still thirsty."],
+  ["/?jugs=1", ["d", "d"], "Still thirsty."],
+  ["/?jugs=1", ["Give up"], "This would have done it."],
+  ["/?flight=6", ["End flight", "End it"], "This would have done it."],
+]
+
+await withTab(async tab => {
+  await tab.spy(listen)
+  await tab.resize(640, 400)
+  await tab.setMotion(false)
+  for (const [address, presses, words] of starts) {
+    await tab.visit(address)
+    await tab.press("Turn sound off")
+    await tab.pick([1])
+    await tab.press("Drop")
+    assert.deepEqual(await heardBy(tab, "Still thirsty."), silence)
+    await tab.press("Turn sound on")
+    for (const it of presses) await (it.length === 1 ? tab.strike(it) : tab.press(it))
+    const { plops, chimes, caws } = await heardBy(tab, words)
+    assert.deepEqual([plops, chimes + caws], [1, 1], `after ${presses}`)
+    await tab.forget()
+  }
+
+  // Sound that's turned on in mid-fall is heard too.
+  await tab.setMotion(true)
+  await tab.visit("/?jugs=1")
+  await tab.press("Turn sound off")
+  await tab.pick([2, 3, 4, 5, 9, 10, 11, 12, 13])
+  await tab.press("Drop")
+  await tab.click("Turn sound on")
+  assert.equal((await heardBy(tab, "Just enough!")).chimes, 1)
+})

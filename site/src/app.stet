@@ -12,6 +12,7 @@ import ./log { FlightLog }
 import ./rules/logbook { Logbook }
 import ./rules/scorecard { Scorecard }
 import ./scene/attempt { Attempt }
+import ./sound
 import ./stage { Stage }
 import ./summary { Summary }
 
@@ -30,6 +31,9 @@ claim before flights.record(_, _, _) { bar.is_ready returned true }
 
 // No flight is given up without asking.
 claim before flights.record(_, _, move) { move != :gave_up or dialog.confirm returned true }
+
+// Whichever button or key starts a drop, the sound has been woken while the browser allows it.
+claim before Attempt.new(_, _) { sound.wake called }
 
 claim never uses Scorecard.record except [day.record]
 claim never uses Logbook.record except [flights.record]

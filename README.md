@@ -38,6 +38,7 @@ SPEC.md leaves the rest open, and these are the choices that were made.
 - **The cylinder** has the stone that lifts the water at its bottom: all that's under water or below the beak, or after a spill, all that was below the brim. Then come the water that's kept, the water that spilled and the stone that sat too high. Pebbles that didn't fit lie on the ground with their volumes. So each part of the pick has one figure, and they add up to the verdict.
 - **On a sideways phone** the bar is one row, 88 pixels high. The picture's writing is enlarged on small screens.
 - **The buttons that drop, go on and give up ignore a press** for 0.4 seconds after the bar changes.
+- **Every drop is heard while the sound is on,** whichever button or key started it.
 - **Midnight takes no jugs away.** The scorecard then offers the new day's, and so does a reload.
 - **A drop is scored as it begins,** so reloading doesn't undo a miss.
 - **A link always gives the same jugs,** and a saved score belongs to them. Puzzles are chosen by trial falls of their own, in rules/sieve.stet, which are never shown and mustn't change. They share the way that stones move and collide, so site/src/links.tests fails if that changes. If the answer that a puzzle was built around doesn't win under water in the fall that's shown, another right total takes its place.

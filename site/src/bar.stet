@@ -41,6 +41,7 @@ pub fn go_on() {
 
 fn give_up() {
   if not is_ready() { return }
+  sound.wake()
   game.give_up()
   Window.focus("main")
 }
@@ -58,12 +59,14 @@ action end_flight() {
   )
 
   if not is_agreed { return }
+  sound.wake()
   game.end_flight()
   Window.focus("main")
 }
 
 fn see_answer() {
   if not is_ready() { return }
+  sound.wake()
   game.see_answer()
   Window.focus("main")
 }

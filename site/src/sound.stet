@@ -16,7 +16,10 @@ live last_splash = match game.attempt {
   none => none
 }
 
-pub fn toggle() { @setting.set(not @is_on) }
+pub fn toggle() {
+  @setting.set(not @is_on)
+  wake()
+}
 
 // A browser lets sound begin only during a click or a key press.
 pub fn wake() {

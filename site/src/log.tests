@@ -79,3 +79,33 @@ test "on a small screen, every row and button of a log with 30 jugs can be reach
 
   expect reached.size == 30
 }
+
+test "New flight asks before it leaves a flight that's under way, and doesn't end it" {
+  set_time_limit(240s)
+  tab = open_flying("/?flight=6")
+  for numbers in [[5, 6, 7, 9, 10, 14][..], [1, 2, 3, 5, 7, 8, 11, 13][..]] {
+    drop_only(tab, numbers)
+    press(tab, "Next jug")
+  }
+
+  saved = tab.stored(:local, "flights")
+  tab.click(css(".tally"))
+  expect tab.texts(css(".log .primary")) == ["Keep flying"]
+  press(tab, "Keep flying")
+  expect tab.count(css("dialog")) == 0
+  tab.click(css(".tally"))
+  press(tab, "New flight")
+  expect tab.is_visible("Start a new flight?")
+  expect tab.has_text(css("dialog"), "Only this flight’s link will lead back to it")
+  press(tab, "Not now")
+  expect tab.address() == "/?flight=6" and standing(tab) == "Jug 3, 3"
+  expect tab.count(css("dialog")) == 1 and tab.stored(:local, "flights") == saved
+
+  press(tab, "New flight")
+  press(tab, "Start it")
+  expect tab.address() != "/?flight=6" and standing(tab) == "Jug 1, 3"
+  expect tab.count(css("dialog")) == 0
+  drop_only(tab, [1])
+  tab.visit("/?flight=6")
+  expect standing(tab) == "Jug 3, 3" and tab.is_visible("Pick some pebbles")
+}

@@ -1,6 +1,8 @@
-import test_tabs { becomes_true, css, wait }
+import test_tabs { BrowserTab, becomes_true, css, wait }
 
-import ./flying { answer_to, copied_score, drop_only, log_of, open_flying, standing }
+import ./flying {
+  answer_to, copied_score, drop_only, drop_whole_pile, log_of, open_flying, standing,
+}
 import ./playing { message, press }
 
 with test_tabs
@@ -108,4 +110,43 @@ test "New flight asks before it leaves a flight that's under way, and doesn't en
   drop_only(tab, [1])
   tab.visit("/?flight=6")
   expect standing(tab) == "Jug 3, 3" and tab.is_visible("Pick some pebbles")
+}
+
+// Whether the log's main button, or New flight, takes the player from this flight in one press.
+fn expect_leaving(tab: BrowserTab, is_at_stake: Bool) {
+  here = tab.address()
+  _ = log_of(tab)
+  expect tab.texts(css(".log .primary")) == [if is_at_stake { "Keep flying" } else { "New flight" }]
+  expect tab.count(css(".log button", text: "Keep flying")) == if is_at_stake { 1 } else { 0 }
+  press(tab, "New flight")
+  expect (tab.address() == here) == is_at_stake
+  expect tab.is_visible("Start a new flight?") == is_at_stake
+}
+
+// The moves are in the letters of rules/flight.tests.
+test "whatever the moves, one press leaves a flight only if it's unplayed or ended" {
+  set_time_limit(240s)
+  letters = each("", "j", "ss", "w") + each("", "j", "s", "w", "e")
+  tab = open_flying("/?flight=6", earlier: [(6, letters[..]), (9, "w")])
+  has_ended = letters == "sss" or letters.has('e')
+  expect_leaving(tab, not has_ended and (letters.has('s') or letters.has('w')))
+}
+
+// The first is a miss that's already saved, and the second would give away the last feather.
+test "a flight is at stake while its pebbles are falling" {
+  set_time_limit(120s)
+  tab = open_flying("/?flight=6", earlier: [(6, each("", "ss"))])
+  tab.set_reduced_motion(false)
+  drop_whole_pile(tab)
+  expect_leaving(tab, true)
+  expect message(tab) == ["In they go…"]
+}
+
+test "a flight that has just lost its last feather is left without asking" {
+  set_time_limit(120s)
+  tab = open_flying("/?flight=6")
+  for _ in 0..3 { drop_only(tab, [1]) }
+  expect_leaving(tab, false)
+  tab.visit("/?flight=7")
+  expect_leaving(tab, false)
 }

@@ -54,10 +54,12 @@ SPEC.md leaves the rest open, and these are the choices that were made.
 - **The pile** has 12 to 16 pebbles that total 160 to 205, and at least four are 8 or less. Their volumes are drawn with no regard to the need.
 - **The feathers.** A miss costs one, and a jam changes nothing. Three jugs in a row won without a miss give one back, up to three. The count restarts then, and after a miss, whose jug doesn't count. A flight ends with its last feather, or with "End flight", and its **length** is the number of jugs won.
 - **The log,** behind the feather in the corner, has the length, the best length in this browser and each jug reached. It says "New best!" when the flight is longer than every other, and at least 1.
+- **Leaving.** While the flight on the screen has been played and hasn't ended, the log's main button is "Keep flying", which closes it. "New flight" then asks first, since only the old flight's link will lead back to it. The old flight doesn't end.
 
 These are the choices that were made for flights.
 
 - **A flight has been played** once a win, a miss or "End flight" has counted in it. So looking at a friend's link, or at an old log, doesn't change where "Long flight" leads.
+- **While pebbles are falling,** the log treats the flight as played and not ended, so its buttons give away no verdict.
 - **An address that names `jugs`** gives a day, even if its number can't be read.
 - **"End flight"** is offered where "Give up" is: after a miss or a jam. The feathers that were left stay in the header.
 - **An ended flight's pebbles can't be picked.** Its bar offers an answer, even after a reload.

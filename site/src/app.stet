@@ -32,6 +32,13 @@ claim before flights.record(_, _, _) { bar.is_ready returned true }
 // No flight is given up without asking.
 claim before flights.record(_, _, move) { move != :gave_up or dialog.confirm returned true }
 
+// Nor is one that's at stake left for a new one, unless "Long flight" has none to go back to.
+claim before flights.visit_new_flight() {
+  game.is_flight_at_stake returned false
+    or dialog.confirm returned true
+    or Logbook.unfinished returned none
+}
+
 // Whichever button or key starts a drop, the sound has been woken while the browser allows it.
 claim before Attempt.new(_, _) { sound.wake called }
 

@@ -52,6 +52,13 @@ pub live phase: Phase = match @attempt {
   some(shown) => if shown.drop.outcome.verdict == :just_enough { :won } else { :thirsty }
 }
 
+// Whether the player has a flight to lose. A drop that's still falling may be its first move, and
+// counts as one either way, so that this gives away no verdict.
+pub fn is_flight_at_stake() -> Bool {
+  shown = @flown else return false
+  shown.is_under_way() or (@phase == :falling and not shown.has_ended())
+}
+
 pub fn toggle(position: Int) {
   if @phase != :choosing { return }
   if @choice.has(position) { _ = @choice.swap_remove(position) } else { @choice.add(position) }

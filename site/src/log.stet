@@ -9,8 +9,26 @@ import ./rules/scorecard { Score }
 import ./summary { Silhouette, Title }
 import ./words
 
+action start_new_flight() {
+  skip if running
+
+  if game.is_flight_at_stake() {
+    is_agreed = await dialog.confirm(
+      "Start a new flight?",
+      detail: "This one won’t end. Only this flight’s link will lead back to it.",
+      accept: "Start it",
+      decline: "Not now",
+    )
+
+    if not is_agreed { return }
+  }
+
+  flights.visit_new_flight()
+}
+
 pub view FlightLog(seed: Int) {
   live flown = game.book.flight(seed)
+  live is_at_stake = game.is_flight_at_stake()
 
   <dialog.Dialog class="summary log" aria-label="Flight log" on.close={summary.close()}>
     <Title>
@@ -26,7 +44,10 @@ pub view FlightLog(seed: Int) {
       <button on.click={summary.copy_score(words.flight_boast(@flown), "flight={seed}")}>
         "Copy score"
       </button>
-      <button class="primary" on.click={flights.visit_new_flight()}>"New flight"</button>
+      <button class.primary={not @is_at_stake} on.click={start_new_flight()}>"New flight"</button>
+      if @is_at_stake {
+        <button class="primary" on.click={summary.close()}>"Keep flying"</button>
+      }
     </footer>
   </dialog.Dialog>
 }

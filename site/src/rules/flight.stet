@@ -49,7 +49,7 @@ pub Flight is Json
 
 pub fn Flight.new() -> Flight {
   claim result.feathers() == 3 and result.streak() == 0 and result.length() == 0
-  claim result.is_open(1)
+  claim result.is_open(1) and not result.is_under_way()
 
   Flight { won: [], current: Score {} }
 }
@@ -71,6 +71,11 @@ pub fn Flight.feathers(self) -> Int {
 spec fn Flight.streak(self) -> Int { @plumage().streak }
 
 pub fn Flight.has_ended(self) -> Bool { @feathers() == 0 or @current.ending == :given_up }
+
+// Whether it has been played, and hasn't ended.
+pub fn Flight.is_under_way(self) -> Bool {
+  (@won.size > 0 or @current.misses.size > 0) and not @has_ended()
+}
 
 // Whether a move at this jug would count.
 pub fn Flight.is_open(self, number: JugNumber) -> Bool { number == @reached() and not @has_ended() }
@@ -114,6 +119,9 @@ pub fn Flight.record(edit self, number: JugNumber, move: Move) -> Effect {
       @feathers() == min(3, was.feathers() + 1) and @streak() == 0
     }
   }
+
+  // From its first move that counts until its end, there's a flight to lose.
+  claim if counts and move != :dropped(:jammed) { @is_under_way() == not @has_ended() }
 
   // The jug's tries are kept as a day's are.
   claim if counts and move == :dropped(:just_enough) {

@@ -36,6 +36,7 @@ SPEC.md leaves the rest open, and these are the choices that were made.
 - **Spilled water stays spilled,** even if the stones rebound and make room for it again.
 - **The words add up the whole pick,** even after a win. They then say what spilled, what sat too high and which pebbles didn't fit, if any stone lifted no water.
 - **The cylinder** has the stone that lifts the water at its bottom: all that's under water or below the beak, or after a spill, all that was below the brim. Then come the water that's kept, the water that spilled and the stone that sat too high. Pebbles that didn't fit lie on the ground with their volumes. So each part of the pick has one figure, and they add up to the verdict.
+- **Any font up to 24 pixels leaves all that the player has to judge or press in view,** on every screen from 568x320 up. The words in the bar and the dialogs follow the font, and scroll where they don't fit. The bar itself, the titles and the buttons grow only as far as the window has room, so on a small phone they hardly do.
 - **On a sideways phone** the bar is one row, 88 pixels high. The picture's writing is enlarged on small screens.
 - **The buttons that drop, go on and give up ignore a press** for 0.4 seconds after the bar changes.
 - **Every drop is heard while the sound is on,** whichever button or key started it.

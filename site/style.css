@@ -7,6 +7,11 @@
   --paper: #fdf6e9;
   --font-heading: "Iowan Old Style", "Palatino Linotype", Palatino, Georgia, serif;
   --radius: 10px;
+
+  /* Words that can be scrolled follow the browser's font. Titles and buttons have to stay in view,
+     so they're sized in this, which follows it only as far as the window has room. */
+  --unit: min(1rem, max(16px, min(100dvh / 35, 4vw)));
+  --spacing: calc(var(--unit) / 4);
 }
 
 .game {
@@ -15,6 +20,14 @@
   overflow: clip;
   color: var(--ink);
   background: #ecd3b4;
+}
+
+.game button { font-size: calc(0.875 * var(--unit)) }
+
+@media (pointer: coarse) {
+  .game button { font-size: var(--unit) }
+  .game :is(header, dialog) button { height: calc(2.75 * var(--unit)); min-height: 0 }
+  .game button.icon { width: calc(2.75 * var(--unit)); min-width: 0 }
 }
 
 canvas {
@@ -37,16 +50,21 @@ canvas {
 }
 
 .game > header hgroup { margin-inline-end: auto }
-.game > header h1 { font-size: clamp(1rem, 4vw, 1.7rem); line-height: 1.15; white-space: nowrap }
-.game > header p { margin: 0; color: inherit; font-size: clamp(0.72rem, 3vw, 0.95rem) }
+.game > header h1 { font-size: clamp(var(--unit), 4vw, 1.7 * var(--unit)); line-height: 1.15; white-space: nowrap }
+.game > header p { margin: 0; color: inherit; font-size: clamp(0.72 * var(--unit), 3vw, 0.95 * var(--unit)) }
 
 .game > header button { color: inherit }
-.tally { border: 0; border-radius: 99px; background: #fdf6e9cc; font-size: 1.05rem; font-weight: 700 }
+.game .tally { border: 0; border-radius: 99px; background: #fdf6e9cc; font-size: calc(1.05 * var(--unit)); font-weight: 700 }
 
 @media (height < 500px) {
   .game > header { padding-block: 3px }
-  .game > header h1 { font-size: 1rem }
-  .game > header p { font-size: 0.75rem }
+  .game > header h1 { font-size: var(--unit) }
+  .game > header p { font-size: calc(0.75 * var(--unit)) }
+}
+
+@media (height < 500px) and (pointer: coarse) {
+  .game > header { padding-block: 0 }
+  .game > header button { height: 42px }
 }
 
 /* The buttons over the pile */
@@ -96,7 +114,8 @@ canvas {
   from { scale: 0.3 }
 }
 
-/* The bar. Its height comes from the camera, which keeps the scene clear of it. */
+/* The bar. Its height comes from the camera, which keeps the scene clear of it, so it never grows
+   to fit its words. Those that don't fit can be scrolled. */
 
 .bar {
   position: absolute;
@@ -105,17 +124,18 @@ canvas {
   align-items: center;
   justify-content: space-between;
   gap: 8px 32px;
-  min-height: var(--bar-height);
+  height: var(--bar-height);
   padding: 8px max(20px, 50vw - 540px);
   background: var(--paper);
   box-shadow: 0 -1px 0 #5a351826, 0 -8px 24px #5a35181a;
 }
 
+.bar [role="status"] { min-height: 0; max-height: 100%; overflow-y: auto }
 .bar h2 { margin: 0; font-family: var(--font-heading); font-size: 1.5rem; line-height: 1.2 }
 .bar p { margin: 4px 0 0; color: #5d4f45; font-size: 1rem; line-height: 1.35 }
 .actions { display: flex; flex: none; gap: 8px }
-.actions button { min-height: 46px; padding-inline: 18px; font-size: 1rem }
-.actions .primary { min-width: 11rem }
+.actions button { min-height: 46px; padding-inline: 18px; font-size: var(--unit) }
+.actions .primary { min-width: min(11rem, 176px) }
 
 @media (width < 900px), (height < 500px) {
   .bar h2 { font-size: 1.1rem }
@@ -133,15 +153,13 @@ canvas {
   .bar p { line-height: 1.25 }
 }
 
-/* On a sideways phone the bar never grows. Words that still don't fit can be scrolled. */
 @media (height < 500px) and (orientation: landscape) {
-  .bar { gap: 10px; height: var(--bar-height); padding: 0 12px }
-  .bar [role="status"] { max-height: 100%; overflow-y: auto }
+  .bar { gap: 10px; padding: 0 12px }
   .bar h2 { font-size: 1rem }
   .bar p { margin-top: 2px; font-size: 0.8rem; line-height: 1.2 }
   .actions { gap: 4px }
-  .actions button { padding-inline: 10px; font-size: 0.9rem }
-  .actions .primary { min-width: 6.5rem }
+  .actions button { padding-inline: 10px; font-size: calc(0.9 * var(--unit)) }
+  .actions .primary { min-width: calc(6.5 * var(--unit)) }
 }
 
 /* Feathers, and the scorecard */
@@ -153,10 +171,10 @@ canvas {
 .feathers .earned svg, .tally svg { fill: #8d9ad0 }
 
 .game dialog { width: min(29rem, 100vw - 24px); color: var(--ink); background: var(--paper) }
-.game dialog h2 { font-family: var(--font-heading); font-size: 1.6rem }
+.game dialog h2 { font-family: var(--font-heading); font-size: calc(1.6 * var(--unit)) }
 .game dialog p { color: inherit }
 /* These buttons are always in view, so the help opens at its top and a long log can be left. */
-.help footer, .log footer {
+.game dialog footer {
   position: sticky;
   bottom: 0;
   padding-top: 8px;

@@ -7,19 +7,23 @@ import { faultsInView, watchWriting } from "./support/in_view.mjs"
 
 // The smallest, those on each side of a change of layout, and some common ones.
 const screens = [
-  [568, 320], [320, 568], [360, 640], [390, 844], [568, 499], [568, 500], [568, 568], [639, 640],
-  [640, 641], [683, 650], [844, 390], [900, 500], [1366, 650],
+  [568, 320], [320, 568], [360, 640], [390, 844], [568, 376], [568, 499], [568, 500], [568, 568],
+  [639, 640], [640, 641], [683, 650], [844, 390], [900, 500], [1366, 650],
 ]
+
+// Buttons are larger on a touch screen.
+const settings = [[12, "mouse"], [16, "touch"], [20, "mouse"], [24, "touch"], [24, "mouse"]]
 
 const faults = []
 
 async function look(tab, stage) {
-  for (const font of [12, 16, 20, 24]) {
+  for (const [font, pointer] of settings) {
     await tab.setFont(font)
+    await tab.setTouch(pointer === "touch")
     for (const [width, height] of screens) {
       await tab.resize(width, height)
       const found = await tab.run(faultsInView)
-      faults.push(...found.map(it => `${stage}, font ${font}, ${width}x${height}: ${it}`))
+      faults.push(...found.map(it => `${stage}, font ${font}, ${pointer}, ${width}x${height}: ${it}`))
     }
   }
 }
@@ -44,11 +48,11 @@ await withTab(async tab => {
   // This jug is nearly full, so a whole pile's spill makes the tallest of cylinders.
   await tab.run(() => {
     const won = Array(10).fill({ misses: [], ending: "won" })
-    const flights = [[85, { won, current: { misses: [-1], ending: "open" } }]]
-    localStorage.flights = JSON.stringify({ flights, last_played: 85 })
+    const flights = [[683, { won, current: { misses: [-1], ending: "open" } }]]
+    localStorage.flights = JSON.stringify({ flights, last_played: 683 })
   })
 
-  await tab.visit("/?flight=85")
+  await tab.visit("/?flight=683")
   await tab.shows("Jug 11")
   await tab.pick(all(await tab.run(() => document.querySelectorAll(".pile button").length)))
   await tab.press("Drop")

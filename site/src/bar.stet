@@ -21,6 +21,13 @@ task pause_between_phases {
   @is_pausing = false
 }
 
+// Words that don't fit are scrolled, and new ones are read from their beginning.
+task rewind_words {
+  restart on game.phase
+
+  Window.scroll("words", 0, 0)
+}
+
 pub fn is_ready() -> Bool { not @is_pausing }
 
 pub fn go_on() {
@@ -90,7 +97,7 @@ live main_label: Text = match game.phase {
 
 pub view Bar() {
   <footer class="bar">
-    <div role="status"><Message/></div>
+    <div id="words" role="status"><Message/></div>
     <div class="actions">
       <SideButton/>
       <button

@@ -22,7 +22,12 @@ live camera = Camera.showing(@frame, @screen, peak: @peak)
 
 fn measure_screen() -> Screen {
   (width, height) = Window.size()
-  Screen { width: F64(width), height: F64(height) }
+  Screen { width: F64(width), height: F64(height), font: measure_font() else 16.0 }
+}
+
+fn measure_font() -> F64? {
+  size = window.get_computed_style(document.document_element).get_property_value("font-size")
+  (try size.strip_suffix("px")).to_float()
 }
 
 task follow_window {

@@ -74,6 +74,8 @@ class Tab {
 
   setFont(pixels) { return this.send("Page.setFontSizes", { fontSizes: { standard: pixels } }) }
 
+  setTouch(enabled) { return this.send("Emulation.setTouchEmulationEnabled", { enabled }) }
+
   setMotion(isOn) {
     const value = isOn ? "no-preference" : "reduce"
     return this.send("Emulation.setEmulatedMedia", { features: [{ name: "prefers-reduced-motion", value }] })

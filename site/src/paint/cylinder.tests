@@ -176,8 +176,11 @@ fn expect_readable_after(posed: Puzzle, tried: Drop) {
 }
 
 fn expect_readable_with(posed: Puzzle, tried: Drop, drunk: Drink) {
-  for (width, height) in screen_sizes {
-    screen = Screen { width: F64(width), height: F64(height) }
+  screens = screen_sizes.flat_map(((width, height)) => {
+    [16.0, 24.0].map(font => Screen { width: F64(width), height: F64(height), font })
+  })
+
+  for screen in screens {
     layout = Layout(posed.pile, screen.is_tall()).explaining(tried.left_out)
     camera = Camera.showing(layout.frame, screen, peak: peak(tried))
     (lettering, distance) = (camera.lettering(), layout.cylinder_distance)

@@ -1,19 +1,24 @@
 // Fits a part of the world to the window.
 import ../rules/geometry { Point, mix }
 
-// The size of the window, in CSS pixels.
-pub data Screen { width: F64, height: F64 }
+// The size of the window and of the browser's font, in CSS pixels.
+pub data Screen { width: F64, height: F64, font: F64 = 16.0 }
 
 pub fn Screen.is_tall(self) -> Bool { @width < @height * 0.9 }
 
+// The header and the bar grow with the font, as far as the picture can spare the height. style.css
+// keeps its `--unit` within this.
+fn Screen.growth(self) -> F64 { max(1.0, min(@font / 16.0, @height / 560.0)) }
+
 // The header lies over the top of the canvas, and the bar over its bottom.
 fn Screen.header_height(self) -> F64 {
-  if @height < 500.0 { 42.0 } else { 56.0 }
+  if @height < 500.0 { 42.0 } else { 56.0 * @growth() }
 }
 
 // On an upright phone the buttons go below the words. style.css tells the same screens apart.
 pub fn Screen.bar_height(self) -> F64 {
-  if @width < 640.0 and @width <= @height { 176.0 } else if @height < 500.0 { 88.0 } else { 124.0 }
+  if @width < 640.0 and @width <= @height { return 176.0 * @growth() }
+  if @height < 500.0 { 88.0 } else { 124.0 * @growth() }
 }
 
 // A rectangle of the world that has to be in view.
@@ -32,10 +37,10 @@ pub fn Frame.toward(self, other: Frame, share: F64) -> Frame {
 // everything, so two stones of the same volume cover the same area wherever they are.
 pub data Camera { origin: Point, scale: F64 }
 
-// `peak` is a height that has to be in view too. On a wide screen it may rise between the header's
-// title and its buttons, since a sideways phone's numbers can't be made any smaller.
+// `peak` is a height that has to be in view too. Where there's room between the header's title and
+// its buttons it may rise there, since a sideways phone's numbers can't be made any smaller.
 pub fn Camera.showing(frame: Frame, screen: Screen, peak: F64 = 0.0) -> Camera {
-  ceiling = if screen.is_tall() { screen.header_height() } else { 0.0 }
+  ceiling = if screen.width < 1.75 * screen.height { screen.header_height() } else { 0.0 }
   room = max(1.0, screen.height - screen.header_height() - screen.bar_height())
   (width, height) = (frame.right - frame.left, frame.top - frame.bottom)
   under_peak = (room + screen.header_height() - ceiling) / max(height, peak - frame.bottom)

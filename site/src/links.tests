@@ -174,6 +174,18 @@ test "a jug that's prone to jam keeps its figures, and its answer wins under wat
   expect shown.left_out.is_empty() and shown.is_all_submerged()
 }
 
+// This was the only one among 100,000 puzzles. It was built around 1, 2, 4, 8, 9, 10, 11 and 12.
+test "a jug whose first answer lies differently when it's shown keeps its figures" {
+  puzzle = Puzzle(20278509, :noon)
+  expect puzzle.marks == Marks { water: 75, beak: 192, brim: 206 }
+  expect puzzle.pile.map(stone => Int(stone.volume))
+    == [21, 20, 20, 19, 19, 19, 17, 15, 14, 13, 11, 11, 6]
+  expect not puzzle.drop(Set.of([0, 1, 3, 7, 8, 9, 10, 11])).is_all_submerged()
+  shown = puzzle.drop(puzzle.answer)
+  expect shown.outcome.verdict == :just_enough
+  expect shown.left_out.is_empty() and shown.is_all_submerged()
+}
+
 // The tests above run as native code, and the page makes its own jugs in JavaScript.
 test "the page gives the same jug of each style, and its answer wins there" with test_tabs {
   set_time_limit(120s)

@@ -3,7 +3,7 @@
 A thirsty crow is perched on a glass jug. Pick by eye the pebbles that will raise the water to its beak without spilling, and drop them all at once. The jugs flare, pinch and bulge, so height is a poor guide. After each drop, slices of the jug slide into a plain cylinder, which shows how near you came.
 
     stet run     # serves the page, and prints its address
-    stet test    # needs Node 22.15 or later, and Chromium
+    stet test    # needs Node 22.15 or later, and Chromium. Add --scripts for the font and the sound
     stet prove
 
 Click or tap a pebble to pick it, or use Tab and Space. The `?` key lists the shortcuts. Each day has five jugs, from dawn to sunset, with less room for error in each. A jug earns three feathers on the first try, two on the second and one after that. Giving up shows an answer, and earns none. The scorecard, behind the feather in the corner, offers five more jugs, and copies your score with a link that gives a friend the same ones. It also offers a long flight, in which only a good eye gets far. Scores are kept in the browser.
@@ -42,7 +42,7 @@ SPEC.md leaves the rest open, and these are the choices that were made.
 - **Every drop is heard while the sound is on,** whichever button or key started it.
 - **Midnight takes no jugs away.** The scorecard then offers the new day's, and so does a reload.
 - **A drop is scored as it begins,** so reloading doesn't undo a miss.
-- **A link always gives the same jugs,** and a saved score belongs to them. Puzzles are chosen by trial falls of their own, in rules/sieve.stet, which are never shown and mustn't change. They share the way that stones move and collide, so site/src/links.tests fails if that changes. If the answer that a puzzle was built around doesn't win under water in the fall that's shown, another right total takes its place.
+- **A link always gives the same jugs,** and a saved score belongs to them. Puzzles are chosen by trial falls of their own, in rules/sieve.stet, which are never shown and mustn't change. They share the way that stones move and collide, so site/src/links.tests fails if that changes. If the answer that a puzzle was built around doesn't win under water in the fall that's shown, another right total takes its place. Only if none did would the link get another jug, and that happened in none of 100,000.
 
 ## Flights
 
@@ -84,10 +84,16 @@ These are the choices that were made for the drink.
 
 ## Limits
 
-- **A fall is cut off** 2.5 seconds after the last stone is let go. In about 1 in 100, a stone is still moving then, and is measured where it is. In about 1 in 3,000, two stones end up overlapping by a few pixels.
+- **A fall is cut off** 2.5 seconds after the last stone is let go. In about 1 in 100, a stone is still moving then, and is measured where it is. That can leave it hanging in the water, or turn what would have been a win into a jam. In about 1 in 3,000, two stones end up overlapping by a few pixels.
 - **A heap is measured to the nearest unit.** So a right total that lacks less than half a unit of water wins. Among crowded stones, that has left the surface as much as 19 pixels below the beak on a desktop, where the crow leaves it. The drink is rounded in the same way, so wetting the beak can take up to half a unit.
+- **A pebble can be left out though there's room in the end,** since each has one turn, and a smaller one that follows can knock the heap down. A gap was left for a pebble in about 1 in 1,000 picks that were far too large, and the mouth was clear in about 1 in 10,000.
+- **After a spill, the jug can be less than full** while the cylinder is full to the brim, since spilled water stays spilled. Rarely, the water even ends below the dashed line, and nothing explains it.
+- **Two figures can touch** on the smallest screen, very rarely. Both can still be read.
+- **Notices cover the bar's buttons** until they go or are dismissed. The warning that storage is full doesn't go by itself.
 - **A day's jugs start a third to just over half full,** since the answer must lie under water. A flight's start up to four fifths full.
 - **A flight is only as safe as the browser's storage.** If that's full, the page says so and plays on, but a reload goes back to what was saved. It has no lock either, so of two drops made in two tabs within a few milliseconds, one may be lost.
+- **A save that can't be read is dropped without a word.** Its text is kept in the browser, but the page never offers it.
+- **"End it" doesn't end a flight whose jug was won in another tab** while it was asking. An answer is shown, and the page doesn't say that the flight goes on.
 
 ## What's proved
 
@@ -102,37 +108,41 @@ Within those bounds, these are proved.
 - **Water.** The water that's kept and the water that's spilled add up to what there was. None spills unless the jug runs out of room, and the water that's kept had room all through the fall.
 - **Verdicts.** However the stones lie, only a right total wins. A right total never spills and is never a miss: it wins if the water and the stone below the beak reach the beak, and otherwise jams. Any other total is a miss by just its distance from the nearest right one.
 - **The heap** is measured at the beak when the fall ends, and at the brim when the jug is fullest. A stone that's found to be wholly below counts in full, and one wholly above counts for nothing.
-- **The stones that fall** are the ones that were picked, each once and largest first. A stone is left out only if two trial falls each end with some stone's middle above the brim: one of the whole pick, and one of that stone after those that went in before it. That doesn't prove that it had no room. A trial can be cut off with a stone still in the air, and another order might fit more.
+- **The stones that fall** are the ones that were picked, each once and largest first. A stone is left out only if every trial overflows: one of the whole pick, one of that stone after those that went in before it, and one aimed at any gap that was found among them. A trial overflows if it ends with some stone's middle above the brim, or ever takes a stone above the crow's head. That doesn't prove that it had no room. Finding the gap is only tested, and another order might fit more.
+- **No flying pebbles.** In no frame of a drop is any part of a stone that has reached the jug more than a fixed height above the brim. This is checked on every drop, which leaves stones out until it holds, and what's proved is that no drop can skip the check. That the height is that of the crow's head is only tested.
 - **Puzzles.** Every puzzle's answer wins, with no stone left out and every stone under water. This is checked on every puzzle by a trial drop, and what's proved is that no puzzle can skip the check. That an answer is always found is only tested. Each jug of a day leaves less room between beak and brim than the one before.
 - **The explanation's numbers.** The slices' numbers add up to what the jug holds, with no part missed or counted twice. Each picked stone's number is its volume, whether it went in or not, and those add up to the total. So do the stone that lifts the water, the stone that sat too high and the pebbles that didn't fit.
 - **A day's score.** A win earns three feathers with no misses, two with one and one after that, and nothing else earns any. Each miss is kept as its exact amount, and a jam changes no score. No move changes a finished jug's score, or another jug's.
 - **A flight's jugs.** In every jug of every flight, the room, the need, and the pile's count, total and small pebbles keep to the figures under "Flights". No total is right for two jugs running. The order of the shapes, the spread of the needs, and that the pile gives no hint of the need are only tested.
 - **A flight's score.** It starts with three feathers, and each move changes the feathers and the length as "Flights" says. A miss is kept as its exact amount, and only a wrong total costs a feather. Nothing is changed by a jam, by a move at any jug but the one reached, or by any move in an ended flight. No move takes back a win or a miss, or changes another flight. The best length, "New best!" and the flight to go back to follow their rules too.
-- **What the buttons can record.** The page records only the verdict of a drop that it has made, or giving up. It ends a flight early only once the player has agreed, and it checks the buttons' pause before every move. The pause itself is only tested. These claims rest on Stet's experimental model of a page.
+- **What the buttons can record.** The page records only the verdict of a drop that it has made, or giving up. It ends a flight early only once the player has agreed, and it checks the buttons' pause before every move. The pause itself is only tested. "New flight" leaves a flight that was found to be at stake only once the player has agreed. A flight is under way from its first move that counts until it ends, but that the log goes by the flight on the screen is only tested. Every drop is preceded by a call to wake the sound, and that it's then heard is only tested. These claims rest on Stet's experimental model of a page.
 - **The drink.** The crow drinks after each of the player's own wins, and never after a miss, a jam or an answer that's shown. It drinks the water that has no room below the beak. That's the starting water plus the total, less the beak, if all the stone lies below the beak, and it's never more. The drink never takes the water below the dashed line, in the jug or in the cylinder, and it leaves the cylinder's water at the line. Without a drink, the water stays where the stones left it. There's no ring then, or after a drink of nothing. That the jug's water gets to the line in four seconds, and that drinking changes no score, are only tested.
 
 ## What's only tested
 
 - Everything in floating point: that a stone's outline encloses its volume, that stones come to rest inside the glass, that the water's level and the spill add up all through a fall, that a puddle never shrinks, that the right stone is said to lift the water, and that a slice keeps its area on its way to the cylinder. Tall heaps are counted on a grid, and verdicts are compared with the water's level.
+- That no stone is let go inside another, and that none is left out of a mouth that was clear for it at its turn.
 - That a link keeps its jugs. One jug of each of the ten styles is held to known figures, and won on the page. Checksums cover all the jugs of a month and of ten other numbers, and 14 jugs from each of six flights.
 - The painting, for the first jug of `?jugs=1`. Tests read pixels back for the size of a stone in the pile, in the air and under water, the areas of the water and the puddle, the beak and its line, and the cylinder's width and layers. They see that the numbers are written, but can't read them. Ticks are measured against their pebbles on four screens.
 - The painting of stone that sat too high and of pebbles that didn't fit, in three other jugs, and the band's contrast at all five hours.
-- That the picture's figures add up to the verdict, for random picks. On eight screens from 568x320 up, that they're large enough to read and clear of each other, and that the bar holds a long account without covering the picture.
+- That the picture's figures add up to the verdict, for random picks. On eight screens from 568x320 up, that they're large enough to read and clear of each other, and that with the usual font the bar holds a long account without scrolling.
+- That the pebbles, the figures and the buttons are in view and uncovered, and that the bar's words can be read to their end. Scripts in test/ measure the built page at eight stages of play, on fourteen screens, with fonts from 12 to 24 pixels and with a mouse or touch.
 - The page's words and figures, the keys, saving, full storage, midnight, several tabs at once, a small phone, double clicks, late taps, interrupted drops and changes to reduced motion.
-- Flights on the page: the header, the prompts, the log and its copy, that nothing shows a result before the stones settle, tabs that are behind or drop at once, the keys, and a log of 30 jugs on a small phone. The feathers are also compared with a plain model, through a save after every move.
+- Flights on the page: the header, the prompts, the log, its copy and its question, that nothing shows a result before the stones settle, tabs that are behind or drop at once, the keys, and a log of 30 jugs on a small phone. The feathers are also compared with a plain model, through a save after every move.
 - Where the crow puts its beak after each verdict, that the water sinks only while the beak is in it, and that the crow ends up content.
 - The drink on the page: its words on nine screens, the painted water in the jug and the cylinder, the ring on a desktop and two phones, leaving in mid-drink, and wins that score nothing. For random picks, its figure is compared with the water that's drawn above the line.
-
-No test listens to the sound.
+- That each button and key that starts a drop is heard, and that none is with the sound off. A script counts the tones that the page starts, but can't tell how they sound.
 
 ## The code
 
 | In site/src | |
 |-|-|
-| rules/ | Water, stones, jugs, the fall, puzzles, slices, the drink, scores and flights, with most of the claims |
+| rules/ | Water, stones, jugs, the fall, puzzles and their sieve, slices, the drink, scores and flights, with most of the claims |
 | scene/ | Where things are at each moment: the camera, the pile, flying stones and the crow |
 | paint/ | How each thing is painted. picture.stet puts them together |
 | game.stet, day.stet, flights.stet | The state of play, the saved scorecards and the saved flights |
 | The other files | The views, their words and the sound |
+
+The scripts in test/ drive the built page in Chromium, since a page test can neither set the browser's font nor hear.
 
 The page uses Stet's look, icons, dialog, toasts, tooltips and shortcuts. It leaves out extra/data_table, because the scorecard and the log are lists of jugs in a fixed order, with no columns to sort or filter. The page stays light in dark mode, since its sky tells the hour.

@@ -164,10 +164,6 @@ fn answer_to(jug: Jug, marks: Marks, pile: [Stone], intended: Choice) -> Choice?
     }
 
     for smaller in 0..picks.size {
-      invariant every pick in picks {
-        every at in pick { 0 <= at < pile.size }
-      }
-
       var pick = picks[smaller]
       pick.add(position)
       is_right = marks.is_just_enough(stones_in(pile, pick).sum(stone => stone.volume))

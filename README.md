@@ -55,7 +55,7 @@ SPEC.md leaves the rest open, and these are the choices that were made.
 - **The pile** has 12 to 16 pebbles that total 160 to 205, and at least four are 8 or less. Their volumes are drawn with no regard to the need.
 - **The feathers.** A miss costs one, and a jam changes nothing. Three jugs in a row won without a miss give one back, up to three. The count restarts then, and after a miss, whose jug doesn't count. A flight ends with its last feather, or with "End flight", and its **length** is the number of jugs won.
 - **The log,** behind the feather in the corner, has the length, the best length in this browser and each jug reached. It says "New best!" when the flight is longer than every other, and at least 1.
-- **Leaving.** While the flight on the screen has been played and hasn't ended, the log's main button is "Keep flying", which closes it. "New flight" then asks first, since only the old flight's link will lead back to it. The old flight doesn't end.
+- **Leaving.** While the flight on the screen has been played and hasn't ended, the log's main button is "Keep flying", which closes it. "New flight" then asks first, since only the old flight's link will lead back to it. The old flight doesn't end. The help's "Long flight" doesn't ask before it leaves the flight on the screen.
 
 These are the choices that were made for flights.
 

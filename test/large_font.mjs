@@ -4,6 +4,11 @@ import assert from "node:assert/strict"
 import { withTab } from "./support/chromium.mjs"
 import { faultsInView, watchWriting } from "./support/in_view.mjs"
 
+function scrollOfWords() {
+  const { scrollTop, scrollHeight, clientHeight } = document.getElementById("words")
+  return { above: scrollTop, outOfView: scrollHeight - clientHeight }
+}
+
 await withTab(async tab => {
   await tab.spy(watchWriting)
   await tab.setFont(24)
@@ -27,4 +32,17 @@ await withTab(async tab => {
     assert.ok(parseFloat(size) > 19, size)
     await tab.forget()
   }
+
+  // New words are shown from their beginning, though the old ones were scrolled to their end.
+  await tab.resize(568, 320)
+  await tab.visit("/?flight=6")
+  await tab.pick(Array.from({ length: 14 }, (_, i) => i + 1))
+  await tab.run(() => document.getElementById("words").scrollBy(0, 1000))
+  assert.ok((await tab.run(scrollOfWords)).above > 0)
+  await tab.press("Drop 14 pebbles")
+  await tab.shows("Too much stone. Over by 83.")
+  await tab.frames()
+  const { above, outOfView } = await tab.run(scrollOfWords)
+  assert.ok(outOfView > 0)
+  assert.equal(above, 0)
 })

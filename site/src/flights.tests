@@ -294,6 +294,26 @@ test "Long flight starts a new one if the last has ended, or there has been none
   expect standing(tab) == "Jug 1, 3"
 }
 
+test "the help's Long flight leaves the flight on the screen without asking, and doesn't end it" {
+  set_time_limit(120s)
+  tab = open_flying("/?flight=6")
+  drop_only(tab, [1])
+  tab.visit("/?flight=7")
+  wait(500ms)
+  drop_only(tab, [1])
+  tab.visit("/?flight=6")
+  expect long_flight(tab, "?") == "/?flight=7" and standing(tab) == "Jug 1, 2"
+
+  for _ in 0..2 { drop_only(tab, [1]) }
+  expect message(tab)[0].ends_with("No feathers left.")
+  tab.visit("/?flight=6")
+  number = long_flight(tab, "?").strip_prefix("/?flight=")?.to_int()
+  expect number is some(new) and not [6, 7].has(new)
+  expect standing(tab) == "Jug 1, 3"
+  tab.visit("/?flight=6")
+  expect standing(tab) == "Jug 1, 2"
+}
+
 test "pressing things at random in a flight breaks nothing" {
   set_time_limit(240s)
   open_flying("/?flight=1", earlier: [(1, "wss")]).run_random_steps(40)

@@ -181,6 +181,8 @@ test "a jug whose first answer lies differently when it's shown keeps its figure
   expect puzzle.pile.map(stone => Int(stone.volume))
     == [21, 20, 20, 19, 19, 19, 17, 15, 14, 13, 11, 11, 6]
   expect not puzzle.drop(Set.of([0, 1, 3, 7, 8, 9, 10, 11])).is_all_submerged()
+  expect falling_order(puzzle.pile, puzzle.answer).map(position => position + 1)
+    == [5, 6, 7, 8, 9, 10, 11, 12]
   shown = puzzle.drop(puzzle.answer)
   expect shown.outcome.verdict == :just_enough
   expect shown.left_out.is_empty() and shown.is_all_submerged()

@@ -1,9 +1,9 @@
-import test_tabs { BrowserTab, becomes_true, css, wait }
+import test_tabs { BrowserTab, becomes_true, css, role, wait }
 
 import ./flying {
   answer_to, copied_score, drop_only, drop_whole_pile, log_of, open_flying, standing,
 }
-import ./playing { message, press }
+import ./playing { message, press, strike }
 
 with test_tabs
 
@@ -110,6 +110,21 @@ test "New flight asks before it leaves a flight that's under way, and doesn't en
   drop_only(tab, [1])
   tab.visit("/?flight=6")
   expect standing(tab) == "Jug 3, 3" and tab.is_visible("Pick some pebbles")
+}
+
+test "Escape closes New flight's question and then the log, and changes nothing" {
+  set_time_limit(120s)
+  tab = open_flying("/?flight=6")
+  drop_only(tab, [1])
+  tab.click(css(".tally"))
+  press(tab, "New flight")
+  expect tab.is_visible("Start a new flight?")
+  strike(tab, ["escape"])
+  expect not tab.is_visible("Start a new flight?") and tab.is_visible(role(:dialog, "Flight log"))
+  strike(tab, ["escape"])
+  expect tab.count(css("dialog")) == 0
+  expect tab.address() == "/?flight=6" and standing(tab) == "Jug 1, 2"
+  expect message(tab)[0] == "Still thirsty. Short by 44."
 }
 
 // Whether the log's main button, or New flight, takes the player from this flight in one press.

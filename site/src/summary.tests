@@ -1,6 +1,9 @@
 import test_tabs { BrowserTab, css }
 
-import ./playing { drop_and_skip, enough, message, open_game, pick, picked_count, press, tally }
+import ./flying { drop_only }
+import ./playing {
+  drop_and_skip, enough, message, open_game, open_still, pick, picked_count, press, tally,
+}
 
 with test_tabs
 
@@ -54,4 +57,40 @@ test "the tally doesn't give away a win while the pebbles are falling" {
   expect tally(tab) == "0"
   press(tab, "Skip")
   expect tally(tab) == "3" and tab.count(css(".bar .earned")) == 3
+}
+
+test "a win on the third try earns one feather" {
+  set_time_limit(120s)
+  tab = open_still(1, :dawn)
+  drop_only(tab, [1, 2, 3, 4, 5, 6])
+  expect message(tab)[0] == "So close! Short by 3."
+  drop_only(tab, [1, 2, 3, 4, 5, 7])
+  expect message(tab)[0] == "Still thirsty. Short by 4."
+  press(tab, "Try again")
+  expect message(tab)[1] == "Change your pick. A drink now earns 1 feather."
+  drop_only(tab, [2, 3, 4, 5, 9, 10, 11, 12, 13])
+  expect message(tab)[0] == "Just enough!" and message(tab)[1].ends_with("The crow drank 11.")
+  expect tally(tab) == "1"
+}
+
+test "a day that's given up jug by jug has advice for each, and earns nothing" {
+  set_time_limit(240s)
+  tab = open_still(1, :dawn)
+  var advice = List<Text>()
+  for number in 1..=5 {
+    advice.push(message(tab)[1])
+    drop_only(tab, [1])
+    press(tab, "Give up")
+    press(tab, if number < 5 { "Next jug" } else { "See your score" })
+  }
+
+  expect advice[1] == "Height is a poor guide. Look at how much empty glass there is."
+  expect advice[4] == "This is the last jug, and it leaves the least room for error."
+  expect tab.texts(css("dialog h2, dialog > p"))
+    == ["0 of 15 feathers", "Your first tries leaned short. These jugs hold more than you think."]
+
+  expect tab.texts(css("dialog small"))
+    == [100, 70, 68, 94, 65].map(units => "{units} short → Gave up")
+  press(tab, "Copy score")
+  expect tab.is_visible("Copied, with a link to these jugs.")
 }

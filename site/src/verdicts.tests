@@ -157,3 +157,26 @@ test "a pick whose heap backs up to the mouth is judged by its total" {
     "78 of water and 146 of stone make 224. The beak is at 179, and the brim at 201."
   )
 }
+
+test "a whole pile that chokes its jug spills nothing, and is over by all of it" {
+  set_time_limit(120s)
+  expect message(open_dropped(120000001, :afternoon, List.filled_by(13, i => i + 1))) == [
+    "Too much stone. Over by 80.",
+    "75 of water and 205 of stone make 280. The beak is at 190, and the brim at 200. In the end, "
+      + "no water spilled, 18 of stone sat too high and pebbles of 16, 16, 16, 14, 11 and 10 "
+      + "didn’t fit.",
+  ]
+}
+
+test "a jug whose first answer jams shows another when it's given up" {
+  set_time_limit(120s)
+  tab = open_dropped(20278509, :noon, [1, 2, 4, 8, 9, 10, 11, 12])
+  expect message(tab)[0] == "Jammed!"
+  expect message(tab)[1]
+    .ends_with("In the end, 6 of stone sat too high and a pebble of 11 didn’t fit.")
+  press(tab, "Give up")
+  expect message(tab) == [
+    "This would have done it.",
+    "75 of water and 119 of stone make 194. The beak is at 192, and the brim at 206.",
+  ]
+}

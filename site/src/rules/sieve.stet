@@ -1,7 +1,7 @@
 // The trial falls that decide which puzzle a link gives. People have sent those links and saved
 // scores for them, so nothing here may ever answer differently. None of these falls is shown.
-import ./drop { level_around, measure_heap, units_below }
 import ./jug { Jug }
+import ./measure { level_around, measure_heap, units_below }
 import ./stone { Stone }
 import ./tumble { Film, Toss }
 import ./water { Marks }

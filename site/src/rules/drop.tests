@@ -1,6 +1,6 @@
 import random
 
-import ./geometry { Point }
+import ./geometry { Point, Pose }
 import ./glassblower { Style, blow }
 import ./puzzle { Puzzle }
 

@@ -109,7 +109,7 @@ test "a stone is left out only if it doesn't fit on those before it" (seed: u16,
       inside += 1
     } else {
       stones = tried.stones[..inside] + [stone]
-      tosses = tried.tosses[..inside] + [Toss.when_clear]
+      tosses = tried.turns.filter_map(turn => turn.toss)[..inside] + [Toss.when_clear]
       fall = tumble.film(posed.jug, posed.marks.water, stones, tosses)
       expect fall.resting().any(pose => pose.center.y > posed.jug.height)
         or highest_in(fall, stones) > posed.jug.height + 125.0
@@ -132,10 +132,9 @@ fn is_mouth_clear_for(stone: Stone, tried: Drop) -> Bool {
 
 // Each of these stones had its turn after the last that went in, so it met the heap that's shown.
 fn expect_no_room_left(tried: Drop) {
-  for turn, index in tried.refused {
-    if tried.admitted.all(other => other < index) {
-      expect not is_mouth_clear_for(tried.left_out[turn], tried)
-    }
+  for turn in reverse tried.turns {
+    if turn.goes_in() { break }
+    expect not is_mouth_clear_for(turn.stone, tried)
   }
 }
 

@@ -57,17 +57,8 @@ pub fn Puzzle.drop(self, choice: Choice) -> Drop {
   spec picked = falling_order(@pile, choice)
   claim result.total == picked.sum(position => @pile[position].volume)
   claim result.stones.size + result.left_out.size == picked.size
-  claim result.admitted.size == result.stones.size
-  claim every turn, index in result.admitted {
-    0 <= index < picked.size and identical(result.stones[turn], @pile[picked[index]])
-  }
-
-  claim result.refused.size == result.left_out.size
-  claim every turn, index in result.refused {
-    0 <= index < picked.size and identical(result.left_out[turn], @pile[picked[index]])
-  }
-
-  claim every turn in 1..result.admitted.size { result.admitted[turn - 1] < result.admitted[turn] }
+  claim result.turns.size == picked.size
+  claim every i, turn in result.turns { identical(turn.stone, @pile[picked[i]]) }
 
   drop_of(@jug, @marks, @pile, choice)
 }

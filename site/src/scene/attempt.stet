@@ -1,8 +1,10 @@
 // A drop as it's shown. Times are in seconds since the player let the stones go.
+import ../rules/admission { stones_left_out, stones_let_in }
 import ../rules/drink { Drink, drink_from }
 import ../rules/drop { Drop, Water }
 import ../rules/geometry { Point, Pose, mix }
 import ../rules/puzzle { Choice, Puzzle, falling_order }
+import ../rules/stone { Stone }
 
 // Each stone flies from the pile to the mouth of the jug, where the film takes over.
 pub const flight_seconds = 0.6
@@ -23,25 +25,29 @@ pub fn Attempt.new(posed: Puzzle, choice: Choice) -> Attempt {
   claim identical(result.drop, posed.drop(choice))
   claim result.drink == drink_from(result.drop)
 
-  // Each stone that flies is one that was picked, and is the same stone that lands in the jug.
-  claim result.positions.size == result.drop.stones.size
-  claim every turn, position in result.positions {
-    choice.has(position) and identical(posed.pile[position], result.drop.stones[turn])
-  }
+  // Each stone that's lobbed is one that was picked, and is the same stone that lands in the jug.
+  claim are_places_of(result.drop.stones, result.positions, posed, choice)
 
   // The same goes for each stone that stays on the ground.
-  claim result.left_behind.size == result.drop.left_out.size
-  claim every turn, position in result.left_behind {
-    choice.has(position) and identical(posed.pile[position], result.drop.left_out[turn])
-  }
+  claim are_places_of(result.drop.left_out, result.left_behind, posed, choice)
 
   drop = posed.drop(choice)
-  picked = falling_order(posed.pile, choice)
-  Attempt {
-    positions: drop.admitted.map(index => picked[index]),
-    left_behind: drop.refused.map(index => picked[index]),
-    drink: drink_from(drop),
-    drop,
+  var positions = List<Int>(), left_behind = List<Int>()
+  for i, position in falling_order(posed.pile, choice) {
+    invariant are_places_of(stones_let_in(drop.turns[..i]), positions, posed, choice)
+    invariant are_places_of(stones_left_out(drop.turns[..i]), left_behind, posed, choice)
+
+    if drop.turns[i].goes_in() { positions.push(position) } else { left_behind.push(position) }
+  }
+
+  Attempt { positions, left_behind, drink: drink_from(drop), drop }
+}
+
+spec fn are_places_of(stones: [Stone], positions: [Int], posed: Puzzle, choice: Choice) -> Bool {
+  positions.size == stones.size and every i, position in positions {
+    choice.has(position)
+      and 0 <= position < posed.pile.size
+      and identical(posed.pile[position], stones[i])
   }
 }
 

@@ -34,7 +34,7 @@ test "so does one that has to wait for the mouth to clear" {
 test "so does one that's aimed at a gap in the mouth" {
   posed = Puzzle(20270147, :noon)
   attempt = Attempt(posed, Set.of([0, 1, 2, 3, 4, 5, 6, 7, 8]))
-  expect attempt.drop.left_out.is_empty() and attempt.drop.tosses[8] is :aimed(_)
+  expect attempt.drop.left_out.is_empty() and attempt.drop.turns[8].toss is some(:aimed(_))
   expect_smooth(attempt, Layout(posed.pile, each(false, true)).places)
 }
 

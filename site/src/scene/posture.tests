@@ -1,4 +1,5 @@
-import ../rules/drop { Drop, headroom }
+import ../rules/admission { headroom }
+import ../rules/drop { Drop }
 import ../rules/picks { pick_over }
 import ../rules/puzzle { Hour, Puzzle }
 import ../rules/route

@@ -69,12 +69,6 @@ pub fn admit(jug: Jug, water: Int, offered: [Stone]) -> Admission {
 
   var so_far = first_that_fit(jug, water, offered)
   for next in so_far.turns.size..offered.size {
-    invariant so_far.turns.size == next and identical(so_far.jug, jug) and so_far.water == water
-    invariant every i, turn in so_far.turns {
-      turn.goes_in()
-        or if has_no_room(jug, water, so_far.turns[..i], turn.stone) returns is_full { is_full }
-    }
-
     spec earlier = so_far.turns
     prove identical(earlier[..next], earlier[..])
     so_far.offer(offered[next])
@@ -133,11 +127,7 @@ fn Admission.offer(edit self, stone: Stone) {
       @turns.push(Turn { stone, toss })
       @film = film
     }
-    none => {
-      @turns.push(Turn { stone, toss: none })
-      prove identical(stones_let_in(@turns), stones_let_in(earlier))
-      prove identical(tosses_of(@turns), tosses_of(earlier))
-    }
+    none => @turns.push(Turn { stone, toss: none })
   }
 }
 

@@ -53,7 +53,7 @@ pub fn Drop.new(jug: Jug, marks: Marks, offered: [Stone]) -> Drop {
   claim result.total == offered.sum(stone => stone.volume)
   claim result.stones.size + result.left_out.size == offered.size
 
-  // So all that `admit` claims holds for a drop.
+  // admission.stet has the claims about which stones go in, and these two carry them over.
   claim identical(result.turns, admit(jug, marks.water, offered).turns)
   claim identical(result.film, admit(jug, marks.water, offered).film)
 

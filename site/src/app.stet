@@ -3,6 +3,7 @@ import widgets/toasts
 import widgets/tooltips
 
 import ./bar { Bar }
+import ./card { DayCard }
 import ./day
 import ./flights
 import ./game
@@ -14,7 +15,7 @@ import ./rules/scorecard { Scorecard }
 import ./scene/attempt { Attempt }
 import ./sound
 import ./stage { Stage }
-import ./summary { Summary }
+import ./summary
 
 // Whichever handler scores a drop, it has made a drop and scores that drop's own verdict.
 claim before day.record(_, move) {
@@ -55,7 +56,7 @@ view Page() {
     <Stage/>
     <Bar/>
     if summary.is_open {
-      if game.place is :in_flight(seed, _) { <FlightLog seed={seed}/> } else { <Summary/> }
+      if game.place is :in_flight(seed, _) { <FlightLog seed={seed}/> } else { <DayCard/> }
     }
     if help.is_open { <Help/> }
     <dialog.ConfirmDialog/>

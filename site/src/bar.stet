@@ -1,10 +1,11 @@
 // The bar along the bottom, which says what has happened and what to do next.
 import widgets/dialog
 
+import ./card { Feathers }
 import ./game
 import ./rules/flight { Flight }
 import ./sound
-import ./summary { Feathers }
+import ./summary
 import ./words
 
 var is_pausing = false

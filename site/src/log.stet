@@ -1,4 +1,4 @@
-// A flight's log, which takes the place of the scorecard.
+// A flight's log.
 import widgets/dialog
 
 import ./day

@@ -2,6 +2,7 @@ import widgets/dialog
 import widgets/toasts
 import widgets/tooltips
 
+import ./address
 import ./bar { Bar }
 import ./card { DayCard }
 import ./day
@@ -45,6 +46,14 @@ claim before Attempt.new(_, _) { sound.wake called }
 
 claim never uses Scorecard.record except [day.record]
 claim never uses Logbook.record except [flights.record]
+
+// Someone who comes back to a finished day or an ended flight is shown its score.
+task follow_address {
+  restart on address.link
+
+  game.next_jug()
+  if game.is_day_over or game.has_flight_ended { summary.open() } else { summary.close() }
+}
 
 view Page() {
   <main

@@ -3,14 +3,21 @@ import widgets/dialog
 
 import ./card { Feathers }
 import ./game
-import ./rules/flight { Flight }
 import ./sound
 import ./summary
-import ./words
+import ./words { Progress }
 
 var is_pausing = false
 
-live is_day_over = game.flown is none and game.card.first_open() is none
+live progress: Progress = if game.score.ending != :open or game.has_flight_ended or game.is_behind {
+  :finished
+} else if game.has_jammed {
+  :jammed
+} else if game.score.misses.last() is some(units) {
+  :missed(units)
+} else {
+  :untried
+}
 
 // The buttons change with the phase. A press just after that was meant for the button that was
 // there before, or was the second half of a double click.
@@ -40,7 +47,7 @@ pub fn go_on() {
     :thirsty | :won if game.has_flight_ended => summary.open()
     :grounded => summary.open()
     :thirsty => game.try_again()
-    :won if @is_day_over => summary.open()
+    :won if game.is_day_over => summary.open()
     :won => game.next_jug()
   }
 
@@ -92,7 +99,7 @@ live main_label: Text = match game.phase {
   :thirsty | :won if game.has_flight_ended => "See your log"
   :grounded => "See your log"
   :thirsty => "Try again"
-  :won if @is_day_over => "See your score"
+  :won if game.is_day_over => "See your score"
   :won => "Next jug"
 }
 
@@ -126,7 +133,7 @@ view SideButton() {
     :choosing | :thirsty if game.is_behind => {
       <button class="ghost" on.click={catch_up()}>"Next jug"</button>
     }
-    :thirsty if game.flown is not none => {
+    :thirsty if game.place is :in_flight(_, _) => {
       <button class="ghost" on.click={end_flight()}>"End flight"</button>
     }
     :thirsty => <button class="ghost" on.click={give_up()}>"Give up"</button>
@@ -136,16 +143,16 @@ view SideButton() {
 
 view Message() {
   match game.attempt {
-    none => if game.flown is some(flown) { <FlightPrompt flown={flown}/> } else { <Prompt/> }
+    none => <Prompt/>
     some(_) if game.phase == :falling => <h2>"In they go…"</h2>
     some(attempt) => {
-      if game.last_move == :gave_up {
+      if game.is_answer {
         <h2>"This would have done it."</h2>
       } else {
-        is_last_miss = game.flown?.feathers() == 0
+        is_last_miss = game.has_flight_ended and game.feathers == 0
         <h2 class.long={is_last_miss}>
           {words.headline(attempt.drop.outcome)}
-          if game.phase == :won and game.flown is none { <Feathers count={game.score.feathers()}/> }
+          if game.phase == :won and game.place is :in_day(_, _) { <Feathers count={game.score.feathers()}/> }
           if game.effect == :feather_regained { " A feather came back." }
           if is_last_miss { " No feathers left." }
         </h2>
@@ -163,41 +170,11 @@ view Message() {
 }
 
 view Prompt() {
-  if game.score.ending != :open {
-    <h2>"You’ve finished this jug."</h2>
-    <p>"Play with it all you like. Its score won’t change."</p>
-  } else if game.last_move == :dropped(:jammed) {
-    <h2>"Your last try jammed."</h2>
-    <p>
-      "The amount was right, so try another mix. "
-      "A drink still earns {words.feathers(game.score.prize())}."
-    </p>
-  } else if game.score.misses.last() is some(miss) {
-    <h2>"Your last try was {words.miss(miss)}."</h2>
-    <p>"Change your pick. A drink now earns {words.feathers(game.score.prize())}."</p>
-  } else {
-    <h2>"Which pebbles will raise the water to the beak?"</h2>
-    <p>{words.advice(game.hour)}</p>
+  hint = match game.place {
+    :in_day(_, hour) => words.day_hint(@progress, hour, game.score)
+    :in_flight(seed, _) => words.flight_hint(@progress, game.hour, game.book.flight(seed))
   }
-}
 
-view FlightPrompt(flown: Flight) {
-  left = words.feathers_left(flown)
-
-  if flown.has_ended() {
-    <h2>"This flight has ended."</h2>
-    <p>"The crow won {words.jugs(flown.length())}. {left}"</p>
-  } else if game.is_behind {
-    <h2>"You’ve finished this jug."</h2>
-    <p>"A drop here scores nothing. The flight is at jug {flown.reached()}. {left}"</p>
-  } else if game.last_move == :dropped(:jammed) {
-    <h2>"Your last try jammed."</h2>
-    <p>"The amount was right, so try another mix. {left}"</p>
-  } else if flown.current.misses.last() is some(miss) {
-    <h2>"Your last try was {words.miss(miss)}."</h2>
-    <p>"Change your pick. {left}"</p>
-  } else {
-    <h2>"Which pebbles will raise the water to the beak?"</h2>
-    <p>"{words.flight_advice(game.hour)} {left}"</p>
-  }
+  <h2>{if game.has_flight_ended { words.flight_ended } else { words.prompt(@progress) }}</h2>
+  <p>{hint}</p>
 }

@@ -1,7 +1,8 @@
-// Which flight is being flown, if any, and the logbook, which the browser keeps.
+// The logbook of flights, which the browser keeps, and the ways to go to a flight.
 import router
 import storage
 
+import ./address
 import ./rules/flight { Effect }
 import ./rules/logbook { Logbook }
 import ./rules/route { JugNumber }
@@ -11,29 +12,22 @@ live saved = storage.slot("flights", Logbook())
 
 pub live book: Logbook = @saved.value
 
-// An address that names both gives the day's jugs.
-pub live seed: Int? = if router.query("jugs") is none {
-  router.query("flight")?.to_int()
-} else {
-  none
-}
-
 // The move is judged against what's saved now, which may be ahead of what this tab has heard.
-pub fn record(flown: Int, number: JugNumber, move: Move) -> Effect {
-  @saved.change(it => it.record(flown, number, move))
+pub fn record(seed: Int, number: JugNumber, move: Move) -> Effect {
+  @saved.change(it => it.record(seed, number, move))
 }
 
 // The flight on the screen isn't new, even if no move has been made in it yet.
 pub fn visit_new_flight() {
   var next = @book.unplayed_from(Random.below(1_000_000))
-  if next == @seed { next = @book.unplayed_from(next + 1) }
+  if address.link == :flight(next) { next = @book.unplayed_from(next + 1) }
   router.push("?flight={next}")
 }
 
 // `shown` is the logbook as the page shows it, so this gives away no drop that's still falling.
 pub fn visit_long_flight(shown: Logbook) {
   match shown.unfinished() {
-    some(last) => if last != @seed { router.push("?flight={last}") }
+    some(last) => if address.link != :flight(last) { router.push("?flight={last}") }
     none => visit_new_flight()
   }
 }

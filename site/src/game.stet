@@ -1,17 +1,18 @@
 // The state of play.
+import ./address
 import ./day
 import ./flights
-import ./rules/flight { Effect, Flight }
+import ./rules/flight { Effect }
 import ./rules/logbook { Logbook }
 import ./rules/puzzle { Choice, Hour, Puzzle }
 import ./rules/route { JugNumber }
-import ./rules/scorecard { Move, Scorecard }
+import ./rules/scorecard { Move, Score, Scorecard }
 import ./scene/attempt { Attempt }
 
 // The crow is left thirsty by a miss or a jam. It's grounded at a jug of a flight that has ended.
 pub type Phase = choosing | falling | thirsty | won | grounded
 
-// Which jug is on the screen.
+// Which jug is on the screen. Whatever differs between a day and a flight goes by this alone.
 pub type Place = in_day(seed: Int, hour: Hour) | in_flight(seed: Int, number: JugNumber)
 
 // The place changes along with the rest of these, so a choice never outlives its pile.
@@ -19,8 +20,9 @@ pub var place = first_open()
 pub var choice = Choice()
 pub var attempt: Attempt? = none
 pub var seconds = 0.0            // How long the attempt has been playing.
-pub var last_move: Move? = none  // This is how a jam is remembered, since it isn't scored.
+pub var is_answer = false        // Whether the attempt is the jug's answer, and not the player's.
 pub var effect = Effect.counted  // What the attempt did to the flight.
+pub var has_jammed = false       // Whether the last attempt did, which no score remembers.
 var card_before = Scorecard()
 var book_before = Logbook()
 
@@ -36,14 +38,24 @@ pub live puzzle = match @place {
 
 // A move is scored as it's made, but the score isn't shown until the stones have settled.
 pub live card = if @phase == :falling { @card_before } else { day.card }
-pub live score = @card.at(@hour)
 pub live book = if @phase == :falling { @book_before } else { flights.book }
-pub live flown: Flight? = if @place is :in_flight(seed, _) { @book.flight(seed) } else { none }
 
-pub live has_flight_ended = @flown?.has_ended() else false
+// The tries at the day's jug that's on the screen, or at the one that the flight has reached.
+pub live score: Score = match @place {
+  :in_day(_, of_day) => @card.at(of_day)
+  :in_flight(seed, _) => @book.flight(seed).current
+}
+
+pub live feathers: Int = match @place {
+  :in_day(_, _) => @card.feathers()
+  :in_flight(seed, _) => @book.flight(seed).feathers()
+}
+
+pub live is_day_over = @place is :in_day(_, _) and @card.first_open() is none
+pub live has_flight_ended = @place is :in_flight(seed, _) and @book.flight(seed).has_ended()
 
 // Whether the flight has gone on from the jug that's on the screen, perhaps in another tab.
-pub live is_behind = @place is :in_flight(_, number) and @flown?.reached() != number
+pub live is_behind = @place is :in_flight(seed, number) and @book.flight(seed).reached() != number
 
 pub live phase: Phase = match @attempt {
   none if @place is :in_flight(seed, _) and flights.book.flight(seed).has_ended() => :grounded
@@ -55,7 +67,8 @@ pub live phase: Phase = match @attempt {
 // Whether the player has a flight to lose. A drop that's still falling may be its first move, and
 // counts as one either way, so that this gives away no verdict.
 pub fn is_flight_at_stake() -> Bool {
-  shown = @flown else return false
+  :in_flight(seed, _) = @place else return false
+  shown = @book.flight(seed)
   shown.is_under_way() or (@phase == :falling and not shown.has_ended())
 }
 
@@ -78,13 +91,14 @@ pub fn drop_chosen() {
     :in_flight(seed, number) => @effect = flights.record(seed, number, move)
   }
 
-  play(move, shown)
+  play(shown)
 }
 
 pub fn give_up() {
-  if @phase != :thirsty or @flown is not none { return }
+  :in_day(_, of_day) = @place else return
+  if @phase != :thirsty { return }
   hold_scores()
-  day.record(@hour, :gave_up)
+  day.record(of_day, :gave_up)
   play_answer()
 }
 
@@ -111,14 +125,16 @@ fn hold_scores() {
 
 fn play_answer() {
   @choice = @puzzle.answer
-  play(:gave_up, Attempt.of_answer(@puzzle))
+  play(Attempt.of_answer(@puzzle), of_answer: true)
 }
 
-fn play(move: Move, take shown: Attempt) {
+fn play(take shown: Attempt, of_answer: Bool = false) {
   // The crow drinks after each of the player's own wins, scored or not, and after nothing else.
-  proved require (shown.drink is not none) == (move == :dropped(:just_enough))
+  proved require (shown.drink is not none)
+    == (not of_answer and shown.drop.outcome.verdict == :just_enough)
 
-  @last_move = move
+  @is_answer = of_answer
+  @has_jammed = shown.drop.outcome.verdict == :jammed
   @seconds = if is_motion_reduced() { shown.finished_at() } else { 0.0 }
   @attempt = shown
 }
@@ -134,9 +150,9 @@ pub fn try_again() { @attempt = none }
 
 // The first jug at this address that isn't finished, or else the last.
 fn first_open() -> Place {
-  match flights.seed {
-    some(seed) => :in_flight(seed, flights.book.flight(seed).reached())
-    none => :in_day(day.seed, day.card.first_open() else :sunset)
+  match address.link {
+    :flight(seed) => :in_flight(seed, flights.book.flight(seed).reached())
+    :day(seed) => :in_day(seed, day.card.first_open() else :sunset)
   }
 }
 
@@ -144,14 +160,8 @@ pub fn next_jug() {
   @place = first_open()
   @choice = Choice()
   @attempt = none
-  @last_move = none
+  @has_jammed = false
   @effect = :counted
-}
-
-task follow_address {
-  restart on day.seed, flights.seed
-
-  next_jug()
 }
 
 task run_clock {

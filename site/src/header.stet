@@ -9,8 +9,7 @@ import ./words
 
 pub view Header() {
   live sound_label = if sound.is_on { "Turn sound off" } else { "Turn sound on" }
-  live feathers = game.flown?.feathers() else game.card.feathers()
-  live tally_name = if game.flown is none { "Scorecard" } else { "Flight log" }
+  live tally_name = if game.place is :in_day(_, _) { "Scorecard" } else { "Flight log" }
 
   <header>
     <hgroup>
@@ -28,11 +27,11 @@ pub view Header() {
       class="tally"
       data-tip={@tally_name}
       data-tip-keys="S"
-      aria-label="{@tally_name}, {words.feathers(@feathers)}"
+      aria-label="{@tally_name}, {words.feathers(game.feathers)}"
       on.click={summary.open()}
     >
       <Icon name={icons.feather}/>
-      "{@feathers}"
+      "{game.feathers}"
     </button>
     <button
       class="ghost icon"

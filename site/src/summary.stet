@@ -4,24 +4,12 @@ import browser
 import icons { Icon }
 import widgets/toasts
 
-import ./day
-import ./flights
 import ./rules/jug { Jug }
 
 pub var is_open = false
 
 pub fn open() { @is_open = true }
 pub fn close() { @is_open = false }
-
-// Someone who comes back to a finished day or an ended flight is shown its score.
-task follow_address {
-  restart on day.seed, flights.seed
-
-  @is_open = match flights.seed {
-    some(seed) => flights.book.flight(seed).has_ended()
-    none => day.card.first_open() is none
-  }
-}
 
 pub action copy_score(boast: Text, query: Text) {
   skip if running

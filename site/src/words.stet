@@ -7,6 +7,9 @@ import ./rules/scorecard { Ending, Score, Scorecard, most_feathers }
 import ./rules/stone { Stone }
 import ./rules/water { Outcome }
 
+pub const flight_ended = "This flight has ended."
+const try_another_mix = "The amount was right, so try another mix."
+
 // A screen reader gets a rough size, as the eye does.
 table size_word(volume: Int) -> Str {
   ..=6    => "tiny"
@@ -44,7 +47,7 @@ pub fn headline(outcome: Outcome) -> Text {
 pub fn account(tried: Drop) -> Text {
   (marks, total) = (tried.marks, tried.total)
   var text = ""
-  if tried.outcome.verdict == :jammed { text.add("The amount was right, so try another mix. ") }
+  if tried.outcome.verdict == :jammed { text.add("{try_another_mix} ") }
   text.add("{marks.water} of water and {total} of stone make {marks.water + total}.")
   text.add(" The beak is at {marks.beak}, and the brim at {marks.brim}.")
   if tried.lift() < total { text.add(" In the end, {listed(mishaps(tried))}.") }
@@ -81,7 +84,42 @@ fn listed(items: [Text]) -> Text {
   if last > 0 { "{items[..last].join(", ")} and {items[last]}" } else { items.join("") }
 }
 
-pub table advice(hour: Hour) -> Str {
+// How far the player has got with the jug that's on the screen.
+pub type Progress = untried | missed(Int) | jammed | finished
+
+pub fn prompt(progress: Progress) -> Text {
+  match progress {
+    :untried => "Which pebbles will raise the water to the beak?"
+    :missed(units) => "Your last try was {miss(units)}."
+    :jammed => "Your last try jammed."
+    :finished => "You’ve finished this jug."
+  }
+}
+
+// What follows the prompt in a day, which is mostly what a win would earn.
+pub fn day_hint(progress: Progress, hour: Hour, score: Score) -> Text {
+  match progress {
+    :untried => advice(hour)
+    :missed(_) => "Change your pick. A drink now earns {feathers(score.prize())}."
+    :jammed => "{try_another_mix} A drink still earns {feathers(score.prize())}."
+    :finished => "Play with it all you like. Its score won’t change."
+  }
+}
+
+// What follows it in a flight, which always ends with the feathers that are left.
+pub fn flight_hint(progress: Progress, hour: Hour, flown: Flight) -> Text {
+  hint: Text = match progress {
+    :untried => flight_advice(hour)
+    :missed(_) => "Change your pick."
+    :jammed => try_another_mix
+    :finished if flown.has_ended() => "The crow won {jugs(flown.length())}."
+    :finished => "A drop here scores nothing. The flight is at jug {flown.reached()}."
+  }
+
+  "{hint} {feathers_left(flown)}"
+}
+
+table advice(hour: Hour) -> Str {
   :dawn      => "Pick by eye, and drop them all at once. Reach the dashed line without spilling."
   :morning   => "Height is a poor guide. Look at how much empty glass there is."
   :noon      => "Water races up a neck, and crawls through a bulge."
@@ -90,13 +128,13 @@ pub table advice(hour: Hour) -> Str {
 }
 
 // A flight has no last jug.
-pub fn flight_advice(hour: Hour) -> Str {
+fn flight_advice(hour: Hour) -> Str {
   if hour == :sunset { "The size of the pile says nothing about the jug." } else { advice(hour) }
 }
 
 pub fn feathers(count: Int) -> Text { count.with_noun("feather", "feathers") }
 
-pub fn miss(units: Int) -> Text {
+fn miss(units: Int) -> Text {
   if units < 0 { "{-units} short" } else { "{units} over" }
 }
 
@@ -120,10 +158,10 @@ pub fn jugs(count: Int) -> Text { count.with_noun("jug", "jugs") }
 pub fn length(flown: Flight) -> Text { "A flight of {jugs(flown.length())}" }
 
 pub fn standing(flown: Flight) -> Text {
-  if flown.has_ended() { "This flight has ended." } else { feathers_left(flown) }
+  if flown.has_ended() { flight_ended } else { feathers_left(flown) }
 }
 
-pub fn feathers_left(flown: Flight) -> Text { "You have {feathers(flown.feathers())} left." }
+fn feathers_left(flown: Flight) -> Text { "You have {feathers(flown.feathers())} left." }
 
 // A score to send to a friend. It has no numbers that would spoil the jugs.
 pub fn boast(card: Scorecard) -> Text {

@@ -7,16 +7,51 @@ import ./sound
 import ./summary
 import ./words { Progress }
 
+// The buttons that move the game on. Clear isn't one, since it only changes the pick.
+type Button =
+  | drop
+  | skip
+  | try_again
+  | next_jug
+  | see_score
+  | see_log
+  | give_up
+  | end_flight
+  | see_answer
+  | catch_up
+
 var is_pausing = false
 
-live progress: Progress = if game.score.ending != :open or game.has_flight_ended or game.is_behind {
-  :finished
-} else if game.has_jammed {
-  :jammed
-} else if game.score.misses.last() is some(units) {
-  :missed(units)
-} else {
-  :untried
+live main_button: Button = match game.phase {
+  :choosing => :drop
+  :falling => :skip
+  :thirsty | :won if game.has_flight_ended => :see_log
+  :grounded => :see_log
+  :thirsty => :try_again
+  :won if game.is_day_over => :see_score
+  :won => :next_jug
+}
+
+live side_button: Button? = match game.phase {
+  :choosing if game.is_behind and game.choice.is_empty() => :catch_up
+  :thirsty | :grounded if game.has_flight_ended => :see_answer
+  :thirsty if game.is_behind => :catch_up
+  :thirsty => if game.place is :in_day(_, _) { :give_up } else { :end_flight }
+  else => none
+}
+
+fn label_of(button: Button, picked: Int) -> Text {
+  match button {
+    :drop => if picked == 0 { "Pick some pebbles" } else { "Drop {words.pebbles(picked)}" }
+    :skip => "Skip"
+    :try_again => "Try again"
+    :next_jug | :catch_up => "Next jug"
+    :see_score => "See your score"
+    :see_log => "See your log"
+    :give_up => "Give up"
+    :end_flight => "End flight"
+    :see_answer => "See an answer"
+  }
 }
 
 // The buttons change with the phase. A press just after that was meant for the button that was
@@ -38,107 +73,63 @@ task rewind_words {
 
 pub fn is_ready() -> Bool { not @is_pausing }
 
-pub fn go_on() {
+pub fn go_on() { press(@main_button) }
+
+// Catching up with another tab is only a change of jug, so it alone leaves the sound asleep.
+action press(button: Button) {
+  skip if running
+
   if not is_ready() { return }
-  sound.wake()
-  match game.phase {
-    :choosing => game.drop_chosen()
-    :falling => game.skip()
-    :thirsty | :won if game.has_flight_ended => summary.open()
-    :grounded => summary.open()
-    :thirsty => game.try_again()
-    :won if game.is_day_over => summary.open()
-    :won => game.next_jug()
+  if button == :end_flight and not await agrees_to_end_flight() { return }
+  if button != :catch_up { sound.wake() }
+  match button {
+    :drop => game.drop_chosen()
+    :skip => game.skip()
+    :try_again => game.try_again()
+    :next_jug | :catch_up => game.next_jug()
+    :see_score | :see_log => summary.open()
+    :give_up => game.give_up()
+    :end_flight => game.end_flight()
+    :see_answer => game.see_answer()
   }
 
   Window.focus(if game.phase == :choosing { "pile" } else { "main" })
 }
 
-fn give_up() {
-  if not is_ready() { return }
-  sound.wake()
-  game.give_up()
-  Window.focus("main")
-}
-
-action end_flight() {
-  skip if running
-
-  if not is_ready() { return }
-  is_agreed = await dialog.confirm(
+fn agrees_to_end_flight() -> Bool {
+  await dialog.confirm(
     "End this flight?",
     detail: "You’ll see an answer. The flight keeps its length, and can’t be flown again.",
     accept: "End it",
     decline: "Keep flying",
     is_destructive: true,
   )
-
-  if not is_agreed { return }
-  sound.wake()
-  game.end_flight()
-  Window.focus("main")
-}
-
-fn see_answer() {
-  if not is_ready() { return }
-  sound.wake()
-  game.see_answer()
-  Window.focus("main")
-}
-
-fn catch_up() {
-  if not is_ready() { return }
-  game.next_jug()
-  Window.focus("pile")
-}
-
-live main_label: Text = match game.phase {
-  :choosing if game.choice.is_empty() => "Pick some pebbles"
-  :choosing => "Drop {words.pebbles(game.choice.size)}"
-  :falling => "Skip"
-  :thirsty | :won if game.has_flight_ended => "See your log"
-  :grounded => "See your log"
-  :thirsty => "Try again"
-  :won if game.is_day_over => "See your score"
-  :won => "Next jug"
 }
 
 pub view Bar() {
+  picked = game.choice.size
+
   <footer class="bar">
     <div id="words" role="status"><Message/></div>
     <div class="actions">
-      <SideButton/>
+      if @side_button is some(button) {
+        // With this key, a button doesn't inherit the focus from the one that it replaces.
+        <button key={button} class="ghost" on.click={press(button)}>
+          {label_of(button, picked)}
+        </button>
+      } else if game.phase == :choosing {
+        <button class="ghost" disabled={picked == 0} on.click={game.put_all_back()}>"Clear"</button>
+      }
       <button
         id="main"
         class="primary"
-        disabled={game.phase == :choosing and game.choice.is_empty()}
+        disabled={@main_button == :drop and picked == 0}
         on.click={go_on()}
       >
-        {@main_label}
+        {label_of(@main_button, picked)}
       </button>
     </div>
   </footer>
-}
-
-view SideButton() {
-  match game.phase {
-    :choosing if not (game.is_behind and game.choice.is_empty()) => {
-      <button class="ghost" disabled={game.choice.is_empty()} on.click={game.put_all_back()}>
-        "Clear"
-      </button>
-    }
-    :thirsty | :grounded if game.has_flight_ended => {
-      <button class="ghost" on.click={see_answer()}>"See an answer"</button>
-    }
-    :choosing | :thirsty if game.is_behind => {
-      <button class="ghost" on.click={catch_up()}>"Next jug"</button>
-    }
-    :thirsty if game.place is :in_flight(_, _) => {
-      <button class="ghost" on.click={end_flight()}>"End flight"</button>
-    }
-    :thirsty => <button class="ghost" on.click={give_up()}>"Give up"</button>
-    else => {}
-  }
 }
 
 view Message() {
@@ -152,7 +143,9 @@ view Message() {
         is_last_miss = game.has_flight_ended and game.feathers == 0
         <h2 class.long={is_last_miss}>
           {words.headline(attempt.drop.outcome)}
-          if game.phase == :won and game.place is :in_day(_, _) { <Feathers count={game.score.feathers()}/> }
+          if game.phase == :won and game.place is :in_day(_, _) {
+            <Feathers count={game.score.feathers()}/>
+          }
           if game.effect == :feather_regained { " A feather came back." }
           if is_last_miss { " No feathers left." }
         </h2>
@@ -169,12 +162,24 @@ view Message() {
   }
 }
 
+live progress: Progress = if game.score.ending != :open or game.has_flight_ended or game.is_behind {
+  :finished
+} else if game.has_jammed {
+  :jammed
+} else if game.score.misses.last() is some(units) {
+  :missed(units)
+} else {
+  :untried
+}
+
 view Prompt() {
   hint = match game.place {
     :in_day(_, hour) => words.day_hint(@progress, hour, game.score)
     :in_flight(seed, _) => words.flight_hint(@progress, game.hour, game.book.flight(seed))
   }
 
-  <h2>{if game.has_flight_ended { words.flight_ended } else { words.prompt(@progress) }}</h2>
+  <h2>
+    {if game.has_flight_ended { words.flight_ended } else { words.prompt(@progress) }}
+  </h2>
   <p>{hint}</p>
 }

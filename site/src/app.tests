@@ -1,6 +1,8 @@
 import test_tabs { becomes_true, css, wait }
 
-import ./playing { drop_and_skip, enough, message, open_game, pebble, pick, picked_count, press }
+import ./playing {
+  drop_and_skip, enough, message, open_game, open_jug, pebble, pick, picked_count, press,
+}
 
 with test_tabs
 
@@ -46,7 +48,7 @@ test "one pebble too many spills" {
 }
 
 test "a heap that stands above the beak jams, though its total is enough" {
-  tab = playing.open_still(20270109, :afternoon)
+  tab = open_jug(20270109, :afternoon)
   pick(tab, [1, 3, 4, 6, 9, 10, 11])
   tab.click("Drop 7 pebbles")
   expect message(tab) == [
@@ -57,7 +59,7 @@ test "a heap that stands above the beak jams, though its total is enough" {
 }
 
 test "a win counts stone that is under water above the beak" {
-  tab = playing.open_still(20270108, :dawn)
+  tab = open_jug(20270108, :dawn)
   pick(tab, [1, 2, 3, 4, 5, 7, 10, 11, 12])
   tab.click("Drop 9 pebbles")
   expect message(tab) == [
@@ -68,7 +70,7 @@ test "a win counts stone that is under water above the beak" {
 }
 
 test "giving up drops an answer that really wins" {
-  tab = playing.open_still(1, :dawn)
+  tab = open_jug(1, :dawn)
   pick(tab, [1])
   press(tab, "Drop 1 pebble")
   press(tab, "Give up")

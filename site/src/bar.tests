@@ -1,7 +1,6 @@
 import test_tabs { BrowserTab, css, wait }
 
-import ./flying { drop_only, drop_whole_pile, open_flying }
-import ./playing { message, open_dropped }
+import ./playing { drop_only, drop_whole_pile, message, open_dropped, open_flying, screen_sizes }
 import ./scene/camera { Screen }
 
 with test_tabs
@@ -73,7 +72,7 @@ test "so do those of a win in a flight, even when a feather comes back" {
 }
 
 fn expect_room_on_any_screen(tab: BrowserTab) {
-  for (width, height) in playing.screen_sizes {
+  for (width, height) in screen_sizes {
     screen = Screen { width: F64(width), height: F64(height) }
     tab.resize(width, height)
     wait(500ms)

@@ -1,8 +1,7 @@
 import test_tabs { BrowserTab, css }
 
-import ./flying { drop_only }
 import ./playing {
-  drop_and_skip, enough, message, open_game, open_still, pick, picked_count, press, tally,
+  drop_and_skip, drop_only, enough, message, open_game, open_jug, pick, picked_count, press, tally,
 }
 
 with test_tabs
@@ -61,7 +60,7 @@ test "the tally doesn't give away a win while the pebbles are falling" {
 
 test "a win on the third try earns one feather" {
   set_time_limit(120s)
-  tab = open_still(1, :dawn)
+  tab = open_jug(1, :dawn)
   drop_only(tab, [1, 2, 3, 4, 5, 6])
   expect message(tab)[0] == "So close! Short by 3."
   drop_only(tab, [1, 2, 3, 4, 5, 7])
@@ -75,7 +74,7 @@ test "a win on the third try earns one feather" {
 
 test "a day that's given up jug by jug has advice for each, and earns nothing" {
   set_time_limit(240s)
-  tab = open_still(1, :dawn)
+  tab = open_jug(1, :dawn)
   var advice = List<Text>()
   for number in 1..=5 {
     advice.push(message(tab)[1])

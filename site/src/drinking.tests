@@ -1,10 +1,9 @@
 // The crow's drink, on the page.
 import test_tabs { BrowserTab, TestColor, becomes_true, css, wait }
 
-import ./flying { log_of, open_flying, standing }
 import ./playing {
-  color_at, desktop, enough, first_puzzle, is_water, message, open_dropped, open_game, open_still,
-  pick, press, tally,
+  color_at, desktop, drop_and_skip, enough, first_puzzle, is_water, log_of, message, open_dropped,
+  open_flying, open_game, open_jug, pick, press, standing, tally,
 }
 import ./rules/geometry { Point, mix }
 import ./rules/jug { Jug }
@@ -45,7 +44,7 @@ test "so it does in a flight" {
 
 test "a win at a day's jug that another tab has finished still gets its drink" {
   set_time_limit(120s)
-  late = open_still(1, :dawn)
+  late = open_jug(1, :dawn)
   first = open_dropped(1, :dawn, [1])
   press(first, "Give up")
   saved = first.stored(:local, "scorecards")
@@ -141,7 +140,7 @@ test "the next jug needn't wait for the crow, and has its own water and no ring"
   (sight, line) = (opening_sight(tab, next), next.jug.level_of(next.marks.beak))
   tab.set_reduced_motion(false)
   pick(tab, deep)
-  playing.drop_and_skip(tab)
+  drop_and_skip(tab)
   press(tab, "Next jug")
   for _ in 0..2 {
     expect standing(tab) == "Jug 2, 3" and sight.stands_at(next.marks.water)

@@ -1,11 +1,10 @@
 import json
 import test_tabs { BrowserTab, css, role, wait }
 
-import ./flying {
-  answer_to, copied_score, drop_only, drop_smallest, drop_whole_pile, log_of, open_flying, standing,
-  win,
+import ./playing {
+  copied_score, drop_only, drop_smallest, drop_whole_pile, known_answer, log_of, message,
+  open_flying, pebble, pick, press, standing, strike, tally, win,
 }
-import ./playing { message, pebble, pick, press, strike, tally }
 import ./rules/logbook { logged }
 
 with test_tabs
@@ -29,7 +28,7 @@ test "a miss costs a feather, three clean wins give one back, and the day is lef
   expect standing(tab) == "Jug 2, 1"
   win(tab, 1, 2, 3)
   expect standing(tab) == "Jug 4, 1"
-  drop_only(tab, answer_to(1, 4))
+  drop_only(tab, known_answer(1, 4))
   expect message(tab)[0] == "Just enough! A feather came back." and tally(tab) == "2"
   press(tab, "Next jug")
   win(tab, 1, 5, 7)
@@ -52,7 +51,7 @@ test "no feather comes back beyond three, and a jug with a miss doesn't count to
   set_time_limit(240s)
   tab = open_flying("/?flight=1")
   win(tab, 1, 1, 2)
-  drop_only(tab, answer_to(1, 3))
+  drop_only(tab, known_answer(1, 3))
   expect message(tab)[0] == "Just enough!" and tab.count(css(".bar .feathers")) == 0
   press(tab, "Next jug")
   win(tab, 1, 4, 4)
@@ -106,7 +105,7 @@ test "the feathers don't give a drop away while it falls, but a reload doesn't u
   (is_win, reloaded) = each((false, "Jug 4, 1"), (true, "Jug 5, 3"))
   tab = open_flying("/?flight=1", earlier: [(1, "swww")])
   tab.set_reduced_motion(false)
-  drop_only(tab, if is_win { answer_to(1, 4) } else { [1] })
+  drop_only(tab, if is_win { known_answer(1, 4) } else { [1] })
   expect message(tab) == ["In they go…"] and standing(tab) == "Jug 4, 2"
   tab.reload()
   expect standing(tab) == reloaded
@@ -123,7 +122,7 @@ test "neither a win nor a miss scores in a tab that still shows a finished jug" 
 
   drop_smallest(second)
   expect message(second)[1] == scored_nothing and standing(second) == "Jug 1, 3"
-  drop_only(second, answer_to(4, 1))
+  drop_only(second, known_answer(4, 1))
   expect message(second) == ["Just enough!", "{scored_nothing} The crow drank 4."]
   for tab in [first, second] {
     tab.reload()
@@ -145,7 +144,7 @@ test "tabs that drop at the same time lose no miss, and count no jug twice" {
   set_time_limit(120s)
   tabs = List.filled_by(4, _ => open_flying("/?flight=4"))
   for i, tab in tabs {
-    pick(tab, if i < 2 { [1] } else { answer_to(4, 1) })
+    pick(tab, if i < 2 { [1] } else { known_answer(4, 1) })
   }
 
   for tab in tabs { tab.click(css("#main")) }
@@ -237,7 +236,7 @@ test "a flight that ended in another tab can't be flown on, whether this one has
   set_time_limit(120s)
   is_heard = each(true, false)
   tab = open_flying("/?flight=4")
-  pick(tab, answer_to(4, 1))
+  pick(tab, known_answer(4, 1))
   ended = json.encode(logged([(4, "se")]))
   tab.store(:local, "flights", ended, is_heard: is_heard)
   wait(500ms)
@@ -252,7 +251,7 @@ test "a flight that ended in another tab can't be flown on, whether this one has
 test "a flight can be flown and ended with the keyboard" {
   set_time_limit(120s)
   tab = open_flying("/?flight=4")
-  for number in answer_to(4, 1) { tab.press_in(pebble(number), "space") }
+  for number in known_answer(4, 1) { tab.press_in(pebble(number), "space") }
   strike(tab, ["d", "d", "tab", "space", "d", "shift+tab", "enter", "escape"])
   expect standing(tab) == "Jug 2, 2" and tab.is_focused("End flight")
   strike(tab, ["enter", "tab", "enter"])

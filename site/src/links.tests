@@ -4,7 +4,7 @@
 import crc { crc32 }
 import test_tabs { BrowserTab, css }
 
-import ./playing { message, open_game, open_still, pick, press }
+import ./playing { message, open_game, open_jug, pick, press }
 import ./rules/geometry { Point }
 import ./rules/glassblower { Style }
 import ./rules/puzzle { Hour, Puzzle, falling_order, jug_for }
@@ -193,7 +193,7 @@ test "the page gives the same jug of each style, and its answer wins there" with
   set_time_limit(120s)
   style = Style.all[each(0..Style.all.size)]
   known = known_jug(style)
-  tab = open_still(known.seed, known.hour)
+  tab = open_jug(known.seed, known.hour)
   expect tab.has_text(css("header p"), style.title)
   expect tab.count(css(".pile button")) == known.pile.size
 

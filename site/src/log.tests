@@ -1,9 +1,9 @@
 import test_tabs { BrowserTab, becomes_true, css, role, wait }
 
-import ./flying {
-  answer_to, copied_score, drop_only, drop_whole_pile, log_of, open_flying, standing,
+import ./playing {
+  copied_score, drop_only, drop_whole_pile, known_answer, log_of, message, open_flying, press,
+  standing, strike,
 }
-import ./playing { message, press, strike }
 
 with test_tabs
 
@@ -36,7 +36,7 @@ test "the log gives away neither a win nor a new best while the pebbles are fall
   set_time_limit(120s)
   tab = open_flying("/?flight=2")
   tab.set_reduced_motion(false)
-  drop_only(tab, answer_to(2, 1))
+  drop_only(tab, known_answer(2, 1))
   expect log_of(tab) == ["A flight of 0 jugs", "You have 3 feathers left. Your best is 0 jugs."]
   expect copied_score(tab)[1] == "🏺"
   expect becomes_true(20s, () => message(tab)[0] == "Just enough!")

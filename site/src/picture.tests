@@ -1,9 +1,10 @@
 import math { pi }
 import test_tabs { BrowserTab, TestColor, css, wait }
 
-import ./flying
 import ./playing {
-  color_at, explaining_camera, first_camera, first_puzzle, is_water, open_game, open_still,
+  color_at, desktop, drop_and_skip, drop_whole_pile, enough, explaining_camera, first_camera,
+  first_puzzle, is_water, message, open_dropped, open_flying, open_game, open_jug, pebble, pick,
+  press,
 }
 import ./rules/drop { Drop }
 import ./rules/geometry { Point, mix }
@@ -36,13 +37,13 @@ fn has_dash(tab: BrowserTab, camera: Camera, from: Point) -> Bool {
 }
 
 test "the dashed line is at the beak's mark, before a drop and after, and on the cylinder" {
-  (tab, jug) = (open_still(1, :dawn), first_puzzle().jug)
+  (tab, jug) = (open_jug(1, :dawn), first_puzzle().jug)
   (in_jug, straightened) =
     (Point(20.0, jug.level_of(191)), Point(370.0, jug.height * 191.0 / 213.0))
   rises = [-3.0, 0.0, 3.0].map(y => Point(0.0, y))
   expect rises.map(rise => has_dash(tab, first_camera(), in_jug + rise)) == [false, true, false]
-  playing.pick(tab, [1])
-  playing.press(tab, "Drop 1 pebble")
+  pick(tab, [1])
+  press(tab, "Drop 1 pebble")
   for mark in [in_jug, straightened] {
     expect rises.map(rise => has_dash(tab, explaining_camera(), mark + rise))
       == [false, true, false]
@@ -51,8 +52,8 @@ test "the dashed line is at the beak's mark, before a drop and after, and on the
 
 test "dropped stones raise the painted water by their volume" {
   (tab, camera, jug) = (open_game(), first_camera(), first_puzzle().jug)
-  playing.pick(tab, [1, 8, 13])
-  playing.drop_and_skip(tab)
+  pick(tab, [1, 8, 13])
+  drop_and_skip(tab)
   level = jug.level_of(70 + 21 + 15 + 5)
   expect is_water(color_at(tab, camera, Point(60.0, level - 4.0)))
   expect not is_water(color_at(tab, camera, Point(60.0, level + 3.0)))
@@ -61,9 +62,9 @@ test "dropped stones raise the painted water by their volume" {
 test "there is a puddle only after a spill" {
   (tab, camera, jug) = (open_game(), first_camera(), first_puzzle().jug)
   spills = each(false, true)
-  playing.pick(tab, playing.enough)
-  if spills { playing.pick(tab, [8]) }
-  playing.drop_and_skip(tab)
+  pick(tab, enough)
+  if spills { pick(tab, [8]) }
+  drop_and_skip(tab)
   expect is_water(color_at(tab, camera, Point(jug.radius_at(0.0) - 20.0, -14.0))) == spills
 }
 
@@ -89,14 +90,14 @@ fn painted_water(tab: BrowserTab, camera: Camera, part: Frame) -> F64 {
 test "the puddle covers as much as was spilled" {
   set_time_limit(120s)
   (numbers, spilled, words) = each(
-    (playing.enough + [8], 4, "Splash! You spilled 4."),
+    (enough + [8], 4, "Splash! You spilled 4."),
     (List.filled_by(11, i => i + 1), 17, "In the end, 17 of water spilled,"),
   )
 
-  tab = open_still(1, :dawn)
-  playing.pick(tab, numbers)
-  playing.press(tab, "Drop {numbers.size} pebbles")
-  expect playing.message(tab).any(line => line.contains(words))
+  tab = open_jug(1, :dawn)
+  pick(tab, numbers)
+  press(tab, "Drop {numbers.size} pebbles")
+  expect message(tab).any(line => line.contains(words))
   ground = Frame { left: -40.0, right: 280.0, bottom: -50.0, top: -6.0 }
   tried = first_puzzle().drop(Set.of(numbers.map(number => number - 1)))
   expect painted_water(tab, explaining_camera(left_out: tried.left_out), ground)
@@ -109,8 +110,8 @@ test "the water in the jug covers as much after a drop as it did before" {
   (tab, camera) = (open_game(), first_camera())
   around_jug = Frame { left: -145.0, right: 145.0, bottom: 0.0, top: 170.0 }
   expect painted_water(tab, camera, around_jug).is_near(70.0, 2.0)
-  playing.pick(tab, [1, 8, 13])
-  playing.drop_and_skip(tab)
+  pick(tab, [1, 8, 13])
+  drop_and_skip(tab)
   expect painted_water(tab, camera, around_jug).is_near(70.0, 2.0)
 }
 
@@ -134,8 +135,8 @@ fn in_cylinder_of(tab: BrowserTab, tried: Drop, volumes: [F64]) -> List<Text> {
 
 test "the cylinder stacks the stone, the water and what is missing, all to scale" {
   tab = open_game()
-  playing.pick(tab, [1, 2])
-  playing.drop_and_skip(tab)
+  pick(tab, [1, 2])
+  drop_and_skip(tab)
   wait(4s)
   expect in_cylinder(tab, [40.0, 42.0, 110.0, 112.0, 189.0, 193.0])
     == ["stone", "water", "water", "missing", "missing", "air"]
@@ -143,9 +144,9 @@ test "the cylinder stacks the stone, the water and what is missing, all to scale
 
 test "the cylinder is just wide enough to hold what the jug does" {
   set_time_limit(120s)
-  tab = open_still(1, :dawn)
-  playing.pick(tab, [1, 2])
-  playing.press(tab, "Drop 2 pebbles")
+  tab = open_jug(1, :dawn)
+  pick(tab, [1, 2])
+  press(tab, "Drop 2 pebbles")
 
   // The cylinder's middle is at 420, and its wall is 6 thick.
   half_width = 213.0 * 256.0 / first_puzzle().jug.height / 2.0
@@ -159,16 +160,16 @@ test "the cylinder is just wide enough to hold what the jug does" {
 test "the cylinder shows spilled water above its brim" {
   tab = open_game()
   tab.set_reduced_motion(true)
-  playing.pick(tab, playing.enough + [8])
-  playing.press(tab, "Drop 10 pebbles")
+  pick(tab, enough + [8])
+  press(tab, "Drop 10 pebbles")
   expect in_cylinder(tab, [146.0, 148.0, 216.0, 218.0]) == ["stone", "water", "water", "air"]
 }
 
 test "four seconds after a win, the cylinder's water has gone down to the dashed line" {
   set_time_limit(120s)
   tab = open_game()
-  playing.pick(tab, playing.enough)
-  playing.drop_and_skip(tab)
+  pick(tab, enough)
+  drop_and_skip(tab)
   wait(3500ms)
   expect in_cylinder(tab, [131.0, 133.0, 189.5, 192.5, 201.0])
     == ["stone", "water", "water", "air", "air"]
@@ -177,7 +178,7 @@ test "four seconds after a win, the cylinder's water has gone down to the dashed
 // The total is 210 and the beak is at 188, but 10 of that difference is stone.
 test "stone that the drink uncovers lies above the cylinder's water" {
   set_time_limit(120s)
-  tab = playing.open_dropped(20270108, :dawn, [1, 2, 3, 4, 5, 6, 7, 8])
+  tab = open_dropped(20270108, :dawn, [1, 2, 3, 4, 5, 6, 7, 8])
   tried = Puzzle(20270108, :dawn).drop(Set.of([0, 1, 2, 3, 4, 5, 6, 7]))
   expect in_cylinder_of(tab, tried, [124.0, 126.0, 186.5, 189.5, 197.0, 199.0])
     == ["stone", "water", "water", "stone", "stone", "air"]
@@ -188,14 +189,14 @@ test "a drop ends in its cylinder, whenever the wish for less motion changes" {
   (was_reduced, delay) = (each(false, true), each(0s, 3s))
   tab = open_game()
   tab.set_reduced_motion(was_reduced)
-  playing.pick(tab, [1])
-  playing.press(tab, "Drop 1 pebble")
+  pick(tab, [1])
+  press(tab, "Drop 1 pebble")
   wait(delay)
   tab.set_reduced_motion(not was_reduced)
   wait(7s)
   expect in_cylinder(tab, [20.0, 22.0, 92.0]) == ["stone", "water", "missing"]
 
-  playing.press(tab, "Give up")
+  press(tab, "Give up")
   wait(11s)
   expect in_cylinder(tab, [131.0, 133.0, 204.0]) == ["stone", "water", "air"]
 }
@@ -211,9 +212,9 @@ fn has_writing(tab: BrowserTab, camera: Camera, place: Point) -> Bool {
 // No test can read a canvas's words. The claims in paint/cylinder.stet say which they are.
 test "a number is written on each dropped stone, and beside each slice" {
   set_time_limit(120s)
-  (tab, puzzle) = (open_still(1, :dawn), first_puzzle())
-  playing.pick(tab, [1, 8, 13])
-  playing.press(tab, "Drop 3 pebbles")
+  (tab, puzzle) = (open_jug(1, :dawn), first_puzzle())
+  pick(tab, [1, 8, 13])
+  press(tab, "Drop 3 pebbles")
   (rests, camera) = (puzzle.drop(Set.of([0, 7, 12])).film.resting(), explaining_camera())
   expect rests.all(rest => has_writing(tab, camera, rest.center))
   expect not has_writing(tab, camera, rests[0].center + Point(0.0, 16.0))
@@ -238,9 +239,9 @@ test "each stone is painted just to its outline, under its own button" {
   set_time_limit(120s)
   (tab, camera, puzzle) = (open_game(), first_camera(), first_puzzle())
   for i, place in Layout(puzzle.pile, false).places {
-    tab.click(playing.pebble(i + 1))
+    tab.click(pebble(i + 1))
     wait(300ms)
-    box = tab.bounding_box(playing.pebble(i + 1))
+    box = tab.bounding_box(pebble(i + 1))
     middle = Point(box.x + box.width / 2.0, box.y + box.height / 2.0)
     expect (middle - camera.to_screen(place.center)).length() < 1.0
 
@@ -254,8 +255,8 @@ test "each stone is painted just to its outline, under its own button" {
 
 test "a stone is the same size under water as it was in the pile" {
   (tab, camera, puzzle) = (open_game(), first_camera(), first_puzzle())
-  playing.pick(tab, [13])
-  playing.drop_and_skip(tab)
+  pick(tab, [13])
+  drop_and_skip(tab)
   rest = puzzle.drop(Set.of([12])).film.resting()[0]
   for angle in [0.0, 1.5, 3.0] {
     edge = puzzle.pile[12].farthest(rest, angle)
@@ -280,7 +281,7 @@ test "a stone covers its volume in the air too, and leaves its place in the pile
 
   // Pebble 8 is jasper, which has far less blue in it than the sky or the ground.
   expect color_at(tab, camera, places[7].center).b < 150
-  playing.pick(tab, [8])
+  pick(tab, [8])
   tab.click("Drop 1 pebble")
   wait(250ms)
   sky = around(shown.poses_at(0.25, places)[0].center)
@@ -298,7 +299,7 @@ test "on a phone's sharp screen, the stones and the water are still to one scale
   around_jug = Frame { left: -145.0, right: 145.0, bottom: 0.0, top: 170.0 }
   expect painted_water(tab, camera, around_jug).is_near(70.0, 2.0)
 
-  tab.tap(playing.pebble(1))
+  tab.tap(pebble(1))
   wait(300ms)
   place = layout.places[0]
   for corner in puzzle.pile[0].outline_at(place).chunks(10).map(corners => corners[0]) {
@@ -309,9 +310,9 @@ test "on a phone's sharp screen, the stones and the water are still to one scale
 }
 
 test "on a phone that's on its side, a picked pebble isn't hidden by its tick" {
-  tab = open_still(1, :dawn, screen: Screen { width: 667.0, height: 320.0 })
-  playing.pick(tab, [13])
-  expect tab.bounding_box(css(".tick")).width < tab.bounding_box(playing.pebble(13)).width
+  tab = open_jug(1, :dawn, screen: Screen { width: 667.0, height: 320.0 })
+  pick(tab, [13])
+  expect tab.bounding_box(css(".tick")).width < tab.bounding_box(pebble(13)).width
 }
 
 // A pebble's narrowest width is about four fifths of that of a circle with its area.
@@ -320,8 +321,8 @@ test "on any screen, each picked pebble shows all round its tick" {
   (width, height) = each((1280.0, 800.0), (390.0, 800.0), (320.0, 568.0), (568.0, 320.0))
   (screen, pile) = (Screen { width, height }, first_puzzle().pile)
   camera = Camera.showing(Layout(pile, screen.is_tall()).frame, screen)
-  tab = open_still(1, :dawn, screen: screen)
-  for number in 1..=pile.size { tab.press_in(playing.pebble(number), "space") }
+  tab = open_jug(1, :dawn, screen: screen)
+  for number in 1..=pile.size { tab.press_in(pebble(number), "space") }
   ticks = tab.bounding_boxes(css(".tick"))
   expect ticks.size == pile.size
   for i, tick in ticks {
@@ -332,14 +333,14 @@ test "on any screen, each picked pebble shows all round its tick" {
 
 // Pebbles 9 and 10 don't fit. They're slate, and the only other slate in this pick is under water.
 fn open_overfilled(screen: Screen) -> BrowserTab {
-  playing.open_dropped(20270108, :sunset, [1, 2, 4, 5, 6, 7, 8, 9, 10], screen: screen)
+  open_dropped(20270108, :sunset, [1, 2, 4, 5, 6, 7, 8, 9, 10], screen: screen)
 }
 
 fn is_dry_slate(color: TestColor) -> Bool { (color.r, color.g, color.b) == (0x78, 0x80, 0x8e) }
 
 test "pebbles that didn't fit are still in view once the cylinder is" {
   set_time_limit(120s)
-  tab = open_overfilled(playing.desktop)
+  tab = open_overfilled(desktop)
   window = Frame { left: 0.0, right: 1280.0, bottom: -676.0, top: -56.0 }
   expect sample(tab, Camera { origin: Point {}, scale: 1.0 }, window).any(is_dry_slate)
 }
@@ -350,7 +351,7 @@ fn overfilled() -> Drop {
 
 test "each pebble that didn't fit is painted to its outline, and has its number" {
   set_time_limit(120s)
-  screen = each(playing.desktop, Screen { width: 390.0, height: 800.0 })
+  screen = each(desktop, Screen { width: 390.0, height: 800.0 })
   (tab, left_out) = (open_overfilled(screen), overfilled().left_out)
   layout = Layout(Puzzle(20270108, :sunset).pile, screen.is_tall()).explaining(left_out)
   camera = Camera.showing(layout.frame, screen)
@@ -367,14 +368,14 @@ test "each pebble that didn't fit is painted to its outline, and has its number"
 
 test "the cylinder shows stone above the brim as stone, on the water that spilled" {
   set_time_limit(120s)
-  tab = open_overfilled(playing.desktop)
+  tab = open_overfilled(desktop)
   expect in_cylinder_of(tab, overfilled(), [107.0, 111.0, 197.0, 201.0, 203.0])
     == ["stone", "water", "water", "stone", "air"]
 }
 
 test "the cylinder shows stone that sat too high as stone, and just the shortfall as missing" {
   set_time_limit(120s)
-  tab = playing.open_dropped(20270119, :sunset, [1, 2, 5, 7, 8, 9, 13])
+  tab = open_dropped(20270119, :sunset, [1, 2, 5, 7, 8, 9, 13])
   tried = Puzzle(20270119, :sunset).drop(Set.of([0, 1, 4, 6, 7, 8, 12]))
   expect in_cylinder_of(tab, tried, [107.0, 109.0, 183.0, 185.0, 188.0, 192.0, 194.5, 198.0])
     == ["stone", "water", "water", "stone", "stone", "missing", "missing", "air"]
@@ -382,7 +383,7 @@ test "the cylinder shows stone that sat too high as stone, and just the shortfal
 
 test "too much stone that spills nothing leaves no puddle, and no water above the brim" {
   set_time_limit(120s)
-  tab = playing.open_dropped(20270111, :noon, [1, 2, 4, 5, 6, 9, 10])
+  tab = open_dropped(20270111, :noon, [1, 2, 4, 5, 6, 9, 10])
   tried = Puzzle(20270111, :noon).drop(Set.of([0, 1, 3, 4, 5, 8, 9]))
   ground = Frame { left: -40.0, right: 280.0, bottom: -50.0, top: -6.0 }
   expect painted_water(tab, explaining_camera(), ground) == 0.0
@@ -423,8 +424,8 @@ fn contrast(one: TestColor, other: TestColor) -> F64 {
 test "at every hour, the band between beak and brim stands out from the sky and from the glass" {
   set_time_limit(120s)
   hour = Hour.all[each(0..Hour.all.size)]
-  (tab, puzzle) = (open_still(20270108, hour), Puzzle(20270108, hour))
-  camera = Camera.showing(Layout(puzzle.pile, false).frame, playing.desktop)
+  (tab, puzzle) = (open_jug(20270108, hour), Puzzle(20270108, hour))
+  camera = Camera.showing(Layout(puzzle.pile, false).frame, desktop)
   (beak, brim) = (puzzle.jug.level_of(puzzle.marks.beak), puzzle.jug.height)
   band = color_at(tab, camera, Point(38.0, mix(beak, brim, 0.5)))
   expect not is_water(band)
@@ -439,12 +440,12 @@ test "at every hour, the band between beak and brim stands out from the sky and 
 
 test "the tallest cylinder of a flight is painted with sky above it" {
   set_time_limit(120s)
-  tab = flying.open_flying("/?flight=915", earlier: [(915, "w".repeat(10))])
-  flying.drop_whole_pile(tab)
+  tab = open_flying("/?flight=915", earlier: [(915, "w".repeat(10))])
+  drop_whole_pile(tab)
   posed = route.puzzle_at(915, 11)
   tried = posed.drop(Set.of(List.filled_by(posed.pile.size, i => Int(i))))
   frame = Layout(posed.pile, false).explaining(tried.left_out).frame
-  camera = Camera.showing(frame, playing.desktop, peak: cylinder.peak(tried))
+  camera = Camera.showing(frame, desktop, peak: cylinder.peak(tried))
 
   // The spilled water ends at 358, and 4 of stone lie on it.
   colors = [356.0, 360.0, 364.0].map(volume => {

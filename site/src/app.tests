@@ -1,8 +1,7 @@
 import test_tabs { becomes_true, css, wait }
 
-import ./playing {
-  drop_and_skip, enough, message, open_game, open_jug, pebble, pick, picked_count, press,
-}
+import ./playing { drop_and_skip, message, open_game, open_jug, pebble, pick, picked_count, press }
+import ./rules/samples { enough }
 
 with test_tabs
 

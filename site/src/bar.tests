@@ -1,6 +1,7 @@
 import test_tabs { BrowserTab, css, wait }
 
 import ./playing { drop_only, drop_whole_pile, message, open_dropped, open_flying, screen_sizes }
+import ./rules/samples { first_pebbles }
 import ./scene/camera { Screen }
 
 with test_tabs
@@ -33,7 +34,7 @@ test "on a phone that's on its side, the bar takes a third of the height at most
 // is as high as it expects.
 test "on any screen, the longest words fit in the bar without covering the picture" {
   set_time_limit(120s)
-  tab = open_dropped(20270161, :dawn, List.filled_by(14, i => i + 1))
+  tab = open_dropped(20270161, :dawn, first_pebbles(14))
   expect message(tab)[1].char_count() > 190
   expect_room_on_any_screen(tab)
 }

@@ -1,8 +1,9 @@
 import test_tabs { BrowserTab, css }
 
 import ./playing {
-  drop_and_skip, drop_only, enough, message, open_game, open_jug, pick, picked_count, press, tally,
+  drop_and_skip, drop_only, message, open_game, open_jug, pick, picked_count, press, tally,
 }
+import ./rules/samples { enough }
 
 with test_tabs
 

@@ -1,6 +1,7 @@
 import test_tabs { BrowserTab, css, wait }
 
-import ./playing { drop_and_skip, enough, message, open_game, pick, picked_count, press, tally }
+import ./playing { drop_and_skip, message, open_game, pick, picked_count, press, tally }
+import ./rules/samples { enough }
 
 with test_tabs
 

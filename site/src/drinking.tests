@@ -2,13 +2,14 @@
 import test_tabs { BrowserTab, TestColor, becomes_true, css, wait }
 
 import ./playing {
-  color_at, desktop, drop_and_skip, enough, first_puzzle, is_water, log_of, message, open_dropped,
-  open_flying, open_game, open_jug, pick, press, standing, tally,
+  color_at, desktop, drop_and_skip, is_water, log_of, message, open_dropped, open_flying, open_game,
+  open_jug, pick, press, standing, tally,
 }
 import ./rules/geometry { Point, mix }
 import ./rules/jug { Jug }
 import ./rules/puzzle { Puzzle }
 import ./rules/route { puzzle_at }
+import ./rules/samples { enough, first_puzzle }
 import ./scene/camera { Camera, Screen }
 import ./scene/layout { Layout }
 

@@ -2,10 +2,10 @@ import json
 import test_tabs { BrowserTab, css, role, wait }
 
 import ./playing {
-  copied_score, drop_only, drop_smallest, drop_whole_pile, known_answer, log_of, message,
-  open_flying, pebble, pick, press, standing, strike, tally, win,
+  copied_score, drop_only, drop_smallest, drop_whole_pile, log_of, message, open_flying, pebble,
+  pick, press, standing, strike, tally, win,
 }
-import ./rules/logbook { logged }
+import ./rules/samples { known_answer, logged }
 
 with test_tabs
 

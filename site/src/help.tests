@@ -1,6 +1,7 @@
 import test_tabs { css, role, wait }
 
-import ./playing { enough, message, open_game, pebble, picked_count, strike }
+import ./playing { message, open_game, pebble, picked_count, strike }
+import ./rules/samples { enough }
 
 with test_tabs
 

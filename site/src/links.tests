@@ -7,12 +7,13 @@ import test_tabs { BrowserTab, css }
 import ./playing { message, open_game, open_jug, pick, press }
 import ./rules/geometry { Point }
 import ./rules/glassblower { Style }
-import ./rules/puzzle { Hour, Puzzle, falling_order, jug_for }
+import ./rules/puzzle { Hour, Puzzle, jug_for }
 import ./rules/route { puzzle_at }
+import ./rules/samples { answer_of, choice_of }
 import ./rules/slices { slices_of }
 import ./rules/water { Marks }
 
-// The answer numbers its pebbles from 1, as their labels do. The slices give the jug's shape.
+// The slices give the jug's shape.
 data KnownJug {
   seed: Int,
   hour: Hour,
@@ -113,7 +114,7 @@ test "a jug of each style keeps its figures" {
   puzzle = Puzzle(known.seed, known.hour)
   expect puzzle.style == style and puzzle.marks == known.marks
   expect puzzle.pile.map(stone => Int(stone.volume)) == known.pile
-  expect falling_order(puzzle.pile, puzzle.answer).map(position => position + 1) == known.answer
+  expect answer_of(puzzle) == known.answer
   expect slices_of(puzzle.jug).map(slice => slice.volume()) == known.slices
   expect jug_for(known.seed, known.hour) == (style, puzzle.jug)
 }
@@ -180,9 +181,8 @@ test "a jug whose first answer lies differently when it's shown keeps its figure
   expect puzzle.marks == Marks { water: 75, beak: 192, brim: 206 }
   expect puzzle.pile.map(stone => Int(stone.volume))
     == [21, 20, 20, 19, 19, 19, 17, 15, 14, 13, 11, 11, 6]
-  expect not puzzle.drop(Set.of([0, 1, 3, 7, 8, 9, 10, 11])).is_all_submerged()
-  expect falling_order(puzzle.pile, puzzle.answer).map(position => position + 1)
-    == [5, 6, 7, 8, 9, 10, 11, 12]
+  expect not puzzle.drop(choice_of([1, 2, 4, 8, 9, 10, 11, 12])).is_all_submerged()
+  expect answer_of(puzzle) == [5, 6, 7, 8, 9, 10, 11, 12]
   shown = puzzle.drop(puzzle.answer)
   expect shown.outcome.verdict == :just_enough
   expect shown.left_out.is_empty() and shown.is_all_submerged()

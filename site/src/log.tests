@@ -1,9 +1,9 @@
 import test_tabs { BrowserTab, becomes_true, css, role, wait }
 
 import ./playing {
-  copied_score, drop_only, drop_whole_pile, known_answer, log_of, message, open_flying, press,
-  standing, strike,
+  copied_score, drop_only, drop_whole_pile, log_of, message, open_flying, press, standing, strike,
 }
+import ./rules/samples { known_answer }
 
 with test_tabs
 
@@ -138,7 +138,7 @@ fn expect_leaving(tab: BrowserTab, is_at_stake: Bool) {
   expect tab.is_visible("Start a new flight?") == is_at_stake
 }
 
-// The moves are in the letters of rules/flight.tests.
+// The moves are in the letters of `move_for`.
 test "whatever the moves, one press leaves a flight only if it's unplayed or ended" {
   set_time_limit(240s)
   letters = each("", "j", "ss", "w") + each("", "j", "s", "w", "e")

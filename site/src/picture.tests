@@ -2,14 +2,14 @@ import math { pi }
 import test_tabs { BrowserTab, TestColor, css, wait }
 
 import ./playing {
-  color_at, desktop, drop_and_skip, drop_whole_pile, enough, explaining_camera, first_camera,
-  first_puzzle, is_water, message, open_dropped, open_flying, open_game, open_jug, pebble, pick,
-  press,
+  color_at, desktop, drop_and_skip, drop_whole_pile, explaining_camera, first_camera, is_water,
+  message, open_dropped, open_flying, open_game, open_jug, pebble, pick, press,
 }
 import ./rules/drop { Drop }
 import ./rules/geometry { Point, mix }
 import ./rules/puzzle { Hour, Puzzle }
 import ./rules/route
+import ./rules/samples { choice_of, dropped, enough, first_pebbles, first_puzzle, position_of }
 import ./scene/camera { Camera, Screen }
 
 with test_tabs
@@ -91,7 +91,7 @@ test "the puddle covers as much as was spilled" {
   set_time_limit(120s)
   (numbers, spilled, words) = each(
     (enough + [8], 4, "Splash! You spilled 4."),
-    (List.filled_by(11, i => i + 1), 17, "In the end, 17 of water spilled,"),
+    (first_pebbles(11), 17, "In the end, 17 of water spilled,"),
   )
 
   tab = open_jug(1, :dawn)
@@ -99,7 +99,7 @@ test "the puddle covers as much as was spilled" {
   press(tab, "Drop {numbers.size} pebbles")
   expect message(tab).any(line => line.contains(words))
   ground = Frame { left: -40.0, right: 280.0, bottom: -50.0, top: -6.0 }
-  tried = first_puzzle().drop(Set.of(numbers.map(number => number - 1)))
+  tried = dropped(1, :dawn, numbers)
   expect painted_water(tab, explaining_camera(left_out: tried.left_out), ground)
     .is_near(F64(spilled), 0.7)
 }
@@ -115,9 +115,19 @@ test "the water in the jug covers as much after a drop as it did before" {
   expect painted_water(tab, camera, around_jug).is_near(70.0, 2.0)
 }
 
+// The page after this pick, and the drop that it should be showing.
+fn open_with_drop(
+  seed: Int,
+  hour: Hour,
+  numbers: [Int],
+  screen: Screen = desktop,
+) -> (BrowserTab, Drop) {
+  (open_dropped(seed, hour, numbers, screen: screen), dropped(seed, hour, numbers))
+}
+
 // What the first jug's cylinder shows at each of these volumes.
 fn in_cylinder(tab: BrowserTab, volumes: [F64]) -> List<Text> {
-  in_cylinder_of(tab, first_puzzle().drop(Set.of([0])), volumes)
+  in_cylinder_of(tab, dropped(1, :dawn, [1]), volumes)
 }
 
 fn in_cylinder_of(tab: BrowserTab, tried: Drop, volumes: [F64]) -> List<Text> {
@@ -178,8 +188,7 @@ test "four seconds after a win, the cylinder's water has gone down to the dashed
 // The total is 210 and the beak is at 188, but 10 of that difference is stone.
 test "stone that the drink uncovers lies above the cylinder's water" {
   set_time_limit(120s)
-  tab = open_dropped(20270108, :dawn, [1, 2, 3, 4, 5, 6, 7, 8])
-  tried = Puzzle(20270108, :dawn).drop(Set.of([0, 1, 2, 3, 4, 5, 6, 7]))
+  (tab, tried) = open_with_drop(20270108, :dawn, [1, 2, 3, 4, 5, 6, 7, 8])
   expect in_cylinder_of(tab, tried, [124.0, 126.0, 186.5, 189.5, 197.0, 199.0])
     == ["stone", "water", "water", "stone", "stone", "air"]
 }
@@ -215,7 +224,7 @@ test "a number is written on each dropped stone, and beside each slice" {
   (tab, puzzle) = (open_jug(1, :dawn), first_puzzle())
   pick(tab, [1, 8, 13])
   press(tab, "Drop 3 pebbles")
-  (rests, camera) = (puzzle.drop(Set.of([0, 7, 12])).film.resting(), explaining_camera())
+  (rests, camera) = (puzzle.drop(choice_of([1, 8, 13])).film.resting(), explaining_camera())
   expect rests.all(rest => has_writing(tab, camera, rest.center))
   expect not has_writing(tab, camera, rests[0].center + Point(0.0, 16.0))
 
@@ -257,9 +266,9 @@ test "a stone is the same size under water as it was in the pile" {
   (tab, camera, puzzle) = (open_game(), first_camera(), first_puzzle())
   pick(tab, [13])
   drop_and_skip(tab)
-  rest = puzzle.drop(Set.of([12])).film.resting()[0]
+  rest = puzzle.drop(choice_of([13])).film.resting()[0]
   for angle in [0.0, 1.5, 3.0] {
-    edge = puzzle.pile[12].farthest(rest, angle)
+    edge = puzzle.pile[position_of(13)].farthest(rest, angle)
     expect is_water(color_at(tab, camera, edge + Point.toward(angle) * 2.0))
     expect not is_water(color_at(tab, camera, edge - Point.toward(angle) * 2.0))
   }
@@ -277,16 +286,16 @@ fn around(center: Point) -> Frame {
 test "a stone covers its volume in the air too, and leaves its place in the pile" {
   set_time_limit(120s)
   (tab, camera, puzzle) = (open_game(), first_camera(), first_puzzle())
-  (shown, places) = (Attempt(puzzle, Set.of([7])), Layout(puzzle.pile, false).places)
+  (shown, places) = (Attempt(puzzle, choice_of([8])), Layout(puzzle.pile, false).places)
 
   // Pebble 8 is jasper, which has far less blue in it than the sky or the ground.
-  expect color_at(tab, camera, places[7].center).b < 150
+  expect color_at(tab, camera, places[position_of(8)].center).b < 150
   pick(tab, [8])
   tab.click("Drop 1 pebble")
   wait(250ms)
   sky = around(shown.poses_at(0.25, places)[0].center)
   expect volume_of(sample(tab, camera, sky).count(color => color.b < 150), sky).is_near(15.0, 0.5)
-  expect color_at(tab, camera, places[7].center).b > 150
+  expect color_at(tab, camera, places[position_of(8)].center).b > 150
 }
 
 test "on a phone's sharp screen, the stones and the water are still to one scale" {
@@ -301,8 +310,8 @@ test "on a phone's sharp screen, the stones and the water are still to one scale
 
   tab.tap(pebble(1))
   wait(300ms)
-  place = layout.places[0]
-  for corner in puzzle.pile[0].outline_at(place).chunks(10).map(corners => corners[0]) {
+  (stone, place) = (puzzle.pile[position_of(1)], layout.places[position_of(1)])
+  for corner in stone.outline_at(place).chunks(10).map(corners => corners[0]) {
     outward = (corner - place.center) / (corner - place.center).length()
     expect is_white(color_at(tab, camera, corner + outward * 1.5))
     expect not is_white(color_at(tab, camera, corner - outward * 1.5))
@@ -332,27 +341,24 @@ test "on any screen, each picked pebble shows all round its tick" {
 }
 
 // Pebbles 9 and 10 don't fit. They're slate, and the only other slate in this pick is under water.
-fn open_overfilled(screen: Screen) -> BrowserTab {
-  open_dropped(20270108, :sunset, [1, 2, 4, 5, 6, 7, 8, 9, 10], screen: screen)
+fn open_overfilled(screen: Screen) -> (BrowserTab, Drop) {
+  open_with_drop(20270108, :sunset, [1, 2, 4, 5, 6, 7, 8, 9, 10], screen: screen)
 }
 
 fn is_dry_slate(color: TestColor) -> Bool { (color.r, color.g, color.b) == (0x78, 0x80, 0x8e) }
 
 test "pebbles that didn't fit are still in view once the cylinder is" {
   set_time_limit(120s)
-  tab = open_overfilled(desktop)
+  (tab, _) = open_overfilled(desktop)
   window = Frame { left: 0.0, right: 1280.0, bottom: -676.0, top: -56.0 }
   expect sample(tab, Camera { origin: Point {}, scale: 1.0 }, window).any(is_dry_slate)
-}
-
-fn overfilled() -> Drop {
-  Puzzle(20270108, :sunset).drop(Set.of([0, 1, 3, 4, 5, 6, 7, 8, 9]))
 }
 
 test "each pebble that didn't fit is painted to its outline, and has its number" {
   set_time_limit(120s)
   screen = each(desktop, Screen { width: 390.0, height: 800.0 })
-  (tab, left_out) = (open_overfilled(screen), overfilled().left_out)
+  (tab, tried) = open_overfilled(screen)
+  left_out = tried.left_out
   layout = Layout(Puzzle(20270108, :sunset).pile, screen.is_tall()).explaining(left_out)
   camera = Camera.showing(layout.frame, screen)
   expect layout.places.size == 2
@@ -368,23 +374,21 @@ test "each pebble that didn't fit is painted to its outline, and has its number"
 
 test "the cylinder shows stone above the brim as stone, on the water that spilled" {
   set_time_limit(120s)
-  tab = open_overfilled(desktop)
-  expect in_cylinder_of(tab, overfilled(), [107.0, 111.0, 197.0, 201.0, 203.0])
+  (tab, tried) = open_overfilled(desktop)
+  expect in_cylinder_of(tab, tried, [107.0, 111.0, 197.0, 201.0, 203.0])
     == ["stone", "water", "water", "stone", "air"]
 }
 
 test "the cylinder shows stone that sat too high as stone, and just the shortfall as missing" {
   set_time_limit(120s)
-  tab = open_dropped(20270119, :sunset, [1, 2, 5, 7, 8, 9, 13])
-  tried = Puzzle(20270119, :sunset).drop(Set.of([0, 1, 4, 6, 7, 8, 12]))
+  (tab, tried) = open_with_drop(20270119, :sunset, [1, 2, 5, 7, 8, 9, 13])
   expect in_cylinder_of(tab, tried, [107.0, 109.0, 183.0, 185.0, 188.0, 192.0, 194.5, 198.0])
     == ["stone", "water", "water", "stone", "stone", "missing", "missing", "air"]
 }
 
 test "too much stone that spills nothing leaves no puddle, and no water above the brim" {
   set_time_limit(120s)
-  tab = open_dropped(20270111, :noon, [1, 2, 4, 5, 6, 9, 10])
-  tried = Puzzle(20270111, :noon).drop(Set.of([0, 1, 3, 4, 5, 8, 9]))
+  (tab, tried) = open_with_drop(20270111, :noon, [1, 2, 4, 5, 6, 9, 10])
   ground = Frame { left: -40.0, right: 280.0, bottom: -50.0, top: -6.0 }
   expect painted_water(tab, explaining_camera(), ground) == 0.0
   expect in_cylinder_of(tab, tried, [209.0, 211.6, 213.0]) == ["water", "stone", "air"]
@@ -393,8 +397,8 @@ test "too much stone that spills nothing leaves no puddle, and no water above th
 // This looks where "brim 199" is. At its usual size, that would darken about 70 of the points.
 test "on a phone that's on its side, the picture's writing is enlarged" {
   set_time_limit(120s)
-  (screen, tried) = (Screen { width: 568.0, height: 320.0 }, overfilled())
-  tab = open_overfilled(screen)
+  screen = Screen { width: 568.0, height: 320.0 }
+  (tab, tried) = open_overfilled(screen)
   layout = Layout(Puzzle(20270108, :sunset).pile, false).explaining(tried.left_out)
   side = 420.0 + 199.0 * 256.0 / tried.jug.height / 2.0
   writing = Frame {
@@ -443,7 +447,7 @@ test "the tallest cylinder of a flight is painted with sky above it" {
   tab = open_flying("/?flight=915", earlier: [(915, "w".repeat(10))])
   drop_whole_pile(tab)
   posed = route.puzzle_at(915, 11)
-  tried = posed.drop(Set.of(List.filled_by(posed.pile.size, i => Int(i))))
+  tried = posed.drop(choice_of(first_pebbles(posed.pile.size)))
   frame = Layout(posed.pile, false).explaining(tried.left_out).frame
   camera = Camera.showing(frame, desktop, peak: cylinder.peak(tried))
 

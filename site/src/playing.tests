@@ -1,12 +1,11 @@
 // All the helpers that the page tests share: those that open the game, play it and read it back.
-// Pebbles are numbered from 1, as their labels are.
+// rules/samples.tests has those that need no page.
 import json
 import test_tabs { BrowserTab, TestColor, css, open_blank_tab, wait }
 
 import ./rules/geometry { Point }
-import ./rules/logbook { logged }
-import ./rules/puzzle { Hour, Puzzle, falling_order }
-import ./rules/route { puzzle_at }
+import ./rules/puzzle { Hour }
+import ./rules/samples { first_pebbles, first_puzzle, known_answer, logged }
 import ./rules/stone { Stone }
 import ./scene/camera { Camera, Screen }
 import ./scene/layout { Layout }
@@ -17,17 +16,6 @@ pub const desktop = Screen { width: 1280.0, height: 800.0 }
 pub const screen_sizes: List<(Int, Int)> = [
   (568, 320), (667, 375), (844, 390), (320, 568), (360, 640), (390, 800), (768, 1024), (1280, 800),
 ]
-
-// The first jug has 70 of water, its beak at 191 and its brim at 213. Its pebbles are
-// 21, 20, 20, 19, 19, 19, 18, 15, 14, 12, 12, 11 and 5. These make 132.
-pub const enough: List<Int> = [2, 3, 4, 5, 9, 10, 11, 12, 13]
-
-pub fn first_puzzle() -> Puzzle { Puzzle(1, :dawn) }
-
-pub fn known_answer(seed: Int, number: Int) -> List<Int> {
-  posed = puzzle_at(seed, number)
-  falling_order(posed.pile, posed.answer).map(position => position + 1)
-}
 
 // Opening the game
 
@@ -113,9 +101,7 @@ fn start_picking(tab: BrowserTab) -> ignorable Int {
 
 pub fn drop_smallest(tab: BrowserTab) { drop_only(tab, [start_picking(tab)]) }
 
-pub fn drop_whole_pile(tab: BrowserTab) {
-  drop_only(tab, List.filled_by(start_picking(tab), i => i + 1))
-}
+pub fn drop_whole_pile(tab: BrowserTab) { drop_only(tab, first_pebbles(start_picking(tab))) }
 
 // Wins the jugs from `first` to `last`, and goes on to the next.
 pub fn win(tab: BrowserTab, seed: Int, first: Int, last: Int) {

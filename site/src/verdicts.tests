@@ -3,6 +3,7 @@ import test_tabs { BrowserTab, css }
 
 import ./playing { message, open_dropped, pick, press, tally }
 import ./rules/puzzle { Hour }
+import ./rules/samples { first_pebbles }
 
 with test_tabs
 
@@ -160,7 +161,7 @@ test "a pick whose heap backs up to the mouth is judged by its total" {
 
 test "a whole pile that chokes its jug spills nothing, and is over by all of it" {
   set_time_limit(120s)
-  expect message(open_dropped(120000001, :afternoon, List.filled_by(13, i => i + 1))) == [
+  expect message(open_dropped(120000001, :afternoon, first_pebbles(13))) == [
     "Too much stone. Over by 80.",
     "75 of water and 205 of stone make 280. The beak is at 190, and the brim at 200. In the end, "
       + "no water spilled, 18 of stone sat too high and pebbles of 16, 16, 16, 14, 11 and 10 "

@@ -1,19 +1,17 @@
-import ../playing { enough, first_puzzle, screen_sizes }
+import ../playing { screen_sizes }
 import ../rules/drink { drink_from }
 import ../rules/geometry { area }
-import ../rules/picks { pick_over }
 import ../rules/puzzle { Hour, Puzzle }
 import ../rules/route
-import ../scene/camera { Camera, Screen }
-
-fn dropping(numbers: [Int]) -> Drop {
-  first_puzzle().drop(Set.of(numbers.map(number => number - 1)))
+import ../rules/samples {
+  any_flight_puzzle, any_puzzle, choice_of, dropped, enough, first_puzzle, pick_over,
 }
+import ../scene/camera { Camera, Screen }
 
 fn words_of(labels: [Label]) -> Text { labels.map(label => label.text).join(", ") }
 
 fn words_after_dropping(numbers: [Int]) -> Text {
-  words_of(labels_of(dropping(numbers), Drink {}, 1.0))
+  words_of(labels_of(dropped(1, :dawn, numbers), Drink {}, 1.0))
 }
 
 expect words_after_dropping([1, 2]) == "brim 213, beak 191, 41 stone, 70 water, 80 short"
@@ -21,25 +19,24 @@ expect words_after_dropping(enough) == "brim 213, beak 191, 132 stone, 70 water"
 expect words_after_dropping(enough + [8]) == "brim 213, beak 191, 147 stone, 66 water, 4 spilled"
 
 test "stone that sat too high is among the cylinder's figures" {
+  expect words_of(labels_of(dropped(20270119, :sunset, [1, 2, 5, 7, 8, 9, 13]), Drink {}, 1.0))
+    == "brim 204, beak 196, 108 stone, 76 water, 7 too high, 5 short"
   expect words_of(
-    labels_of(Puzzle(20270119, :sunset).drop(Set.of([0, 1, 4, 6, 7, 8, 12])), Drink {}, 1.0)
-  ) == "brim 204, beak 196, 108 stone, 76 water, 7 too high, 5 short"
-  expect words_of(
-    labels_of(Puzzle(20270108, :sunset).drop(Set.of([0, 1, 3, 4, 5, 6, 7, 8, 9])), Drink {}, 1.0)
+    labels_of(dropped(20270108, :sunset, [1, 2, 4, 5, 6, 7, 8, 9, 10]), Drink {}, 1.0)
   ) == "brim 199, beak 191, 109 stone, 90 water, 1 spilled, 2 too high"
 }
 
-fn words_after_drinking(seed: Int, hour: Hour, positions: [Int]) -> Text {
-  tried = Puzzle(seed, hour).drop(Set.of(positions))
+fn words_after_drinking(seed: Int, hour: Hour, numbers: [Int]) -> Text {
+  tried = dropped(seed, hour, numbers)
   words_of(labels_of(tried, drink_from(tried) else panic("it's a win"), 1.0))
 }
 
 test "after a drink, the figures give the water that's left and the water that was drunk" {
-  expect words_after_drinking(1, :dawn, [1, 2, 3, 4, 8, 9, 10, 11, 12])
+  expect words_after_drinking(1, :dawn, enough)
     == "brim 213, beak 191, 132 stone, 59 water, 11 drunk"
-  expect words_after_drinking(1, :dawn, [1, 2, 3, 5, 8, 9, 10, 12])
+  expect words_after_drinking(1, :dawn, [2, 3, 4, 6, 9, 10, 11, 13])
     == "brim 213, beak 191, 121 stone, 70 water"
-  expect words_after_drinking(20270108, :dawn, [0, 1, 2, 3, 4, 5, 6, 7])
+  expect words_after_drinking(20270108, :dawn, [1, 2, 3, 4, 5, 6, 7, 8])
     == "brim 210, beak 188, 125 stone, 63 water, 10 left dry, 12 drunk"
 }
 
@@ -81,7 +78,7 @@ test "the picture's figures add up to the verdict's number" (seed: u16, hour: Ho
 }
 
 test "each stone is labeled with the volume that it covers" {
-  tried = dropping([13, 1, 8])
+  tried = dropped(1, :dawn, [13, 1, 8])
   labels = stone_labels(tried, [])
   expect words_of(labels) == "21, 15, 5"
   for i, pose in tried.film.resting() {
@@ -91,13 +88,14 @@ test "each stone is labeled with the volume that it covers" {
 }
 
 test "stones that were left out are labeled where they lie, and said not to have fitted" {
-  tried = dropping([1, 2, 3, 4, 5, 6, 7, 8, 9, 10, 11])
+  tried = dropped(1, :dawn, [1, 2, 3, 4, 5, 6, 7, 8, 9, 10, 11])
   layout = Layout(first_puzzle().pile, false).explaining(tried.left_out)
   labels = stone_labels(tried, layout.places)
   expect words_of(labels) == "21, 20, 20, 19, 19, 19, 18, 15, 14, 12, 12"
   expect labels[9..].map(label => label.place) == layout.places.map(pose => pose.center)
   expect words_of(captions(tried, layout)) == "The same jug, straightened, Didn’t fit"
-  expect words_of(captions(dropping([1]), layout.explaining([]))) == "The same jug, straightened"
+  expect words_of(captions(dropped(1, :dawn, [1]), layout.explaining([])))
+    == "The same jug, straightened"
 }
 
 test "each slice is labeled with what it alone holds, level with its middle" {
@@ -140,7 +138,7 @@ fn expect_readable(seed: Int, hour: Hour) {
 
 test "so are those of a flight's jugs" (seed: u16) {
   set_time_limit(240s)
-  posed = route.puzzle_at(seed, seed % 12 + 1)
+  posed = any_flight_puzzle(seed)
   expect_readable_after(posed, posed.drop(pick_over(posed, seed % 190 - 30, seed)))
 }
 
@@ -151,21 +149,21 @@ test "so are those of the fullest jugs of a flight, when the whole pile goes in"
 
 test "so are those of wins that leave stone both dry and too high" {
   set_time_limit(120s)
-  (seed, hour, positions) = each(
-    (8, Hour.afternoon, [0, 1, 2, 3, 4, 7, 10, 11][..]),
-    (31, Hour.sunset, [0, 1, 2, 5, 7, 8][..]),
-    (50, Hour.dawn, [0, 1, 5, 6, 7, 8, 9, 11][..]),
+  (seed, hour, numbers) = each(
+    (8, Hour.afternoon, [1, 2, 3, 4, 5, 8, 11, 12][..]),
+    (31, Hour.sunset, [1, 2, 3, 6, 8, 9][..]),
+    (50, Hour.dawn, [1, 2, 6, 7, 8, 9, 10, 12][..]),
   )
 
   posed = Puzzle(seed, hour)
-  tried = posed.drop(Set.of(positions))
+  tried = posed.drop(choice_of(numbers))
   expect bands_of(tried, drinks_for(tried)[1]).size == 3
   expect_readable_after(posed, tried)
 }
 
 test "so are those of other wins" (seed: u16, hour: Hour, is_flight: Bool) {
   set_time_limit(120s)
-  posed = if is_flight { route.puzzle_at(seed, seed % 12 + 1) } else { Puzzle(seed, hour) }
+  posed = any_puzzle(seed, hour, is_flight)
   for choice in [posed.answer, pick_over(posed, 0, seed)] {
     expect_readable_after(posed, posed.drop(choice))
   }

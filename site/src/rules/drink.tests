@@ -1,9 +1,9 @@
 import ./geometry { area, part_below }
-import ./picks { pick_over }
 import ./puzzle { Hour, Puzzle }
+import ./samples { dropped, pick_over }
 
 fn drink_after(seed: Int, hour: Hour, numbers: [Int]) -> Drink? {
-  drink_from(Puzzle(seed, hour).drop(Set.of(numbers.map(number => number - 1))))
+  drink_from(dropped(seed, hour, numbers))
 }
 
 test "the crow drinks the water above its beak's mark, which may be none" {

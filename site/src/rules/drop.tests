@@ -1,17 +1,9 @@
-import random
-
 import ./geometry { Point, Pose }
-import ./glassblower { Style, blow }
-import ./puzzle { Puzzle }
+import ./glassblower { Style }
+import ./samples { blown, dropped, handful }
 
 // A straight jug, 128 across and 320 high. It holds 160 units, and each raises the water by 2.
 fn beaker() -> Jug { Jug(List.filled(81, 64.0)) }
-
-fn handful(volumes: [Size]) -> List<Stone> {
-  var rng = random.new(1), stones = List<Stone>()
-  for volume in volumes { stones.push(Stone(volume, edit rng)) }
-  stones
-}
 
 fn into_beaker(water: Int, volumes: [Size]) -> Drop {
   Drop(beaker(), Marks { water, beak: 150, brim: 160 }, handful(volumes))
@@ -51,7 +43,7 @@ test "stones are left out once the jug is full of them" {
 // Whole, these stones would make 76 + 116 = 192, which is past the beak at 191. But 5 of them lie
 // between the beak and the brim, and 2 stick out of the jug.
 test "stone that rests between the beak and the brim doesn't help" {
-  drop = Puzzle(20270109, :afternoon).drop(Set.of([0, 2, 3, 5, 8, 9, 10]))
+  drop = dropped(20270109, :afternoon, [1, 3, 4, 6, 9, 10, 11])
   expect drop.volume() == 116 and drop.heap == Heap { below_beak: 109, below_brim: 114 }
   expect drop.outcome.verdict == :jammed and drop.lift() == 109
   expect drop.final_water().level < drop.jug.level_of(191)
@@ -86,8 +78,7 @@ fn counted_water(drop: Drop, seconds: F64) -> F64 {
 }
 
 test "all through the film, the water that shows and the water that's spilled add up" {
-  var rng = random.new(3)
-  jug = blow(:gourd, edit rng)
+  jug = blown(:gourd, 3)
   marks = Marks { water: jug.capacity - 70, beak: jug.capacity - 10, brim: jug.capacity }
   drop = Drop(jug, marks, handful([21, 18, 15, 14, 11, 9, 4]))
   seconds = 0.23 * F64(each(0..16))
@@ -99,8 +90,7 @@ test "all through the film, the water that shows and the water that's spilled ad
 
 // The stones are 21, 20, 19 and so on. Twelve make a heap that stands above the beak of any jug.
 fn heaped(style: Style, seed: Int, count: Int, room: Int) -> Drop {
-  var rng = random.new(seed)
-  jug = blow(style, edit rng)
+  jug = blown(style, seed)
   stones = handful(List.filled_by(count, i => 21 - i))
   brim = jug.capacity
   Drop(jug, Marks { water: brim - room, beak: brim - 22, brim }, stones)
@@ -155,7 +145,7 @@ test "the verdict never contradicts the water that shows" (
 
 // In each of these, the last stones knock the heap about after the water has reached the brim.
 test "a puddle doesn't drain back into the jug when the stones rebound" {
-  drop = Puzzle(20270392, :afternoon).drop(Set.of([1, 2, 3, 4, 5, 6, 7, 8]))
+  drop = dropped(20270392, :afternoon, [2, 3, 4, 5, 6, 7, 8, 9])
   expect units_below(drop.stones, drop.film.resting(), drop.jug.height) < drop.heap.below_brim - 1
   spills = List.filled_by(300, frame => drop.water_at(F64(frame) / 60.0).spilled)
   for frame in 1..spills.size { expect spills[frame] > spills[frame - 1] - 1e-9 }
@@ -163,7 +153,7 @@ test "a puddle doesn't drain back into the jug when the stones rebound" {
 }
 
 test "a drop that has spilled doesn't win when the stones rebound" {
-  drop = Puzzle(20270188, :noon).drop(Set.of([0, 1, 2, 3, 6, 7, 9, 10, 11]))
+  drop = dropped(20270188, :noon, [1, 2, 3, 4, 7, 8, 10, 11, 12])
   expect List.filled_by(300, frame => drop.water_at(F64(frame) / 60.0)).any(it => it.spilled > 0.9)
   expect drop.outcome.spilled == 1 and drop.outcome.verdict is :over(_)
 }

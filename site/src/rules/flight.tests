@@ -1,17 +1,4 @@
-// Each letter is a move at the jug that has been reached: win, short, over, jam or end.
-pub fn flown(letters: Str) -> Flight {
-  var flight = Flight()
-  for letter in letters.chars { _ = flight.record(flight.reached(), move_for(letter)) }
-  flight
-}
-
-pub table move_for(letter: Char) -> Move {
-  'w'  => :dropped(:just_enough)
-  's'  => :dropped(:short(4))
-  'o'  => :dropped(:over(6))
-  'j'  => :dropped(:jammed)
-  else => :gave_up
-}
+import ./samples { flown, move_for }
 
 fn feathers_and_length(letters: Str) -> (Int, Int) {
   (flown(letters).feathers(), flown(letters).length())

@@ -1,11 +1,5 @@
-import random
-
 import ./geometry { area, part_below }
-
-fn blown(style: Style, seed: Int) -> Jug {
-  var rng = random.new(seed)
-  blow(style, edit rng)
-}
+import ./samples { blown }
 
 test "the outline below a level encloses that level's volume" (style: Style, seed: u16, units: u8) {
   jug = blown(style, seed)

@@ -1,16 +1,4 @@
-import ./flight { move_for }
-
-// Plays each flight in turn, with the letters of flight.tests for its moves.
-pub fn logged(flights: [(Int, Str)]) -> Logbook {
-  var book = Logbook()
-  for (seed, letters) in flights {
-    for letter in letters.chars {
-      _ = book.record(seed, book.flight(seed).reached(), move_for(letter))
-    }
-  }
-
-  book
-}
+import ./samples { logged }
 
 test "the best is the longest flight, ended or not" {
   expect Logbook().best() == 0

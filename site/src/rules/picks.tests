@@ -1,26 +1,11 @@
 // What has to hold for anything that a player might pick from a real pile.
-import random
-
 import ./drop { Drop }
 import ./geometry { Point, area, part_below }
-import ./puzzle { Choice, Hour, Puzzle }
+import ./puzzle { Hour, Puzzle }
+import ./samples { choice_of, dropped, pick_over }
 import ./scorecard { Scorecard }
 import ./stone { Stone }
 import ./tumble { Film, Toss }
-
-// Random stones from the pile, which reach the beak with at least this much to spare.
-pub fn pick_over(posed: Puzzle, excess: Int, seed: Int) -> Choice {
-  var rng = random.stream(seed, excess), positions = List.filled_by(posed.pile.size, i => Int(i))
-  rng.shuffle(edit positions)
-  var choice = Choice(), total = posed.marks.water
-  for position in positions {
-    if total >= posed.marks.beak + excess { break }
-    choice.add(position)
-    total += posed.pile[position].volume
-  }
-
-  choice
-}
 
 test "a pick is scored as the step to the nearest right total" (seed: u16, hour: Hour) {
   set_time_limit(120s)
@@ -64,7 +49,7 @@ test "wet stone lifts the water, and dry stone above the beak doesn't" (seed: u1
 
 test "a drop that lacks less than half a unit of water wins, and lifts it to the beak" {
   posed = Puzzle(20270283, :sunset)
-  tried = posed.drop(Set.of([1, 2, 3, 5, 6, 7, 9]))
+  tried = posed.drop(choice_of([2, 3, 4, 6, 7, 8, 10]))
   beak = posed.jug.level_of(184)
   expect tried.outcome.verdict == :just_enough and 80 + tried.lift() == 184
   expect 0.0 < 184.0 - 80.0 - stone_below(tried, beak) < 0.5
@@ -153,7 +138,7 @@ test "nor is one whose first trial goes badly" {
     (20270147, Hour.noon, [1, 2, 3, 4, 5, 6, 7, 8, 9][..]),  // It lands on the wrong side.
   )
 
-  tried = Puzzle(seed, hour).drop(Set.of(numbers.map(number => number - 1)))
+  tried = dropped(seed, hour, numbers)
   expect_no_room_left(tried)
   expect tried.left_out.is_empty()
 }

@@ -1,3 +1,5 @@
+import ./samples { choice_of, dropped }
+
 test "the answer wins and lies under water, and the whole pile is too much" (
   seed: Int,
   hour: Hour,
@@ -42,12 +44,12 @@ test "a seed always gives the same puzzle, and the next gives another" {
 
 test "the order of picking makes no difference" {
   puzzle = Puzzle(7, :dawn)
-  expect puzzle.drop(Set.of([5, 0, 3])) == puzzle.drop(Set.of([0, 3, 5]))
+  expect puzzle.drop(choice_of([6, 1, 4])) == puzzle.drop(choice_of([1, 4, 6]))
 }
 
 // This pick is 51 too much. Its seven largest stones would win, and the eighth doesn't fit on them.
 test "a small stone still goes in after a larger one has been left out" {
-  drop = Puzzle(20270113, :afternoon).drop(Set.of([0, 1, 2, 4, 5, 6, 7, 9, 10, 11, 12, 13]))
+  drop = dropped(20270113, :afternoon, [1, 2, 3, 5, 6, 7, 8, 10, 11, 12, 13, 14])
   expect drop.outcome.spilled > 0 and drop.outcome.verdict == :over(51)
   expect drop.stones.size == 8 and drop.left_out.size == 4
 }
@@ -55,7 +57,7 @@ test "a small stone still goes in after a larger one has been left out" {
 test "a pick that doesn't win gives way to one that does, if the pile has any" {
   Puzzle { jug, marks, pile, answer, .. } = Puzzle(7, :noon)
   expect answer_to(jug, marks, pile, answer) == answer
-  expect answer_to(jug, marks, pile, Set.of([0])) is some(other)
+  expect answer_to(jug, marks, pile, choice_of([1])) is some(other)
     and is_clean_win(drop_of(jug, marks, pile, other))
-  expect answer_to(jug, marks, pile[..3], Set.of([0])) is none
+  expect answer_to(jug, marks, pile[..3], choice_of([1])) is none
 }

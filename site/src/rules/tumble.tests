@@ -1,17 +1,5 @@
-import random
-
-import ./glassblower { Style, blow }
-
-fn handful(volumes: [Size], seed: Int) -> List<Stone> {
-  var rng = random.new(seed), stones = List<Stone>()
-  for volume in volumes { stones.push(Stone(volume, edit rng)) }
-  stones
-}
-
-fn blown(style: Style, seed: Int) -> Jug {
-  var rng = random.new(seed)
-  blow(style, edit rng)
-}
+import ./glassblower { Style }
+import ./samples { blown, handful }
 
 fn fall_of(jug: Jug, stones: [Stone]) -> Film {
   film(jug, 80, stones, List.filled(stones.size, Toss.when_clear))
@@ -30,7 +18,7 @@ fn depth_in(corners: [Point], point: Point) -> F64 {
 
 test "stones come to rest inside the glass, and not inside each other" {
   (style, seed) = (Style.all[each(0..Style.all.size)], each(1, 2))
-  (jug, stones) = (blown(style, seed), handful([21, 20, 16, 13, 9, 5, 4], seed))
+  (jug, stones) = (blown(style, seed), handful([21, 20, 16, 13, 9, 5, 4], seed: seed))
   poses = fall_of(jug, stones).resting()
   outlines = List.filled_by(stones.size, i => stones[i].outline_at(poses[i]))
   for i, outline in outlines {
@@ -41,7 +29,7 @@ test "stones come to rest inside the glass, and not inside each other" {
 
 test "no stone is let go inside another, however high the heap stands" {
   jug = blown(Style.all[each(0..Style.all.size)], 1)
-  stones = handful(List.filled_by(14, i => 21 - i), 1)
+  stones = handful(List.filled_by(14, i => 21 - i))
   fall = fall_of(jug, stones)
   for turn, release in fall.releases {
     poses = fall.frames.first_where(it => it.size > turn) else panic("every stone is let go")
@@ -55,7 +43,7 @@ test "no stone is let go inside another, however high the heap stands" {
 
 test "the largest stone passes every neck, and splashes where the water is" {
   (style, seed) = (Style.all[each(0..Style.all.size)], each(0..5))
-  (jug, stones) = (blown(style, seed), handful([21], seed))
+  (jug, stones) = (blown(style, seed), handful([21], seed: seed))
   fall = fall_of(jug, stones)
   expect stones[0].outline_at(fall.resting()[0]).any(corner => corner.y.abs() < 0.5)
   expect fall.splashes.map(splash => splash.place.y) == [jug.level_of(80)]
@@ -63,7 +51,7 @@ test "the largest stone passes every neck, and splashes where the water is" {
 
 test "a film shows each stone from when it's let go, and stays on its last frame" {
   jug = blown(:pot, 1)
-  fall = fall_of(jug, handful([9, 8], 1))
+  fall = fall_of(jug, handful([9, 8]))
   expect fall.poses_at(-0.1).is_empty()
   expect fall.poses_at(0.0) == [release_pose(jug, 0)]
   expect fall.releases[1].seconds.is_near(19.0 / 60.0, 1e-9)

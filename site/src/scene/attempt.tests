@@ -1,13 +1,12 @@
-import ../rules/picks { pick_over }
 import ../rules/puzzle { Hour }
-import ../rules/route
+import ../rules/samples { any_puzzle, choice_of, pick_over, position_of }
 import ./layout { Layout }
 
 test "each stone travels from its own place in the pile to its rest, without a jump" {
   posed = Puzzle(1, :dawn)
   places = Layout(posed.pile, each(false, true)).places
-  attempt = Attempt(posed, Set.of([12, 0, 7]))
-  expect attempt.positions == [0, 7, 12]
+  attempt = Attempt(posed, choice_of([13, 1, 8]))
+  expect attempt.positions == [1, 8, 13].map(position_of)
   expect_smooth(attempt, places)
 }
 
@@ -26,24 +25,24 @@ fn expect_smooth(attempt: Attempt, places: [Pose]) {
 test "so does one that has to wait for the mouth to clear" {
   posed = Puzzle(20270119, :sunset)
   places = Layout(posed.pile, false).places
-  attempt = Attempt(posed, Set.of([1, 2, 3, 5, 6, 7, 9, 12]))
+  attempt = Attempt(posed, choice_of([2, 3, 4, 6, 7, 8, 10, 13]))
   expect attempt.drop.film.releases[7].seconds - attempt.drop.film.releases[6].seconds > 0.5
   expect_smooth(attempt, places)
 }
 
 test "so does one that's aimed at a gap in the mouth" {
   posed = Puzzle(20270147, :noon)
-  attempt = Attempt(posed, Set.of([0, 1, 2, 3, 4, 5, 6, 7, 8]))
+  attempt = Attempt(posed, choice_of([1, 2, 3, 4, 5, 6, 7, 8, 9]))
   expect attempt.drop.left_out.is_empty() and attempt.drop.turns[8].toss is some(:aimed(_))
   expect_smooth(attempt, Layout(posed.pile, each(false, true)).places)
 }
 
 test "a stone that didn't fit slides aside from its own place, and never leaves the frame" {
   posed = Puzzle(20270108, :sunset)
-  attempt = Attempt(posed, Set.of([0, 1, 3, 4, 5, 6, 7, 8, 9]))
+  attempt = Attempt(posed, choice_of([1, 2, 4, 5, 6, 7, 8, 9, 10]))
   layout = Layout(posed.pile, each(false, true))
   explanation = layout.explaining(attempt.drop.left_out)
-  var last: List<Pose> = [layout.places[8], layout.places[9]]
+  var last: List<Pose> = [9, 10].map(number => layout.places[position_of(number)])
   for frame in 0..2000 {
     seconds = F64(frame) / 200.0
     shown = layout.frame.toward(explanation.frame, attempt.room_made(seconds))
@@ -70,7 +69,7 @@ test "a win's water sinks to the line in four seconds, and no other water moves"
   is_flight: Bool,
 ) {
   set_time_limit(120s)
-  posed = if is_flight { route.puzzle_at(seed, seed % 12 + 1) } else { Puzzle(seed, hour) }
+  posed = any_puzzle(seed, hour, is_flight)
   line = posed.jug.level_of(posed.marks.beak)
   for choice in [posed.answer] + [-20, 0, 4, 30].map(excess => pick_over(posed, excess, seed)) {
     shown = Attempt(posed, choice)
@@ -94,7 +93,7 @@ test "an answer that's shown keeps its water" {
 }
 
 test "a win that leaves the water a hair below the line neither lowers nor lifts it" {
-  shown = Attempt(Puzzle(20270283, :sunset), Set.of([1, 2, 3, 5, 6, 7, 9]))
+  shown = Attempt(Puzzle(20270283, :sunset), choice_of([2, 3, 4, 6, 7, 8, 10]))
   stood = shown.drop.final_water().level
   expect shown.drink == Drink { water: 0 } and stood < shown.drop.jug.level_of(184) - 5.0
   expect levels_of(shown).all(level => level.is_near(stood, 0.001))

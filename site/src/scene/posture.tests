@@ -1,8 +1,7 @@
 import ../rules/admission { headroom }
 import ../rules/drop { Drop }
-import ../rules/picks { pick_over }
 import ../rules/puzzle { Hour, Puzzle }
-import ../rules/route
+import ../rules/samples { any_puzzle, choice_of, dropped, enough, pick_over }
 import ../rules/water { Verdict }
 
 // How far the tip of the beak is above its mark.
@@ -13,33 +12,32 @@ fn beak_height(shown: Attempt, seconds: F64) -> F64 {
 }
 
 // The same at each tenth of a second once the crow has had time to take in the verdict.
-fn beak_heights(posed: Puzzle, positions: [Int]) -> List<F64> {
-  shown = Attempt(posed, Set.of(positions))
+fn beak_heights(posed: Puzzle, numbers: [Int]) -> List<F64> {
+  shown = Attempt(posed, choice_of(numbers))
   List.filled_by(60, tenth => beak_height(shown, shown.settled_at() + 0.4 + F64(tenth) / 10.0))
 }
 
 test "the crow drinks after a win, strains after a shortfall, and stands back from a spill" {
   posed = Puzzle(1, :dawn)
-  enough: List<Int> = [1, 2, 3, 4, 8, 9, 10, 11, 12]
-  (drinking, straining) = (beak_heights(posed, enough), beak_heights(posed, [0]))
+  (drinking, straining) = (beak_heights(posed, enough), beak_heights(posed, [1]))
   expect drinking.any(height => height.abs() < 0.01) and drinking.any(height => height > 100.0)
   expect drinking.all(height => height > -0.01)
   expect straining.all(height => height.abs() < 0.01)
-  expect beak_heights(posed, enough + [7]).all(height => height > 100.0)
+  expect beak_heights(posed, enough + [8]).all(height => height > 100.0)
 }
 
 test "the crow doesn't drink after too much stone, though the water is within reach" {
-  heights = beak_heights(Puzzle(20270111, :noon), [0, 1, 3, 4, 5, 8, 9])
+  heights = beak_heights(Puzzle(20270111, :noon), [1, 2, 4, 5, 6, 9, 10])
   expect heights.all(height => height > 100.0)
 }
 
 test "the crow strains after a jam" {
-  heights = beak_heights(Puzzle(20270109, :afternoon), [0, 2, 3, 5, 6, 7])
+  heights = beak_heights(Puzzle(20270109, :afternoon), [1, 3, 4, 6, 7, 8])
   expect heights.all(height => height.abs() < 0.01)
 }
 
 test "the water sinks only while the beak is in it" {
-  shown = Attempt(Puzzle(1, :dawn), Set.of([1, 2, 3, 4, 8, 9, 10, 11, 12]))
+  shown = Attempt(Puzzle(1, :dawn), choice_of(enough))
   var sinking = 0
   for frame in 0..500 {
     seconds = shown.settled_at() + F64(frame) / 100.0
@@ -52,8 +50,8 @@ test "the water sinks only while the beak is in it" {
 }
 
 test "the crow dips its beak after any win, and is then content for good" {
-  positions: List<Int> = each([1, 2, 3, 4, 8, 9, 10, 11, 12], [1, 2, 3, 5, 8, 9, 10, 12])
-  shown = Attempt(Puzzle(1, :dawn), Set.of(positions))
+  numbers: List<Int> = each(enough, [2, 3, 4, 6, 9, 10, 11, 13])
+  shown = Attempt(Puzzle(1, :dawn), choice_of(numbers))
   dip = shown.settled_at() + 0.5
   expect beak_height(shown, dip).abs() < 0.01 and not during(shown, dip).is_content
   for seconds in [shown.finished_at(), shown.settled_at() + 4.0, shown.settled_at() + 14.0, 1e6] {
@@ -85,7 +83,7 @@ test "no pebble flies over the crow's head when the heap backs up to the mouth" 
     (20270113, Hour.noon, [1, 2, 3, 7, 9, 10, 11, 12, 13][..], Verdict.just_enough),
   )
 
-  tried = Puzzle(seed, hour).drop(Set.of(numbers.map(number => number - 1)))
+  tried = dropped(seed, hour, numbers)
   expect_below_head(tried)
   expect tried.outcome.verdict == verdict
 }
@@ -96,7 +94,7 @@ test "nor does one in any other drop, up to the whole pile" (
   is_flight: Bool,
 ) {
   set_time_limit(240s)
-  posed = if is_flight { route.puzzle_at(seed, seed % 12 + 1) } else { Puzzle(seed, hour) }
+  posed = any_puzzle(seed, hour, is_flight)
   for excess in [0, 30, 205] {
     expect_below_head(posed.drop(pick_over(posed, excess, seed)))
   }

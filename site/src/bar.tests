@@ -39,7 +39,7 @@ test "on any screen, the longest words fit in the bar without covering the pictu
   expect_room_on_any_screen(tab)
 }
 
-test "so do a flight's, with its longer buttons and the news of its end" {
+test "on any screen, the bar has room for a flight's longest words, its buttons and its end" {
   set_time_limit(240s)
   tab = open_flying("/?flight=241", earlier: [(241, "w".repeat(10) + each("", "ss"))])
   expect_room_on_any_screen(tab)
@@ -49,14 +49,14 @@ test "so do a flight's, with its longer buttons and the news of its end" {
 }
 
 // These two are the longest that turned up among the wins of 400 days and 400 flights.
-test "so do a win's, with its feathers and its drink" {
+test "on any screen, the bar has room for a day's longest win, its feathers and its drink" {
   set_time_limit(120s)
   tab = open_dropped(86, :noon, [1, 2, 3, 5, 6, 7, 9, 11])
   expect message(tab)[1].ends_with("and a pebble of 4 didn’t fit. The crow drank 2.")
   expect_room_on_any_screen(tab)
 }
 
-test "so do those of a win in a flight, even when a feather comes back" {
+test "on any screen, the bar has room for a flight's win, even when a feather comes back" {
   set_time_limit(240s)
   (flown, moves, numbers, headline, drank) = each(
     (6, "", [3, 4, 7, 8, 9, 11, 12][..], "Just enough!", 15),

@@ -34,7 +34,7 @@ test "the bar adds what the crow drank to the sum" {
   expect tally(tab) == "3" and tab.count(css(".bar .feathers .earned")) == 3
 }
 
-test "so it does in a flight" {
+test "the bar adds what the crow drank after a win in a flight" {
   set_time_limit(120s)
   (numbers, drank) = each((deep, " The crow drank 15."), (shallow, " The crow drank 1."))
   tab = open_flying("/?flight=6")

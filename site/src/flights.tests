@@ -130,7 +130,7 @@ test "neither a win nor a miss scores in a tab that still shows a finished jug" 
   }
 }
 
-test "nor does one in a tab that hasn't heard yet, which can then catch up" {
+test "a drop scores nothing in a tab that hasn't heard it's behind, which can then catch up" {
   set_time_limit(120s)
   tab = open_flying("/?flight=4")
   tab.store(:local, "flights", json.encode(logged([(4, "ww")])), is_heard: false)

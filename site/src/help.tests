@@ -17,7 +17,7 @@ test "a jug can be won with the keyboard, and Tab then goes to the next pile" {
   expect tab.is_disabled("Pick some pebbles")
 }
 
-test "the other shortcuts do what the help says, and none works behind a dialog" {
+test "the keys for help, sound and the scorecard work, and no shortcut does behind a dialog" {
   tab = open_game()
   tab.click(pebble(1))
   strike(tab, ["?", "d"])

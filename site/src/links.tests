@@ -151,13 +151,13 @@ test "a month of days keeps its jugs, to the outline of each stone" {
   expect checksum(List.filled_by(31, day => 20270101 + day)) == 2839543843
 }
 
-test "so do the numbers that Five new jugs draws, and any that's typed into a link" {
+test "the numbers that Five new jugs draws keep their jugs, and so do odd ones in a link" {
   set_time_limit(120s)
   seeds = [0, 1, 12, 35, 68, 112, 999_999, -1, Int.min_value(), Int.max_value()]
   expect checksum(seeds) == 1447146891
 }
 
-test "a flight keeps its jugs too" {
+test "a flight keeps its jugs, to the outline of each stone" {
   set_time_limit(120s)
   seeds = [1, 2, 0, -1, 999_999, Int.max_value()]
   numbers = List.filled_by(12, i => i + 1) + [21, 500]

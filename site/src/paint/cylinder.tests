@@ -126,7 +126,7 @@ test "on any screen, every number is large enough to read, in view and clear of 
   expect_readable(seed, hour)
 }
 
-test "so are those of jugs with the thinnest slices or the narrowest cylinders" {
+test "the numbers can be read in jugs with the thinnest slices or the narrowest cylinders" {
   (seed, hour) = each((109, Hour.dawn), (1326, Hour.dawn), (1287, Hour.morning))
   expect_readable(seed, hour)
 }
@@ -136,18 +136,18 @@ fn expect_readable(seed: Int, hour: Hour) {
   expect_readable_after(posed, posed.drop(pick_over(posed, seed % 120 - 30, seed)))
 }
 
-test "so are those of a flight's jugs" (seed: u16) {
+test "the numbers can be read after any pick in a flight" (seed: u16) {
   set_time_limit(240s)
   posed = any_flight_puzzle(seed)
   expect_readable_after(posed, posed.drop(pick_over(posed, seed % 190 - 30, seed)))
 }
 
-test "so are those of the fullest jugs of a flight, when the whole pile goes in" {
+test "the numbers can be read when a whole pile goes into the fullest jugs of a flight" {
   posed = route.puzzle_at(each(85, 496, 683, 915, 1113), 11)
   expect_readable_after(posed, posed.drop(pick_over(posed, 205, 0)))
 }
 
-test "so are those of wins that leave stone both dry and too high" {
+test "the numbers can be read after wins that leave stone both dry and too high" {
   set_time_limit(120s)
   (seed, hour, numbers) = each(
     (8, Hour.afternoon, [1, 2, 3, 4, 5, 8, 11, 12][..]),
@@ -161,7 +161,7 @@ test "so are those of wins that leave stone both dry and too high" {
   expect_readable_after(posed, tried)
 }
 
-test "so are those of other wins" (seed: u16, hour: Hour, is_flight: Bool) {
+test "the numbers can be read after any win" (seed: u16, hour: Hour, is_flight: Bool) {
   set_time_limit(120s)
   posed = any_puzzle(seed, hour, is_flight)
   for choice in [posed.answer, pick_over(posed, 0, seed)] {

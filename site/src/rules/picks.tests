@@ -131,7 +131,7 @@ test "no stone is left out of a mouth that's clear for it" (seed: u16, hour: Hou
   }
 }
 
-test "nor is one whose first trial goes badly" {
+test "a stone whose first trial goes badly still goes in, if the mouth is clear for it" {
   (seed, hour, numbers) = each(
     (20270119, Hour.sunset, [2, 3, 4, 6, 7, 8, 10, 13][..]),  // It's due as the mouth is blocked.
     (20270248, Hour.dawn, [1, 2, 3, 4, 5, 6, 7, 8, 9, 10][..]),  // It wedges others in the neck.

@@ -62,7 +62,7 @@ test "any jug keeps the rules, and its answer wins and lies under water" (seed: 
   expect_rules_kept(seed, Int(skipped) + 1)
 }
 
-test "so do far jugs, and those of flights with odd numbers" {
+test "far jugs, and those of flights with odd numbers, keep the rules and have an answer" {
   seed = each(1, 0, -1, Int.min_value(), Int.max_value())
   expect_rules_kept(seed, each(1, 2, 10, 11, 500, 1_000_000_000))
 }

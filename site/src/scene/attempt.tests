@@ -22,7 +22,7 @@ fn expect_smooth(attempt: Attempt, places: [Pose]) {
   expect last == attempt.drop.film.resting()
 }
 
-test "so does one that has to wait for the mouth to clear" {
+test "a stone that has to wait for the mouth to clear travels without a jump" {
   posed = Puzzle(20270119, :sunset)
   places = Layout(posed.pile, false).places
   attempt = Attempt(posed, choice_of([2, 3, 4, 6, 7, 8, 10, 13]))
@@ -30,7 +30,7 @@ test "so does one that has to wait for the mouth to clear" {
   expect_smooth(attempt, places)
 }
 
-test "so does one that's aimed at a gap in the mouth" {
+test "a stone that's aimed at a gap in the mouth travels without a jump" {
   posed = Puzzle(20270147, :noon)
   attempt = Attempt(posed, choice_of([1, 2, 3, 4, 5, 6, 7, 8, 9]))
   expect attempt.drop.left_out.is_empty() and attempt.drop.turns[8].toss is some(:aimed(_))

@@ -21,7 +21,11 @@ test "the frame is in view, clear of the header and the bar, and as large as fit
   expect first.x < 0.01 or first.y < header + 0.01
 }
 
-test "so it is with any font, on any screen" (width: Side, height: Side, font: Font) {
+test "the frame and its peak are in view with any font, on any screen" (
+  width: Side,
+  height: Side,
+  font: Font,
+) {
   screen = Screen { width: F64(width), height: F64(height), font: F64(font) }
   frame = Frame { left: -250.0, right: 700.0, bottom: -50.0, top: 500.0 }
   camera = Camera.showing(frame, screen, peak: 650.0)

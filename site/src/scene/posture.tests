@@ -88,7 +88,7 @@ test "no pebble flies over the crow's head when the heap backs up to the mouth" 
   expect tried.outcome.verdict == verdict
 }
 
-test "nor does one in any other drop, up to the whole pile" (
+test "no pebble flies over the crow's head in any drop, up to the whole pile" (
   seed: u16,
   hour: Hour,
   is_flight: Bool,

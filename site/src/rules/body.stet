@@ -1,3 +1,5 @@
+// FROZEN, every number and step of it, since the sieve's trial falls move by it (sieve.stet).
+//
 // A stone in motion. Each step moves it freely and then pushes it out of whatever it has run into,
 // and its new speed is however far it got. That is known as position-based dynamics.
 import ./geometry { Point, Pose }

@@ -1,3 +1,5 @@
+// FROZEN, since jugs and stones are made and measured with it (sieve.stet).
+//
 // The world is flat, so a volume is drawn as an area. Its origin is the middle of the jug's floor,
 // and y points up.
 

@@ -1,3 +1,5 @@
+// FROZEN, since it shapes a link's jugs (sieve.stet).
+//
 // Makes jugs that flare, pinch and bulge.
 import random { Rng }
 

@@ -1,3 +1,5 @@
+// FROZEN, since it gives a link's jugs their sizes and levels (sieve.stet).
+//
 // The inside of a jug, and how its heights and volumes correspond.
 import ./geometry { Point, height_holding, mix, unit_area }
 

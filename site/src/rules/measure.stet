@@ -1,3 +1,5 @@
+// FROZEN, since the sieve judges its trial falls by it (sieve.stet).
+//
 // How much of a heap of stones lies below a height, and how high the water stands among them.
 import ./geometry { Pose, height_holding }
 import ./jug { Jug }

@@ -1,10 +1,13 @@
+// FROZEN wherever it draws a jug or a pile, which takes in the constants and `Hour` (sieve.stet).
+// Only how a pick is dropped, and which answer is kept, may change.
+//
 // Builds each puzzle around a selection of stones that is known to succeed.
 import random { Rng }
 
 import ./drop { Drop }
 import ./glassblower { Style }
 import ./jug { Jug }
-import ./sieve { sinks_and_wins, would_overfill }
+import ./sieve { Sieve }
 import ./stone { Stone }
 import ./water { Marks }
 
@@ -111,18 +114,16 @@ pub fn Puzzle.new(seed: Int, hour: Hour) -> Puzzle {
     }
 
     (pile, intended) = pile_around(volume, edit rng)
-    if not sinks_and_wins(jug, marks, stones_in(pile, intended)) { continue }
-    if not would_overfill(jug, marks, pile) { continue }
-    answer = answer_to(jug, marks, pile, intended) else continue
-    return Puzzle { style, jug, marks, pile, answer }
+    if Puzzle.on_trial(:for_day, style, jug, marks, pile, intended) is some(posed) { return posed }
   }
 
   panic("one small stone always sinks in a jug that is nearly full")
 }
 
-// A puzzle that's made elsewhere, if a trial shows that its answer wins with every stone under
-// water.
+// The only way to make a puzzle: it has to pass the sieve, and then have an answer that wins in the
+// fall that's shown.
 pub fn Puzzle.on_trial(
+  sieve: Sieve,
   style: Style,
   jug: Jug,
   marks: Marks,
@@ -133,13 +134,13 @@ pub fn Puzzle.on_trial(
   proved require every i in 1..pile.size { pile[i - 1].volume >= pile[i].volume }
   proved require every position in intended { 0 <= position < pile.size }
 
-  if not sinks_and_wins(jug, marks, stones_in(pile, intended)) { return none }
-  Puzzle { style, jug, marks, pile, answer: try answer_to(jug, marks, pile, intended) }
+  if not sieve.passes(jug, marks, pile, stones_in(pile, intended)) { return none }
+  Puzzle { style, jug, marks, pile, answer: try winning_choice(jug, marks, pile, intended) }
 }
 
 // A pick that passed the sieve can lie differently in the fall that's shown. Then each right total
 // is tried in its place, beginning with those of the smallest stones, which pack best.
-fn answer_to(jug: Jug, marks: Marks, pile: [Stone], intended: Choice) -> Choice? {
+fn winning_choice(jug: Jug, marks: Marks, pile: [Stone], intended: Choice) -> Choice? {
   proved require every position in intended { 0 <= position < pile.size }
   claim if result is some(answer) {
     is_clean_win(drop_of(jug, marks, pile, answer))

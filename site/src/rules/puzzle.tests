@@ -1,4 +1,5 @@
 import ./samples { choice_of, dropped }
+import ./sieve { would_overfill }
 
 test "the answer wins and lies under water, and the whole pile is too much" (
   seed: Int,
@@ -56,8 +57,8 @@ test "a small stone still goes in after a larger one has been left out" {
 
 test "a pick that doesn't win gives way to one that does, if the pile has any" {
   Puzzle { jug, marks, pile, answer, .. } = Puzzle(7, :noon)
-  expect answer_to(jug, marks, pile, answer) == answer
-  expect answer_to(jug, marks, pile, choice_of([1])) is some(other)
+  expect winning_choice(jug, marks, pile, answer) == answer
+  expect winning_choice(jug, marks, pile, choice_of([1])) is some(other)
     and is_clean_win(drop_of(jug, marks, pile, other))
-  expect answer_to(jug, marks, pile[..3], choice_of([1])) is none
+  expect winning_choice(jug, marks, pile[..3], choice_of([1])) is none
 }

@@ -1,3 +1,5 @@
+// FROZEN, since every draw here goes into a link's jugs (sieve.stet).
+//
 // The jugs of a flight. Each is worked out from its own number, and never from a walk through those
 // before it, so a far jug costs no more than the first.
 import random { Rng }
@@ -141,7 +143,7 @@ pub fn puzzle_at(seed: Int, number: JugNumber) -> Puzzle {
   for _ in 0..most_trials {
     answer = right_total(volumes, marks, edit rng) else continue
     pile = stones_of(volumes, edit rng)
-    if Puzzle.on_trial(style, jug, marks, pile, answer) is some(posed) { return posed }
+    if Puzzle.on_trial(:for_flight, style, jug, marks, pile, answer) is some(posed) { return posed }
   }
 
   panic("some right total always sinks")

@@ -1,3 +1,5 @@
+// FROZEN, since it shapes a link's stones (sieve.stet).
+//
 // A stone has a whole volume, and an outline that is made to enclose just that much.
 import math { pi, tau }
 import random { Rng }

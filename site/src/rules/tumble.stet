@@ -1,3 +1,6 @@
+// FROZEN wherever a stone that's let go `:on_the_beat` can reach, since the sieve's falls are
+// filmed here (sieve.stet). The other tosses may change, and so may how a film is played back.
+//
 // Drops stones into a jug one after another, and films them until they lie still. The whole film
 // is made before any of it is shown, so a slow screen can't change how it ends.
 import ./body { Body, keep_apart }
@@ -66,7 +69,8 @@ pub fn film(jug: Jug, water: Int, stones: [Stone], tosses: [Toss]) -> Film {
   Film { frames, releases, splashes }
 }
 
-// The stone as it begins its fall, or none if it has to wait.
+// The stone as it begins its fall, or none if it has to wait. This is the one place where the
+// sieve's falls differ from those that are shown, so a change to the latter belongs here.
 fn let_go(stone: Stone, toss: Toss, jug: Jug, bodies: [Body], waited: Int) -> Body? {
   if waited < frames_between_stones { return none }
   var pose = release_pose(jug, bodies.size)

@@ -20,6 +20,7 @@ pub type Verdict = short(Int) | just_enough | jammed | over(Int)
 pub data Outcome { kept: Int, spilled: Int, verdict: Verdict }
 
 // The water goes by the heap. A miss goes by the total of all that was picked, in the jug or not.
+// Which heaps win is FROZEN, since the sieve goes by it (sieve.stet).
 pub fn Marks.outcome(self, heap: Heap, total: Int) -> Outcome {
   proved require heap.below_brim <= total
 

@@ -10,16 +10,12 @@ import ../rules/stone { Stone }
 import ../scene/attempt { ease }
 import ../scene/layout { Layout, bounds_of }
 import ./glass
+import ./layers { Layer, layers_of }
 import ./pen {
   Pen, faded, fill_shape, ink, placed, red_ink, stroke_line, stroke_traced, trace_shape, write,
 }
 
 const pale_ink = "#5d4f45"
-const stone_color = "#a3917f"
-const water_color = "#55b5e2"
-const spilled_color = "#2f93c9"
-const missing_color = "#f7c3ae"
-const air_color = "#f6f8f2"
 
 data Label { text: Text, place: Point, size: F64 = 19.0, color: Text = ink }
 
@@ -39,14 +35,19 @@ pub fn paint(pen: Pen, tried: Drop, drunk: Drink, layout: Layout, lettering: F64
   }
 
   if seconds <= 0.0 { return }
-  distance = layout.cylinder_distance
+  (distance, stack) = (layout.cylinder_distance, layers_of(tried, drunk))
   labels = ease(seconds, 2.2, 0.5)
   faded(pen, labels, () => paint_ribbons(pen, tried.jug, distance, lettering))
   faded(pen, ease(seconds, 0.0, 0.25), () => {
     for i, slice in slices_of(tried.jug) {
       stroke_line(pen, glass.across(tried.jug, tried.jug.level_of(slice.to)), "#3f748244", 1.0)
       place = Point(distance * ease(seconds, 0.07 * F64(i), 0.65), 0.0)
-      placed(pen, place, 0.0, () => paint_slice(pen, tried, drunk, slice, ease(seconds, 1.3, 1.1)))
+      placed(
+        pen,
+        place,
+        0.0,
+        () => paint_slice(pen, tried.jug, stack, slice, ease(seconds, 1.3, 1.1)),
+      )
     }
   })
 
@@ -54,7 +55,7 @@ pub fn paint(pen: Pen, tried: Drop, drunk: Drink, layout: Layout, lettering: F64
     write_all(pen, stone_labels(tried, layout.places), lettering)
     write_all(pen, captions(tried, layout), lettering)
     placed(pen, Point(distance, 0.0), 0.0, () => {
-      paint_excess(pen, tried)
+      paint_excess(pen, tried.jug, stack)
       paint_marks(pen, tried, lettering)
       write_all(pen, labels_of(tried, drunk, lettering), lettering)
     })
@@ -117,25 +118,20 @@ fn slice_labels(vessel: Jug, distance: F64, lettering: F64) -> List<Label> {
   })
 }
 
-// The stone that lifts the water is packed solid at the bottom, and the water lies on top of it.
-// Any stone that sat too high, or that the drink has left dry, comes above that.
-fn paint_slice(pen: Pen, tried: Drop, drunk: Drink, slice: JugSlice, share: F64) {
-  layers = [
-    (tried.marks.brim, air_color),
-    (tried.marks.beak, missing_color),
-    (tried.marks.beak - missing_from(tried), air_color),
-    (tried.marks.water + tried.volume() - drunk.water, stone_color),
-    (drunk.surface_in(tried), water_color),
-    (drunk.lift_in(tried), stone_color),
-  ]
-
-  for (top, color) in layers {
-    if top <= slice.from { continue }
-    part = JugSlice { ..slice, to: min(top, slice.to) }
-    fill_shape(pen, mirrored(part.wall(tried.jug, share)), color)
+// Each coat of paint runs from the slice's bottom up to the top of its layer, and the lower layers
+// are painted later, to cover all but its own part. So no seam shows between them, but the order
+// matters, and layers of one color share the coat of the highest.
+fn paint_slice(pen: Pen, vessel: Jug, stack: [Layer], slice: JugSlice, share: F64) {
+  var last_color: Str = ""
+  for layer in reverse stack {
+    if layer.filling == :spilled or layer.filling.color == last_color { continue }
+    last_color = layer.filling.color
+    if layer.to <= slice.from { continue }
+    part = JugSlice { ..slice, to: min(layer.to, slice.to) }
+    fill_shape(pen, mirrored(part.wall(vessel, share)), layer.filling.color)
   }
 
-  trace_shape(pen, mirrored(slice.wall(tried.jug, share)))
+  trace_shape(pen, mirrored(slice.wall(vessel, share)))
   stroke_traced(pen, "#2f5d6a66", 1.0)
 }
 
@@ -170,19 +166,15 @@ fn paint_marks(pen: Pen, tried: Drop, lettering: F64) {
   stroke_line(pen, [Point(side + 10.0, brim), Point(end, brim)], "#3f7482", 2.0)
 }
 
-// Spilled water and then stone are stacked above the brim, where a taller cylinder would have held
-// them.
-fn paint_excess(pen: Pen, tried: Drop) {
-  (side, brim) = (cylinder_radius(tried.jug), tried.marks.brim)
-  water_top = brim + tried.outcome.spilled
-  layers = [
-    (brim, water_top, spilled_color),
-    (water_top, tried.marks.water + tried.volume(), stone_color),
-  ]
-  for (from, to, color) in layers {
-    if to <= from { continue }
-    wall = [from, to].map(volume => Point(side, cylinder_level(tried.jug, F64(volume))))
-    fill_shape(pen, mirrored(wall), color)
+// No slice holds what's above the brim, so that's painted where a taller cylinder would have held
+// it. All of the spilled water is there.
+fn paint_excess(pen: Pen, vessel: Jug, stack: [Layer]) {
+  side = cylinder_radius(vessel)
+  for layer in stack {
+    from = max(layer.from, vessel.capacity)
+    if layer.to <= from { continue }
+    wall = [from, layer.to].map(volume => Point(side, cylinder_level(vessel, F64(volume))))
+    fill_shape(pen, mirrored(wall), layer.filling.color)
   }
 }
 
@@ -196,9 +188,6 @@ fn labels_of(tried: Drop, drunk: Drink, lettering: F64) -> List<Label> {
   unit = cylinder_level(tried.jug, 1.0)
   beside = cylinder_radius(tried.jug) + 12.0 + 46.0 * lettering
   (line, gap) = (22.0 * lettering, 14.0 * lettering)
-  (stone, water) = (drunk.lift_in(tried), tried.outcome.kept - drunk.water)
-  stone_top = F64(stone) * unit
-  water_top = stone_top + F64(water) * unit
   var labels: List<Label> = [
     Label { text: "brim {tried.marks.brim}", place: Point(beside, tried.jug.height + gap) },
     Label {
@@ -206,46 +195,30 @@ fn labels_of(tried: Drop, drunk: Drink, lettering: F64) -> List<Label> {
       place: Point(beside, F64(tried.marks.beak) * unit - 1.0 - gap),
       color: red_ink,
     },
-    Label { text: "{stone} stone", place: Point(0.0, max(line / 2.0, stone_top / 2.0)) },
-    Label { text: "{water} water", place: Point(0.0, mix(stone_top, water_top, 0.5)) },
   ]
 
-  // A band that is too thin for its label has it above all the bands.
-  bands = bands_of(tried, drunk)
-  var free = F64(bands.map(band => band.from + band.units).max() else 0) * unit + gap
-  for band in bands {
-    is_thin = F64(band.units) * unit <= line
-    height = if is_thin { free } else { (F64(band.from) + F64(band.units) / 2.0) * unit }
-    labels.push(Label {
-      text: "{band.units} {band.name}",
-      place: Point(0.0, height),
-      color: band.color,
-    })
+  // The stone and the water always have their figures on them. Any other layer has one unless it's
+  // empty, and if it's too thin for that, the figure goes above all the rest.
+  figured = layers_of(tried, drunk).filter(layer => {
+    layer.filling is :stone | :water or (layer.filling != :air and layer.volume() > 0)
+  })
 
-    if is_thin { free += line }
+  var free = F64(figured.map(layer => layer.to).max() else 0) * unit + gap
+  for layer in figured {
+    var height = (F64(layer.from) + F64(layer.volume()) / 2.0) * unit
+    if layer.filling is :stone | :water {
+      height = max(height, line / 2.0)
+    } else if F64(layer.volume()) * unit <= line {
+      height = free
+      free += line
+    }
+
+    labels.push(Label {
+      text: "{layer.volume()} {layer.filling.word}",
+      place: Point(0.0, height),
+      color: layer.filling.writing,
+    })
   }
 
   labels
-}
-
-data Band { name: Text, from: Int, units: Int, color: Text }
-
-// What the cylinder shows above the water that's kept, from the bottom up.
-fn bands_of(tried: Drop, drunk: Drink) -> List<Band> {
-  (water_top, spilled) = (drunk.surface_in(tried), tried.outcome.spilled)
-  dry_top = water_top + spilled + drunk.uncovered
-  missing = missing_from(tried)
-  bands = [
-    Band { name: "spilled", from: water_top, units: spilled, color: red_ink },
-    Band { name: "left dry", from: water_top + spilled, units: drunk.uncovered, color: ink },
-    Band { name: "too high", from: dry_top, units: tried.too_high(), color: ink },
-    Band { name: "drunk", from: dry_top + tried.too_high(), units: drunk.water, color: ink },
-    Band { name: "short", from: tried.marks.beak - missing, units: missing, color: red_ink },
-  ]
-
-  bands.filter(band => band.units > 0)
-}
-
-fn missing_from(tried: Drop) -> Int {
-  if tried.outcome.verdict is :short(units) { units } else { 0 }
 }

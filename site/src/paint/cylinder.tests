@@ -157,7 +157,8 @@ test "the numbers can be read after wins that leave stone both dry and too high"
 
   posed = Puzzle(seed, hour)
   tried = posed.drop(choice_of(numbers))
-  expect bands_of(tried, drinks_for(tried)[1]).size == 3
+  labels = labels_of(tried, drinks_for(tried)[1], 1.0)
+  expect ["left dry", "too high", "drunk"].all(word => figure(labels, word) > 0)
   expect_readable_after(posed, tried)
 }
 

@@ -9,7 +9,10 @@
   --radius: 10px;
 
   /* Words that can be scrolled follow the browser's font. Titles and buttons have to stay in view,
-     so they're sized in this, which follows it only as far as the window has room. */
+     so they're sized in this, which follows it only as far as the window has room.
+
+     src/scene/camera.stet keeps the picture clear of the header and the bar, so it has to agree with
+     this sheet. It names and explains the 35 here, and the 500px, 640px and 42px below. */
   --unit: min(1rem, max(16px, min(100dvh / 35, 4vw)));
   --spacing: calc(var(--unit) / 4);
 }

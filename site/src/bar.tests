@@ -58,12 +58,12 @@ test "on any screen, the bar has room for a day's longest win, its feathers and 
 
 test "on any screen, the bar has room for a flight's win, even when a feather comes back" {
   set_time_limit(240s)
-  (flown, moves, numbers, headline, drank) = each(
+  (seed, moves, numbers, headline, drank) = each(
     (6, "", [3, 4, 7, 8, 9, 11, 12][..], "Just enough!", 15),
     (163, "swww", [1, 2, 4, 5, 7, 8, 12, 13, 14][..], "Just enough! A feather came back.", 2),
   )
 
-  tab = open_flying("/?flight={flown}", earlier: [(flown, moves)])
+  tab = open_flying("/?flight={seed}", earlier: [(seed, moves)])
   drop_only(tab, numbers)
   expect message(tab)[0] == headline and message(tab)[1].ends_with("The crow drank {drank}.")
   expect_room_on_any_screen(tab)

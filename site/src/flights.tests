@@ -94,9 +94,9 @@ test "a flight's number has to be whole, and any jugs in the address win" {
 
 test "the page gives the same jugs as the tests, far into a flight and for odd numbers" {
   set_time_limit(120s)
-  (flown, number) = each((1, 500), (0, 1), (-1, 11), (Int.max_value(), 2))
-  tab = open_flying("/?flight={flown}", earlier: [(flown, "w".repeat(number - 1))])
-  win(tab, flown, number, number)
+  (seed, number) = each((1, 500), (0, 1), (-1, 11), (Int.max_value(), 2))
+  tab = open_flying("/?flight={seed}", earlier: [(seed, "w".repeat(number - 1))])
+  win(tab, seed, number, number)
   expect standing(tab) == "Jug {number + 1}, 3"
 }
 

@@ -9,7 +9,7 @@ import ./paint/pebble
 import ./paint/pen { Pen, faded }
 import ./paint/scenery
 import ./paint/splashes
-import ./scene/attempt { Attempt, ease, flight_seconds }
+import ./scene/attempt { Attempt, ease, lob_seconds }
 import ./scene/camera { Frame }
 import ./scene/layout { Layout }
 import ./scene/posture
@@ -56,7 +56,7 @@ fn paint_attempt(
   (jug, stones) = (shown.drop.jug, shown.drop.stones)
   (water, beak) = (shown.water_at(seconds), jug.level_of(shown.drop.marks.beak))
   poses = shown.poses_at(seconds, layout.places)
-  inside = shown.drop.film.poses_at(seconds - flight_seconds).size
+  inside = shown.drop.film.poses_at(seconds - lob_seconds).size
 
   flow = 1.0 - ease(seconds, shown.settled_at(), 1.0)
   splashes.paint_spill(pen, jug, water.spilled, flow, seconds)
@@ -69,7 +69,7 @@ fn paint_attempt(
   glass.paint_back(pen, jug, water.level, beak)
   for turn in 0..inside { pebble.paint(pen, stones[turn], poses[turn]) }
   for splash in shown.drop.film.splashes {
-    splashes.paint_splash(pen, jug, water.level, splash, seconds - flight_seconds)
+    splashes.paint_splash(pen, jug, water.level, splash, seconds - lob_seconds)
   }
 
   faded(pen, shown.ring_at(seconds), () => {

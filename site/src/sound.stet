@@ -3,7 +3,7 @@ import browser
 import storage
 
 import ./game
-import ./scene/attempt { flight_seconds }
+import ./scene/attempt { lob_seconds }
 
 var audio: AudioContext? = none
 
@@ -12,7 +12,7 @@ pub live is_on = @setting.value
 
 live last_splash = match game.attempt {
   some(shown) =>
-    shown.drop.film.splashes.last_where(it => it.seconds + flight_seconds <= game.seconds)
+    shown.drop.film.splashes.last_where(it => it.seconds + lob_seconds <= game.seconds)
   none => none
 }
 

@@ -7,7 +7,7 @@ import ./paint/cylinder
 import ./picture
 import ./rules/geometry { Point }
 import ./rules/stone { Stone }
-import ./scene/camera { Camera, Screen }
+import ./scene/camera { Camera, Screen, usual_font }
 import ./scene/layout { Layout }
 import ./words
 
@@ -22,7 +22,7 @@ live camera = Camera.showing(@frame, @screen, peak: @peak)
 
 fn measure_screen() -> Screen {
   (width, height) = Window.size()
-  Screen { width: F64(width), height: F64(height), font: measure_font() else 16.0 }
+  Screen { width: F64(width), height: F64(height), font: measure_font() else usual_font }
 }
 
 fn measure_font() -> F64? {

@@ -31,7 +31,7 @@ test "a saved flight that no moves could have made isn't read" {
 
 type Draw = Int where 0 <= it < 40
 
-// The model counts move by move, as the ticket words it. Some moves come from a tab that's behind.
+// The model counts move by move, as the README words it. Some moves come from a tab that's behind.
 test "feathers and length are what the moves add up to, through every reload" (draws: List<Draw>) {
   var flight = Flight()
   var feathers = 3, length = 0, in_a_row = 0, has_missed = false, has_ended = false

@@ -6,8 +6,8 @@ import ../rules/geometry { Point, Pose, mix }
 import ../rules/puzzle { Choice, Puzzle, falling_order }
 import ../rules/stone { Stone }
 
-// Each stone flies from the pile to the mouth of the jug, where the film takes over.
-pub const flight_seconds = 0.6
+// Each stone is lobbed from the pile to the mouth of the jug, where the film takes over.
+pub const lob_seconds = 0.6
 
 // How long the crow keeps its beak in the water for each sip.
 pub const sip_seconds = 0.8
@@ -64,7 +64,7 @@ pub fn ease(now: F64, start: F64, length: F64) -> F64 {
   share * share * (3.0 - 2.0 * share)
 }
 
-pub fn Attempt.settled_at(self) -> F64 { flight_seconds + @drop.film.seconds() }
+pub fn Attempt.settled_at(self) -> F64 { lob_seconds + @drop.film.seconds() }
 
 // After a pause for the verdict, the pile fades and the camera moves to make room for the cylinder.
 pub fn Attempt.room_made(self, seconds: F64) -> F64 { ease(seconds, @settled_at() + 0.7, 0.6) }
@@ -107,13 +107,13 @@ pub fn Attempt.ring_at(self, seconds: F64) -> F64 {
 }
 
 pub fn Attempt.water_at(self, seconds: F64) -> Water {
-  spec raised = @drop.water_at(seconds - flight_seconds)
+  spec raised = @drop.water_at(seconds - lob_seconds)
   claim if @drink is none { identical(result, raised) }
 
   // The drink never takes the water below the dashed line.
   claim if result.level < @drop.jug.level_of(@drop.marks.beak) { identical(result, raised) }
 
-  water = @drop.water_at(seconds - flight_seconds)
+  water = @drop.water_at(seconds - lob_seconds)
   if @drink is none { return water }
 
   // A win can leave the water a hair below the line, and then there's none to take.
@@ -124,12 +124,12 @@ pub fn Attempt.water_at(self, seconds: F64) -> Water {
 
 // The poses of the stones that have left their places in the pile, in the order that they left.
 pub fn Attempt.poses_at(self, seconds: F64, places: [Pose]) -> List<Pose> {
-  var poses = @drop.film.poses_at(seconds - flight_seconds)
+  var poses = @drop.film.poses_at(seconds - lob_seconds)
   for turn in poses.size..@positions.size {
     release = @drop.film.releases[turn]
-    share = (seconds - release.seconds) / flight_seconds
+    share = (seconds - release.seconds) / lob_seconds
     if share <= 0.0 { break }
-    poses.push(in_flight(places[@positions[turn]], release.pose, share))
+    poses.push(along_lob(places[@positions[turn]], release.pose, share))
   }
 
   poses
@@ -144,7 +144,7 @@ pub fn Attempt.poses_left_behind(self, seconds: F64, places: [Pose], aside: [Pos
 }
 
 // A lob that swings round the right of the jug, and comes down into its mouth.
-fn in_flight(from: Pose, to: Pose, share: F64) -> Pose {
+fn along_lob(from: Pose, to: Pose, share: F64) -> Pose {
   rising = Point(max(from.center.x * 0.8, 260.0), to.center.y)
   falling = to.center + Point(10.0, 110.0)
   middle = rising.moved_toward(falling, share)

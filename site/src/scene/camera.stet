@@ -1,24 +1,44 @@
 // Fits a part of the world to the window.
 import ../rules/geometry { Point, mix }
 
+// style.css has these three sizes too, and camera.tests checks that it agrees. A window that's less
+// high than `low_height` is a sideways phone's, and an upright one that's less wide than
+// `narrow_width` is an upright phone's.
+const low_height = 500
+const narrow_width = 640
+const low_header_height = 42
+
+// The header and the bar grow with the font only while the window is this many fonts high. At the
+// usual font that's 560 pixels, of which the two take just under a third, and the picture needs the
+// rest. style.css limits its `--unit` by the same number, which camera.tests checks too.
+const fewest_fonts_high = 35
+
+pub const usual_font = 16.0
+
+// This is just under the shape of the smallest sideways phone, 568 by 320, which needs the height.
+// In a narrower window, the cylinder would rise under the header's buttons and not beside them.
+const wide_aspect = 1.75
+
 // The size of the window and of the browser's font, in CSS pixels.
-pub data Screen { width: F64, height: F64, font: F64 = 16.0 }
+pub data Screen { width: F64, height: F64, font: F64 = usual_font }
 
 pub fn Screen.is_tall(self) -> Bool { @width < @height * 0.9 }
 
-// The header and the bar grow with the font, as far as the picture can spare the height. style.css
-// keeps its `--unit` within this.
-fn Screen.growth(self) -> F64 { max(1.0, min(@font / 16.0, @height / 560.0)) }
+fn Screen.is_low(self) -> Bool { @height < F64(low_height) }
+
+fn Screen.growth(self) -> F64 {
+  max(1.0, min(@font / usual_font, @height / (F64(fewest_fonts_high) * usual_font)))
+}
 
 // The header lies over the top of the canvas, and the bar over its bottom.
 fn Screen.header_height(self) -> F64 {
-  if @height < 500.0 { 42.0 } else { 56.0 * @growth() }
+  if @is_low() { F64(low_header_height) } else { 56.0 * @growth() }
 }
 
-// On an upright phone the buttons go below the words. style.css tells the same screens apart.
+// On an upright phone the buttons go below the words. style.css is given this as `--bar-height`.
 pub fn Screen.bar_height(self) -> F64 {
-  if @width < 640.0 and @width <= @height { return 176.0 * @growth() }
-  if @height < 500.0 { 88.0 } else { 124.0 * @growth() }
+  if @width < F64(narrow_width) and @width <= @height { return 176.0 * @growth() }
+  if @is_low() { 88.0 } else { 124.0 * @growth() }
 }
 
 // A rectangle of the world that has to be in view.
@@ -40,7 +60,7 @@ pub data Camera { origin: Point, scale: F64 }
 // `peak` is a height that has to be in view too. Where there's room between the header's title and
 // its buttons it may rise there, since a sideways phone's numbers can't be made any smaller.
 pub fn Camera.showing(frame: Frame, screen: Screen, peak: F64 = 0.0) -> Camera {
-  ceiling = if screen.width < 1.75 * screen.height { screen.header_height() } else { 0.0 }
+  ceiling = if screen.width < wide_aspect * screen.height { screen.header_height() } else { 0.0 }
   room = max(1.0, screen.height - screen.header_height() - screen.bar_height())
   (width, height) = (frame.right - frame.left, frame.top - frame.bottom)
   under_peak = (room + screen.header_height() - ceiling) / max(height, peak - frame.bottom)

@@ -34,3 +34,14 @@ test "the frame and its peak are in view with any font, on any screen" (
   expect first.y > screen.header_height() - 0.01 and camera.to_screen(Point(0.0, 650.0)).y > -0.01
   expect last.y < screen.height - screen.bar_height() + 0.01
 }
+
+const style: [u8] = embed "../../style.css"
+
+test "style.css goes by the same sizes as the camera" {
+  css = style.utf8_lossy()
+  expect css.split_text("(height < ").list()[1..].all(rest => rest.starts_with("{low_height}px)"))
+  expect css.contains("(height < {low_height}px) and (orientation: landscape)")
+  expect css.contains("(width < {narrow_width}px) and (orientation: portrait)")
+  expect css.contains("header button \{ height: {low_header_height}px }")
+  expect css.contains("100dvh / {fewest_fonts_high},")
+}

@@ -274,12 +274,12 @@ test "a stone is the same size under water as it was in the pile" {
   }
 }
 
-fn around(center: Point) -> Frame {
+fn around(center: Point, reach: F64 = 60.0) -> Frame {
   Frame {
-    left: center.x - 60.0,
-    right: center.x + 60.0,
-    bottom: center.y - 60.0,
-    top: center.y + 60.0,
+    left: center.x - reach,
+    right: center.x + reach,
+    bottom: center.y - reach,
+    top: center.y + reach,
   }
 }
 
@@ -318,16 +318,11 @@ test "on a phone's sharp screen, the stones and the water are still to one scale
   }
 }
 
-test "on a phone that's on its side, a picked pebble isn't hidden by its tick" {
-  tab = open_jug(1, :dawn, screen: Screen { width: 667.0, height: 320.0 })
-  pick(tab, [13])
-  expect tab.bounding_box(css(".tick")).width < tab.bounding_box(pebble(13)).width
-}
-
 // A pebble's narrowest width is about four fifths of that of a circle with its area.
 test "on any screen, each picked pebble shows all round its tick" {
   set_time_limit(120s)
-  (width, height) = each((1280.0, 800.0), (390.0, 800.0), (320.0, 568.0), (568.0, 320.0))
+  (width, height) =
+    each((1280.0, 800.0), (390.0, 800.0), (320.0, 568.0), (568.0, 320.0), (667.0, 320.0))
   (screen, pile) = (Screen { width, height }, first_puzzle().pile)
   camera = Camera.showing(Layout(pile, screen.is_tall()).frame, screen)
   tab = open_jug(1, :dawn, screen: screen)
@@ -337,6 +332,7 @@ test "on any screen, each picked pebble shows all round its tick" {
   for i, tick in ticks {
     across = 2.0 * (F64(pile[i].volume) * 256.0 / pi).sqrt() * camera.scale
     expect max(tick.width, tick.height) < 0.75 * across
+    expect tick.width < tab.bounding_box(pebble(i + 1)).width
   }
 }
 
@@ -347,14 +343,7 @@ fn open_overfilled(screen: Screen) -> (BrowserTab, Drop) {
 
 fn is_dry_slate(color: TestColor) -> Bool { (color.r, color.g, color.b) == (0x78, 0x80, 0x8e) }
 
-test "pebbles that didn't fit are still in view once the cylinder is" {
-  set_time_limit(120s)
-  (tab, _) = open_overfilled(desktop)
-  window = Frame { left: 0.0, right: 1280.0, bottom: -676.0, top: -56.0 }
-  expect sample(tab, Camera { origin: Point {}, scale: 1.0 }, window).any(is_dry_slate)
-}
-
-test "each pebble that didn't fit is painted to its outline, and has its number" {
+test "each pebble that didn't fit is in view, painted to its outline, and has its number" {
   set_time_limit(120s)
   screen = each(desktop, Screen { width: 390.0, height: 800.0 })
   (tab, tried) = open_overfilled(screen)
@@ -363,6 +352,8 @@ test "each pebble that didn't fit is painted to its outline, and has its number"
   camera = Camera.showing(layout.frame, screen)
   expect layout.places.size == 2
   for i, place in layout.places {
+    expect 56.0 < camera.to_screen(place.center).y < screen.height - screen.bar_height()
+    expect sample(tab, camera, around(place.center, reach: left_out[i].radius)).any(is_dry_slate)
     expect has_writing(tab, camera, place.center)
     for angle in [1.5, 4.5] {
       edge = left_out[i].farthest(place, angle)

@@ -75,11 +75,6 @@ pub fn Scorecard.record(edit self, hour: Hour, move: Move) {
     (@at(hour).ending == :won) == (move == :dropped(:just_enough))
   }
 
-  // No miss goes uncounted.
-  claim if @at(hour).ending == :open and move != :dropped(:jammed) {
-    @at(hour).misses.size == (old self).at(hour).misses.size + 1
-  }
-
   // Each miss is kept as its exact amount, after the earlier ones, and leaves the jug open.
   spec was = (old self).at(hour)
   claim if was.ending == :open {

@@ -22,7 +22,7 @@ pub var attempt: Attempt? = none
 pub var seconds = 0.0            // How long the attempt has been playing.
 pub var is_answer = false        // Whether the attempt is the jug's answer, and not the player's.
 pub var effect = Effect.counted  // What the attempt did to the flight.
-pub var has_jammed = false       // Whether the last attempt did, which no score remembers.
+pub var has_jammed = false       // Whether the last attempt jammed, which no score remembers.
 var card_before = Scorecard()
 var book_before = Logbook()
 

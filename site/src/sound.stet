@@ -11,8 +11,7 @@ live setting = storage.slot("sound", true)
 pub live is_on = @setting.value
 
 live last_splash = match game.attempt {
-  some(shown) =>
-    shown.drop.film.splashes.last_where(it => it.seconds + lob_seconds <= game.seconds)
+  some(shown) => shown.drop.film.splashes.last_where(it => it.seconds + lob_seconds <= game.seconds)
   none => none
 }
 

@@ -36,18 +36,13 @@ pub fn paint(pen: Pen, tried: Drop, drunk: Drink, layout: Layout, lettering: F64
 
   if seconds <= 0.0 { return }
   (distance, stack) = (layout.cylinder_distance, layers_of(tried, drunk))
-  labels = ease(seconds, 2.2, 0.5)
+  (straightness, labels) = (ease(seconds, 1.3, 1.1), ease(seconds, 2.2, 0.5))
   faded(pen, labels, () => paint_ribbons(pen, tried.jug, distance, lettering))
   faded(pen, ease(seconds, 0.0, 0.25), () => {
     for i, slice in slices_of(tried.jug) {
       stroke_line(pen, glass.across(tried.jug, tried.jug.level_of(slice.to)), "#3f748244", 1.0)
       place = Point(distance * ease(seconds, 0.07 * F64(i), 0.65), 0.0)
-      placed(
-        pen,
-        place,
-        0.0,
-        () => paint_slice(pen, tried.jug, stack, slice, ease(seconds, 1.3, 1.1)),
-      )
+      placed(pen, place, 0.0, () => paint_slice(pen, tried.jug, stack, slice, straightness))
     }
   })
 

@@ -1,5 +1,5 @@
-// FROZEN wherever a stone that's let go `:on_the_beat` can reach, since the sieve's falls are
-// filmed here (sieve.stet). The other tosses may change, and so may how a film is played back.
+// FROZEN for stones that are let go `:on_the_beat`, since the sieve's falls are filmed here
+// (sieve.stet). The other tosses may change, and so may how a film is played back.
 //
 // Drops stones into a jug one after another, and films them until they lie still. The whole film
 // is made before any of it is shown, so a slow screen can't change how it ends.

@@ -1,6 +1,8 @@
 import test_tabs { becomes_true, css, wait }
 
-import ./playing { drop_and_skip, message, open_game, open_jug, pebble, pick, picked_count, press }
+import ./playing {
+  drop_and_skip, message, open_game, open_jug, pebble, pick, picked_count, press, tally,
+}
 import ./rules/samples { enough }
 
 with test_tabs
@@ -36,6 +38,22 @@ test "the right pebbles reach the beak" {
   drop_and_skip(tab)
   expect message(tab)[0].starts_with("Just enough!")
   expect message(tab)[1].starts_with("70 of water and 132 of stone make 202.")
+}
+
+test "the README's example runs as it's shown" {
+  tab = open_game()
+  pick(tab, [1, 2, 3, 4, 5, 6])
+  press(tab, "Drop 6 pebbles")
+  press(tab, "Skip")
+  marks = "The beak is at 191, and the brim at 213."
+  expect message(tab) == ["So close! Short by 3.", "70 of water and 118 of stone make 188. {marks}"]
+  press(tab, "Try again")
+  pick(tab, [13])
+  press(tab, "Drop 7 pebbles")
+  press(tab, "Skip")
+  expect message(tab)
+    == ["Just enough!", "70 of water and 123 of stone make 193. {marks} The crow drank 2."]
+  expect tally(tab) == "2"
 }
 
 test "one pebble too many spills" {

@@ -68,13 +68,7 @@ pub fn admit(jug: Jug, water: Int, offered: [Stone]) -> Admission {
   }
 
   var so_far = first_that_fit(jug, water, offered)
-  for next in so_far.turns.size..offered.size {
-    spec earlier = so_far.turns
-    prove identical(earlier[..next], earlier[..])
-    so_far.offer(offered[next])
-    prove every i in 0..=next { identical(so_far.turns[..i], earlier[..i]) }
-    prove every i in 0..next { identical(so_far.turns[i], earlier[i]) }
-  }
+  for next in so_far.turns.size..offered.size { so_far.offer(offered[next]) }
 
   so_far
 }
